@@ -1,0 +1,147 @@
+// Reads a market from the text of its three CSV files.
+import csv
+import ./market { Amount, Group, Market, Member, Members, Money, Slot, Weight }
+
+pub table File | file_name: Str {
+  panel        | "panel.csv"
+  slots        | "slots.csv"
+  seen         | "seen.csv"
+}
+
+pub data Mistake { file: File, line: Int, message: Text }
+
+pub fn read_market(panel_text: Str, slots_text: Str, seen_text: Str) -> Market {
+  var panel = read_panel(panel_text), slots = read_slots(slots_text)
+
+  // Neighbors with the same weight are counted together, so this order makes the bit rows faster.
+  panel.sort_by_int(member => Int(member.weight))
+  viewers = read_viewers(seen_text, panel, slots)
+  for index, members in take viewers { slots[index].viewers = distinct_members(members) }
+
+  Market { weights: panel.map(member => member.weight), groups: groups_of(panel), slots }
+}
+
+// A CSV file with a header, whose failures say which file and line they're about.
+type Sheet { file: File, reader: csv.Reader }
+
+fn Sheet.open(file: File, text: Str, columns: [Str]) -> Sheet {
+  reader = csv.named_reader(text, ',') catch e { fail syntax_mistake(file, e) }
+  for column in columns {
+    if not reader.names.any(name => name == column) {
+      fail Mistake { file, line: 1, message: "the header has no column \"{column}\"" }
+    }
+  }
+
+  Sheet { file, reader }
+}
+
+fn syntax_mistake(file: File, problem: csv.ParseError) -> Mistake {
+  Mistake { file, line: problem.line, message: "{problem.kind.message()}" }
+}
+
+fn Sheet.next(edit self) -> Bool {
+  @reader.next() catch e { fail syntax_mistake(@file, e) }
+}
+
+fn Sheet.cell(self, column: Str) -> Str {
+  from self
+
+  (@reader.get(column) else panic("`open` checked the header")).trim()
+}
+
+// Returns a cell that mustn't be blank.
+fn Sheet.name(self, column: Str) -> Str {
+  from self
+
+  name = @cell(column)
+  if name.is_empty() { fail @mistake("the {column} is blank") }
+  name
+}
+
+fn Sheet.mistake(self, take message: Text) -> Mistake {
+  Mistake { file: @file, line: @reader.line, message }
+}
+
+type Panelist { id: Text, weight: Weight, groups: Text }
+
+fn read_panel(text: Str) -> List<Panelist> {
+  var sheet = Sheet.open(:panel, text, ["member", "weight", "groups"])
+  var panel = List<Panelist>(), ids = Set<Text>()
+  while sheet.next() {
+    id = sheet.name("member")
+    if id.words().count() > 1 { fail sheet.mistake("member \"{id}\" has a space in it") }
+    if not ids.add(id) { fail sheet.mistake("member \"{id}\" is listed twice") }
+    weight = parse_weight(sheet.cell("weight"))
+      else fail sheet.mistake("the weight has to be a whole number from 0 to 4294967295")
+    panel.push(Panelist { id, weight, groups: sheet.cell("groups") })
+  }
+
+  panel
+}
+
+fn parse_weight(text: Str) -> Weight? { Weight.of(try text.to_u64()) }
+
+// Returns the groups in order of their names.
+fn groups_of(panel: [Panelist]) -> List<Group> {
+  var by_name = Map<Text, List<Member>>()
+  for index, member in panel {
+    for name in member.groups.split(';') {
+      if not name.is_blank() { by_name.get_or_insert(name.trim(), []).push(Member(index)) }
+    }
+  }
+
+  groups = by_name.map((name, members) => Group { name, members: distinct_members(members) })
+  groups.sorted_by(group => group.name[..])
+}
+
+fn read_slots(text: Str) -> List<Slot> {
+  var sheet = Sheet.open(:slots, text, ["slot", "channel", "price", "booked"])
+  var slots = List<Slot>(), names = Set<Text>(), total: Money = 0
+  while sheet.next() {
+    name = sheet.name("slot")
+    if not names.add(name) { fail sheet.mistake("slot \"{name}\" is listed twice") }
+    channel = sheet.name("channel")
+    price = parse_price(sheet.cell("price"))
+      else fail sheet.mistake("the price has to be an amount such as 1200 or 1200.50")
+
+    // If all the prices can be added up, then so can those of any plan.
+    total = total.checked_add(price) else fail sheet.mistake("the prices are too large to add up")
+    is_booked = match sheet.cell("booked") {
+      "yes" => true
+      "no" | "" => false
+      else => fail sheet.mistake("booked has to be yes, no or blank")
+    }
+
+    slots.push(Slot { name, channel, price, is_booked, viewers: [] })
+  }
+
+  slots
+}
+
+fn parse_price(text: Str) -> Money? { Money.of(try Amount.read(text)) }
+
+// Returns the members who saw each slot, as they're listed, so a member may be repeated.
+fn read_viewers(text: Str, panel: [Panelist], slots: [Slot]) -> List<List<Member>> {
+  var member_by_id = Map<Text, Member>(), slot_by_name = Map<Text, Size>()
+  for index, member in panel { member_by_id[member.id] = Member(index) }
+  for index, slot in slots { slot_by_name[slot.name] = index }
+
+  var sheet = Sheet.open(:seen, text, ["slot", "members"])
+  var viewers = List.filled(slots.size, List<Member>())
+  while sheet.next() {
+    name = sheet.name("slot")
+    slot = slot_by_name.get(name) else fail sheet.mistake("slot \"{name}\" isn't in slots.csv")
+    for id in sheet.cell("members").words() {
+      member = member_by_id.get(id) else fail sheet.mistake("member \"{id}\" isn't in panel.csv")
+      viewers[slot].push(member)
+    }
+  }
+
+  viewers
+}
+
+fn distinct_members(take members: List<Member>) -> Members {
+  members.sort_by_int(member => Int(member))
+  members.dedup()
+  members
+}

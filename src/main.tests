@@ -1,0 +1,55 @@
+// These tests run the real main on a simulated machine.
+import server/scenarios { CommandResult, run_command, write_file }
+
+const panel = """
+  member,weight,groups
+  ann,1000,women;young
+  bo,2000,men;young
+  cy,3000,men
+  di,4000,women
+  ed,500,men
+  """
+
+const slots = """
+  slot,channel,price,booked
+  news,tv,60,
+  quiz,tv,60,
+  drive,radio,50,
+  blog,web,10,yes
+  """
+
+const seen = """
+  slot,members
+  news,bo cy di
+  quiz,cy di
+  drive,ann bo
+  blog,ed bo
+  """
+
+// Runs a test's commands on a machine that has a small market in the folder `town`.
+fn with_town(scene: fn()) {
+  scenarios.run(
+    main,
+    autostart: false,
+    files: [("town/panel.csv", panel), ("town/slots.csv", slots), ("town/seen.csv", seen)],
+    scene,
+  )
+}
+
+fn refusal(exit_code: Int, message: Str) -> CommandResult {
+  CommandResult { exit_code, stderr: "reach: {message}\n" }
+}
+
+test "it reads a market" with scenarios {
+  with_town(() => {
+    expect run_command("town") == CommandResult { stdout: "4 slots, 10500 people\n" }
+  })
+}
+
+test "a missing file or a mistake in one is refused" with scenarios {
+  with_town(() => {
+    expect run_command("city") == refusal(2, `"city/panel.csv": no such file or folder`)
+    write_file("town/seen.csv", "slot,members\nnews,zed\n")
+    expect run_command("town") == refusal(2, `seen.csv, line 2: member "zed" isn't in panel.csv`)
+  })
+}

@@ -1,0 +1,26 @@
+// What a plan is made from: the audience panel, and the slots that are for sale.
+
+pub type Amount = Decimal(2)
+pub type Money = Amount where it >= 0
+
+// The number of people that one panel member stands for.
+pub type Weight = u32
+
+// A position in `Market.weights`.
+pub type Member = u32
+
+// Ascending order is what keeps a member from being in the list twice.
+pub type Members = List<Member> where every i in 1..it.size { it[i - 1] < it[i] }
+
+pub data Group { name: Text, members: Members }
+
+pub data Slot { name: Text, channel: Text, price: Money, is_booked: Bool, viewers: Members }
+
+pub data Market { weights: List<Weight>, groups: List<Group>, slots: List<Slot> }
+
+// Returns the number of people that these members stand for.
+pub fn Market.people(self, members: [Member]) -> Int {
+  members.sum(member => Int(@weights[member]))
+}
+
+pub fn Market.population(self) -> Int { @weights.sum(weight => Int(weight)) }

@@ -1,0 +1,10 @@
+#!/bin/sh
+# Runs the built program, $PROGRAM, in an empty folder.
+set -eu
+
+"$PROGRAM" --help | grep -q usage
+
+code=0
+"$PROGRAM" missing 2> err || code=$?
+[ "$code" = 2 ]
+grep -q 'no such file or folder' err
