@@ -1,0 +1,41 @@
+// Markets for tests to use.
+import random
+import ./market { Amount, Group, Market, Member, Members, Slot, Weight }
+
+// Equal weights share terms in a mask, and huge ones split it into batches.
+pub type Weights = equal | few_in_order | scattered | huge
+
+pub fn random_market(seed: Int, member_count: Size, slot_count: Size, kind: Weights) -> Market {
+  var rng = random.new(seed), weights = List<Weight>(), slots = List<Slot>()
+  for member in 0..member_count {
+    weights.push(match kind {
+      :equal => 7
+      :few_in_order => Weight(member / 11)
+      :scattered => Weight(rng.below(5000))
+      :huge => Weight.max_value() >> rng.below(3)
+    })
+  }
+
+  for index in 0..slot_count {
+    share = [0.0, 0.05, 0.1, 0.2, 0.3, 0.3, 0.5, 1.0][rng.below(8)]
+    slots.push(Slot {
+      name: "slot {index}",
+      channel: ["tv", "radio", "web"][rng.below(3)],
+      price: Amount.units(rng.below(12) * 125),
+      is_booked: rng.below(10) == 0,
+      viewers: random_members(edit rng, member_count, share),
+    })
+  }
+
+  groups = [Group { name: "young", members: random_members(edit rng, member_count, 0.4) }]
+  Market { weights, groups, slots }
+}
+
+pub fn random_members(edit rng: random.Rng, member_count: Size, share: F64) -> Members {
+  var members = List<Member>()
+  for member in 0..member_count {
+    if rng.chance(share) { members.push(Member(member)) }
+  }
+
+  members
+}
