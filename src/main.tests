@@ -1,5 +1,5 @@
 // These tests run the real main on a simulated machine.
-import server/scenarios { CommandResult, run_command, write_file }
+import server/scenarios { CommandResult, read_file, run_command, write_file }
 
 const panel = """
   member,weight,groups
@@ -42,14 +42,31 @@ fn refusal(exit_code: Int, message: Str) -> CommandResult {
 
 test "it reads a market" with scenarios {
   with_town(() => {
-    expect run_command("town") == CommandResult { stdout: "4 slots, 10500 people\n" }
+    expect run_command("overlap town") == CommandResult { stdout: "4 slots, 10500 people\n" }
   })
 }
 
 test "a missing file or a mistake in one is refused" with scenarios {
   with_town(() => {
-    expect run_command("city") == refusal(2, `"city/panel.csv": no such file or folder`)
+    expect run_command("overlap city") == refusal(2, `"city/panel.csv": no such file or folder`)
     write_file("town/seen.csv", "slot,members\nnews,zed\n")
-    expect run_command("town") == refusal(2, `seen.csv, line 2: member "zed" isn't in panel.csv`)
+    expect run_command("overlap town")
+      == refusal(2, `seen.csv, line 2: member "zed" isn't in panel.csv`)
+  })
+}
+
+test "sample writes a market that can be read" with scenarios {
+  with_town(() => {
+    expect run_command("sample new/city --members 40 --slots 7") == CommandResult {}
+    expect run_command("overlap new/city").stdout.starts_with("7 slots")
+    expect run_command("sample village --members 0").exit_code == 2
+  })
+}
+
+test "sample writes nothing if one of its files is there" with scenarios {
+  with_town(() => {
+    write_file("city/seen.csv", seen)
+    expect run_command("sample city") == refusal(2, `"city/seen.csv": it already exists`)
+    expect read_file("city/seen.csv") == seen and read_file("city/panel.csv") is none
   })
 }
