@@ -4,15 +4,23 @@ import io
 import system
 import ./input
 import ./market { Market }
+import ./overlap { Overlap }
+import ./report
 import ./sample
 
 // Measures the overlap between advertising slots, and plans which of them to buy.
 // FOLDER holds panel.csv, slots.csv and seen.csv.
 type Command =
-  | overlap(folder: cli.File)  // show how many people each pair of slots has in common
+  // show how many people each pair of slots has in common
+  | overlap(folder: cli.File, OverlapOptions)
   | sample(folder: cli.File, SampleOptions)  // make up a market to try
 
 type Count = Int where 1 <= it <= u32.max_value()
+
+data OverlapOptions {
+  top: Count = 20,  // how many pairs to list
+  csv: Bool,        // print the whole table as CSV instead
+}
 
 data SampleOptions {
   members: Count = 20_000,  // the size of the panel
@@ -21,12 +29,24 @@ data SampleOptions {
 }
 
 Command is cli.Cli
+OverlapOptions is cli.Cli
 SampleOptions is cli.Cli
 
 fn file_text(folder: Path, file: input.File) -> Text { io.read_text("{folder}/{file.file_name}") }
 
 fn load(folder: Path) -> Market {
   input.read_market(file_text(folder, :panel), file_text(folder, :slots), file_text(folder, :seen))
+}
+
+fn print_overlap(market: Market, options: OverlapOptions) {
+  overlap = Overlap(market)
+  io.with_stdout(add => {
+    if options.csv {
+      report.write_overlap_table(market, overlap, add)
+    } else {
+      add(report.largest_overlaps(market, overlap, options.top))
+    }
+  })
 }
 
 fn write_sample(folder: Path, options: SampleOptions) {
@@ -46,10 +66,7 @@ fn run(command: Command) {
   claim never uses files except [files.read, io.make_folders, io.save_new]
 
   match command {
-    :overlap(folder) => {
-      market = load(folder.path())
-      Console.print("{market.slots.size} slots, {market.population()} people")
-    }
+    :overlap(folder, options) => print_overlap(load(folder.path()), options)
     :sample(folder, options) => write_sample(folder.path(), options)
   }
 }

@@ -40,9 +40,31 @@ fn refusal(exit_code: Int, message: Str) -> CommandResult {
   CommandResult { exit_code, stderr: "reach: {message}\n" }
 }
 
-test "it reads a market" with scenarios {
+fn printed(lines: Str) -> CommandResult { CommandResult { stdout: "{lines}\n" } }
+
+test "overlap lists the pairs that share the most people" with scenarios {
   with_town(() => {
-    expect run_command("overlap town") == CommandResult { stdout: "4 slots, 10500 people\n" }
+    expect run_command("overlap town --top 3") == printed("""
+      First slot  Second slot  Saw both  Of first  Of second
+      news        quiz            7,000     77.8%     100.0%
+      news        drive           2,000     22.2%      66.7%
+      news        blog            2,000     22.2%      80.0%
+      """)
+
+    write_file("town/seen.csv", "slot,members\nnews,ann\nquiz,bo\n")
+    expect run_command("overlap town") == printed("No two slots have anyone in common.")
+  })
+}
+
+test "overlap prints the whole table as CSV" with scenarios {
+  with_town(() => {
+    expect run_command("overlap town --csv") == printed("""
+      slot,news,quiz,drive,blog
+      news,9000,7000,2000,2000
+      quiz,7000,7000,0,0
+      drive,2000,0,3000,2000
+      blog,2000,0,2000,2500
+      """)
   })
 }
 
@@ -58,7 +80,7 @@ test "a missing file or a mistake in one is refused" with scenarios {
 test "sample writes a market that can be read" with scenarios {
   with_town(() => {
     expect run_command("sample new/city --members 40 --slots 7") == CommandResult {}
-    expect run_command("overlap new/city").stdout.starts_with("7 slots")
+    expect run_command("overlap new/city --csv").stdout.lines().size == 1 + 7
     expect run_command("sample village --members 0").exit_code == 2
   })
 }
