@@ -1,0 +1,76 @@
+import ./fixtures { random_market }
+import ./market { Amount }
+
+fn slot(channel: Str, price: Money, is_booked: Bool = false) -> Slot {
+  Slot { name: "", channel, price, is_booked, viewers: [] }
+}
+
+fn with_tv_cap(budget: Money, cap: Money) -> Limits {
+  Limits { budget, caps: Map.of_pairs([("tv", cap)]) }
+}
+
+test "the budget and a cap can be spent to the last cent, and no further" {
+  slots = [
+    slot("tv", 4, is_booked: true),
+    slot("tv", 2),
+    slot("tv", 2.01),
+    slot("web", 6),
+    slot("web", 6.01),
+  ]
+  limits = with_tv_cap(10, 6)
+  purchase = Purchase(slots, limits)
+  expect List.filled_by(5, i => purchase.allows(Move { added: i }))
+    == [false, true, false, true, false]
+}
+
+test "booked slots that break a limit are refused" {
+  slots = [slot("tv", 4, is_booked: true), slot("web", 3, is_booked: true)]
+  expect Purchase(slots, with_tv_cap(7, 4)).cost == 7
+  expect Purchase(slots, with_tv_cap(6.99, 4)) fails Overbooked.over_budget(7, 6.99)
+  expect Purchase(slots, with_tv_cap(7, 3.99)) fails Overbooked.over_cap("tv", 4, 3.99)
+}
+
+fn keeps_rules(slots: [Slot], is_bought: [Bool], budget: Money, tv_cap: Money) -> Bool {
+  var total: Money = 0, on_tv: Money = 0
+  for i, offer in slots {
+    if offer.is_booked and not is_bought[i] { return false }
+    if is_bought[i] { total += offer.price }
+    if is_bought[i] and offer.channel == "tv" { on_tv += offer.price }
+  }
+
+  total <= budget and on_tv <= tv_cap
+}
+
+type Pick = Int where 0 <= it < 8
+
+test "a move is allowed exactly when it keeps the rules" (seed: u32, picks: [(Pick?, Pick?)]) {
+  slots = random_market(seed, 0, 8, :equal).slots
+  limits = with_tv_cap(30, 15)
+  var is_bought = slots.map(offer => offer.is_booked)
+  var purchase = Purchase(slots, limits) catch _ {
+    expect not keeps_rules(slots, is_bought, 30, 15)
+    return
+  }
+
+  for (dropped, added) in picks {
+    var wanted = copy is_bought, is_allowed = true
+    if dropped is some(i) {
+      is_allowed = wanted[i] and not slots[i].is_booked
+      wanted[i] = false
+    }
+
+    if added is some(i) {
+      is_allowed = is_allowed and not is_bought[i]
+      wanted[i] = true
+    }
+
+    move = Move { dropped, added }
+    expect purchase.allows(move) == (is_allowed and keeps_rules(slots, wanted, 30, 15))
+    if purchase.allows(move) {
+      purchase.apply(move)
+      is_bought = wanted
+    }
+
+    expect purchase.is_bought == is_bought
+  }
+}
