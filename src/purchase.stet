@@ -138,6 +138,7 @@ pub fn Purchase.allows(self, move: Move) -> Bool {
 pub fn Purchase.apply(edit self, move: Move) {
   require @allows(move)
   claim @is_bought == moved(old @is_bought, move)
+  claim @slots == old @slots and identical(@limits, old @limits)
 
   if move.dropped is some(slot) { @drop(slot) }
   if move.added is some(slot) { @add(slot) }

@@ -1,4 +1,5 @@
 import ./fixtures { random_market }
+import ./model { keeps_rules }
 import ./market { Amount }
 
 fn slot(channel: Str, price: Money, is_booked: Bool = false) -> Slot {
@@ -30,25 +31,15 @@ test "booked slots that break a limit are refused" {
   expect Purchase(slots, with_tv_cap(7, 3.99)) fails Overbooked.over_cap("tv", 4, 3.99)
 }
 
-fn keeps_rules(slots: [Slot], is_bought: [Bool], budget: Money, tv_cap: Money) -> Bool {
-  var total: Money = 0, on_tv: Money = 0
-  for i, offer in slots {
-    if offer.is_booked and not is_bought[i] { return false }
-    if is_bought[i] { total += offer.price }
-    if is_bought[i] and offer.channel == "tv" { on_tv += offer.price }
-  }
-
-  total <= budget and on_tv <= tv_cap
-}
-
 type Pick = Int where 0 <= it < 8
 
 test "a move is allowed exactly when it keeps the rules" (seed: u32, picks: [(Pick?, Pick?)]) {
-  slots = random_market(seed, 0, 8, :equal).slots
+  market = random_market(seed, 0, 8, :equal)
+  slots = market.slots
   limits = with_tv_cap(30, 15)
   var is_bought = slots.map(offer => offer.is_booked)
   var purchase = Purchase(slots, limits) catch _ {
-    expect not keeps_rules(slots, is_bought, 30, 15)
+    expect not keeps_rules(market, is_bought, limits)
     return
   }
 
@@ -65,7 +56,7 @@ test "a move is allowed exactly when it keeps the rules" (seed: u32, picks: [(Pi
     }
 
     move = Move { dropped, added }
-    expect purchase.allows(move) == (is_allowed and keeps_rules(slots, wanted, 30, 15))
+    expect purchase.allows(move) == (is_allowed and keeps_rules(market, wanted, limits))
     if purchase.allows(move) {
       purchase.apply(move)
       is_bought = wanted

@@ -1,0 +1,49 @@
+// A slow and obvious version of the rules, for tests to compare with. It calls none of the code.
+import ./market { Market, Member, Money }
+import ./purchase { Limits }
+
+pub fn times_seen(market: Market, is_bought: [Bool], member: Int) -> Int {
+  var times = 0
+  for i, slot in market.slots {
+    if is_bought[i] and slot.viewers.has(Member(member)) { times += 1 }
+  }
+
+  times
+}
+
+pub fn reach(market: Market, is_bought: [Bool], times: Int) -> Int {
+  var people = 0
+  for member, weight in market.weights {
+    if times_seen(market, is_bought, member) >= times { people += weight }
+  }
+
+  people
+}
+
+// A larger tuple is a better plan.
+pub fn goal(market: Market, is_bought: [Bool], target: Int) -> (Int, Int, Int) {
+  var useful = 0
+  for member, weight in market.weights {
+    useful += Int(weight) * min(times_seen(market, is_bought, member), target)
+  }
+
+  (reach(market, is_bought, target), useful, -cost(market, is_bought, none).units)
+}
+
+pub fn cost(market: Market, is_bought: [Bool], channel: Str?) -> Money {
+  var total: Money = 0
+  for i, slot in market.slots {
+    if is_bought[i] and (channel is none or channel == slot.channel) { total += slot.price }
+  }
+
+  total
+}
+
+pub fn keeps_rules(market: Market, is_bought: [Bool], limits: Limits) -> Bool {
+  for i, slot in market.slots {
+    if slot.is_booked and not is_bought[i] { return false }
+  }
+
+  cost(market, is_bought, none) <= limits.budget
+    and limits.caps.all((channel, cap) => cost(market, is_bought, channel) <= cap)
+}

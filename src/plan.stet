@@ -1,0 +1,184 @@
+// A purchase together with who it reaches, and the goal that plans are compared by. A search may
+// propose any move, and a Plan only accepts one that's allowed and improves the goal.
+import ./market { Market, Members, Money, Slot }
+import ./purchase { Limits, Move, Purchase, moved }
+import ./tally { Tally, Target, weight_of }
+
+pub data Score { on_target: Int, useful: Int, cost: Money }
+
+// The goal is the most people on target, then the most useful exposures, and then the lowest cost.
+pub fn Score.beats(self, other: Score) -> Bool {
+  claim if result { @on_target >= other.on_target }
+
+  if @on_target != other.on_target { return @on_target > other.on_target }
+  if @useful != other.useful { return @useful > other.useful }
+  @cost < other.cost
+}
+
+// The plain count: how many of the bought slots this member saw.
+spec fn times_seen(slots: [Slot], is_bought: [Bool], member: Int) -> Int {
+  range_list(0, slots.size).sum(i => seen_once(slots, is_bought, member, i))
+}
+
+spec fn seen_once(slots: [Slot], is_bought: [Bool], member: Int, i: Int) -> Int {
+  if is_bought.get(i) == true and saw(slots, member, i) { 1 } else { 0 }
+}
+
+spec fn saw(slots: [Slot], member: Int, i: Int) -> Bool {
+  slots.get(i) is some(slot) and slot.viewers.any(viewer => viewer == member)
+}
+
+proof fn one_more_slot(slots: [Slot], without: [Bool], including: [Bool], slot: Int) {
+  require without.size == slots.size, including.size == slots.size, 0 <= slot < slots.size
+  require not without[slot], including[slot]
+  require every i in 0..slots.size { i == slot or without[i] == including[i] }
+  claim every m: Int {
+    times_seen(slots, including, m)
+      == times_seen(slots, without, m) + if saw(slots, m, slot) { 1 } else { 0 }
+  } by {
+    sum_differs_at(
+      range_list(0, slots.size),
+      slot,
+      i => seen_once(slots, without, m, i),
+      i => seen_once(slots, including, m, i),
+    )
+  }
+}
+
+pub type Plan { pub readonly purchase: Purchase, pub readonly tally: Tally }
+  claim every m in 0..@tally.weights.size {
+    @tally.exposures[m] == times_seen(@purchase.slots, @purchase.is_bought, m)
+  }
+
+// Returns a plan of just the booked slots.
+pub fn Plan.new(market: Market, limits: Limits, target: Target) -> Plan {
+  claim if succeeds {
+    result.purchase.slots == market.slots and identical(result.purchase.limits, limits)
+  }
+
+  claim if succeeds {
+    result.tally.weights == market.weights and result.tally.target == target
+  }
+
+  purchase = Purchase(market.slots, limits)
+  var tally = Tally(market.weights, target)
+  spec var counted = List.filled(market.slots.size, false)
+  for i, slot in market.slots {
+    invariant tally.weights == market.weights and tally.target == target
+    invariant counted.size == market.slots.size
+    invariant every j in 0..counted.size { counted[j] == (j < i and market.slots[j].is_booked) }
+    invariant every m in 0..tally.weights.size {
+      tally.exposures[m] == times_seen(market.slots, counted, m)
+    }
+
+    if slot.is_booked {
+      tally.count(slot.viewers, 1)
+      spec before = counted
+      spec counted[i] = true
+      proof one_more_slot(market.slots, before, counted, i)
+    }
+  }
+
+  prove counted == purchase.is_bought
+  Plan { purchase, tally }
+}
+
+pub spec fn Plan.has_same_inputs(self, other: Plan) -> Bool {
+  @purchase.slots == other.purchase.slots
+    and identical(@purchase.limits, other.purchase.limits)
+    and @tally.weights == other.tally.weights
+    and @tally.target == other.tally.target
+}
+
+pub fn Plan.score(self) -> Score {
+  Score { on_target: @tally.on_target, useful: @tally.useful, cost: @purchase.cost }
+}
+
+// Makes the move if it's allowed and improves the goal, and returns whether it did.
+pub fn Plan.try_move(edit self, move: Move) -> Bool {
+  claim if result { @score().beats((old self).score()) } else { identical(self, old self) }
+  claim if result { @purchase.is_bought == moved(old @purchase.is_bought, move) }
+  claim @has_same_inputs(old self)
+
+  if not @purchase.allows(move) { return false }
+  var next = copy self
+  next.apply(move)
+  if not next.score().beats(@score()) { return false }
+  self = next
+  true
+}
+
+fn Plan.apply(edit self, move: Move) {
+  require @purchase.allows(move)
+  claim @purchase.is_bought == moved(old @purchase.is_bought, move)
+  claim @has_same_inputs(old self)
+
+  slots = @purchase.slots
+  spec before = @purchase.is_bought
+  spec between = moved(before, Move { dropped: move.dropped })
+  @purchase.apply(move)
+  if move.dropped is some(slot) {
+    @tally.count(slots[slot].viewers, -1)
+    proof one_more_slot(slots, between, before, slot)
+  } else {
+    prove between == before
+  }
+
+  if move.added is some(slot) {
+    @tally.count(slots[slot].viewers, 1)
+    proof one_more_slot(slots, between, @purchase.is_bought, slot)
+  } else {
+    prove between == @purchase.is_bought
+  }
+}
+
+// A member's weight if they saw at least `times` of the bought slots, and otherwise nothing.
+spec fn Plan.weight_if_reached(self, member: Int, times: Int) -> Int {
+  is_reached = times_seen(@purchase.slots, @purchase.is_bought, member) >= times
+  if is_reached { weight_of(@tally.weights, member) } else { 0 }
+}
+
+// Returns how many people, out of those that these members stand for, see at least `times` slots.
+pub fn Plan.reach(self, members: Members, times: Target) -> Int {
+  claim result == members.sum(member => @weight_if_reached(member, times))
+
+  var people = 0
+  for done, member in members {
+    invariant people == members[..done].sum(each => @weight_if_reached(each, times))
+
+    if @tally.exposures[member] >= times { people += @tally.weights[member] }
+  }
+
+  people
+}
+
+// Returns how many people would see fewer than `times` slots, if this one were dropped, and don't
+// now. With 1, that's the slot's unique contribution.
+pub fn Plan.reach_lost_without(self, slot: Size, times: Target) -> Int {
+  require @purchase.is_bought[slot]
+  claim result == @purchase.slots[slot].viewers.sum(member => {
+    @weight_if_reached(member, times) - @weight_if_reached(member, times + 1)
+  })
+
+  viewers = @purchase.slots[slot].viewers
+  var people = 0
+  for done, member in viewers {
+    invariant people == viewers[..done].sum(each => {
+      @weight_if_reached(each, times) - @weight_if_reached(each, times + 1)
+    })
+
+    if @tally.exposures[member] == times { people += @tally.weights[member] }
+  }
+
+  people
+}
+
+// The score that moves are judged by is the plain count too.
+pub proof fn score_is_plain_count(plan: Plan) {
+  claim plan.score().on_target == range_list(0, plan.tally.weights.size)
+    .sum(m => { plan.weight_if_reached(m, plan.tally.target) })
+  claim plan.score().useful == range_list(0, plan.tally.weights.size).sum(m => {
+    weight_of(plan.tally.weights, m)
+      * min(times_seen(plan.purchase.slots, plan.purchase.is_bought, m), plan.tally.target)
+  })
+}
