@@ -1,0 +1,100 @@
+import ./fixtures { Weights, random_market }
+import ./market { Amount, Members, Slot }
+import ./model
+import ./purchase { Limits }
+
+type SmallTarget = Int where 1 <= it <= 4
+
+// Returns limits that leave this much to spend after the booked slots.
+fn limits_with_room(market: Market, cents: Size, tv_cents: Size) -> Limits {
+  booked = market.slots.map(slot => slot.is_booked)
+  tv_cap: Money = model.cost(market, booked, "tv") + Amount.units(tv_cents)
+  Limits {
+    budget: model.cost(market, booked, none) + Amount.units(cents),
+    caps: Map.of_pairs([("tv", tv_cap)]),
+  }
+}
+
+fn after(is_bought: [Bool], move: Move) -> List<Bool> {
+  List.filled_by(is_bought.size, i => move.added == i or (is_bought[i] and move.dropped != i))
+}
+
+// Replays the steps in the model, and returns what they buy.
+fn expect_steps_improve(market: Market, limits: Limits, target: Int, steps: [Step]) -> List<Bool> {
+  var is_bought = market.slots.map(slot => slot.is_booked)
+  for step in steps {
+    before = model.goal(market, is_bought, target)
+    is_bought = after(is_bought, step.move)
+    goal = model.goal(market, is_bought, target)
+    expect goal > before and model.keeps_rules(market, is_bought, limits)
+    expect goal == (step.score.on_target, step.score.useful, -step.score.cost.units)
+  }
+
+  is_bought
+}
+
+test "every step keeps the rules and improves the goal, and no move is left that would" (
+  seed: u32,
+  weights: Weights,
+  target: SmallTarget,
+  room: u8,
+  tv_room: u8,
+) {
+  market = random_market(seed, 20, 9, weights)
+  limits = limits_with_room(market, Int(room) * 25, Int(tv_room) * 25)
+  outcome = best_plan(market, Plan(market, limits, target))
+  is_bought = expect_steps_improve(market, limits, target, outcome.steps)
+  expect is_bought == outcome.plan.purchase.is_bought
+
+  goal = model.goal(market, is_bought, target)
+  expect goal >= model.goal(market, outcome.ranked.purchase.is_bought, target)
+  for dropped in 0..=9 {  // There's no slot 9, so that stands for none.
+    for added in 0..=9 {
+      neighbor = after(is_bought, Move { dropped, added })
+      if model.keeps_rules(market, neighbor, limits) {
+        expect model.goal(market, neighbor, target) <= goal
+      }
+    }
+  }
+}
+
+test "the same holds of the steps when the slots take several tiles" {
+  market = random_market(5, 70, 140, each(Weights.few_in_order, :huge))
+  limits = limits_with_room(market, 2000, 500)
+  outcome = best_plan(market, Plan(market, limits, 12))
+  expect outcome.steps.size > 10
+  expect expect_steps_improve(market, limits, 12, outcome.steps) == outcome.plan.purchase.is_bought
+}
+
+// Returns the positions of the slots to buy, where each member stands for one person.
+fn choice(offers: [(Money, Members)], budget: Money, target: Int) -> List<Int> {
+  slots = offers.map(((price, viewers)) => {
+    Slot { name: "", channel: "tv", price, is_booked: false, viewers }
+  })
+
+  market = Market { weights: List.filled(10, u32(1)), groups: [], slots }
+  limits = Limits { budget, caps: Map() }
+  outcome = best_plan(market, Plan(market, limits, target))
+  List.filled_by(slots.size, i => i).filter(i => outcome.plan.purchase.is_bought[i])
+}
+
+test "the target decides whether overlap is waste" {
+  offers: List<(Money, Members)> = [(1, [0, 1, 2, 3]), (1, [0, 1, 2]), (1, [4, 5])]
+  expect choice(offers, 2, target: 1) == [0, 2]
+  expect choice(offers, 2, target: 2) == [0, 1]
+}
+
+test "cheap slots don't crowd out a large one" {
+  expect choice([(0.01, [0]), (0.01, [1]), (10, [2, 3, 4, 5, 6, 7, 8, 9])], 10, target: 1) == [2]
+}
+
+test "money isn't spent on people who are already reached" {
+  expect choice([(1, [0, 1]), (3, [0, 1, 2]), (0, [])], 100, target: 1) == [1]
+}
+
+test "odd markets" {
+  expect choice([], 5, target: 1).is_empty()
+  expect choice([(1, [0]), (0, [1])], 0, target: 1) == [1]
+  expect choice([(1, [0]), (1, [0])], 5, target: 1) == [0]
+  expect choice([(1, [0]), (1, [0])], 5, target: Int.max_value()) == [0, 1]
+}
