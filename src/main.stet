@@ -3,19 +3,30 @@ import cli
 import io
 import system
 import ./input
-import ./market { Market }
+import ./market { Market, Money }
 import ./overlap { Overlap }
-import ./report
+import ./plan { Plan }
+import ./purchase { Limits, Overbooked }
+import ./report { money }
 import ./sample
+import ./search
 
 // Measures the overlap between advertising slots, and plans which of them to buy.
 // FOLDER holds panel.csv, slots.csv and seen.csv.
 type Command =
+  | plan(folder: cli.File, PlanOptions)  // choose the slots that reach the most people
   // show how many people each pair of slots has in common
   | overlap(folder: cli.File, OverlapOptions)
   | sample(folder: cli.File, SampleOptions)  // make up a market to try
 
-type Count = Int where 1 <= it <= u32.max_value()
+type Count = Int where it >= 1
+type PanelSize = Int where 1 <= it <= 4_294_967_295  // Members are numbered in 32 bits.
+
+data PlanOptions {
+  budget: Money,              // the most to spend, including booked slots
+  exposures: Count = 1,       // how many of the plan's slots each person should see
+  caps: List<(Text, Money)>,  // the most to spend on one channel
+}
 
 data OverlapOptions {
   top: Count = 20,  // how many pairs to list
@@ -23,12 +34,13 @@ data OverlapOptions {
 }
 
 data SampleOptions {
-  members: Count = 20_000,  // the size of the panel
-  slots: Count = 1000,      // how many slots are for sale
-  seed: Int = 1,            // the same seed gives the same files
+  members: PanelSize = 20_000,  // the size of the panel
+  slots: Count = 1000,          // how many slots are for sale
+  seed: Int = 1,                // the same seed gives the same files
 }
 
 Command is cli.Cli
+PlanOptions is cli.Cli { budget as "--budget AMOUNT", caps as "--cap CHANNEL=AMOUNT" }
 OverlapOptions is cli.Cli
 SampleOptions is cli.Cli
 
@@ -36,6 +48,35 @@ fn file_text(folder: Path, file: input.File) -> Text { io.read_text("{folder}/{f
 
 fn load(folder: Path) -> Market {
   input.read_market(file_text(folder, :panel), file_text(folder, :slots), file_text(folder, :seen))
+}
+
+type BadCap { message: Text }
+
+// A misspelled channel is refused, since the real one would be left without its cap.
+fn read_limits(market: Market, options: PlanOptions) -> Limits {
+  claim if succeeds { result.budget == options.budget }
+  claim if succeeds {
+    every cap in options.caps { result.caps.get(cap.0) == cap.1 }
+  }
+
+  var caps = Map<Text, Money>()
+  for (channel, cap) in options.caps {
+    if not market.slots.any(slot => slot.channel == channel) {
+      fail BadCap { message: "no slot is on the channel \"{channel}\"" }
+    }
+
+    if caps.has(channel) { fail BadCap { message: "\"{channel}\" has two caps" } }
+    caps[channel] = cap
+  }
+
+  Limits { budget: options.budget, caps }
+}
+
+fn print_plan(market: Market, options: PlanOptions) {
+  limits = read_limits(market, options)
+  booked = Plan(market, limits, options.exposures)
+  outcome = search.best_plan(market, booked)
+  io.with_stdout(add => add(report.plan_report(market, booked, outcome)))
 }
 
 fn print_overlap(market: Market, options: OverlapOptions) {
@@ -66,8 +107,18 @@ fn run(command: Command) {
   claim never uses files except [files.read, io.make_folders, io.save_new]
 
   match command {
+    :plan(folder, options) => print_plan(load(folder.path()), options)
     :overlap(folder, options) => print_overlap(load(folder.path()), options)
     :sample(folder, options) => write_sample(folder.path(), options)
+  }
+}
+
+fn explain(overbooked: Overbooked) -> Text {
+  match overbooked {
+    :over_budget(cost, budget) =>
+      "the booked slots cost {money(cost)}, and the budget is {money(budget)}"
+    :over_cap(channel, cost, cap) =>
+      "the booked slots on {channel} cost {money(cost)}, and its cap is {money(cap)}"
   }
 }
 
@@ -80,6 +131,8 @@ fn main() -> u8 {
   command = cli.read<Command>("reach") catch e { return cli.report(e) }
   run(command) catch failure {
     return match failure {
+      Overbooked(e) => report_error(1, explain(e))
+      BadCap(e) => report_error(2, "--cap: {e.message}")
       input.Mistake(e) => report_error(2, "{e.file.file_name}, line {e.line}: {e.message}")
       io.Error(e) => report_error(2, "{e}")
     }

@@ -42,6 +42,105 @@ fn refusal(exit_code: Int, message: Str) -> CommandResult {
 
 fn printed(lines: Str) -> CommandResult { CommandResult { stdout: "{lines}\n" } }
 
+test "plan passes over a large slot whose viewers are already reached" with scenarios {
+  with_town(() => {
+    expect run_command("plan town --budget 130") == printed("""
+      Goal: the most people with at least 1 exposure
+
+                           Slots    Cost  Reach 1+
+      Booked already           1   10.00     2,500
+      Cheapest per viewer      3  120.00    10,500
+      This plan                3  120.00    10,500
+
+      Channel         Cost   Limit
+      radio          50.00       -
+      tv             60.00       -
+      web            10.00       -
+      All channels  120.00  130.00
+
+      Group     People  Reach 1+   Share
+      Everyone  10,500    10,500  100.0%
+      men        5,500     5,500  100.0%
+      women      5,000     5,000  100.0%
+      young      3,000     3,000  100.0%
+
+      Slot   Channel  Booked  Price  Audience  Unique
+      news   tv               60.00     9,000   7,000
+      drive  radio            50.00     3,000   1,000
+      blog   web      yes     10.00     2,500     500
+      """)
+  })
+}
+
+test "plan buys that slot if people should see two" with scenarios {
+  with_town(() => {
+    expect run_command("plan town --budget 130 --exposures 2 --cap tv=120") == printed("""
+      Goal: the most people with at least 2 exposures
+
+                           Slots    Cost  Reach 1+  Reach 2+
+      Booked already           1   10.00     2,500         0
+      Cheapest per viewer      3  130.00     9,500     9,000
+      This plan                3  130.00     9,500     9,000
+
+      Channel         Cost   Limit
+      radio           0.00       -
+      tv            120.00  120.00
+      web            10.00       -
+      All channels  130.00  130.00
+
+      Group     People  Reach 1+   Share  Reach 2+  Share
+      Everyone  10,500     9,500   90.5%     9,000  85.7%
+      men        5,500     5,500  100.0%     5,000  90.9%
+      women      5,000     4,000   80.0%     4,000  80.0%
+      young      3,000     2,000   66.7%     2,000  66.7%
+
+      Slot  Channel  Booked  Price  Audience  Unique  Needed for 2+
+      news  tv               60.00     9,000       0          9,000
+      quiz  tv               60.00     7,000       0          7,000
+      blog  web      yes     10.00     2,500     500          2,000
+      """)
+  })
+}
+
+test "a cap keeps a slot out" with scenarios {
+  with_town(() => {
+    report = run_command("plan town --budget 130 --exposures 2 --cap tv=119.99").stdout
+    expect report.contains("\ntv             60.00  119.99\n") and not report.contains("quiz")
+  })
+}
+
+test "there's no plan if the booked slots break a limit" with scenarios {
+  with_town(() => {
+    expect run_command("plan town --budget 9.99")
+      == refusal(1, "the booked slots cost 10.00, and the budget is 9.99")
+    expect run_command("plan town --budget 2000 --cap web=5")
+      == refusal(1, "the booked slots on web cost 10.00, and its cap is 5.00")
+  })
+}
+
+test "a mistake in the options is refused" with scenarios {
+  with_town(() => {
+    expect run_command("plan town --budget 99 --cap TV=5")
+      == refusal(2, `--cap: no slot is on the channel "TV"`)
+    expect run_command("plan town --budget 99 --cap tv=5 --cap tv=6")
+      == refusal(2, `--cap: "tv" has two caps`)
+    expect run_command("plan town --budget -1")
+      == refusal(2, "--budget must be at least 0 (see --help)")
+    expect run_command("plan town --budget 99 --exposures 0")
+      == refusal(2, "--exposures must be at least 1 (see --help)")
+    expect run_command("plan town").exit_code == 2
+  })
+}
+
+test "an empty market has an empty plan" with scenarios {
+  with_town(() => {
+    write_file("town/panel.csv", "member,weight,groups\n")
+    write_file("town/slots.csv", "slot,channel,price,booked\n")
+    write_file("town/seen.csv", "slot,members\n")
+    expect run_command("plan town --budget 5").stdout.ends_with("\nThe plan has no slots.\n")
+  })
+}
+
 test "overlap lists the pairs that share the most people" with scenarios {
   with_town(() => {
     expect run_command("overlap town --top 3") == printed("""

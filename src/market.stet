@@ -23,4 +23,9 @@ pub fn Market.people(self, members: [Member]) -> Int {
   members.sum(member => Int(@weights[member]))
 }
 
-pub fn Market.population(self) -> Int { @weights.sum(weight => Int(weight)) }
+pub fn Market.everyone(self) -> Members { List.filled_by(@weights.size, member => Member(member)) }
+
+// Returns each channel that has a slot, once, in order of their names.
+pub fn Market.channels(self) -> List<Text> {
+  Set.of(@slots.map(slot => slot.channel)).keys().sorted()
+}

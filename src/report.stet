@@ -2,8 +2,107 @@
 import csv
 import io
 import unicode
-import ./market { Market }
+import ./market { Market, Members, Money }
 import ./overlap { Overlap }
+import ./plan { Plan }
+import ./search { Outcome }
+
+pub fn plan_report(market: Market, booked: Plan, outcome: Outcome) -> Text {
+  plan = outcome.plan
+  target = plan.tally.target
+  [
+    "Goal: the most people with at least {target.with_noun("exposure", "exposures")}\n",
+    comparison(market, booked, outcome),
+    spending(market, plan),
+    reach_by_group(market, plan),
+    contributions(market, plan),
+  ].join("\n")
+}
+
+// The numbers of exposures that reach is shown for.
+fn levels(plan: Plan) -> List<Int> {
+  if plan.tally.target == 1 { [1] } else { [1, plan.tally.target] }
+}
+
+fn comparison(market: Market, booked: Plan, outcome: Outcome) -> Text {
+  header: List<Text> = ["", "Slots", "Cost"]
+  rows = [
+    header + levels(booked).map(times => "Reach {times}+"),
+    comparison_row(market, "Booked already", booked),
+    comparison_row(market, "Cheapest per viewer", outcome.ranked),
+    comparison_row(market, "This plan", outcome.plan),
+  ]
+
+  columns(rows)
+}
+
+fn comparison_row(market: Market, label: Str, plan: Plan) -> List<Text> {
+  slot_count = plan.purchase.is_bought.count(is_bought => is_bought)
+  cells: List<Text> = [label, slot_count.with_commas(), money(plan.purchase.cost)]
+  cells + levels(plan).map(times => plan.reach(market.everyone(), times).with_commas())
+}
+
+fn spending(market: Market, plan: Plan) -> Text {
+  purchase = plan.purchase
+  var rows: List<List<Text>> = [["Channel", "Cost", "Limit"]]
+  for channel in market.channels() {
+    cap = if purchase.limits.caps.get(channel) is some(amount) { money(amount) } else { "-" }
+    rows.push([channel, money(purchase.channel_cost(channel)), cap])
+  }
+
+  rows.push(["All channels", money(purchase.cost), money(purchase.limits.budget)])
+  columns(rows)
+}
+
+fn reach_by_group(market: Market, plan: Plan) -> Text {
+  var header: List<Text> = ["Group", "People"]
+  for times in levels(plan) { header.extend(["Reach {times}+", "Share"]) }
+
+  var rows: List<List<Text>> = [header, group_row(market, plan, "Everyone", market.everyone())]
+  for group in market.groups {
+    rows.push(group_row(market, plan, group.name, group.members))
+  }
+
+  columns(rows)
+}
+
+fn group_row(market: Market, plan: Plan, name: Str, members: Members) -> List<Text> {
+  people = market.people(members)
+  var cells: List<Text> = [name, people.with_commas()]
+  for times in levels(plan) {
+    reach = plan.reach(members, times)
+    cells.extend([reach.with_commas(), percent(reach, people)])
+  }
+
+  cells
+}
+
+fn contributions(market: Market, plan: Plan) -> Text {
+  if not plan.purchase.is_bought.has(true) { return "The plan has no slots.\n" }
+
+  var header: List<Text> = ["Slot", "Channel", "Booked", "Price", "Audience"]
+  for times in levels(plan) {
+    header.push(if times == 1 { "Unique" } else { "Needed for {times}+" })
+  }
+
+  var rows: List<List<Text>> = [header]
+  for index, slot in market.slots {
+    if not plan.purchase.is_bought[index] { continue }
+    cells: List<Text> = [
+      slot.name,
+      slot.channel,
+      if slot.is_booked { "yes" } else { "" },
+      money(slot.price),
+      market.people(slot.viewers).with_commas(),
+    ]
+
+    rows.push(
+      cells + levels(plan).map(times => plan.reach_lost_without(index, times).with_commas())
+    )
+  }
+
+  columns(rows, name_columns: 3)
+}
 
 pub fn largest_overlaps(market: Market, overlap: Overlap, count: Size) -> Text {
   pairs = overlap.largest(count)
@@ -49,6 +148,8 @@ fn columns(rows: [List<Text>], name_columns: Size = 1) -> Text {
 
   unicode.format_table(rows, alignments)
 }
+
+pub fn money(amount: Money) -> Text { amount.text().with_commas() }
 
 fn percent(part: Int, whole: Int) -> Text {
   if whole == 0 { return "-" }
