@@ -26,6 +26,7 @@ data PlanOptions {
   budget: Money,              // the most to spend, including booked slots
   exposures: Count = 1,       // how many of the plan's slots each person should see
   caps: List<(Text, Money)>,  // the most to spend on one channel
+  moves: Bool,                // also list each addition and swap that led to the plan
 }
 
 data OverlapOptions {
@@ -76,7 +77,10 @@ fn print_plan(market: Market, options: PlanOptions) {
   limits = read_limits(market, options)
   booked = Plan(market, limits, options.exposures)
   outcome = search.best_plan(market, booked)
-  io.with_stdout(add => add(report.plan_report(market, booked, outcome)))
+  io.with_stdout(add => {
+    add(report.plan_report(market, booked, outcome))
+    if options.moves { add("\n{report.moves(market, booked, outcome.steps)}") }
+  })
 }
 
 fn print_overlap(market: Market, options: OverlapOptions) {

@@ -102,6 +102,26 @@ test "plan buys that slot if people should see two" with scenarios {
   })
 }
 
+test "--moves shows the goal improving" with scenarios {
+  with_town(() => {
+    expect run_command("plan town --budget 70 --moves").stdout.ends_with("""
+      Move   Out  In    Reach 1+  Useful exposures   Cost
+      start  -    -        2,500             2,500  10.00
+      add    -    news     9,500             9,500  70.00
+
+      """)
+
+    write_file("town/slots.csv", slots.replace("quiz,tv,60", "quiz,tv,50"))
+    expect run_command("plan town --budget 70 --moves").stdout.ends_with("""
+      Move   Out   In    Reach 1+  Useful exposures   Cost
+      start  -     -        2,500             2,500  10.00
+      add    -     news     9,500             9,500  70.00
+      swap   news  quiz     9,500             9,500  60.00
+
+      """)
+  })
+}
+
 test "a cap keeps a slot out" with scenarios {
   with_town(() => {
     report = run_command("plan town --budget 130 --exposures 2 --cap tv=119.99").stdout

@@ -5,7 +5,8 @@ import unicode
 import ./market { Market, Members, Money }
 import ./overlap { Overlap }
 import ./plan { Plan }
-import ./search { Outcome }
+import ./purchase { Move }
+import ./search { Outcome, Step }
 
 pub fn plan_report(market: Market, booked: Plan, outcome: Outcome) -> Text {
   plan = outcome.plan
@@ -102,6 +103,39 @@ fn contributions(market: Market, plan: Plan) -> Text {
   }
 
   columns(rows, name_columns: 3)
+}
+
+// Lists the accepted moves in order, each with the three parts of the goal after it.
+pub fn moves(market: Market, booked: Plan, steps: [Step]) -> Text {
+  var rows: List<List<Text>> = [
+    ["Move", "Out", "In", "Reach {booked.tally.target}+", "Useful exposures", "Cost"],
+    move_row(market, Step { move: Move {}, score: booked.score() }),
+  ]
+
+  for step in steps { rows.push(move_row(market, step)) }
+  columns(rows, name_columns: 3)
+}
+
+fn move_row(market: Market, step: Step) -> List<Text> {
+  kind = match (step.move.dropped, step.move.added) {
+    (none, none) => "start"
+    (none, some(_)) => "add"
+    (some(_), none) => "drop"
+    (some(_), some(_)) => "swap"
+  }
+
+  [
+    kind,
+    slot_name(market, step.move.dropped),
+    slot_name(market, step.move.added),
+    step.score.on_target.with_commas(),
+    step.score.useful.with_commas(),
+    money(step.score.cost),
+  ]
+}
+
+fn slot_name(market: Market, slot: Size?) -> Str {
+  if slot is some(index) { market.slots[index].name } else { "-" }
 }
 
 pub fn largest_overlaps(market: Market, overlap: Overlap, count: Size) -> Text {
