@@ -1,0 +1,104 @@
+#!/usr/bin/env python3
+"""recount.py [MEMBERS SLOTS]
+
+Runs the built program on a made-up market of a real size, and recounts what it prints.
+Only the built program uses real vector instructions and several cores.
+"""
+import csv
+import os
+import re
+import subprocess
+import sys
+from collections import Counter
+from decimal import Decimal
+
+MEMBERS, SLOTS = map(int, sys.argv[1:] or [50_000, 3000])
+BUDGET, CAPS, TARGET = 5 * MEMBERS, {"radio": MEMBERS, "web": 2 * MEMBERS}, 3
+
+
+def run(*arguments, **environment):
+    command = [os.environ["PROGRAM"], *map(str, arguments)]
+    return subprocess.check_output(command, text=True, env={**os.environ, **environment})
+
+
+def read(name, key):
+    with open(f"market/{name}.csv") as file:
+        return {row[key]: row for row in csv.DictReader(file)}
+
+
+def body(table):
+    return [re.split(r"  +", line) for line in table.splitlines()[1:]]
+
+
+def number(cell):
+    return Decimal(cell.replace(",", ""))
+
+
+def viewers(slot):
+    return set(seen[slot]["members"].split())
+
+
+def people(members):
+    return sum(int(panel[member]["weight"]) for member in members)
+
+
+def check_plan():
+    caps = [f"--cap={channel}={cap}" for channel, cap in CAPS.items()]
+    command = ["plan", "market", "--budget", BUDGET, "--exposures", TARGET, "--moves", *caps]
+    report = run(*command)
+    assert run(*command, STET_CORES="1") == report
+    _, comparison, spending, groups, contributions, moves = map(body, report.split("\n\n"))
+
+    bought = {row[0] for row in contributions}
+    assert len(bought) == len(contributions) > 50
+    assert {name for name, slot in slots.items() if slot["booked"] == "yes"} <= bought
+
+    costs = Counter()
+    for name in bought:
+        for heading in (slots[name]["channel"], "All channels"):
+            costs[heading] += number(slots[name]["price"])
+    assert all(number(row[1]) == costs[row[0]] for row in spending)
+    assert costs["All channels"] <= BUDGET
+    assert all(costs[channel] <= cap for channel, cap in CAPS.items())
+
+    times = Counter(member for name in bought for member in viewers(name))
+    assert len(groups) == 6
+    for group, size, reach, _, on_target, _ in groups:
+        members = [m for m in panel if group in ["Everyone", *panel[m]["groups"].split(";")]]
+        assert number(size) == people(members)
+        assert number(reach) == people(m for m in members if times[m] >= 1)
+        assert number(on_target) == people(m for m in members if times[m] >= TARGET)
+
+    for name, *_, audience, unique, needed in contributions:
+        assert number(audience) == people(viewers(name))
+        assert number(unique) == people(m for m in viewers(name) if times[m] == 1)
+        assert number(needed) == people(m for m in viewers(name) if times[m] == TARGET)
+
+    goals = [(number(reach), number(useful), -number(cost)) for *_, reach, useful, cost in moves]
+    assert all(before < after for before, after in zip(goals, goals[1:]))
+    assert any(row[0] == "swap" for row in moves)
+    _, ranked, planned = (number(row[-1]) for row in comparison)
+    assert ranked < planned == goals[-1][0] == number(groups[0][4])
+
+
+def check_overlap():
+    header, *rows = run("overlap", "market", "--csv").splitlines()
+    names = list(slots)
+    assert header.split(",")[1:] == names and len(rows) == len(names)
+    for index in (0, SLOTS // 2, SLOTS - 1):
+        name, *cells = rows[index].split(",")
+        audience = viewers(name)
+        assert name == names[index]
+        assert list(map(int, cells)) == [people(audience & viewers(other)) for other in names]
+
+    pairs = body(run("overlap", "market"))
+    assert len(pairs) == 20
+    for first, second, shared, _, _ in pairs:
+        assert number(shared) == people(viewers(first) & viewers(second))
+
+
+csv.field_size_limit(1 << 30)
+run("sample", "market", "--members", MEMBERS, "--slots", SLOTS)
+panel, slots, seen = read("panel", "member"), read("slots", "slot"), read("seen", "slot")
+check_plan()
+check_overlap()
