@@ -23,7 +23,11 @@ pub fn Market.people(self, members: [Member]) -> Int {
   members.sum(member => Int(@weights[member]))
 }
 
-pub fn Market.everyone(self) -> Members { List.filled_by(@weights.size, member => Member(member)) }
+pub fn Market.everyone(self) -> Members {
+  claim result.size == @weights.size and every i, member in result { member == i }
+
+  List.filled_by(@weights.size, member => Member(member))
+}
 
 // Returns each channel that has a slot, once, in order of their names.
 pub fn Market.channels(self) -> List<Text> {

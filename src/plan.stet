@@ -8,7 +8,12 @@ pub data Score { on_target: Int, useful: Int, cost: Money }
 
 // The goal is the most people on target, then the most useful exposures, and then the lowest cost.
 pub fn Score.beats(self, other: Score) -> Bool {
+  claim result
+    == ((@on_target, @useful, other.cost.units) > (other.on_target, other.useful, @cost.units))
+
+  // A better plan never has fewer people on target, and doesn't pay more for the same result.
   claim if result { @on_target >= other.on_target }
+  claim if result and @cost >= other.cost { @on_target > other.on_target or @useful > other.useful }
 
   if @on_target != other.on_target { return @on_target > other.on_target }
   if @useful != other.useful { return @useful > other.useful }
@@ -152,8 +157,8 @@ pub fn Plan.reach(self, members: Members, times: Target) -> Int {
   people
 }
 
-// Returns how many people would see fewer than `times` slots, if this one were dropped, and don't
-// now. With 1, that's the slot's unique contribution.
+// Returns how many people would fall below `times` exposures if this slot were dropped. With 1,
+// that's the slot's unique contribution.
 pub fn Plan.reach_lost_without(self, slot: Size, times: Target) -> Int {
   require @purchase.is_bought[slot]
   claim result == @purchase.slots[slot].viewers.sum(member => {
