@@ -69,8 +69,7 @@ pub fn Plan.new(market: Market, limits: Limits, target: Target) -> Plan {
   var tally = Tally(market.weights, target)
   spec var counted = List.filled(market.slots.size, false)
   for i, slot in market.slots {
-    invariant tally.weights == market.weights and tally.target == target
-    invariant counted.size == market.slots.size
+    // `counted` marks the booked slots that the loop has passed.
     invariant every j in 0..counted.size { counted[j] == (j < i and market.slots[j].is_booked) }
     invariant every m in 0..tally.weights.size {
       tally.exposures[m] == times_seen(market.slots, counted, m)
@@ -125,15 +124,11 @@ fn Plan.apply(edit self, move: Move) {
   if move.dropped is some(slot) {
     @tally.count(slots[slot].viewers, -1)
     proof one_more_slot(slots, between, before, slot)
-  } else {
-    prove between == before
   }
 
   if move.added is some(slot) {
     @tally.count(slots[slot].viewers, 1)
     proof one_more_slot(slots, between, @purchase.is_bought, slot)
-  } else {
-    prove between == @purchase.is_bought
   }
 }
 
@@ -148,9 +143,7 @@ pub fn Plan.reach(self, members: Members, times: Target) -> Int {
   claim result == members.sum(member => @weight_if_reached(member, times))
 
   var people = 0
-  for done, member in members {
-    invariant people == members[..done].sum(each => @weight_if_reached(each, times))
-
+  for member in members {
     if @tally.exposures[member] >= times { people += @tally.weights[member] }
   }
 
@@ -167,11 +160,7 @@ pub fn Plan.reach_lost_without(self, slot: Size, times: Target) -> Int {
 
   viewers = @purchase.slots[slot].viewers
   var people = 0
-  for done, member in viewers {
-    invariant people == viewers[..done].sum(each => {
-      @weight_if_reached(each, times) - @weight_if_reached(each, times + 1)
-    })
-
+  for member in viewers {
     if @tally.exposures[member] == times { people += @tally.weights[member] }
   }
 

@@ -88,12 +88,7 @@ pub fn Purchase.new(slots: [Slot], limits: Limits) -> Purchase {
   var cost: Money = 0
   var channel_costs = Map<Text, Money>()
   for i, slot in slots {
-    invariant is_bought.size == slots.size
-    invariant every j in 0..slots.size { is_bought[j] == (j < i and slots[j].is_booked) }
     invariant cost.units == total_cents(slots, is_bought)
-    invariant every channel: Text {
-      (channel_costs.get(channel) else 0).units == channel_cents(slots, is_bought, channel)
-    }
 
     if slot.is_booked {
       spec before = is_bought

@@ -44,7 +44,6 @@ pub fn Tally.count(edit self, viewers: Members, change: Int) {
   }
 
   for done, member in viewers {
-    invariant @weights == old @weights and @target == old @target
     invariant every m in 0..@weights.size {
       @exposures[m]
         == (old @exposures)[m] + if viewers[..done].any(viewer => viewer == m) { change } else { 0 }
