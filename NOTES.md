@@ -17,3 +17,20 @@
 4. The slots that I've already booked stay in the plan.
 5. Every swap that's accepted improves the stated goal.
 6. A mistake in my files or options is refused with a message, and never planned around.
+
+## Other rules that a user would notice
+- A slot is bought once or not at all, and gives each of its viewers one exposure. A member who's
+  listed twice for a slot or a group counts once.
+- Booked slots count toward the budget and their channels' caps, and are kept even if they add nobody.
+- Money is left unspent if no slot that it could buy would give anyone a useful exposure. If the
+  target is out of reach, the budget still goes on useful exposures.
+- Cheapest per viewer skips a slot that doesn't fit the limits or would give no useful exposure.
+- A cap on a channel that has no slot is refused, and so are two caps on one channel.
+- Names are compared exactly, apart from spaces around a cell. A member's name has no spaces in it.
+  Columns may be in any order, and other columns are ignored.
+- A weight is from 0 to 4,294,967,295. A price has at most two decimal places, and may be 0.
+- The same files and options give the same plan, on any processor and any number of cores.
+- The plan's slots are in the order of slots.csv, and groups and channels in order of their names.
+- `overlap` leaves pairs with nobody in common out of its list. The diagonal of its CSV table is each
+  slot's audience, and a name that a spreadsheet would run as a formula gets a ' before it.
+- `sample` writes nothing if any of the three files is already there.
