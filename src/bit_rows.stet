@@ -27,7 +27,7 @@ pub fn BitRows.new(market: Market) -> BitRows {
   tiles = parallel.map(market.slots.chunks(tile_slots).list(), slots => {
     var columns = List.filled(word_count, [[u32(0); lanes]; vectors])
     for row, slot in slots {
-      for member in slot.viewers {
+      for member in slot.viewers.unpack() {
         columns[member / word_bits][row / lanes][row % lanes] |= bit_of(member)
       }
     }

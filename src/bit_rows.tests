@@ -1,11 +1,12 @@
 import random
+import ./audience { Audience }
 import ./fixtures { Weights, random_market, random_members }
 
 fn plain_people_in(market: Market, members: [Member]) -> List<Int> {
   market.slots.map(slot => {
     var people = 0
     for member in members {
-      if slot.viewers.has(member) { people += market.weights[member] }
+      if slot.viewers.members().has(member) { people += market.weights[member] }
     }
 
     people
@@ -38,7 +39,7 @@ test "it agrees at the edges of words, vectors and tiles" {
 test "a total of 2^32 people doesn't wrap" {
   var market = random_market(1, 3, 1, :equal)
   market.weights = [1 << 31, (1 << 31) - 1, 1]
-  market.slots[0].viewers = [0, 1, 2]
+  market.slots[0].viewers = Audience([0, 1, 2])
   expect BitRows(market).people_in(Mask(market.weights, [0, 1])) == [(1 << 32) - 1]
   expect BitRows(market).people_in(Mask(market.weights, [0, 1, 2])) == [1 << 32]
 }

@@ -1,5 +1,6 @@
 // Markets for tests to use.
 import random
+import ./audience { Audience }
 import ./market { Amount, Group, Market, Member, Members, Slot, Weight }
 
 // Equal weights share terms in a mask, and huge ones split it into batches.
@@ -23,7 +24,7 @@ pub fn random_market(seed: Int, member_count: Size, slot_count: Size, kind: Weig
       channel: ["tv", "radio", "web"][rng.below(3)],
       price: Amount.units(rng.below(12) * 125),
       is_booked: rng.below(10) == 0,
-      viewers: random_members(edit rng, member_count, share),
+      viewers: Audience(random_members(edit rng, member_count, share)),
     })
   }
 

@@ -15,7 +15,7 @@ test "after any changes, a gain is the difference that the slot would make" (
   var tally = Tally(market.weights, target), is_bought = [false; 8]
   var gains = Gains(rows, tally)
   for slot in toggles {
-    viewers = market.slots[slot].viewers
+    viewers = market.slots[slot].viewers.members()
     if is_bought[slot] {
       gains.update(rows, tally, viewers, -1)
       tally.count(viewers, -1)

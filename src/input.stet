@@ -1,5 +1,6 @@
 // Reads a market from the text of its three CSV files.
 import csv
+import ./audience { Audience }
 import ./market { Amount, Group, Market, Member, Members, Money, Slot, Weight }
 
 pub table File | file_name: Str {
@@ -16,7 +17,7 @@ pub fn read_market(panel_text: Str, slots_text: Str, seen_text: Str) -> Market {
   // Neighbors with the same weight are counted together, so this order makes the bit rows faster.
   panel.sort_by_int(member => Int(member.weight))
   viewers = read_viewers(seen_text, panel, slots)
-  for index, members in take viewers { slots[index].viewers = distinct_members(members) }
+  for index, members in take viewers { slots[index].viewers = Audience(distinct_members(members)) }
 
   Market { weights: panel.map(member => member.weight), groups: groups_of(panel), slots }
 }
@@ -112,7 +113,7 @@ fn read_slots(text: Str) -> List<Slot> {
       else => fail sheet.mistake("booked has to be yes, no or blank")
     }
 
-    slots.push(Slot { name, channel, price, is_booked, viewers: [] })
+    slots.push(Slot { name, channel, price, is_booked, viewers: Audience([]) })
   }
 
   slots

@@ -13,16 +13,28 @@ test "members are numbered by weight, and groups are in order of their names" {
       Group { name: "women", members: [2] },
     ],
     slots: [
-      Slot { name: "news", channel: "tv", price: 12.50, is_booked: true, viewers: [0, 2] },
-      Slot { name: "quiz, late", channel: "radio", price: 3, is_booked: false, viewers: [1] },
+      Slot {
+        name: "news",
+        channel: "tv",
+        price: 12.50,
+        is_booked: true,
+        viewers: Audience([0, 2]),
+      },
+      Slot {
+        name: "quiz, late",
+        channel: "radio",
+        price: 3,
+        is_booked: false,
+        viewers: Audience([1]),
+      },
     ],
   }
 }
 
 test "a member who's listed twice for a slot counts once" {
   market = read_market(panel, slots, "slot,members\nnews,ann bo ann\nnews,bo\n")
-  expect market.people(market.slots[0].viewers) == 400
-  expect market.slots[1].viewers.is_empty()
+  expect market.people(market.slots[0].viewers.members()) == 400
+  expect market.slots[1].viewers.members().is_empty()
 }
 
 test "columns may be in any order, and others are ignored" {

@@ -1,4 +1,5 @@
 // What a plan is made from: the audience panel, and the slots that are for sale.
+import ./audience { Audience }
 
 pub type Amount = Decimal(2)
 pub type Money = Amount where it >= 0
@@ -14,7 +15,7 @@ pub type Members = List<Member> where every i in 1..it.size { it[i - 1] < it[i] 
 
 pub data Group { name: Text, members: Members }
 
-pub data Slot { name: Text, channel: Text, price: Money, is_booked: Bool, viewers: Members }
+pub data Slot { name: Text, channel: Text, price: Money, is_booked: Bool, viewers: Audience }
 
 pub data Market { weights: List<Weight>, groups: List<Group>, slots: List<Slot> }
 

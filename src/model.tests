@@ -5,7 +5,7 @@ import ./purchase { Limits }
 pub fn times_seen(market: Market, is_bought: [Bool], member: Int) -> Int {
   var times = 0
   for i, slot in market.slots {
-    if is_bought[i] and slot.viewers.has(Member(member)) { times += 1 }
+    if is_bought[i] and slot.viewers.members().has(Member(member)) { times += 1 }
   }
 
   times

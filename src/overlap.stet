@@ -12,7 +12,7 @@ pub fn Overlap.new(market: Market) -> Overlap {
   // A band of rows goes through the tiles together, so each tile is in the cache for all of them.
   rows.parallel_chunks(tile_slots, (first_row, edit band) => {
     slots = market.slots[first_row..first_row + band.size]
-    masks = slots.map(slot => Mask(market.weights, slot.viewers))
+    masks = slots.map(slot => Mask(market.weights, slot.viewers.unpack()))
     for first in 0..=first_row by tile_slots {
       for index, edit row in band {
         end = min(first + tile_slots, row.size)

@@ -2,8 +2,9 @@ import ./fixtures { Weights, random_market }
 
 fn plain_overlap(market: Market, a: Size, b: Size) -> Int {
   var people = 0
-  for member in market.slots[a].viewers {
-    if market.slots[b].viewers.has(member) { people += market.weights[member] }
+  others = market.slots[b].viewers.members()
+  for member in market.slots[a].viewers.members() {
+    if others.has(member) { people += market.weights[member] }
   }
 
   people

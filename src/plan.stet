@@ -30,7 +30,7 @@ spec fn seen_once(slots: [Slot], is_bought: [Bool], member: Int, i: Int) -> Int 
 }
 
 spec fn saw(slots: [Slot], member: Int, i: Int) -> Bool {
-  slots.get(i) is some(slot) and slot.viewers.any(viewer => viewer == member)
+  slots.get(i) is some(slot) and slot.viewers.members().any(viewer => viewer == member)
 }
 
 proof fn one_more_slot(slots: [Slot], without: [Bool], including: [Bool], slot: Int) {
@@ -76,7 +76,7 @@ pub fn Plan.new(market: Market, limits: Limits, target: Target) -> Plan {
     }
 
     if slot.is_booked {
-      tally.count(slot.viewers, 1)
+      tally.count(slot.viewers.members(), 1)
       spec before = counted
       spec counted[i] = true
       proof one_more_slot(market.slots, before, counted, i)
@@ -122,12 +122,12 @@ fn Plan.apply(edit self, move: Move) {
   spec between = moved(before, Move { dropped: move.dropped })
   @purchase.apply(move)
   if move.dropped is some(slot) {
-    @tally.count(slots[slot].viewers, -1)
+    @tally.count(slots[slot].viewers.members(), -1)
     proof one_more_slot(slots, between, before, slot)
   }
 
   if move.added is some(slot) {
-    @tally.count(slots[slot].viewers, 1)
+    @tally.count(slots[slot].viewers.members(), 1)
     proof one_more_slot(slots, between, @purchase.is_bought, slot)
   }
 }
@@ -154,11 +154,11 @@ pub fn Plan.reach(self, members: Members, times: Target) -> Int {
 // that's the slot's unique contribution.
 pub fn Plan.reach_lost_without(self, slot: Size, times: Target) -> Int {
   require @purchase.is_bought[slot]
-  claim result == @purchase.slots[slot].viewers.sum(member => {
+  claim result == @purchase.slots[slot].viewers.members().sum(member => {
     @weight_if_reached(member, times) - @weight_if_reached(member, times + 1)
   })
 
-  viewers = @purchase.slots[slot].viewers
+  viewers = @purchase.slots[slot].viewers.members()
   var people = 0
   for member in viewers {
     if @tally.exposures[member] == times { people += @tally.weights[member] }

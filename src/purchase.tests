@@ -1,9 +1,10 @@
+import ./audience { Audience }
 import ./fixtures { random_market }
 import ./model { keeps_rules }
 import ./market { Amount }
 
 fn slot(channel: Str, price: Money, is_booked: Bool = false) -> Slot {
-  Slot { name: "", channel, price, is_booked, viewers: [] }
+  Slot { name: "", channel, price, is_booked, viewers: Audience([]) }
 }
 
 fn with_tv_cap(budget: Money, cap: Money) -> Limits {

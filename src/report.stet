@@ -94,7 +94,7 @@ fn contributions(market: Market, plan: Plan) -> Text {
       slot.channel,
       if slot.is_booked { "yes" } else { "" },
       money(slot.price),
-      market.people(slot.viewers).with_commas(),
+      market.people(slot.viewers.members()).with_commas(),
     ]
 
     rows.push(

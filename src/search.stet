@@ -26,7 +26,7 @@ pub fn best_plan(market: Market, booked: Plan) -> Outcome {
   claim result.plan.has_same_inputs(booked)
 
   rows = Frozen.of(BitRows(market))
-  audiences = market.slots.map(slot => market.people(slot.viewers))
+  audiences = market.slots.map(slot => market.people(slot.viewers.unpack()))
   start = Search { rows, audiences, plan: booked, gains: Gains(rows, booked.tally) }
 
   var best = copy start
@@ -109,7 +109,7 @@ fn Search.improve(edit self) {
 // Returns the best way to replace this slot, by another or by nothing, if any improves the plan.
 fn Search.best_swap(self, dropped: Size) -> Step? {
   var gains = copy @gains
-  gains.update(@rows, @plan.tally, @plan.purchase.slots[dropped].viewers, -1)
+  gains.update(@rows, @plan.tally, @plan.purchase.slots[dropped].viewers.unpack(), -1)
   now = @plan.score()
   without = Score {
     on_target: now.on_target - gains.on_target[dropped],
@@ -143,12 +143,18 @@ fn Search.accept(edit self, move: Move, predicted: Score) {
   claim @plan.has_same_inputs(old @plan)
 
   slots = @plan.purchase.slots
-  if move.dropped is some(slot) { @gains.update(@rows, @plan.tally, slots[slot].viewers, -1) }
+  if move.dropped is some(slot) {
+    @gains.update(@rows, @plan.tally, slots[slot].viewers.unpack(), -1)
+  }
+
   if not @plan.try_move(move) or @plan.score() != predicted {
     panic("the bit rows and the member-by-member count disagree")
   }
 
-  if move.added is some(slot) { @gains.update(@rows, @plan.tally, slots[slot].viewers, 1) }
+  if move.added is some(slot) {
+    @gains.update(@rows, @plan.tally, slots[slot].viewers.unpack(), 1)
+  }
+
   @steps.push(Step { move, score: predicted })
 }
 

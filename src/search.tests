@@ -1,3 +1,4 @@
+import ./audience { Audience }
 import ./fixtures { Weights, random_market }
 import ./market { Amount, Members, Slot }
 import ./model
@@ -69,7 +70,7 @@ test "the same holds of the steps when the slots take several tiles" {
 // Returns the positions of the slots to buy, where each member stands for one person.
 fn choice(offers: [(Money, Members)], budget: Money, target: Int) -> List<Int> {
   slots = offers.map(((price, viewers)) => {
-    Slot { name: "", channel: "tv", price, is_booked: false, viewers }
+    Slot { name: "", channel: "tv", price, is_booked: false, viewers: Audience(viewers) }
   })
 
   market = Market { weights: List.filled(10, u32(1)), groups: [], slots }
