@@ -3,7 +3,7 @@ import random
 import ./audience { Audience }
 import ./market { Amount, Group, Market, Member, Members, Slot, Weight }
 
-// Equal weights share terms in a mask, and huge ones split it into batches.
+// Equal weights make ties, and huge ones make totals that don't fit in 32 bits.
 pub type Weights = equal | few_in_order | scattered | huge
 
 pub fn random_market(seed: Int, member_count: Size, slot_count: Size, kind: Weights) -> Market {

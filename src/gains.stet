@@ -2,7 +2,7 @@
 //
 // A move only changes the exposures of its own slots' viewers. So after the first count, the gains
 // are kept up to date by intersecting the rows with just a few of those viewers.
-import ./bit_rows { BitRows, Mask }
+import ./bit_rows { BitRows }
 import ./market { Member }
 import ./tally { Tally }
 
@@ -38,5 +38,5 @@ fn people_where(
   members: [Member],
   test: fn(Size) -> Bool,
 ) -> List<Int> {
-  rows.people_in(Mask(tally.weights, members.filter(member => test(tally.exposures[member]))))
+  rows.people_in(members.filter(member => test(tally.exposures[member])))
 }

@@ -1,31 +1,24 @@
 // How many people each pair of slots has in common.
-import ./bit_rows { BitRows, Mask, tile_slots }
+import parallel
+import ./bit_rows { BitRows }
 import ./market { Market }
 
-// The table is symmetric, so row i only has the columns up to and including i.
+// The table is symmetric, so row i only has the columns from i on.
 pub type Overlap { rows: List<List<Int>> }
 
 pub fn Overlap.new(market: Market) -> Overlap {
   bit_rows = BitRows(market)
-  var rows = List.filled_by(market.slots.size, slot => List.filled(slot + 1, 0))
-
-  // A band of rows goes through the tiles together, so each tile is in the cache for all of them.
-  rows.parallel_chunks(tile_slots, (first_row, edit band) => {
-    slots = market.slots[first_row..first_row + band.size]
-    masks = slots.map(slot => Mask(market.weights, slot.viewers.unpack()))
-    for first in 0..=first_row by tile_slots {
-      for index, edit row in band {
-        end = min(first + tile_slots, row.size)
-        bit_rows.add_people(masks[index], first, edit row[first..end])
-      }
-    }
+  rows = parallel.filled_by(market.slots.size, slot => {
+    var people = List.filled(market.slots.size, 0)
+    bit_rows.add_people(market.slots[slot].viewers.unpack(), slot, edit people)
+    people[slot..].list()
   })
 
   Overlap { rows }
 }
 
 // Returns the number of people who saw both slots. For one slot with itself, that's its audience.
-pub fn Overlap.between(self, a: Size, b: Size) -> Int { @rows[max(a, b)][min(a, b)] }
+pub fn Overlap.between(self, a: Size, b: Size) -> Int { @rows[min(a, b)][(a - b).abs()] }
 
 pub data Pair { first: Size, second: Size, people: Int }
 
@@ -34,10 +27,10 @@ pub data Pair { first: Size, second: Size, people: Int }
 pub fn Overlap.largest(self, count: Size) -> List<Pair> {
   // The heap's first pair is the weakest of those that are kept.
   var kept = Heap<Pair>()
-  for second, row in @rows {
-    for first, people in row[..second] {
-      if people == 0 { continue }
-      pair = Pair { first, second, people }
+  for first, row in @rows {
+    for gap, people in row {
+      if gap == 0 or people == 0 { continue }
+      pair = Pair { first, second: first + gap, people }
       if kept.size < count {
         kept.push(pair, ranks_below)
       } else if kept.peek() is some(weakest) and ranks_below(weakest, pair) {
