@@ -100,36 +100,28 @@ pub fn Plan.score(self) -> Score {
 
 // Makes the move if it's allowed and improves the goal, and returns whether it did.
 pub fn Plan.try_move(edit self, move: Move) -> Bool {
-  claim if result { @score().beats((old self).score()) } else { identical(self, old self) }
-  claim if result { @purchase.is_bought == moved(old @purchase.is_bought, move) }
-  claim @has_same_inputs(old self)
+  tested claim if result { @score().beats((old self).score()) } else { identical(self, old self) }
+  tested claim if result { @purchase.is_bought == moved(old @purchase.is_bought, move) }
+  tested claim @has_same_inputs(old self)
 
   if not @purchase.allows(move) { return false }
-  var next = copy self
-  next.apply(move)
-  if not next.score().beats(@score()) { return false }
-  self = next
+  before = @score()
+  slots = @purchase.slots
+  recount(edit @tally, slots, move)
+  cost = @purchase.cost_after(move)
+  if not (Score { on_target: @tally.on_target, useful: @tally.useful, cost }).beats(before) {
+    // Refusals are rare, so undoing one is far cheaper than trying every move on a copy.
+    recount(edit @tally, slots, Move { dropped: move.added, added: move.dropped })
+    return false
+  }
+
+  @purchase.apply(move)
   true
 }
 
-fn Plan.apply(edit self, move: Move) {
-  require @purchase.allows(move)
-  claim @purchase.is_bought == moved(old @purchase.is_bought, move)
-  claim @has_same_inputs(old self)
-
-  slots = @purchase.slots
-  spec before = @purchase.is_bought
-  spec between = moved(before, Move { dropped: move.dropped })
-  @purchase.apply(move)
-  if move.dropped is some(slot) {
-    @tally.count(slots[slot].viewers.members(), -1)
-    proof one_more_slot(slots, between, before, slot)
-  }
-
-  if move.added is some(slot) {
-    @tally.count(slots[slot].viewers.members(), 1)
-    proof one_more_slot(slots, between, @purchase.is_bought, slot)
-  }
+fn recount(edit tally: Tally, slots: [Slot], move: Move) {
+  if move.dropped is some(slot) { tally.count(slots[slot].viewers.members(), -1) }
+  if move.added is some(slot) { tally.count(slots[slot].viewers.members(), 1) }
 }
 
 // A member's weight if they saw at least `times` of the bought slots, and otherwise nothing.

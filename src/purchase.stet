@@ -130,6 +130,15 @@ pub fn Purchase.allows(self, move: Move) -> Bool {
   channel_cost + @slots[added].price <= cap
 }
 
+pub fn Purchase.cost_after(self, move: Move) -> Money {
+  require @allows(move)
+
+  var cost = @cost
+  if move.dropped is some(slot) { cost -= @slots[slot].price }
+  if move.added is some(slot) { cost += @slots[slot].price }
+  cost
+}
+
 pub fn Purchase.apply(edit self, move: Move) {
   require @allows(move)
   claim @is_bought == moved(old @is_bought, move)

@@ -5,20 +5,23 @@ import ./market { Members, Weight }
 // The number of exposures that a plan aims to give each person.
 pub type Target = Int where it >= 1
 
+// How many of a plan's slots a member saw.
+pub type Count = u32
+
 pub spec fn weight_of(weights: [Weight], member: Int) -> Int { weights.get(member) else 0 }
 
-spec fn on_target_part(weights: [Weight], exposures: [Size], target: Int, member: Int) -> Int {
+spec fn on_target_part(weights: [Weight], exposures: [Count], target: Int, member: Int) -> Int {
   if (exposures.get(member) else 0) >= target { weight_of(weights, member) } else { 0 }
 }
 
-spec fn useful_part(weights: [Weight], exposures: [Size], target: Int, member: Int) -> Int {
-  weight_of(weights, member) * min(exposures.get(member) else 0, target)
+spec fn useful_part(weights: [Weight], exposures: [Count], target: Int, member: Int) -> Int {
+  weight_of(weights, member) * min(Int(exposures.get(member) else 0), target)
 }
 
 pub type Tally {
   pub readonly weights: [Weight],
   pub readonly target: Target,
-  pub readonly exposures: List<Size>,
+  pub readonly exposures: List<Count>,
   pub readonly on_target: Int = 0,  // People with at least `target` exposures.
   pub readonly useful: Int = 0,     // Exposures, counting no more than `target` for any person.
 }
@@ -32,7 +35,7 @@ pub fn Tally.new(weights: [Weight], target: Target) -> Tally {
   claim result.weights == weights and result.target == target
   claim every count in result.exposures { count == 0 }
 
-  Tally { weights, target, exposures: List.filled(weights.size, 0) }
+  Tally { weights, target, exposures: List.filled(weights.size, Count(0)) }
 }
 
 // Gives each of these members one exposure more, if `change` is 1, or one fewer, if it's -1.
@@ -40,16 +43,17 @@ pub fn Tally.count(edit self, viewers: Members, change: Int) {
   claim @weights == old @weights and @target == old @target
   claim every m in 0..@weights.size {
     @exposures[m]
-      == (old @exposures)[m] + if viewers.any(viewer => viewer == m) { change } else { 0 }
+      == Int((old @exposures)[m]) + if viewers.any(viewer => viewer == m) { change } else { 0 }
   }
 
   for done, member in viewers {
     invariant every m in 0..@weights.size {
       @exposures[m]
-        == (old @exposures)[m] + if viewers[..done].any(viewer => viewer == m) { change } else { 0 }
+        == Int((old @exposures)[m])
+          + if viewers[..done].any(viewer => viewer == m) { change } else { 0 }
     }
 
-    @set_exposures(member, @exposures[member] + change)
+    @set_exposures(member, Int(@exposures[member]) + change)
   }
 }
 
@@ -60,8 +64,8 @@ fn Tally.set_exposures(edit self, member: Size, count: Size) {
   }
 
   weight = Int(@weights[member])
-  before = @exposures[member]
-  @exposures[member] = count
+  before = Int(@exposures[member])
+  @exposures[member] = Count(count)
   @on_target += weight * (Int(count >= @target) - Int(before >= @target))
   @useful += weight * (min(count, @target) - min(before, @target))
 
