@@ -1,0 +1,156 @@
+// Finds panel members by their names, which is most of the work of reading a market.
+//
+// Members are usually numbered, as in m1, m2 and so on. Then a name's digits index a table, and
+// vector code reads many names at once. Any other names go in a Map.
+import masks
+import parallel
+import cpu/simd512
+import ./market { Member }
+
+pub type Roster { index: Index }
+
+type Index = numbered(Numbered) | named(Map<Text, Member>)
+
+// Each name is the prefix, of up to 8 bytes, and then up to 7 digits. The table is indexed by the
+// digits' code, and its last entry is `nobody`.
+type Numbered { prefix: List<u8>, table: List<Member> } where prefix.size <= 8 and table.size > 0
+
+const nobody = Member.max_value()
+
+// Returns none if a name is repeated. Each part has the names of some members, in order, with a
+// space after each.
+pub fn Roster.of(parts: [Str]) -> Roster? {
+  prefix = shared_prefix(parts)
+  codes = parallel.map(parts, part => part.words().map(name => code_of_name(prefix, name)))
+  count = codes.sum(part => part.size)
+  largest = Int(codes.filter_map(part => part.max()).max() else 0)
+
+  // A table that's nearly empty would be larger than a Map.
+  if largest == not_a_code or largest > 16 * count + 10_000 { return named(parts) }
+
+  var table = List.filled(largest + 2, nobody), member: Member = 0
+  for part in codes {
+    for code in part {
+      if table[code] != nobody { return none }
+      table[code] = member
+      member += 1
+    }
+  }
+
+  Roster { index: :numbered(Numbered { prefix, table }) }
+}
+
+fn named(parts: [Str]) -> Roster? {
+  var members = Map<Text, Member>()
+  for part in parts {
+    for name in part.words() {
+      member = Member(members.size)
+      if members.get_or_insert(name, member) != member { return none }
+    }
+  }
+
+  Roster { index: :named(members) }
+}
+
+fn shared_prefix(parts: [Str]) -> List<u8> {
+  first = parts.filter_map(part => part.words().first()).first() else return []
+  sizes = parallel.map(parts, part => {
+    var prefix = first.bytes.first_items(8)
+    for name in part.words() {
+      if not name.bytes.starts_with(prefix) { prefix = prefix.common_prefix(name) }
+    }
+
+    prefix.size
+  })
+
+  first.bytes[..sizes.min() else 0].list()
+}
+
+const not_a_code = u32.max_value()
+const each_byte: u64 = 0x0101_0101_0101_0101
+
+// Returns a different number for each run of digits that starts these 8 bytes and has a space after
+// it. Digits count from 1 to 10 here, so that 7 and 07 differ. No operator wraps for such a run.
+inline fn code_of(bytes: u64) -> u32 {
+  digits = bytes ^ (each_byte * '0')
+  non_digits = ((digits +% each_byte * 0x76) | digits) & (each_byte * 0x80)
+  first_non_digit = non_digits & (0 -% non_digits)
+  last_byte = (first_non_digit <<% 1) -% (first_non_digit >> 7)
+  has_space = (non_digits != 0) & ((bytes ^ (each_byte * ' ')) & last_byte == 0)
+
+  // The digits are moved to the top, and then joined in pairs, in fours and in eights.
+  ones = ((digits +% each_byte) <<% 8) <<% ((63 - non_digits.trailing_zeros()) & 56)
+  twos = (ones *% 10 +% (ones >> 8)) & 0x00ff_00ff_00ff_00ff
+  fours = (twos *% 100 +% (twos >> 16)) & 0x0000_ffff_0000_ffff
+  if has_space { u32.wrap(fours) *% 10_000 +% u32(fours >> 32) } else { not_a_code }
+}
+
+fn code_of_name(prefix: [u8], name: Str) -> u32 {
+  digits = name.bytes.strip_prefix(prefix) else return not_a_code
+  if digits.size > 7 { return not_a_code }
+  code_of(digits.load_le64_padded() | (u64(' ') << (8 * digits.size)))
+}
+
+// Returns the members who are named in the text, in its order, or none if one isn't on the roster.
+pub fn Roster.members(self, text: Str) -> List<Member>? {
+  var members = List<Member>()
+  match @index {
+    :named(by_name) => for name in text.words() { members.push(try by_name.get(name)) }
+    :numbered(numbered) => {
+      done = numbered.read_most(text, edit members)
+      for name in text[done..].words() {
+        members.push(numbered.member(code_of_name(numbered.prefix, name)))
+        if members.last() == nobody { return none }
+      }
+    }
+  }
+
+  members
+}
+
+inline fn Numbered.member(self, code: u32) -> Member { @table[min(Int(code), @table.size - 1)] }
+
+// The names in this many bytes are read together.
+const batch_bytes = 2048
+
+// A name that starts in a block of 64 bytes is loaded up to 16 bytes beyond it.
+const window_bytes = 64 + 16
+
+// Adds the members who are named at the start of the text, and returns where it stopped. That's
+// near the end, or before anything but known names and spaces.
+simd fn Numbered.read_most(self, text: [u8], edit members: List<Member>) -> Size {
+  simd512.enable()
+  prefix_size = @prefix.size
+  prefix = @prefix.load_le64_padded()
+  prefix_mask = if prefix_size == 8 { u64.max_value() } else { (u64(1) << (8 * prefix_size)) - 1 }
+  members.reserve(text.size / (prefix_size + 4))
+
+  var digits = [u64(0); batch_bytes], codes = [u32(0); batch_bytes], done: Size = 0
+  while done + window_bytes <= text.size {
+    var at = done, count: Size = 0, wrong_bits: u64 = 0, after_space: u64 = 1
+    while at + window_bytes <= text.size and at < done + batch_bytes {
+      window = text[at..at + window_bytes]
+      spaces = masks.bitmask_x64(k => window[k] == ' ')
+      var starts = ~spaces & ((spaces <<% 1) | after_space)
+      after_space = spaces >> 63
+      while starts != 0 {
+        start = starts.trailing_zeros()
+        wrong_bits |= window.load_le64(start) ^ prefix
+        digits[count] = window.load_le64(start + prefix_size)
+        count += 1
+        starts &= starts - 1
+      }
+
+      at += 64
+    }
+
+    for index in 0..count { codes[index] = code_of(digits[index]) }
+    for edit code in codes[..count] { code = @member(code) }
+    if wrong_bits & prefix_mask != 0 or codes[..count].has(nobody) { break }
+
+    members.extend(codes[..count])
+    done = if after_space == 1 { at } else { at + text[at..].find_or_end(' ') }
+  }
+
+  done
+}
