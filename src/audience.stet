@@ -10,7 +10,25 @@ pub type Seat = u16 where it < block_members
 // Block b's seats end at `ends[b]`. Blocks after the last member's have no entry.
 pub type Audience { seats: List<Seat>, ends: List<u32> }
 
-pub fn Audience.new(members: Members) -> Audience {
+pub fn Audience.new(members: Members) -> Audience { pack(members) }
+
+// The members may be in any order, and may be repeated.
+pub fn Audience.of_any(take members: List<Member>) -> Audience {
+  if not is_ascending(members) {
+    members.sort_by_int(member => Int(member))
+    members.dedup()
+  }
+
+  pack(members)
+}
+
+simd fn is_ascending(members: [Member]) -> Bool {
+  var is_out_of_order: u32 = 0
+  for i in 1..members.size { is_out_of_order |= u32(members[i - 1] >= members[i]) }
+  is_out_of_order == 0
+}
+
+fn pack(members: [Member]) -> Audience {
   last = members.last() else return Audience { seats: [], ends: [] }
   var end: Size = 0
   ends = List.filled_by(last / block_members + 1, block => {

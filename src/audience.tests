@@ -1,9 +1,11 @@
 test "the members that are packed are the ones that come back" (spread: [u32], near: [u16]) {
   var members = spread.map(member => member % 1_000_000) + near.map(member => Member(member))
+  from_any = Audience.of_any(members)
   members.sort()
   members.dedup()
   audience = Audience(members)
   expect audience.members() == members and audience.size() == members.size
+  expect from_any == audience
 }
 
 test "a block has just its own members" {

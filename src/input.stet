@@ -1,4 +1,5 @@
-// Reads a market from the text of its three CSV files.
+// Reads a market from the text of its three CSV files, in the plain way. quick_input.stet reads
+// most markets, and leaves this to read the rest and to say what's wrong with a file.
 import csv
 import ./audience { Audience }
 import ./market { Amount, Group, Market, Member, Members, Money, Slot, Weight }
@@ -12,10 +13,8 @@ pub table File | file_name: Str {
 pub data Mistake { file: File, line: Int, message: Text }
 
 pub fn read_market(panel_text: Str, slots_text: Str, seen_text: Str) -> Market {
-  var panel = read_panel(panel_text), slots = read_slots(slots_text)
-
-  // Neighbors with the same weight are counted together, so this order makes the bit rows faster.
-  panel.sort_by_int(member => Int(member.weight))
+  panel = read_panel(panel_text)
+  var slots = read_slots(slots_text)
   viewers = read_viewers(seen_text, panel, slots)
   for index, members in take viewers { slots[index].viewers = Audience(distinct_members(members)) }
 
@@ -80,7 +79,7 @@ fn read_panel(text: Str) -> List<Panelist> {
   panel
 }
 
-fn parse_weight(text: Str) -> Weight? { Weight.of(try text.to_u64()) }
+pub fn parse_weight(text: Str) -> Weight? { Weight.of(try text.to_u64()) }
 
 // Returns the groups in order of their names.
 fn groups_of(panel: [Panelist]) -> List<Group> {
@@ -95,7 +94,7 @@ fn groups_of(panel: [Panelist]) -> List<Group> {
   groups.sorted_by(group => group.name[..])
 }
 
-fn read_slots(text: Str) -> List<Slot> {
+pub fn read_slots(text: Str) -> List<Slot> {
   var sheet = Sheet.open(:slots, text, ["slot", "channel", "price", "booked"])
   var slots = List<Slot>(), names = Set<Text>(), total: Money = 0
   while sheet.next() {

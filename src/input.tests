@@ -4,13 +4,13 @@ const panel = "member,weight,groups\nann,300,women;north\nbo,100,men; north;nort
 const slots = "slot,channel,price,booked\nnews,tv,12.50,yes\n\"quiz, late\",radio,3,\n"
 const seen = "slot,members\nnews,ann bo\n\"quiz, late\",cy\n"
 
-test "members are numbered by weight, and groups are in order of their names" {
+test "members are numbered in order, and groups are in order of their names" {
   expect read_market(panel, slots, seen) == Market {
-    weights: [100, 200, 300],
+    weights: [300, 100, 200],
     groups: [
-      Group { name: "men", members: [0] },
-      Group { name: "north", members: [0, 2] },
-      Group { name: "women", members: [2] },
+      Group { name: "men", members: [1] },
+      Group { name: "north", members: [0, 1] },
+      Group { name: "women", members: [0] },
     ],
     slots: [
       Slot {
@@ -18,14 +18,14 @@ test "members are numbered by weight, and groups are in order of their names" {
         channel: "tv",
         price: 12.50,
         is_booked: true,
-        viewers: Audience([0, 2]),
+        viewers: Audience([0, 1]),
       },
       Slot {
         name: "quiz, late",
         channel: "radio",
         price: 3,
         is_booked: false,
-        viewers: Audience([1]),
+        viewers: Audience([2]),
       },
     ],
   }

@@ -1,5 +1,6 @@
 // The command line. Only this module uses files or prints.
 import cli
+import cores
 import io
 import system
 import ./input
@@ -7,6 +8,7 @@ import ./market { Market, Money }
 import ./overlap { Overlap }
 import ./plan { Plan }
 import ./purchase { Limits, Overbooked }
+import ./quick_input
 import ./report { money }
 import ./sample
 import ./search
@@ -45,10 +47,48 @@ PlanOptions is cli.Cli { budget as "--budget AMOUNT", caps as "--cap CHANNEL=AMO
 OverlapOptions is cli.Cli
 SampleOptions is cli.Cli
 
-fn file_text(folder: Path, file: input.File) -> Text { io.read_text("{folder}/{file.file_name}") }
+fn file_path(folder: Path, file: input.File) -> Path { "{folder}/{file.file_name}" }
+
+fn file_text(folder: Path, file: input.File) -> Text { io.read_text(file_path(folder, file)) }
 
 fn load(folder: Path) -> Market {
-  input.read_market(file_text(folder, :panel), file_text(folder, :slots), file_text(folder, :seen))
+  // Whatever stops the quick reader, the plain one gets past it or reports it.
+  load_quickly(folder) catch _ {
+    input.read_market(
+      file_text(folder, :panel),
+      file_text(folder, :slots),
+      file_text(folder, :seen),
+    )
+  }
+}
+
+// A piece of this size is still in the cache after it's been read.
+const piece_bytes = 256 * 1024
+
+// Huge pages save time on a file of this size, and would only waste memory on a small one.
+const large_file_bytes = 16 * 1024 * 1024
+
+fn load_quickly(folder: Path) -> Market {
+  // A pipe can't be read in pieces, or a second time.
+  if not input.File.all.all(file => io.stat(file_path(folder, file))?.kind == :file) {
+    fail quick_input.Unusual {}
+  }
+
+  (panel, seen) = (io.open(file_path(folder, :panel)), io.open(file_path(folder, :seen)))
+  if seen.size() >= large_file_bytes { cores.use_huge_pages() }
+  panel.fail_if_changed(() => seen.fail_if_changed(() => {
+    quick_input.read_market(
+      panel.size(),
+      file_text(folder, :slots),
+      seen.size(),
+      piece_bytes,
+      (file, at, edit bytes) => if file is :panel {
+        panel.read_at(at, edit bytes)
+      } else {
+        seen.read_at(at, edit bytes)
+      },
+    )
+  }))
 }
 
 type BadCap { message: Text }
@@ -97,13 +137,13 @@ fn print_overlap(market: Market, options: OverlapOptions) {
 fn write_sample(folder: Path, options: SampleOptions) {
   // Look first, so that a real market isn't left with a made-up file in it.
   for file in input.File.all {
-    path: Path = "{folder}/{file.file_name}"
+    path = file_path(folder, file)
     if io.exists(path) { fail io.error(path, :exists) }
   }
 
   made_up = sample.make(options.members, options.slots, options.seed)
   io.make_folders(folder)
-  for file in input.File.all { io.save_new("{folder}/{file.file_name}", made_up.text(file)) }
+  for file in input.File.all { io.save_new(file_path(folder, file), made_up.text(file)) }
 }
 
 fn run(command: Command) {

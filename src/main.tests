@@ -196,6 +196,14 @@ test "a missing file or a mistake in one is refused" with scenarios {
   })
 }
 
+test "a file that's too unusual for the quick reader is still read" with scenarios {
+  with_town(() => {
+    usual = run_command("overlap town --csv")
+    write_file("town/seen.csv", "\n\n{seen}")
+    expect run_command("overlap town --csv") == usual
+  })
+}
+
 test "sample writes a market that can be read" with scenarios {
   with_town(() => {
     expect run_command("sample new/city --members 40 --slots 7") == CommandResult {}

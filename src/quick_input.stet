@@ -1,0 +1,229 @@
+// Reads a market a piece at a time, on every core, without ever holding a whole file.
+//
+// It only says that a file is Unusual, and not why. input.read_market then reads it again, and
+// either finds the first mistake or copes with the oddity.
+import cores
+import csv
+import io
+import ./audience { Audience }
+import ./input { File, parse_weight }
+import ./market { Group, Market, Member, Weight }
+import ./roster { Roster }
+
+// The file has a mistake, a blank line before its header, or a quoted line break between pieces.
+pub data Unusual {}
+
+// `read(file, at, edit bytes)` fills `bytes` from that position, and returns how many it could.
+pub fn read_market(
+  panel_size: Size,
+  slots_text: Str,
+  seen_size: Size,
+  piece_bytes: Size,
+  read: concurrent fn(File, Size, edit [u8]) -> Int fails io.Error,
+) -> Market {
+  require piece_bytes > 0
+
+  panel_columns = Columns(lines_between(:panel, 0, 1, read), ["member", "weight", "groups"])
+  parts = cores.map(piece_starts(panel_size, piece_bytes), start => {
+    read_panel_part(lines_between(:panel, start, start + piece_bytes, read), panel_columns)
+  })
+
+  roster = Roster.of(parts.map(part => part.names[..])) else fail Unusual {}
+  weights = parts.flat_map(part => part.weights)
+  groups = join_groups(parts)
+
+  var slots = input.read_slots(slots_text) catch _ { fail Unusual {} }
+  var slot_by_name = Map<Text, Size>()
+  for index, slot in slots { slot_by_name[slot.name] = index }
+
+  seen_columns = Columns(lines_between(:seen, 0, 1, read), ["slot", "members"])
+  var sightings = cores.fold(
+    piece_starts(seen_size, piece_bytes),
+    :in_order,
+    List.filled(slots.size, Sightings {}),
+    start => {
+      lines = lines_between(:seen, start, start + piece_bytes, read)
+      read_seen_part(lines, seen_columns, slot_by_name, roster)
+    },
+    (edit by_slot, take part) => add_part(edit by_slot, part),
+  )
+
+  sightings.parallel_each((_, edit sighted) => sighted.merge())
+  for index, edit sighted in sightings {
+    if sighted.packed.pop() is some(viewers) { slots[index].viewers = viewers }
+  }
+
+  Market { weights, groups, slots }
+}
+
+// The header is the line that starts at 0, so the first piece starts at 1.
+fn piece_starts(file_size: Size, piece_bytes: Size) -> List<Size> {
+  require piece_bytes > 0
+
+  List.filled_by(file_size.ceil_div(piece_bytes), piece => 1 + piece * piece_bytes)
+}
+
+// Whole lines of a file, which are the bytes from `start` on.
+type Lines { bytes: List<u8>, start: Size }
+
+// Returns the lines that start at `from` or after it, and before `to`.
+fn lines_between(
+  file: File,
+  from: Size,
+  to: Size,
+  read: fn(File, Size, edit [u8]) -> Int fails io.Error,
+) -> Lines {
+  require from < to
+
+  // A line starts after a line feed, so the piece is read from one byte earlier.
+  offset = max(from - 1, 0)
+  var bytes = List<u8>()
+  bytes.reserve((to - offset) * 5 / 4)
+  bytes.grow_by(to - offset, 0)
+  bytes.truncate(read(file, offset, edit bytes))
+  start = if from == 0 { 0 } else { bytes.find_or_end('\n') + 1 }
+  if start >= bytes.size { return Lines { bytes: [], start: 0 } }
+
+  var step: Size = 4096
+  while bytes.last() != '\n' {
+    end = bytes.size
+    bytes.grow_by(step, 0)
+    count = read(file, offset + end, edit bytes[end..])
+    bytes.truncate(end + min(count, bytes[end..].find_or_end('\n') + 1))
+    if count < step { break }
+    step *= 2
+  }
+
+  Lines { bytes, start }
+}
+
+fn Lines.text(self) -> Str { @bytes[@start..].utf8() else fail Unusual {} }
+
+// How many columns a file has, and where the wanted ones are.
+type Columns { count: Size, wanted: List<Int> }
+
+fn Columns.new(header: Lines, wanted: [Str]) -> Columns {
+  names = (csv.named_reader(header.text(), ',') catch _ { fail Unusual {} }).names
+  Columns {
+    count: names.size,
+    wanted: wanted.map(column => names.find_where(name => name == column) else fail Unusual {}),
+  }
+}
+
+// The rows of one piece.
+type Rows { reader: csv.Reader, columns: read Columns }
+
+fn Rows.new(lines: Lines, columns: Columns) -> Rows {
+  text = lines.text()
+
+  // The reader would take this for the mark at the start of a file, and drop it.
+  if text.starts_with("\u{feff}") { fail Unusual {} }
+  Rows { reader: csv.reader(text, ','), columns }
+}
+
+fn Rows.next(edit self) -> Bool {
+  has_row = @reader.next() catch _ { fail Unusual {} }
+  if has_row and @reader.row.size != @columns.count { fail Unusual {} }
+  has_row
+}
+
+// Returns the row's cell in the wanted column that has this number.
+fn Rows.cell(self, number: Size) -> Str {
+  from self
+
+  @reader.row[@columns.wanted[number]].trim()
+}
+
+// Members are numbered from the start of the part, and there's a space after each name.
+type PanelPart { names: Text, weights: List<Weight>, groups: Map<Text, List<Member>> }
+
+fn read_panel_part(lines: Lines, columns: Columns) -> PanelPart {
+  var rows = Rows(lines, columns), names = "", weights = List<Weight>()
+
+  // Most members have the same cell of groups as many others, so each is only split once.
+  var cells = Map<Text, Size>(), cell_by_member = List<Size>()
+  while rows.next() {
+    name = rows.cell(0)
+    if name.is_empty() or name.bytes.any(byte => byte.is_space()) { fail Unusual {} }
+    names.add("{name} ")
+    weights.push(parse_weight(rows.cell(1)) else fail Unusual {})
+    cell_by_member.push(cells.get_or_insert(rows.cell(2), cells.size))
+  }
+
+  var numbers = Map<Text, Size>()
+  groups_by_cell = cells.map((cell, _) => {
+    var groups = List<Size>()
+    for name in cell.split(';') {
+      if not name.is_blank() {
+        groups.push_unique(numbers.get_or_insert(name.trim(), numbers.size))
+      }
+    }
+
+    groups
+  })
+
+  var members = List.filled(numbers.size, List<Member>())
+  for member, cell in cell_by_member {
+    for group in groups_by_cell[cell] { members[group].push(Member(member)) }
+  }
+
+  var groups = Map<Text, List<Member>>()
+  for name, number in numbers { groups[name] = members[number].take() }
+  PanelPart { names, weights, groups }
+}
+
+// Returns the groups in order of their names.
+fn join_groups(parts: [PanelPart]) -> List<Group> {
+  var by_name = Map<Text, List<Member>>(), first: Member = 0
+  for part in parts {
+    for name, members in part.groups {
+      by_name.get_or_insert(name, []).append(members.map(member => first + member))
+    }
+
+    first += Member(part.weights.size)
+  }
+
+  by_name.map((name, members) => Group { name, members }).sorted_by(group => group.name[..])
+}
+
+// A row with fewer members than this would take more room as an Audience of its own.
+const fewest_to_pack = 64
+
+// Who a piece says saw which slots.
+type SeenPart { packed: List<(Size, Audience)> = [], loose: List<(Size, Member)> = [] }
+
+fn read_seen_part(
+  lines: Lines,
+  columns: Columns,
+  slot_by_name: Map<Text, Size>,
+  roster: Roster,
+) -> SeenPart {
+  var rows = Rows(lines, columns), part = SeenPart {}
+  while rows.next() {
+    slot = slot_by_name.get(rows.cell(0)) else fail Unusual {}
+    members = roster.members(rows.cell(1)) else fail Unusual {}
+    if members.size >= fewest_to_pack {
+      part.packed.push((slot, Audience.of_any(members)))
+    } else {
+      for member in members { part.loose.push((slot, member)) }
+    }
+  }
+
+  part
+}
+
+// Who the rows so far say saw one slot.
+type Sightings { packed: List<Audience> = [], loose: List<Member> = [] }
+
+fn add_part(edit by_slot: [Sightings], take part: SeenPart) {
+  for (slot, member) in part.loose { by_slot[slot].loose.push(member) }
+  for (slot, viewers) in take part.packed { by_slot[slot].packed.push(viewers) }
+}
+
+// Leaves everyone in at most one Audience.
+fn Sightings.merge(edit self) {
+  if @loose.is_empty() and @packed.size <= 1 { return }
+  var members = @loose.take()
+  for viewers in @packed { members.append(viewers.unpack()) }
+  @packed = [Audience.of_any(members)]
+}

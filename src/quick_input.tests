@@ -1,0 +1,95 @@
+import random
+import ./sample
+
+// Returns none if the quick reader gives up.
+fn read_quickly(texts: [List<u8>], piece_bytes: Size) -> Market? {
+  slots_text = try texts[Int(File.slots)].utf8()
+  (panel_size, seen_size) = (texts[Int(File.panel)].size, texts[Int(File.seen)].size)
+  read_market(panel_size, slots_text, seen_size, piece_bytes, (file, at, edit bytes) => {
+    rest = texts[Int(file)].slice(at, texts[Int(file)].size) else return 0
+    count = min(rest.size, bytes.size)
+    bytes[..count].copy_from(rest[..count])
+    count
+  }) catch _ {
+    none
+  }
+}
+
+fn read_plainly(texts: [List<u8>]) -> Market? {
+  input.read_market(try texts[0].utf8(), try texts[1].utf8(), try texts[2].utf8()) catch _ { none }
+}
+
+fn bytes_of(texts: [Str]) -> List<List<u8>> { texts.map(text => text.bytes.list()) }
+
+fn expect_same_market(texts: [Str], piece_bytes: Size) {
+  plain = read_plainly(bytes_of(texts))
+  expect plain is not none and read_quickly(bytes_of(texts), piece_bytes) == plain
+}
+
+const panel =
+  "\u{feff}groups,member,weight\r\nwomen;north, ann ,300\r\n\r\nmen; north;north;,bo,0\n,é,2"
+
+const slots =
+  "slot,channel,price,booked\nnews,tv,12.50,yes\n\"a \"\"b\"\", c\",radio,3,\nfilm,tv,1,\n"
+
+const seen =
+  "note,members,slot\nx,é  ann,news\n\n,\"bo\té\",\"a \"\"b\"\", c\"\r\n\"\",ann bo ann,news\n"
+
+test "a market is read the same wherever its pieces end" {
+  expect_same_market([panel, slots, seen], each(1..100))
+}
+
+test "so is a sample, whose lines are longer than some pieces" {
+  made_up = sample.make(20_000, 30, 1)
+  expect_same_market([made_up.panel, made_up.slots, made_up.seen], each(1000, 1 << 18))
+}
+
+test "so are rows of any length, in any order" (seed: u32, piece_bytes: u16) {
+  var rng = random.new(seed), panel_text = "member,weight,groups\n", seen_text = "slot,members\n"
+  for member in 0..150 { panel_text.add("m{member},{rng.below(9)},g{rng.below(3)}\n") }
+  for _ in 0..rng.below(6) {
+    names = List.filled_by(rng.below(130), _ => "m{rng.below(150)}")
+    seen_text.add("{["news", "film"][rng.below(2)]},{names.join(" ")}\n")
+  }
+
+  expect_same_market([panel_text, slots, seen_text], piece_bytes % 2000 + 100)
+}
+
+const slips: List<Text> = [
+  "",
+  "\"",
+  ",",
+  "\n",
+  "\r",
+  " ",
+  "\u{feff}",
+  "\n\u{feff}",
+  "\"\n\"",
+  "ann",
+]
+
+test "a damaged market is left to the plain reader, or read as that reads it" (
+  file: File,
+  position: u16,
+  removed: Bool,
+  slip: u8,
+  piece_bytes: u8,
+) {
+  var texts = bytes_of([panel, slots, seen])
+  edit text = texts[Int(file)]
+  at = Int(position) % text.size
+  text.replace_range(at, at + Int(removed), slips[Int(slip) % slips.size].bytes.list())
+  if read_quickly(texts, Int(piece_bytes) + 1) is some(market) {
+    expect market == read_plainly(texts)
+  }
+}
+
+test "a quoted line break is never taken for the end of a row" {
+  texts = bytes_of([panel, slots, "slot,members,note\nnews,ann,\"\nfilm,bo,\"\n"])
+  if read_quickly(texts, each(1..40)) is some(market) { expect market == read_plainly(texts) }
+}
+
+test "a mark at the start of a piece isn't dropped" {
+  texts = bytes_of([panel, slots, "slot,members\n\u{feff}news,ann\n"])
+  expect read_quickly(texts, 100) is none
+}
