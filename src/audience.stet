@@ -65,3 +65,19 @@ pub simd fn Audience.unpack(self) -> List<Member> {
 
   members
 }
+
+// Returns the members whose entry in `values` is `wanted`.
+pub fn Audience.members_with(self, values: [u32], wanted: Int) -> List<Member> {
+  var members = List.filled(@seats.size + 1, Member(0)), count: Size = 0
+  for block in 0..@ends.size {
+    first = Member(block * block_members)
+    block_values = values.chunk_up_to(block, block_members)
+    for seat in @in_block(block) {
+      members[count] = first | seat  // This is overwritten unless the member is wanted.
+      count += Int(block_values[seat] == wanted)
+    }
+  }
+
+  members.truncate(count)
+  members
+}

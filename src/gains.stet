@@ -1,42 +1,49 @@
 // What each slot would add to a plan, for all of the slots at once.
 //
-// A move only changes the exposures of its own slots' viewers. So after the first count, the gains
-// are kept up to date by intersecting the rows with just a few of those viewers.
+// A move only changes the exposures of its own slots' viewers. So the gains are kept up to date by
+// intersecting the rows with just a few of those viewers.
+import parallel
+import ./audience { Audience }
 import ./bit_rows { BitRows }
-import ./market { Member }
-import ./tally { Tally }
+import ./tally { Tally, Target }
 
 pub type Gains {
   pub readonly on_target: List<Int>,  // The slot's viewers who are one exposure short.
   pub readonly useful: List<Int>,     // The slot's viewers who are short by any number.
 }
 
-pub fn Gains.new(rows: BitRows, tally: Tally) -> Gains {
-  everyone = List.filled_by(tally.weights.size, member => Member(member))
-  Gains {
-    on_target: people_where(rows, tally, everyone, count => count == tally.target - 1),
-    useful: people_where(rows, tally, everyone, count => count < tally.target),
-  }
+// Returns the gains for a plan with no slots, given the people in each slot's audience.
+pub fn Gains.new(audiences: [Int], target: Target) -> Gains {
+  on_target = if target == 1 { audiences.list() } else { List.filled(audiences.size, 0) }
+  Gains { on_target, useful: audiences }
 }
 
-// Updates the gains for a slot with these viewers joining the plan, if `change` is 1, or leaving
-// it, if that's -1. Either way, `tally` has to be the one with the slot in it.
-pub fn Gains.update(edit self, rows: BitRows, tally: Tally, viewers: [Member], change: Int) {
-  just_on_target = people_where(rows, tally, viewers, count => count == tally.target)
-  one_short = people_where(rows, tally, viewers, count => count == tally.target - 1)
-  for slot in 0..@useful.size {
-    @on_target[slot] += change * (one_short[slot] - just_on_target[slot])
-    @useful[slot] -= change * just_on_target[slot]
-  }
+// Some people who saw one of the plan's slots, counted by each other slot that they saw. They're
+// the only ones whose place in the gains depends on that slot.
+pub data Margin { just_on_target: List<Int>, one_short: List<Int> }
+
+// `tally` has to be one with the slot in it.
+pub fn Margin.new(rows: BitRows, tally: Tally, viewers: Audience) -> Margin {
+  var people = parallel.filled_by(2, short => people_short_by(rows, tally, viewers, short))
+  Margin { just_on_target: people[0].take(), one_short: people[1].take() }
 }
 
-// Returns, for each slot, the people who saw it, are among `members` and have a count of exposures
-// that passes the test.
-fn people_where(
-  rows: BitRows,
-  tally: Tally,
-  members: [Member],
-  test: fn(Size) -> Bool,
-) -> List<Int> {
-  rows.people_in(members.filter(member => test(tally.exposures[member])))
+// Returns, for each slot, the people who saw it, are among `viewers` and are exactly this many
+// exposures short of the target.
+pub fn people_short_by(rows: BitRows, tally: Tally, viewers: Audience, short: Int) -> List<Int> {
+  // Each viewer has at least the exposure that their own slot gives them.
+  count = tally.target - short
+  rows.people_in(if count > 0 { viewers.members_with(tally.exposures, count) } else { [] })
+}
+
+// Updates the gains for a slot with this margin joining the plan.
+pub simd fn Gains.add(edit self, margin: Margin) {
+  for slot, edit gain in @on_target { gain += margin.one_short[slot] - margin.just_on_target[slot] }
+  for slot, edit gain in @useful { gain -= margin.just_on_target[slot] }
+}
+
+// Updates the gains for a slot with this margin leaving the plan.
+pub simd fn Gains.drop(edit self, margin: Margin) {
+  for slot, edit gain in @on_target { gain += margin.just_on_target[slot] - margin.one_short[slot] }
+  for slot, edit gain in @useful { gain += margin.just_on_target[slot] }
 }

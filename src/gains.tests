@@ -13,21 +13,23 @@ test "after any changes, a gain is the difference that the slot would make" (
   market = random_market(seed, 40, 8, weights)
   rows = BitRows(market)
   var tally = Tally(market.weights, target), is_bought = [false; 8]
-  var gains = Gains(rows, tally)
+  var gains = Gains(rows.people_in(market.everyone()), target)
   for slot in toggles {
-    viewers = market.slots[slot].viewers.members()
+    viewers = market.slots[slot].viewers
     if is_bought[slot] {
-      gains.update(rows, tally, viewers, -1)
-      tally.count(viewers, -1)
+      gains.drop(Margin(rows, tally, viewers))
+      tally.count(viewers.members(), -1)
     } else {
-      tally.count(viewers, 1)
-      gains.update(rows, tally, viewers, 1)
+      tally.count(viewers.members(), 1)
+      gains.add(Margin(rows, tally, viewers))
     }
 
     is_bought[slot] = not is_bought[slot]
   }
 
-  expect gains == Gains(rows, tally)
+  everyone = market.everyone()
+  expect gains.on_target == rows.people_in(everyone.filter(m => tally.exposures[m] == target - 1))
+  expect gains.useful == rows.people_in(everyone.filter(m => tally.exposures[m] < target))
   (on_target, useful, _) = model.goal(market, is_bought, target)
   for slot in 0..8 {
     if is_bought[slot] { continue }

@@ -1,4 +1,5 @@
 // What a plan is made from: the audience panel, and the slots that are for sale.
+import parallel
 import ./audience { Audience }
 
 pub type Amount = Decimal(2)
@@ -22,6 +23,11 @@ pub data Market { weights: List<Weight>, groups: List<Group>, slots: List<Slot> 
 // Returns the number of people that these members stand for.
 pub fn Market.people(self, members: [Member]) -> Int {
   members.sum(member => Int(@weights[member]))
+}
+
+// Returns the number of people who saw each slot.
+pub fn Market.audiences(self) -> List<Int> {
+  parallel.map(@slots, slot => @people(slot.viewers.unpack()))
 }
 
 pub fn Market.everyone(self) -> Members {

@@ -1,5 +1,5 @@
 // Which slots are bought, and the rules about money. No Purchase can break them.
-import ./market { Money, Slot }
+import ./market { Amount, Money, Slot }
 
 // A channel that has no cap is only limited by the budget.
 pub data Limits { budget: Money, caps: Map<Text, Money> }
@@ -128,6 +128,16 @@ pub fn Purchase.allows(self, move: Move) -> Bool {
   if cost + @slots[added].price > @limits.budget { return false }
   cap = @limits.caps.get(channel) else return true
   channel_cost + @slots[added].price <= cap
+}
+
+// Returns the highest price that a slot on this channel could be added for, after any drop.
+pub fn Purchase.room(self, channel: Str, dropped: Size? = none) -> Amount {
+  var room: Amount = @limits.budget - @cost
+  if dropped is some(slot) { room += @slots[slot].price }
+  cap = @limits.caps.get(channel) else return room
+  var under_cap: Amount = cap - @channel_cost(channel)
+  if dropped is some(slot) and @slots[slot].channel == channel { under_cap += @slots[slot].price }
+  min(room, under_cap)
 }
 
 pub fn Purchase.cost_after(self, move: Move) -> Money {

@@ -1,7 +1,6 @@
 import ./audience { Audience }
 import ./fixtures { random_market }
 import ./model { keeps_rules }
-import ./market { Amount }
 
 fn slot(channel: Str, price: Money, is_booked: Bool = false) -> Slot {
   Slot { name: "", channel, price, is_booked, viewers: Audience([]) }
@@ -58,6 +57,10 @@ test "a move is allowed exactly when it keeps the rules" (seed: u32, picks: [(Pi
 
     move = Move { dropped, added }
     expect purchase.allows(move) == (is_allowed and keeps_rules(market, wanted, limits))
+    if added is some(i) and is_allowed {
+      expect purchase.allows(move) == (slots[i].price <= purchase.room(slots[i].channel, dropped))
+    }
+
     if purchase.allows(move) {
       purchase.apply(move)
       is_bought = wanted

@@ -1,10 +1,12 @@
 // Looks for a good plan. It fills the budget in several ways, improves each of those plans by swaps
 // until none helps, and keeps the best.
+import parallel
 import ./bit_rows { BitRows }
-import ./gains { Gains }
+import ./gains { Gains, Margin, people_short_by }
 import ./market { Market, Money }
 import ./plan { Plan, Score }
 import ./purchase { Move }
+import ./tally { Tally }
 
 // An accepted move, and the score that it led to.
 pub data Step { move: Move, score: Score }
@@ -23,139 +25,223 @@ type Ranking =
   | largest_gain
 
 pub fn best_plan(market: Market, booked: Plan) -> Outcome {
-  claim result.plan.has_same_inputs(booked)
+  tested claim result.plan.has_same_inputs(booked)
 
-  rows = Frozen.of(BitRows(market))
-  audiences = market.slots.map(slot => market.people(slot.viewers.unpack()))
-  start = Search { rows, audiences, plan: booked, gains: Gains(rows, booked.tally) }
+  catalog = Frozen.of(Catalog {
+    rows: BitRows(market),
+    audiences: market.audiences(),
+    shelves: shelves(market),
+  })
 
-  var best = copy start
-  best.fill(:viewers_per_price)
-  ranked = copy best.plan
-  best.improve()
-  for ranking in [Ranking.gain_per_price, :largest_gain] {
-    var search = copy start
+  gains = booked_gains(market, catalog, booked.tally.target)
+  var outcomes = parallel.map(Ranking.all, ranking => {
+    var search = Search { catalog, plan: booked, gains }
     search.fill(ranking)
+    filled: Plan? = if ranking is :viewers_per_price { search.plan } else { none }
     search.improve()
-    if search.plan.score().beats(best.plan.score()) { best = search }
+    (search.plan, search.steps, filled)
+  })
+
+  var best = 0
+  for index, outcome in outcomes {
+    if outcome.0.score().beats(outcomes[best].0.score()) { best = index }
   }
 
-  Outcome { plan: best.plan, steps: best.steps, ranked }
+  ranked = outcomes[0].2.take() else panic("the first ranking is by price per viewer")
+  (plan, steps, _) = outcomes.swap_remove(best)
+  Outcome { plan, steps, ranked }
 }
 
-type Search {
-  rows: Frozen<BitRows>,
-  audiences: List<Int>,
-  plan: Plan,
-  gains: Gains,
-  steps: List<Step> = [],
+// What the searches share.
+type Catalog { rows: BitRows, audiences: List<Int>, shelves: List<Shelf> }
+
+// One channel's slots that aren't booked, from the cheapest up.
+type Shelf { channel: Text, offers: List<Offer> }
+
+type Offer { slot: Size, price: Money }
+
+fn shelves(market: Market) -> List<Shelf> {
+  var by_channel = Map<Text, List<Offer>>()
+  for index, slot in market.slots {
+    if not slot.is_booked {
+      by_channel.get_or_insert(slot.channel, []).push(Offer { slot: index, price: slot.price })
+    }
+  }
+
+  by_channel.map((channel, offers) => {
+    Shelf { channel, offers: offers.sorted_by(offer => offer.price.units) }
+  })
+}
+
+fn booked_gains(market: Market, catalog: Catalog, target: Int) -> Gains {
+  var gains = Gains(catalog.audiences, target), tally = Tally(market.weights, target)
+  for slot in market.slots {
+    if slot.is_booked {
+      tally.count(slot.viewers.members(), 1)
+      gains.add(Margin(catalog.rows, tally, slot.viewers))
+    }
+  }
+
+  gains
+}
+
+type Search { catalog: Frozen<Catalog>, plan: Plan, gains: Gains, steps: List<Step> = [] }
+
+// Returns the shelf's offers that would fit the limits after any drop. Some may be bought already.
+fn Search.affordable(self, shelf: Shelf, dropped: Size?) -> [Offer] {
+  from shelf
+
+  room = @plan.purchase.room(shelf.channel, dropped)
+  shelf.offers[..shelf.offers.partition_point(offer => offer.price <= room)]
 }
 
 // Adds slots until none that's allowed would give anyone a useful exposure.
 fn Search.fill(edit self, ranking: Ranking) {
-  claim @plan.has_same_inputs(old @plan)
+  tested claim @plan.has_same_inputs(old @plan)
 
-  while @best_addition(ranking) is some(slot) {
-    @accept(Move { added: slot }, with_slot(@plan.score(), @gains, slot, @price(slot)))
+  while @best_addition(ranking) is some(offer) {
+    now = @plan.score()
+    @accept(Step {
+      move: Move { added: offer.slot },
+      score: Score {
+        on_target: now.on_target + @gains.on_target[offer.slot],
+        useful: now.useful + @gains.useful[offer.slot],
+        cost: now.cost + offer.price,
+      },
+    })
   }
 }
 
-fn Search.best_addition(self, ranking: Ranking) -> Size? {
-  var best: Size? = none
-  for slot, useful in @gains.useful {
-    if useful == 0 or (best is some(leader) and not @ranks_above(ranking, slot, leader)) {
-      continue
-    }
+fn Search.best_addition(self, ranking: Ranking) -> Offer? {
+  var best: Offer? = none
+  for shelf in @catalog.shelves {
+    for offer in @affordable(shelf, none) {
+      if best is some(leader) and @merit(ranking, offer, leader) < @merit(ranking, leader, offer) {
+        continue
+      }
 
-    if @plan.purchase.allows(Move { added: slot }) { best = slot }
+      if @gains.useful[offer.slot] > 0 and not @plan.purchase.is_bought[offer.slot] { best = offer }
+    }
   }
 
   best
 }
 
-fn Search.ranks_above(self, ranking: Ranking, a: Size, b: Size) -> Bool {
-  @merit(ranking, a, b) > @merit(ranking, b, a)
-}
-
 // Multiplying by the rival's price compares the two ratios exactly, and works for a free slot too.
-fn Search.merit(self, ranking: Ranking, slot: Size, rival: Size) -> (i128, i128) {
-  price = i128(@price(rival).units)
-  (on_target, useful) = (i128(@gains.on_target[slot]), i128(@gains.useful[slot]))
+// A tie goes to the earlier slot.
+inline fn Search.merit(self, ranking: Ranking, offer: Offer, rival: Offer) -> (i128, Int, Int) {
+  (slot, price) = (offer.slot, i128(rival.price.units))
+  (on_target, useful) = (@gains.on_target[slot], @gains.useful[slot])
   match ranking {
-    :viewers_per_price => (@audiences[slot] * price, 0)
-    :gain_per_price => ((on_target + useful) * price, on_target)
-    :largest_gain => (on_target, useful)
+    :viewers_per_price => (i128(@catalog.audiences[slot]) * price, 0, -slot)
+    :gain_per_price => (i128(on_target + useful) * price, on_target, -slot)
+    :largest_gain => (i128(on_target), useful, -slot)
   }
 }
 
 // Swaps slots, and spends what that frees, until no one move would improve the plan. That has to
 // end, since each move improves the goal.
 fn Search.improve(edit self) {
-  claim @plan.has_same_inputs(old @plan)
+  tested claim @plan.has_same_inputs(old @plan)
 
+  // The slots from here on have been tried since the last move, so they needn't be tried again.
+  var tried_from = @catalog.audiences.size
   loop {
     steps_before = @steps.size
-    for slot in 0..@audiences.size {
-      if @plan.purchase.allows(Move { dropped: slot }) and @best_swap(slot) is some(step) {
-        @accept(step.move, step.score)
-      }
+    var from: Size = 0
+    while @first_swap(from, tried_from) is some(swap) {
+      @gains.drop(swap.margin)
+      @accept(swap.step)
+      from = swap.dropped + 1
+      tried_from = @catalog.audiences.size
     }
 
+    steps_after_swaps = @steps.size
     @fill(:gain_per_price)
     if @steps.size == steps_before { return }
+    tried_from = if @steps.size == steps_after_swaps { from } else { @catalog.audiences.size }
   }
+}
+
+type Swap { dropped: Size, margin: Margin, step: Step }
+
+// Returns the best swap for the first slot in this range that has one.
+fn Search.first_swap(self, from: Size, to: Size) -> Swap? {
+  var slots = List<Size>()
+  for slot in from..to {
+    if @plan.purchase.is_bought[slot] and not @plan.purchase.slots[slot].is_booked {
+      slots.push(slot)
+    }
+  }
+
+  // Work on the slots after a swap is wasted, so more are tried at once the rarer swaps seem.
+  var tried: Size = 0
+  while tried < slots.size {
+    batch = slots[tried..].first_items(1 + tried / 3)
+    for swap in take parallel.map(batch, slot => @best_swap(slot)) {
+      if swap is not none { return swap }
+    }
+
+    tried += batch.size
+  }
+
+  none
 }
 
 // Returns the best way to replace this slot, by another or by nothing, if any improves the plan.
-fn Search.best_swap(self, dropped: Size) -> Step? {
-  var gains = copy @gains
-  gains.update(@rows, @plan.tally, @plan.purchase.slots[dropped].viewers.unpack(), -1)
+fn Search.best_swap(self, dropped: Size) -> Swap? {
+  slot = @plan.purchase.slots[dropped]
+  just_on_target = people_short_by(@catalog.rows, @plan.tally, slot.viewers, 0)
   now = @plan.score()
+  lost = just_on_target[dropped]
   without = Score {
-    on_target: now.on_target - gains.on_target[dropped],
-    useful: now.useful - gains.useful[dropped],
-    cost: now.cost - @price(dropped),
+    on_target: now.on_target - lost,
+    useful: now.useful - lost - @gains.useful[dropped],
+    cost: now.cost - slot.price,
   }
 
-  var best = Step { move: Move { dropped }, score: without }
-  for added, is_bought in @plan.purchase.is_bought {
-    if is_bought { continue }
-    step = Step {
-      move: Move { dropped, added },
-      score: with_slot(without, gains, added, @price(added)),
+  // These scores count the people whom the drop would leave two short, so they may be too high. But
+  // they rule out nearly every swap, for half of the work.
+  var hopes = List<(Size, Score)>()
+  for shelf in @catalog.shelves {
+    for offer in @affordable(shelf, dropped) {
+      regained = just_on_target[offer.slot]
+      gain = @gains.on_target[offer.slot] + regained
+      if gain < lost or @plan.purchase.is_bought[offer.slot] { continue }
+      score = Score {
+        on_target: without.on_target + gain,
+        useful: without.useful + @gains.useful[offer.slot] + regained,
+        cost: without.cost + offer.price,
+      }
+
+      if score.beats(now) { hopes.push((offer.slot, score)) }
     }
-
-    if step.score.beats(best.score) and @plan.purchase.allows(step.move) { best = step }
   }
 
-  if best.score.beats(now) { best } else { none }
+  if hopes.is_empty() and not without.beats(now) { return none }
+
+  one_short = people_short_by(@catalog.rows, @plan.tally, slot.viewers, 1)
+  var best = Step { move: Move { dropped }, score: without }
+  for (added, hope) in hopes.sorted_by(((added, _)) => added) {
+    score = Score { ..hope, on_target: hope.on_target - one_short[added] }
+    if score.beats(best.score) { best = Step { move: Move { dropped, added }, score } }
+  }
+
+  if not best.score.beats(now) { return none }
+  Swap { dropped, margin: Margin { just_on_target, one_short }, step: best }
 }
 
-fn with_slot(score: Score, gains: Gains, slot: Size, price: Money) -> Score {
-  Score {
-    on_target: score.on_target + gains.on_target[slot],
-    useful: score.useful + gains.useful[slot],
-    cost: score.cost + price,
-  }
-}
+// The gains have to be without any slot that the step drops.
+fn Search.accept(edit self, step: Step) {
+  tested claim @plan.has_same_inputs(old @plan)
 
-fn Search.accept(edit self, move: Move, predicted: Score) {
-  claim @plan.has_same_inputs(old @plan)
-
-  slots = @plan.purchase.slots
-  if move.dropped is some(slot) {
-    @gains.update(@rows, @plan.tally, slots[slot].viewers.unpack(), -1)
-  }
-
-  if not @plan.try_move(move) or @plan.score() != predicted {
+  if not @plan.try_move(step.move) or @plan.score() != step.score {
     panic("the bit rows and the member-by-member count disagree")
   }
 
-  if move.added is some(slot) {
-    @gains.update(@rows, @plan.tally, slots[slot].viewers.unpack(), 1)
+  if step.move.added is some(slot) {
+    @gains.add(Margin(@catalog.rows, @plan.tally, @plan.purchase.slots[slot].viewers))
   }
 
-  @steps.push(Step { move, score: predicted })
+  @steps.push(step)
 }
-
-fn Search.price(self, slot: Size) -> Money { @plan.purchase.slots[slot].price }

@@ -2,6 +2,7 @@ import ./audience { Audience }
 import ./fixtures { Weights, random_market }
 import ./market { Amount, Members, Slot }
 import ./model
+import ./plain_search { after, plain_search }
 import ./purchase { Limits }
 
 type SmallTarget = Int where 1 <= it <= 4
@@ -14,10 +15,6 @@ fn limits_with_room(market: Market, cents: Size, tv_cents: Size) -> Limits {
     budget: model.cost(market, booked, none) + Amount.units(cents),
     caps: Map.of_pairs([("tv", tv_cap)]),
   }
-}
-
-fn after(is_bought: [Bool], move: Move) -> List<Bool> {
-  List.filled_by(is_bought.size, i => move.added == i or (is_bought[i] and move.dropped != i))
 }
 
 // Replays the steps in the model, and returns what they buy.
@@ -59,7 +56,29 @@ test "every step keeps the rules and improves the goal, and no move is left that
   }
 }
 
-test "the same holds of the steps when the slots take several tiles" {
+fn expect_plain_moves(market: Market, limits: Limits, target: Int) {
+  outcome = best_plan(market, Plan(market, limits, target))
+  expect (outcome.steps.map(step => step.move), outcome.ranked.purchase.is_bought)
+    == plain_search(market, limits, target)
+}
+
+test "the moves are those of the plain search, even where they tie" (
+  seed: u32,
+  weights: Weights,
+  target: SmallTarget,
+  room: u8,
+  tv_room: u8,
+) {
+  market = random_market(seed, 12, 9, weights)
+  expect_plain_moves(market, limits_with_room(market, Int(room) * 25, Int(tv_room) * 25), target)
+}
+
+test "so are they in a plan that's large enough for swaps to be tried several at a time" {
+  market = random_market(each(0..4), 30, 36, :scattered)
+  expect_plain_moves(market, limits_with_room(market, 7000, 2000), 7)
+}
+
+test "every step is good when the slots take several vectors" {
   market = random_market(5, 70, 140, each(Weights.few_in_order, :huge))
   limits = limits_with_room(market, 2000, 500)
   outcome = best_plan(market, Plan(market, limits, 12))
