@@ -124,12 +124,11 @@ fn print_plan(market: Market, options: PlanOptions) {
 }
 
 fn print_overlap(market: Market, options: OverlapOptions) {
-  overlap = Overlap(market)
   io.with_stdout(add => {
     if options.csv {
-      report.write_overlap_table(market, overlap, add)
+      report.write_overlap_table(market, Overlap(market), add)
     } else {
-      add(report.largest_overlaps(market, overlap, options.top))
+      add(report.largest_overlaps(market, options.top))
     }
   })
 }

@@ -20,6 +20,16 @@ pub fn reach(market: Market, is_bought: [Bool], times: Int) -> Int {
   people
 }
 
+pub fn overlap(market: Market, a: Size, b: Size) -> Int {
+  others = market.slots[b].viewers.members()
+  var people = 0
+  for member in market.slots[a].viewers.members() {
+    if others.has(member) { people += market.weights[member] }
+  }
+
+  people
+}
+
 // A larger tuple is a better plan.
 pub fn goal(market: Market, is_bought: [Bool], target: Int) -> (Int, Int, Int) {
   var useful = 0

@@ -7,6 +7,7 @@ import ./overlap { Overlap }
 import ./plan { Plan }
 import ./purchase { Move }
 import ./search { Outcome, Step }
+import ./top_pairs
 
 pub fn plan_report(market: Market, booked: Plan, outcome: Outcome) -> Text {
   plan = outcome.plan
@@ -138,8 +139,9 @@ fn slot_name(market: Market, slot: Size?) -> Str {
   if slot is some(index) { market.slots[index].name } else { "-" }
 }
 
-pub fn largest_overlaps(market: Market, overlap: Overlap, count: Size) -> Text {
-  pairs = overlap.largest(count)
+pub fn largest_overlaps(market: Market, count: Size) -> Text {
+  audiences = market.audiences()
+  pairs = top_pairs.largest(market, audiences, count)
   if pairs.is_empty() { return "No two slots have anyone in common.\n" }
 
   var rows: List<List<Text>> = [["First slot", "Second slot", "Saw both", "Of first", "Of second"]]
@@ -148,8 +150,8 @@ pub fn largest_overlaps(market: Market, overlap: Overlap, count: Size) -> Text {
       market.slots[pair.first].name,
       market.slots[pair.second].name,
       pair.people.with_commas(),
-      percent(pair.people, overlap.between(pair.first, pair.first)),
-      percent(pair.people, overlap.between(pair.second, pair.second)),
+      percent(pair.people, audiences[pair.first]),
+      percent(pair.people, audiences[pair.second]),
     ])
   }
 
