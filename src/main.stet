@@ -5,7 +5,6 @@ import io
 import system
 import ./input
 import ./market { Market, Money }
-import ./overlap { Overlap }
 import ./plan { Plan }
 import ./purchase { Limits, Overbooked }
 import ./quick_input
@@ -126,7 +125,9 @@ fn print_plan(market: Market, options: PlanOptions) {
 fn print_overlap(market: Market, options: OverlapOptions) {
   io.with_stdout(add => {
     if options.csv {
-      report.write_overlap_table(market, Overlap(market), add)
+      // `add` can't be called beside a parallel loop. with_stdout still fails if any of this is
+      // lost.
+      report.write_overlap_table(market, bytes => Stdout.write(bytes))
     } else {
       add(report.largest_overlaps(market, options.top))
     }

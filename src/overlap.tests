@@ -2,10 +2,16 @@ import ./fixtures { Weights, random_market }
 import ./model
 
 fn expect_plain_table(market: Market) {
-  overlap = Overlap(market)
-  for a in 0..market.slots.size {
-    for b in 0..market.slots.size { expect overlap.between(a, b) == model.overlap(market, a, b) }
+  var overlap = Overlap(market), rows = List<(Int, List<Int>)>()
+  for _ in 0..overlap.batch_count() {
+    var outputs = List.filled(batch_strips, List<(Int, List<Int>)>())
+    overlap.add_batch(edit outputs, (edit output, slot, people) => output.push((slot, people)))
+    rows.append(outputs.flatten())
   }
+
+  count = market.slots.size
+  expect rows
+    == List.filled_by(count, a => (a, List.filled_by(count, b => model.overlap(market, a, b))))
 }
 
 test "every cell is a count of each member" (
@@ -17,6 +23,7 @@ test "every cell is a count of each member" (
   expect_plain_table(random_market(seed, member_count, slot_count % 20, weights))
 }
 
-test "so is every cell of a table that takes several tiles" {
-  expect_plain_table(random_market(2, 40, each(64, 65, 140), each(Weights.scattered, :huge)))
+test "so is every cell of a table that takes several batches" {
+  slot_count = each(batch_rows, batch_rows + 1, 2 * batch_rows + 12)
+  expect_plain_table(random_market(2, 40, slot_count, each(Weights.scattered, :huge)))
 }

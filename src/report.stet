@@ -1,9 +1,9 @@
 // Turns results into the text that's printed.
 import csv
-import io
 import unicode
 import ./market { Market, Members, Money }
-import ./overlap { Overlap }
+import ./number_text { add_cells }
+import ./overlap { Overlap, batch_strips }
 import ./plan { Plan }
 import ./purchase { Move }
 import ./search { Outcome, Step }
@@ -158,18 +158,34 @@ pub fn largest_overlaps(market: Market, count: Size) -> Text {
   columns(rows, name_columns: 2)
 }
 
-// Passes the whole table to `add` as CSV, a row at a time.
-pub fn write_overlap_table(market: Market, overlap: Overlap, add: fn([u8]) fails io.Error) {
+// Passes the whole table to `add` as CSV. One batch is written while the next is worked out.
+pub fn write_overlap_table(market: Market, add: nonblocking fn([u8])) {
   var sheet = csv.Writer.for_people(',', line_ending: :lf)
   sheet.write_cell("slot")
   for slot in market.slots { sheet.write_cell(slot.name) }
   add(sheet.take_text())
 
-  for row, slot in market.slots {
+  // Only the names may need quotes or a mark.
+  names = market.slots.map(slot => {
     sheet.write_cell(slot.name)
-    for column in 0..market.slots.size { sheet.write_cell("{overlap.between(row, column)}") }
-    add(sheet.take_text())
-  }
+    copy sheet.take_text().trim_suffix("\n")
+  })
+
+  var overlap = Overlap(market), batches = List.filled(2, List.filled(batch_strips, List<u8>()))
+  _ = batches.pipeline(
+    overlap.batch_count(),
+    (_, edit texts) => {
+      for edit text in texts { text.clear() }
+      overlap.add_batch(edit texts, (edit text, slot, people) => {
+        text.extend(names[slot])
+        add_cells(edit text, people)
+        text.push('\n')
+      })
+
+      true
+    },
+    (_, edit texts) => for text in texts { add(text) },
+  )
 }
 
 // Lines up a table whose first columns are names, and whose others are numbers.
