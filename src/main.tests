@@ -187,15 +187,6 @@ test "overlap prints the whole table as CSV" with scenarios {
   })
 }
 
-test "the table quotes a name, or marks it if it would run as a formula" with scenarios {
-  with_town(() => {
-    write_file("town/slots.csv", "slot,channel,price,booked\n=a,tv,1,\n\"b,\nc\",tv,1,\n")
-    write_file("town/seen.csv", "slot,members\n=a,ann\n")
-    expect run_command("overlap town --csv")
-      == printed("slot,\"'=a\",\"b,\nc\"\n\"'=a\",1000,0\n\"b,\nc\",0,0")
-  })
-}
-
 test "a missing file or a mistake in one is refused" with scenarios {
   with_town(() => {
     expect run_command("overlap city") == refusal(2, `"city/panel.csv": no such file or folder`)

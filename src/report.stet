@@ -158,6 +158,8 @@ pub fn largest_overlaps(market: Market, count: Size) -> Text {
   columns(rows, name_columns: 2)
 }
 
+type Label { name: Text, quotes_cells: Bool }
+
 // Passes the whole table to `add` as CSV. One batch is written while the next is worked out.
 pub fn write_overlap_table(market: Market, add: nonblocking fn([u8])) {
   var sheet = csv.Writer.for_people(',', line_ending: :lf)
@@ -165,10 +167,13 @@ pub fn write_overlap_table(market: Market, add: nonblocking fn([u8])) {
   for slot in market.slots { sheet.write_cell(slot.name) }
   add(sheet.take_text())
 
-  // Only the names may need quotes or a mark.
-  names = market.slots.map(slot => {
+  // After a name such as =a, the writer quotes the rest of the row. A trial cell shows if it would.
+  labels = market.slots.map(slot => {
     sheet.write_cell(slot.name)
-    copy sheet.take_text().trim_suffix("\n")
+    sheet.write_cell("0")
+    line = sheet.take_text()
+    (name, trial) = line.cut_last(',')
+    Label { name, quotes_cells: trial != "0\n" }
   })
 
   var overlap = Overlap(market), batches = List.filled(2, List.filled(batch_strips, List<u8>()))
@@ -177,8 +182,13 @@ pub fn write_overlap_table(market: Market, add: nonblocking fn([u8])) {
     (_, edit texts) => {
       for edit text in texts { text.clear() }
       overlap.add_batch(edit texts, (edit text, slot, people) => {
-        text.extend(names[slot])
-        add_cells(edit text, people)
+        text.extend(labels[slot].name)
+        if labels[slot].quotes_cells {
+          for count in people { text.extend(",\"{count}\"") }
+        } else {
+          add_cells(edit text, people)
+        }
+
         text.push('\n')
       })
 
