@@ -2,34 +2,38 @@
 // intersects a set of members with all of the rows.
 //
 // The lanes of a vector are different slots, and not different parts of one row. So the rows are
-// stored by column: a word has one member's bits from 16 rows, and masks that member's weight into
-// 16 sums at once. Members outside the set are never loaded, and words of zeros aren't stored.
+// stored by column: a word has one member's bits from 8 rows, and masks that member's weight into
+// 8 sums at once. Members outside the set are never loaded, and words of zeros aren't stored.
 import parallel
 import cpu/simd512
-import ./audience { Audience, Seat, block_members }
+import ./audience { Seat, block_members }
 import ./market { Market, Member, Weight }
 
-const lanes = 16
+const lanes = 8
 
 // A tile is as many rows as can have their sums in the fastest cache.
-const tile_vectors = 512
-const tile_rows = lanes * tile_vectors
+const tile_rows = 8192
 
-// Bit k is set if the member is in row `vector * lanes + k` of the tile.
-type Word { vector: u16 where it < tile_vectors, bits: u16 }
+// The first of a word's rows in its tile.
+type Place = u16 where it <= tile_rows - lanes
 
-// Words come in fours, so that the loop over a column has no remainder.
-type Quad = [Word; 4]
+// Bit k of word w is set if the member is in row `places[w] + k`. Words come in strings, so that
+// the loop over a column has no remainder.
+const string_words = 8
+type String { places: [Place; string_words], bits: [u8; string_words] }
 
-const quads_per_cache_line = 4
+// The places differ so that no sum waits for another.
+const blank_string = String { places: [0, 8, 16, 24, 32, 40, 48, 56], bits: [0; string_words] }
 
-// A member's column is the quads from their `start` to the next member's, with the last rows first.
-type Head { start: u32, weight: Weight }
+// A tile's rows are divided into this many stretches.
+const stretches = 8
 
-// The columns of one block of members. There's an extra head, for where the last column ends.
-type Block { heads: List<Head>, quads: List<Quad> }
+// A member's column begins at the string `start`, and has the last rows first. Its first `sizes[s]`
+// strings cover stretch s and all after it. Knowing that early makes the loop much faster.
+type Head { start: u32, weight: Weight, sizes: [u8; stretches] }
 
-type Tile { blocks: List<Block>, usual_quads: Size }
+// All of a tile's columns are in one list, since that gets the huge pages that random reads need.
+type Tile { heads: List<Head>, strings: List<String>, stretch_rows: Size where it > 0 }
 
 pub type BitRows { tiles: List<Tile>, pub readonly row_count: Size }
 
@@ -40,81 +44,143 @@ pub fn BitRows.new(market: Market) -> BitRows {
 
 // Returns a row for each of these slots, in this order.
 pub fn BitRows.of(market: Market, slots: [Int]) -> BitRows {
-  weights = market.weights.chunks(block_members).list()
-  tiles = slots.chunks(tile_rows).map(tile_slots => {
-    blocks = parallel.filled_by(weights.size, block => {
-      Block(weights[block], tile_slots.map(slot => market.slots[slot].viewers.in_block(block)))
-    })
-
-    quad_count = blocks.sum(block => block.quads.size)
-    Tile { blocks, usual_quads: quad_count / max(market.weights.size, 1) }
-  })
-
+  tiles = slots.chunks(tile_rows).map(tile_slots => Tile(market, tile_slots))
   BitRows { tiles, row_count: slots.size }
 }
 
-// A word that isn't in its member's column yet.
-type LooseWord { seat: Seat, bits: u16 }
+// Each block of members is measured, and then fills its own part of the strings.
+fn Tile.new(market: Market, slots: [Int]) -> Tile {
+  stretch_rows = max(slots.size.ceil_div(stretches), 1).round_up(lanes)
+  var heads = List.filled(market.weights.size, Head { start: 0, weight: 0, sizes: [0; stretches] })
+  var sizes = List.filled(heads.size.ceil_div(block_members), 0)
+  parallel.each_index(sizes.size, block => {
+    edit block_heads = heads.chunk_up_to(block, block_members)
+    sizes[block] = measure(rows_in_block(market, slots, block), stretch_rows, edit block_heads)
+  })
 
-fn Block.new(weights: [Weight], rows: [[Seat]]) -> Block {
-  var loose = List.filled(rows.sum(row => row.size) + 1, LooseWord { seat: 0, bits: 0 })
-  var counts = [u32(0); block_members]
-  ends = gather_words(rows, edit loose, edit counts)
-
-  // Each count turns into the position of its member's next word.
-  var heads = List.filled(weights.size + 1, Head { start: 0, weight: 0 }), start: u32 = 0
-  for seat, weight in weights {
-    heads[seat] = Head { start, weight }
-    start += (counts[seat] + 3) / 4
-    counts[seat] = heads[seat].start * 4
-  }
-
-  heads[weights.size].start = start
-  var quads = List.filled(start, [Word { vector: 0, bits: 0 }; 4])
-  for vector in reverse 0..ends.size - 1 {
-    blank = Word { vector: u16(vector), bits: 0 }
-    for word in loose[ends[vector]..ends[vector + 1]] {
-      at = counts[word.seat]
-      counts[word.seat] = at + 1
-      quads[at / 4][at % 4] = Word { ..blank, bits: word.bits }
+  var bounds: List<Int> = [0]
+  for block, size in sizes { bounds.push(bounds[block] + size) }
+  heads.parallel_chunks(block_members, (first, edit block_heads) => {
+    for seat, edit head in block_heads {
+      head.start += u32(bounds[first / block_members])
+      head.weight = market.weights[first + seat]
     }
-  }
+  })
 
-  Block { heads, quads }
+  var strings = List.filled(bounds[sizes.size], String { places: [0; 8], bits: [0; 8] })
+  parallel.parts(edit strings, bounds, (block, edit part) => {
+    fill(rows_in_block(market, slots, block), heads.chunk_up_to(block, block_members), edit part)
+  })
+
+  Tile { heads, strings, stretch_rows }
 }
 
-// Puts the rows' words in `loose`, and counts each member's. Returns the bounds of each vector's.
-fn gather_words(
-  rows: [[Seat]],
-  edit loose: [LooseWord],
-  edit counts: [u32; block_members],
-) -> List<Size> {
-  var bits = [u16(0); block_members], ends: List<Size> = [0], end: Size = 0
-  for first in 0..rows.size by lanes {
-    start = end
-    for lane, row in rows[first..min(first + lanes, rows.size)] {
-      if rows.get(first + lane + 8) is some(later) {
-        for line in 0..4 { later.prefetch(line * 32) }
-      }
+fn rows_in_block(market: Market, slots: [Int], block: Size) -> List<[Seat]> {
+  slots.map(slot => market.slots[slot].viewers.in_block(block))
+}
 
-      bit = u16(1) << lane
-      for seat in row {
-        before = bits[seat]
-        bits[seat] = before | bit
-        loose[end].seat = seat  // This is overwritten unless it's the member's first bit.
-        end += Int(before == 0)
-      }
-    }
-
-    for edit word in loose[start..end] {
-      word.bits = replace(edit bits[word.seat], 0)
-      counts[word.seat] += 1
-    }
-
-    ends.push(end)
+// Returns the rows that share word number `word`, and asks for those that come two words earlier.
+inline fn rows_of_word(rows: [[Seat]], word: Size) -> [[Seat]] {
+  for index in max(word - 2, 0) * lanes..max(word - 1, 0) * lanes {
+    for line in 0..5 { rows[index].prefetch(line * 32) }
   }
 
-  ends
+  rows.chunk_up_to(word, lanes)
+}
+
+// Sets the heads' sizes, and their starts within the block. Returns the block's number of strings.
+fn measure(rows: [[Seat]], stretch_rows: Size, edit heads: [Head]) -> Int {
+  require heads.size <= block_members
+
+  // Each member's count of words is in the top half, and the last word counted is in the bottom.
+  var counts = [u32(0xffff); block_members]
+  for stretch in reverse 0..stretches {
+    first = stretch * stretch_rows
+    for word in reverse first / lanes..min(first + stretch_rows, rows.size).ceil_div(lanes) {
+      // Words count down, so the sum carries into the count just if this word is a new one.
+      label = u32(word)
+      for row in rows_of_word(rows, word) {
+        for seat in row {
+          count = counts[seat]
+          counts[seat] = ((count +% (0xffff - label)) & 0xffff_0000) | label
+        }
+      }
+    }
+
+    for seat, edit head in heads {
+      head.sizes[stretch] = u8((counts[seat] >> 16).ceil_div(string_words))
+    }
+  }
+
+  var size: u32 = 0
+  for edit head in heads {
+    head.start = size
+    size += head.sizes[0]
+  }
+
+  size
+}
+
+// A word on its way to the strings: its position among the block's words, and then its 8 bits.
+type LooseWord = u32
+
+fn fill(rows: [[Seat]], heads: [Head], edit strings: [String]) {
+  require 0 < heads.size <= block_members
+
+  strings.fill(blank_string)
+  var next_words = [LooseWord(0); block_members], loose = List<LooseWord>()
+  for seat, head in heads {
+    next_words[seat] = ((head.start - heads[0].start) * string_words) << lanes
+  }
+
+  for word in reverse 0..rows.size.ceil_div(lanes) {
+    place = Place(word * lanes)
+    count = gather_words(rows_of_word(rows, word), edit next_words, edit loose)
+    for found in loose[..count] {
+      position = found >> lanes
+      edit string = strings[position / string_words]
+      string.places[position % string_words] = place
+      string.bits[position % string_words] = u8.wrap(found)
+    }
+  }
+}
+
+// Puts the words of up to 8 rows at the start of `loose`, and returns how many there are.
+// `next_words` has each member's next word, with no bits yet. The loops are kept apart because each
+// would hold up the loads of the others.
+fn gather_words(
+  rows: [[Seat]],
+  edit next_words: [LooseWord; block_members],
+  edit loose: List<LooseWord>,
+) -> Size {
+  require rows.size <= lanes
+
+  for lane, row in rows {
+    bit = LooseWord(1) << lane
+    for seat in row { next_words[seat] |= bit }
+  }
+
+  // Only a member's first row finds any bits. Rounding up clears them, and steps to the next word.
+  loose.grow_to(rows.sum(row => row.size), 0)
+  var end: Size = 0
+  for row in rows {
+    for index, edit word in loose[end..end + row.size] {
+      word = next_words[row[index]]
+      next_words[row[index]] = (word +% 0xff) & ~0xff
+    }
+
+    end += row.size
+  }
+
+  edit words = loose[..end]
+  var count: Size = 0
+  for index in 0..end {
+    word = words[index]
+    words[count] = word
+    count += Int(word & 0xff != 0)
+  }
+
+  count
 }
 
 // Returns, for each row, the number of people in it that these members stand for. No member may be
@@ -143,8 +209,8 @@ pub fn BitRows.add_people(self, members: [Member], first_row: Size, edit people:
 }
 
 // How many members ahead of the sums to ask for a column, and for the head that says where it is.
-const column_lead = 6
-const head_lead = 16
+const column_lead = 8
+const head_lead = 20
 
 // Takes members until they'd stand for 2^32 people, so that no lane can overflow, and returns how
 // many it took. The sum wraps only to keep a guard out of the loop.
@@ -152,24 +218,17 @@ simd fn Tile.intersect(self, members: [Member], first_row: Size, edit people: [I
   require first_row <= people.size <= tile_rows
 
   simd512.enable()
-  first_vector = first_row / lanes
-  wanted_quads = @usual_quads * (people.size - first_row) / max(people.size, 1)
-  cache_lines = min(wanted_quads / quads_per_cache_line + 3, 8)
-
-  var sums = [[u32(0); lanes]; tile_vectors], room = u32.max_value(), taken = members.size
+  stretch = min(first_row / @stretch_rows, stretches - 1)
+  var sums = [u32(0); tile_rows], room = u32.max_value(), taken = members.size
   for index, member in members {
-    if members.get(index + head_lead) is some(later) {
-      @blocks[later / block_members].heads.prefetch(later % block_members)
-    }
-
+    if members.get(index + head_lead) is some(later) { @heads.prefetch(later) }
     if members.get(index + column_lead) is some(soon) {
-      home = @blocks[soon / block_members]
-      start = Int(home.heads[soon % block_members].start)
-      for line in 0..cache_lines { home.quads.prefetch(start + line * quads_per_cache_line) }
+      next = @heads[soon]
+      last = Int(next.sizes[stretch]) - 1
+      for ahead in [0, 3, 6, 9] { @strings.prefetch(next.start + min(ahead, last)) }
     }
 
-    block = @blocks[member / block_members]
-    head = block.heads[member % block_members]
+    head = @heads[member]
     if head.weight > room {
       taken = index
       break
@@ -177,33 +236,25 @@ simd fn Tile.intersect(self, members: [Member], first_row: Size, edit people: [I
 
     room -= head.weight
     weight = [head.weight; lanes]
-    for quad in block.quads[head.start..block.heads[member % block_members + 1].start] {
-      if quad[0].vector < first_vector { break }
-      for k in 0..4 {
-        var sum = sums[quad[k].vector]
-        for lane in 0..lanes {
-          sum[lane] = if (quad[k].bits >> lane) & 1 != 0 {
-            sum[lane] +% weight[lane]
-          } else {
-            sum[lane]
+    for string in @strings[head.start..Int(head.start) + head.sizes[stretch]] {
+      for half in 0..2 {
+        // Four words are spread over the lanes at once, and each lane picks its bit from each.
+        bits = [string.bits.load_le32(4 * half); lanes]
+        for word in 0..4 {
+          place = Int(string.places[4 * half + word])
+          var sum = [u32(0); lanes]
+          for k in 0..lanes { sum[k] = sums[place + k] }
+          for k in 0..lanes {
+            is_in_row = bits[k] & (u32(1) << (word * lanes + k)) != 0
+            sum[k] = if is_in_row { sum[k] +% weight[k] } else { sum[k] }
           }
+
+          for k in 0..lanes { sums[place + k] = sum[k] }
         }
-
-        sums[quad[k].vector] = sum
       }
     }
   }
 
-  for vector in first_row / lanes..people.size.ceil_div(lanes) {
-    at = vector * lanes
-    if first_row <= at and at + lanes <= people.size {
-      for lane in 0..lanes { people[at + lane] += sums[vector][lane] }
-    } else {
-      for row in max(at, first_row)..min(at + lanes, people.size) {
-        people[row] += sums[vector][row - at]
-      }
-    }
-  }
-
+  for row in first_row..people.size { people[row] += sums[row] }
   taken
 }

@@ -1,4 +1,5 @@
 import random
+import ./audience { Audience }
 import ./fixtures { Weights, random_market, random_members }
 
 fn plain_people_in(market: Market, members: [Member]) -> List<Int> {
@@ -38,7 +39,7 @@ test "the vector code agrees with a count of each member" (
   expect_plain_answer(market, random_members(edit rng, member_count, F64(share) / 255.0))
 }
 
-test "it agrees at the edges of vectors and quads" {
+test "it agrees at the edges of words and strings" {
   member_count = each(0, 1, 31, 32, 33, 65)
   market = random_market(1, member_count, each(0, 1, 16, 17, 64, 65, 129), each(Weights.all))
   expect_plain_answer(market, List.filled_by(member_count, member => Member(member)))
