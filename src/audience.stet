@@ -66,18 +66,22 @@ pub simd fn Audience.unpack(self) -> List<Member> {
   members
 }
 
-// Returns the members whose entry in `values` is `wanted`.
-pub fn Audience.members_with(self, values: [u32], wanted: Int) -> List<Member> {
-  var members = List.filled(@seats.size + 1, Member(0)), count: Size = 0
+// Returns the members whose bit is set in a row that has one for each member of the panel.
+pub simd fn Audience.members_in(self, row: [u64]) -> List<Member> {
+  var members = List<Member>(), found = [Member(0); 256]
   for block in 0..@ends.size {
     first = Member(block * block_members)
-    block_values = values.chunk_up_to(block, block_members)
-    for seat in @in_block(block) {
-      members[count] = first | seat  // This is overwritten unless the member is wanted.
-      count += Int(block_values[seat] == wanted)
+    words = row.chunk(block, block_members / 64)
+    for seats in @in_block(block).chunks(found.size) {
+      var count: Size = 0
+      for seat in seats {
+        found[count] = first | seat  // This is overwritten unless the bit is set.
+        count += Int((words[seat / 64] >> (seat % 64)) & 1)
+      }
+
+      members.extend(found[..count])
     }
   }
 
-  members.truncate(count)
   members
 }

@@ -14,4 +14,11 @@ test "a block has just its own members" {
     == [[0, 8191], [0], [], [5], []]
 }
 
+test "a bit row picks out members in any block" {
+  members: Members = [0, 63, 64, 8191, 8192, 2 * 8192 + 70]
+  var row = List.filled(3 * 8192 / 64, u64(0))
+  for member in [1, 63, 8191, 2 * 8192 + 70] { row[member / 64] |= u64(1) << (member % 64) }
+  expect Audience(members).members_in(row) == [63, 8191, 2 * 8192 + 70]
+}
+
 expect Audience([Member.max_value()]).members() == [Member.max_value()]

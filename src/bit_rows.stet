@@ -191,7 +191,23 @@ pub fn BitRows.people_in(self, members: [Member]) -> List<Int> {
   people
 }
 
-// Adds the same numbers to `people`, for the rows from `first_row` on. It leaves the others alone.
+// Returns the number of people in each row.
+pub fn BitRows.audiences(self) -> List<Int> {
+  member_count = @tiles.first()?.heads.size else 0
+  parallel.fold(
+    member_count.ceil_div(block_members),
+    8,
+    List.filled(@row_count, 0),
+    (edit people, block) => {
+      first = block * block_members
+      size = min(block_members, member_count - first)
+      @add_people(List.filled_by(size, seat => Member(first + seat)), 0, edit people)
+    },
+    (edit people, take more) => for row, count in more { people[row] += count },
+  )
+}
+
+// Adds what `people_in` would return to `people`, but only for the rows from `first_row` on.
 pub fn BitRows.add_people(self, members: [Member], first_row: Size, edit people: [Int]) {
   require people.size == @row_count
 

@@ -18,6 +18,7 @@ fn expect_plain_answer(market: Market, members: [Member]) {
   rows = BitRows(market)
   plain = plain_people_in(market, members)
   expect rows.people_in(members) == plain
+  expect rows.audiences() == plain_people_in(market, market.everyone())
 
   // Adding to the later rows leaves the earlier ones alone.
   for first in [min(1, plain.size), plain.size / 2, max(plain.size - 1, 0), plain.size] {

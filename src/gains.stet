@@ -3,7 +3,7 @@
 // A move only changes the exposures of its own slots' viewers. So the gains are kept up to date by
 // intersecting the rows with just a few of those viewers.
 import parallel
-import ./audience { Audience }
+import ./audience { Audience, block_members }
 import ./bit_rows { BitRows }
 import ./tally { Tally, Target }
 
@@ -18,22 +18,49 @@ pub fn Gains.new(audiences: [Int], target: Target) -> Gains {
   Gains { on_target, useful: audiences }
 }
 
-// Some people who saw one of the plan's slots, counted by each other slot that they saw. They're
-// the only ones whose place in the gains depends on that slot.
-pub data Margin { just_on_target: List<Int>, one_short: List<Int> }
+// A plan's members whose place in the gains depends on any one of their exposures, as bit rows.
+// They're far smaller than the tally, so they stay in the cache.
+pub type Fringe { just_on_target: List<u64>, one_short: List<u64>, target: Target }
 
-// `tally` has to be one with the slot in it.
-pub fn Margin.new(rows: BitRows, tally: Tally, viewers: Audience) -> Margin {
-  var people = parallel.filled_by(2, short => people_short_by(rows, tally, viewers, short))
-  Margin { just_on_target: people[0].take(), one_short: people[1].take() }
+// Returns the fringe of a plan with no slots. Only the bits of bought slots' viewers are ever read.
+pub fn Fringe.new(member_count: Size, target: Target) -> Fringe {
+  nobody = List.filled(member_count.round_up(block_members) / 64, u64(0))
+  Fringe { just_on_target: nobody, one_short: nobody, target }
 }
 
-// Returns, for each slot, the people who saw it, are among `viewers` and are exactly this many
-// exposures short of the target.
-pub fn people_short_by(rows: BitRows, tally: Tally, viewers: Audience, short: Int) -> List<Int> {
-  // Each viewer has at least the exposure that their own slot gives them.
-  count = tally.target - short
-  rows.people_in(if count > 0 { viewers.members_with(tally.exposures, count) } else { [] })
+// Catches up with a change to these viewers' exposures.
+pub simd fn Fringe.update(edit self, tally: Tally, viewers: Audience) {
+  target = @target
+  for member in viewers.unpack() {
+    (word, bit, count) = (member / 64, member % 64, tally.exposures[member])
+    others = ~(u64(1) << bit)
+    @just_on_target[word] = (@just_on_target[word] & others) | (u64(count == target) << bit)
+    @one_short[word] = (@one_short[word] & others) | (u64(count == target - 1) << bit)
+  }
+}
+
+// Returns, for each slot, the people who saw it and a bought slot with these viewers, and are just
+// on target.
+pub fn Fringe.people_just_on_target(self, rows: BitRows, viewers: Audience) -> List<Int> {
+  rows.people_in(viewers.members_in(@just_on_target))
+}
+
+// Does the same for those who are one exposure short.
+pub fn Fringe.people_one_short(self, rows: BitRows, viewers: Audience) -> List<Int> {
+  // With a target of 1 they have no exposures, so none of them saw a slot that's in the plan.
+  rows.people_in(if @target == 1 { [] } else { viewers.members_in(@one_short) })
+}
+
+// Both of those, for the viewers of a slot that's in the plan.
+pub data Margin { just_on_target: List<Int>, one_short: List<Int> }
+
+pub fn Fringe.margin(self, rows: BitRows, viewers: Audience) -> Margin {
+  (just_on_target, one_short) = parallel.both_complete(
+    () => @people_just_on_target(rows, viewers),
+    () => @people_one_short(rows, viewers),
+  )
+
+  Margin { just_on_target, one_short }
 }
 
 // Updates the gains for a slot with this margin joining the plan.

@@ -13,15 +13,17 @@ test "after any changes, a gain is the difference that the slot would make" (
   market = random_market(seed, 40, 8, weights)
   rows = BitRows(market)
   var tally = Tally(market.weights, target), is_bought = [false; 8]
-  var gains = Gains(rows.people_in(market.everyone()), target)
+  var gains = Gains(rows.people_in(market.everyone()), target), fringe = Fringe(40, target)
   for slot in toggles {
     viewers = market.slots[slot].viewers
     if is_bought[slot] {
-      gains.drop(Margin(rows, tally, viewers))
+      gains.drop(fringe.margin(rows, viewers))
       tally.count(viewers.members(), -1)
+      fringe.update(tally, viewers)
     } else {
       tally.count(viewers.members(), 1)
-      gains.add(Margin(rows, tally, viewers))
+      fringe.update(tally, viewers)
+      gains.add(fringe.margin(rows, viewers))
     }
 
     is_bought[slot] = not is_bought[slot]

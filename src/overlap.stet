@@ -24,7 +24,9 @@ pub type Overlap {
 
 pub fn Overlap.new(market: Market) -> Overlap {
   patches = List.filled(market.slots.size.ceil_div(batch_rows), List<Patch>())
-  Overlap { market, rows: BitRows(market), audiences: market.audiences(), patches }
+  rows = BitRows(market)
+  audiences = rows.audiences()
+  Overlap { market, rows, audiences, patches }
 }
 
 pub fn Overlap.batch_count(self) -> Size { @patches.size }

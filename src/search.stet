@@ -2,7 +2,7 @@
 // until none helps, and keeps the best.
 import parallel
 import ./bit_rows { BitRows }
-import ./gains { Gains, Margin, people_short_by }
+import ./gains { Fringe, Gains, Margin }
 import ./market { Market, Money }
 import ./plan { Plan, Score }
 import ./purchase { Move }
@@ -27,15 +27,13 @@ type Ranking =
 pub fn best_plan(market: Market, booked: Plan) -> Outcome {
   tested claim result.plan.has_same_inputs(booked)
 
-  catalog = Frozen.of(Catalog {
-    rows: BitRows(market),
-    audiences: market.audiences(),
-    shelves: shelves(market),
-  })
+  rows = BitRows(market)
+  audiences = rows.audiences()
+  catalog = Frozen.of(Catalog { rows, audiences, shelves: shelves(market) })
 
-  gains = booked_gains(market, catalog, booked.tally.target)
+  (gains, fringe) = booked_gains(market, catalog, booked.tally.target)
   var outcomes = parallel.map(Ranking.all, ranking => {
-    var search = Search { catalog, plan: booked, gains }
+    var search = Search { catalog, plan: booked, gains, fringe }
     search.fill(ranking)
     filled: Plan? = if ranking is :viewers_per_price { search.plan } else { none }
     search.improve()
@@ -73,19 +71,27 @@ fn shelves(market: Market) -> List<Shelf> {
   })
 }
 
-fn booked_gains(market: Market, catalog: Catalog, target: Int) -> Gains {
+fn booked_gains(market: Market, catalog: Catalog, target: Int) -> (Gains, Fringe) {
   var gains = Gains(catalog.audiences, target), tally = Tally(market.weights, target)
+  var fringe = Fringe(market.weights.size, target)
   for slot in market.slots {
     if slot.is_booked {
       tally.count(slot.viewers.members(), 1)
-      gains.add(Margin(catalog.rows, tally, slot.viewers))
+      fringe.update(tally, slot.viewers)
+      gains.add(fringe.margin(catalog.rows, slot.viewers))
     }
   }
 
-  gains
+  (gains, fringe)
 }
 
-type Search { catalog: Frozen<Catalog>, plan: Plan, gains: Gains, steps: List<Step> = [] }
+type Search {
+  catalog: Frozen<Catalog>,
+  plan: Plan,
+  gains: Gains,
+  fringe: Fringe,
+  steps: List<Step> = [],
+}
 
 // Returns the shelf's offers that would fit the limits after any drop. Some may be bought already.
 fn Search.affordable(self, shelf: Shelf, dropped: Size?) -> [Offer] {
@@ -113,30 +119,39 @@ fn Search.fill(edit self, ranking: Ranking) {
 }
 
 fn Search.best_addition(self, ranking: Ranking) -> Offer? {
+  // An offer whose ratio is below the bar is behind the leader by more than floats could be off.
   var best: Offer? = none
+  var bar = 0.0
   for shelf in @catalog.shelves {
     for offer in @affordable(shelf, none) {
-      if best is some(leader) and @merit(ranking, offer, leader) < @merit(ranking, leader, offer) {
-        continue
-      }
-
-      if @gains.useful[offer.slot] > 0 and not @plan.purchase.is_bought[offer.slot] { best = offer }
+      (worth, price, _) = @merit(ranking, offer)
+      if F64(worth) < bar * F64(price) { continue }
+      if @gains.useful[offer.slot] == 0 or @plan.purchase.is_bought[offer.slot] { continue }
+      if best is some(leader) and not @ranks_above(ranking, offer, leader) { continue }
+      best = offer
+      bar = F64(worth) / F64(price) * 0.999_999
     }
   }
 
   best
 }
 
-// Multiplying by the rival's price compares the two ratios exactly, and works for a free slot too.
-// A tie goes to the earlier slot.
-inline fn Search.merit(self, ranking: Ranking, offer: Offer, rival: Offer) -> (i128, Int, Int) {
-  (slot, price) = (offer.slot, i128(rival.price.units))
-  (on_target, useful) = (@gains.on_target[slot], @gains.useful[slot])
+// Returns the two parts of the ratio that offers are ranked by, and a number to break ties.
+inline fn Search.merit(self, ranking: Ranking, offer: Offer) -> (Int, Int, Int) {
+  (slot, price) = (offer.slot, offer.price.units)
   match ranking {
-    :viewers_per_price => (i128(@catalog.audiences[slot]) * price, 0, -slot)
-    :gain_per_price => (i128(on_target + useful) * price, on_target, -slot)
-    :largest_gain => (i128(on_target), useful, -slot)
+    :viewers_per_price => (@catalog.audiences[slot], price, 0)
+    :gain_per_price => (@gains.on_target[slot] + @gains.useful[slot], price, @gains.on_target[slot])
+    :largest_gain => (@gains.on_target[slot], 1, @gains.useful[slot])
   }
+}
+
+// Multiplying by the rival's price compares the two ratios exactly, and works for a free slot too.
+// A full tie goes to the earlier slot.
+fn Search.ranks_above(self, ranking: Ranking, a: Offer, b: Offer) -> Bool {
+  (a_worth, a_price, a_extra) = @merit(ranking, a)
+  (b_worth, b_price, b_extra) = @merit(ranking, b)
+  (i128(a_worth) * b_price, a_extra, b.slot) > (i128(b_worth) * a_price, b_extra, a.slot)
 }
 
 // Swaps slots, and spends what that frees, until no one move would improve the plan. That has to
@@ -191,7 +206,7 @@ fn Search.first_swap(self, from: Size, to: Size) -> Swap? {
 // Returns the best way to replace this slot, by another or by nothing, if any improves the plan.
 fn Search.best_swap(self, dropped: Size) -> Swap? {
   slot = @plan.purchase.slots[dropped]
-  just_on_target = people_short_by(@catalog.rows, @plan.tally, slot.viewers, 0)
+  just_on_target = @fringe.people_just_on_target(@catalog.rows, slot.viewers)
   now = @plan.score()
   lost = just_on_target[dropped]
   without = Score {
@@ -220,7 +235,7 @@ fn Search.best_swap(self, dropped: Size) -> Swap? {
 
   if hopes.is_empty() and not without.beats(now) { return none }
 
-  one_short = people_short_by(@catalog.rows, @plan.tally, slot.viewers, 1)
+  one_short = @fringe.people_one_short(@catalog.rows, slot.viewers)
   var best = Step { move: Move { dropped }, score: without }
   for (added, hope) in hopes.sorted_by(((added, _)) => added) {
     score = Score { ..hope, on_target: hope.on_target - one_short[added] }
@@ -239,8 +254,11 @@ fn Search.accept(edit self, step: Step) {
     panic("the bit rows and the member-by-member count disagree")
   }
 
+  slots = @plan.purchase.slots
+  if step.move.dropped is some(slot) { @fringe.update(@plan.tally, slots[slot].viewers) }
   if step.move.added is some(slot) {
-    @gains.add(Margin(@catalog.rows, @plan.tally, @plan.purchase.slots[slot].viewers))
+    @fringe.update(@plan.tally, slots[slot].viewers)
+    @gains.add(@fringe.margin(@catalog.rows, slots[slot].viewers))
   }
 
   @steps.push(step)

@@ -53,6 +53,11 @@ pub fn Tally.count(edit self, viewers: Members, change: Int) {
           + if viewers[..done].any(viewer => viewer == m) { change } else { 0 }
     }
 
+    if viewers.get(done + 24) is some(later) {
+      @exposures.prefetch(later)
+      @weights.prefetch(later)
+    }
+
     @set_exposures(member, Int(@exposures[member]) + change)
   }
 }
