@@ -8,44 +8,54 @@ const most_run_bytes = run_size * 9
 // Adds each number to the text, with a comma before it.
 pub simd fn add_cells(edit text: List<u8>, numbers: [Int]) {
   simd512.enable()
-  var words = [u64(0); run_size], sizes = [u64(0); run_size], bytes = [u8(0); most_run_bytes]
-  for first in 0..numbers.size by run_size {
-    run = numbers[first..min(first + run_size, numbers.size)]
-    var too_long: u64 = u64(run.size != run_size)
-    for number in run { too_long |= u64(u64.wrap(number) >= 100_000_000) }
-    if too_long != 0 {
+  var small = [u32(0); run_size], high = [u32(0); run_size], low = [u32(0); run_size]
+  var sizes = [u32(0); run_size], words = [u64(0); run_size], bytes = [u8(0); most_run_bytes]
+  for run in numbers.chunks(run_size) {
+    var largest: u64 = 0
+    for number in run { largest = max(largest, u64.wrap(number)) }
+    if run.size != run_size or largest >= 100_000_000 {
       add_cells_plainly(edit text, run)
       continue
     }
 
-    for k in 0..run_size {
-      number = u32.wrap(run[k])
-      high = number / 10_000
-      digits = u64(four_digits(high)) | (u64(four_digits(number -% high *% 10_000)) << 32)
-      zero_bits = (digits | (1 << 56)).trailing_zeros() & 56
-      words[k] = (digits | 0x3030_3030_3030_3030) >> zero_bits
-      sizes[k] = u64(9 - zero_bits / 8)
+    for k in 0..run_size { small[k] = u32.wrap(run[k]) }
+    for k in 0..run_size { high[k] = small[k] / 10_000 }
+    for k in 0..run_size { low[k] = four_digits(small[k] -% high[k] *% 10_000) }
+    for k in 0..run_size { high[k] = four_digits(high[k]) }
+    for k in 0..run_size { words[k] = u64(high[k]) | (u64(low[k]) << 32) }
+    for k in 0..run_size { sizes[k] = cell_size(small[k]) }
+
+    // The run is written backward, so each cell overwrites the leading zeros of the one after it.
+    var start: Size = most_run_bytes
+    for k in reverse 0..run_size {
+      bytes.store_le64(start - 8, words[k])
+      start -= sizes[k]
+      bytes[start] = ','
     }
 
-    // Each word is stored whole, and the next cell overwrites its unused bytes.
-    var end: Size = 0
-    for k in 0..run_size {
-      bytes[end] = ','
-      bytes.store_le64(end + 1, words[k])
-      end += Int(sizes[k] & 15)
-    }
-
-    text.extend(bytes[..end])
+    text.extend(bytes[start..])
   }
 }
 
-// Returns a number below 10,000 as a digit in each byte, with the first in the lowest. The two
+// Counts the comma and up to 8 digits.
+inline fn cell_size(number: u32) -> u32 {
+  2
+    + u32(number >= 10)
+    + u32(number >= 100)
+    + u32(number >= 1000)
+    + u32(number >= 10_000)
+    + u32(number >= 100_000)
+    + u32(number >= 1_000_000)
+    + u32(number >= 10_000_000)
+}
+
+// Returns a number below 10,000 as four characters, with the first in the lowest byte. The two
 // halves are divided by 10 at once, and nothing wraps for such a number.
 inline fn four_digits(number: u32) -> u32 {
   hundreds = (number *% 5243) >> 19
   pairs = hundreds | ((number -% hundreds *% 100) <<% 16)
   tens = ((pairs *% 103) >> 10) & 0x000f_000f
-  tens | ((pairs -% tens *% 10) <<% 8)
+  tens | ((pairs -% tens *% 10) <<% 8) | 0x3030_3030
 }
 
 fn add_cells_plainly(edit text: List<u8>, numbers: [Int]) {

@@ -66,29 +66,36 @@ fn shared_prefix(parts: [Str]) -> List<u8> {
   first.bytes[..sizes.min() else 0].list()
 }
 
-const not_a_code = u32.max_value()
+// This is a 2 in the place of an eighth digit, so its code is larger than any name's.
+const not_digits: u64 = 2
+const not_a_code: u32 = 20_000_000
 const each_byte: u64 = 0x0101_0101_0101_0101
 
-// Returns a different number for each run of digits that starts these 8 bytes and has a space after
-// it. Digits count from 1 to 10 here, so that 7 and 07 differ. No operator wraps for such a run.
-inline fn code_of(bytes: u64) -> u32 {
+// Returns the digits that start these 8 bytes, moved to the top, or `not_digits` unless there's a
+// space after them. Digits count from 1 to 10 here, so that 7 and 07 get different codes.
+inline fn digits_of(bytes: u64) -> u64 {
   digits = bytes ^ (each_byte * '0')
   non_digits = ((digits +% each_byte * 0x76) | digits) & (each_byte * 0x80)
   first_non_digit = non_digits & (0 -% non_digits)
   last_byte = (first_non_digit <<% 1) -% (first_non_digit >> 7)
   has_space = (non_digits != 0) & ((bytes ^ (each_byte * ' ')) & last_byte == 0)
+  moved = ((digits +% each_byte) <<% 8) <<% ((63 - non_digits.trailing_zeros()) & 56)
+  if has_space { moved } else { not_digits }
+}
 
-  // The digits are moved to the top, and then joined in pairs, in fours and in eights.
-  ones = ((digits +% each_byte) <<% 8) <<% ((63 - non_digits.trailing_zeros()) & 56)
-  twos = (ones *% 10 +% (ones >> 8)) & 0x00ff_00ff_00ff_00ff
-  fours = (twos *% 100 +% (twos >> 16)) & 0x0000_ffff_0000_ffff
-  if has_space { u32.wrap(fours) *% 10_000 +% u32(fours >> 32) } else { not_a_code }
+// Joins the digits in pairs, and then in fours. No operator wraps.
+inline fn code_of(high: u32, low: u32) -> u32 { value_of(high) *% 10_000 +% value_of(low) }
+
+inline fn value_of(digits: u32) -> u32 {
+  pairs = (digits *% 10 +% (digits >> 8)) & 0x00ff_00ff
+  (pairs & 0xffff) *% 100 +% (pairs >> 16)
 }
 
 fn code_of_name(prefix: [u8], name: Str) -> u32 {
   digits = name.bytes.strip_prefix(prefix) else return not_a_code
   if digits.size > 7 { return not_a_code }
-  code_of(digits.load_le64_padded() | (u64(' ') << (8 * digits.size)))
+  moved = digits_of(digits.load_le64_padded() | (u64(' ') << (8 * digits.size)))
+  code_of(u32.wrap(moved), u32(moved >> 32))
 }
 
 // Returns the members who are named in the text, in its order, or none if one isn't on the roster.
@@ -110,8 +117,8 @@ pub fn Roster.members(self, text: Str) -> List<Member>? {
 
 inline fn Numbered.member(self, code: u32) -> Member { @table[min(Int(code), @table.size - 1)] }
 
-// The names in this many bytes are read together.
-const batch_bytes = 2048
+// Up to this many names are read together. At most 32 can start in a block of 64 bytes.
+const batch_names = 256
 
 // A name that starts in a block of 64 bytes is loaded up to 16 bytes beyond it.
 const window_bytes = 64 + 16
@@ -125,10 +132,12 @@ simd fn Numbered.read_most(self, text: [u8], edit members: List<Member>) -> Size
   prefix_mask = if prefix_size == 8 { u64.max_value() } else { (u64(1) << (8 * prefix_size)) - 1 }
   members.reserve(text.size / (prefix_size + 4))
 
-  var digits = [u64(0); batch_bytes], codes = [u32(0); batch_bytes], done: Size = 0
+  last_code = u32(@table.size - 1)
+  var digits = [u64(0); batch_names], high = [u32(0); batch_names], codes = [u32(0); batch_names]
+  var done: Size = 0
   while done + window_bytes <= text.size {
     var at = done, count: Size = 0, wrong_bits: u64 = 0, after_space: u64 = 1
-    while at + window_bytes <= text.size and at < done + batch_bytes {
+    while at + window_bytes <= text.size and count <= batch_names - 32 {
       window = text[at..at + window_bytes]
       spaces = masks.bitmask_x64(k => window[k] == ' ')
       var starts = ~spaces & ((spaces <<% 1) | after_space)
@@ -144,9 +153,20 @@ simd fn Numbered.read_most(self, text: [u8], edit members: List<Member>) -> Size
       at += 64
     }
 
-    for index in 0..count { codes[index] = code_of(digits[index]) }
-    for edit code in codes[..count] { code = @member(code) }
-    if wrong_bits & prefix_mask != 0 or codes[..count].has(nobody) { break }
+    // Each loop works on numbers of one width, so that it fills its vectors.
+    for index in 0..count {
+      moved = digits_of(digits[index])
+      (high[index], codes[index]) = (u32.wrap(moved), u32(moved >> 32))
+    }
+
+    for index in 0..count {
+      codes[index] = min(code_of(high[index], codes[index]), last_code)
+    }
+
+    for edit code in codes[..count] { code = @table[code] }
+    var largest: Member = 0
+    for member in codes[..count] { largest = max(largest, member) }
+    if wrong_bits & prefix_mask != 0 or largest == nobody { break }
 
     members.extend(codes[..count])
     done = if after_space == 1 { at } else { at + text[at..].find_or_end(' ') }

@@ -69,7 +69,8 @@ test "numbered names get a table, in which leading zeros matter" {
 test "a run of up to 7 digits has a code, and a longer one has none" {
   expect code_of_name("m", "m9999999") == 11_111_110 and code_of_name("m", "m0123456") == 1_234_567
   expect code_of_name("m", "m00000000") == not_a_code
-  expect code_of("00000000".bytes.load_le64(0)) == not_a_code
+  expect digits_of("00000000".bytes.load_le64(0)) == not_digits
+  expect code_of_name("m", "m1x") == not_a_code
 }
 
 test "a repeated name is refused" {
