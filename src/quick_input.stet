@@ -5,6 +5,7 @@
 import cores
 import csv
 import io
+import parallel
 import ./audience { Audience }
 import ./input { File, parse_weight }
 import ./market { Group, Market, Member, Weight }
@@ -23,15 +24,7 @@ pub fn read_market(
 ) -> Market {
   require piece_bytes > 0
 
-  panel_columns = Columns(lines_between(:panel, 0, 1, read), ["member", "weight", "groups"])
-  parts = cores.map(piece_starts(panel_size, piece_bytes), start => {
-    read_panel_part(lines_between(:panel, start, start + piece_bytes, read), panel_columns)
-  })
-
-  roster = Roster.of(parts.map(part => part.names[..])) else fail Unusual {}
-  weights = parts.flat_map(part => part.weights)
-  groups = join_groups(parts)
-
+  (roster, weights, groups) = read_panel(panel_size, piece_bytes, read)
   var slots = input.read_slots(slots_text) catch _ { fail Unusual {} }
   var slot_by_name = Map<Text, Size>()
   for index, slot in slots { slot_by_name[slot.name] = index }
@@ -54,6 +47,24 @@ pub fn read_market(
   }
 
   Market { weights, groups, slots }
+}
+
+fn read_panel(
+  size: Size,
+  piece_bytes: Size,
+  read: concurrent fn(File, Size, edit [u8]) -> Int fails io.Error,
+) -> (Roster, List<Weight>, List<Group>) {
+  columns = Columns(lines_between(:panel, 0, 1, read), ["member", "weight", "groups"])
+  parts = cores.map(piece_starts(size, piece_bytes), start => {
+    read_panel_part(lines_between(:panel, start, start + piece_bytes, read), columns)
+  })
+
+  (roster, (weights, groups)) = parallel.both_complete(
+    () => Roster.of(parts.map(part => part.names[..])),
+    () => (parts.flat_map(part => part.weights), join_groups(parts)),
+  )
+
+  (roster else fail Unusual {}, weights, groups)
 }
 
 // The header is the line that starts at 0, so the first piece starts at 1.
@@ -110,28 +121,47 @@ fn Columns.new(header: Lines, wanted: [Str]) -> Columns {
   }
 }
 
-// The rows of one piece.
-type Rows { reader: csv.Reader, columns: read Columns }
+// The rows of one piece. Without quotes or carriage returns, its cells needn't be copied.
+type Rows { columns: read Columns, reader: csv.Reader?, rest: Str, cells: List<Str> = [] }
 
 fn Rows.new(lines: Lines, columns: Columns) -> Rows {
   text = lines.text()
+  if not has_quote_or_return(text) { return Rows { columns, reader: none, rest: text } }
 
   // The reader would take this for the mark at the start of a file, and drop it.
   if text.starts_with("\u{feff}") { fail Unusual {} }
-  Rows { reader: csv.reader(text, ','), columns }
+  Rows { columns, reader: csv.reader(text, ','), rest: "" }
+}
+
+simd fn has_quote_or_return(text: [u8]) -> Bool {
+  var found: u8 = 0
+  for byte in text { found |= u8((byte == '"') | (byte == '\r')) }
+  found != 0
 }
 
 fn Rows.next(edit self) -> Bool {
-  has_row = @reader.next() catch _ { fail Unusual {} }
-  if has_row and @reader.row.size != @columns.count { fail Unusual {} }
-  has_row
+  if edit @reader is some(reader) {
+    has_row = reader.next() catch _ { fail Unusual {} }
+    if has_row and reader.row.size != @columns.count { fail Unusual {} }
+    return has_row
+  }
+
+  @rest = @rest.trim_start_chars("\n")
+  if @rest.is_empty() { return false }
+  (line, rest) = @rest.cut('\n')
+  @cells.clear()
+  for cell in line.split(',') { @cells.push(cell) }
+  @rest = rest else ""
+  if @cells.size != @columns.count { fail Unusual {} }
+  true
 }
 
 // Returns the row's cell in the wanted column that has this number.
 fn Rows.cell(self, number: Size) -> Str {
   from self
 
-  @reader.row[@columns.wanted[number]].trim()
+  column = @columns.wanted[number]
+  if @reader is some(reader) { reader.row[column].trim() } else { @cells[column].trim() }
 }
 
 // Members are numbered from the start of the part, and there's a space after each name.
@@ -145,7 +175,8 @@ fn read_panel_part(lines: Lines, columns: Columns) -> PanelPart {
   while rows.next() {
     name = rows.cell(0)
     if name.is_empty() or name.bytes.any(byte => byte.is_space()) { fail Unusual {} }
-    names.add("{name} ")
+    names.add(name)
+    names.push(' ')
     weights.push(parse_weight(rows.cell(1)) else fail Unusual {})
     cell_by_member.push(cells.get_or_insert(rows.cell(2), cells.size))
   }

@@ -35,8 +35,14 @@ const slots =
 const seen =
   "note,members,slot\nx,é  ann,news\n\n,\"bo\té\",\"a \"\"b\"\", c\"\r\n\"\",ann bo ann,news\n"
 
+// These have no quotes or carriage returns.
+const bare_panel = "member,groups,weight\n\nann, north;,300\né,,0\n\n\nbo,north,1"
+const bare_seen = "members,slot,note\n ann\té ,news,\n\n,film,x\nbo,news,"
+
 test "a market is read the same wherever its pieces end" {
-  expect_same_market([panel, slots, seen], each(1..100))
+  piece_bytes = each(1..100)
+  expect_same_market([panel, slots, seen], piece_bytes)
+  expect_same_market([bare_panel, slots, bare_seen], piece_bytes)
 }
 
 test "so is a sample, whose lines are longer than some pieces" {
@@ -74,8 +80,9 @@ test "a damaged market is left to the plain reader, or read as that reads it" (
   removed: Bool,
   slip: u8,
   piece_bytes: u8,
+  is_bare: Bool,
 ) {
-  var texts = bytes_of([panel, slots, seen])
+  var texts = bytes_of(if is_bare { [bare_panel, slots, bare_seen] } else { [panel, slots, seen] })
   edit text = texts[Int(file)]
   at = Int(position) % text.size
   text.replace_range(at, at + Int(removed), slips[Int(slip) % slips.size].bytes.list())
@@ -90,6 +97,6 @@ test "a quoted line break is never taken for the end of a row" {
 }
 
 test "a mark at the start of a piece isn't dropped" {
-  texts = bytes_of([panel, slots, "slot,members\n\u{feff}news,ann\n"])
+  texts = bytes_of([panel, slots, "slot,members\n\u{feff}news,ann{each("\n", "\r\n")}"])
   expect read_quickly(texts, 100) is none
 }
