@@ -1,5 +1,5 @@
 // The members who saw a slot, packed into two bytes each.
-import ./market { Member, Members }
+import ./market { Member, Members, Weight }
 
 // The panel is divided into blocks, each small enough for its working data to stay in the cache.
 pub const block_members = 8192
@@ -49,6 +49,17 @@ pub fn Audience.size(self) -> Size { @seats.size }
 pub fn Audience.in_block(self, block: Size) -> [Seat] {
   if block >= @ends.size { return @seats[..0] }
   @seats[if block == 0 { 0 } else { @ends[block - 1] }..@ends[block]]
+}
+
+// Returns the number of people that the members stand for. Fewer than 2^32 weights can't wrap.
+pub fn Audience.people(self, weights: [Weight]) -> Int {
+  var people: u64 = 0
+  for block in 0..@ends.size {
+    block_weights = weights.chunk_up_to(block, block_members)
+    for seat in @in_block(block) { people = people +% u64(block_weights[seat]) }
+  }
+
+  Int(people)
 }
 
 pub fn Audience.members(self) -> Members { @unpack() }

@@ -14,6 +14,11 @@ test "a block has just its own members" {
     == [[0, 8191], [0], [], [5], []]
 }
 
+test "people are counted in every block" {
+  weights = List.filled_by(2 * 8192 + 2, member => Weight(member))
+  expect Audience([3, 8191, 2 * 8192 + 1]).people(weights) == 3 + 8191 + 2 * 8192 + 1
+}
+
 test "a bit row picks out members in any block" {
   members: Members = [0, 63, 64, 8191, 8192, 2 * 8192 + 70]
   var row = List.filled(3 * 8192 / 64, u64(0))

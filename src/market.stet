@@ -27,7 +27,7 @@ pub fn Market.people(self, members: [Member]) -> Int {
 
 // Returns the number of people who saw each slot.
 pub fn Market.audiences(self) -> List<Int> {
-  parallel.map(@slots, slot => @people(slot.viewers.unpack()))
+  parallel.map(@slots, slot => slot.viewers.people(@weights))
 }
 
 pub fn Market.everyone(self) -> Members {

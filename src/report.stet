@@ -1,5 +1,6 @@
 // Turns results into the text that's printed.
 import csv
+import parallel
 import unicode
 import ./market { Market, Members, Money }
 import ./number_text { add_cells }
@@ -12,13 +13,16 @@ import ./top_pairs
 pub fn plan_report(market: Market, booked: Plan, outcome: Outcome) -> Text {
   plan = outcome.plan
   target = plan.tally.target
-  [
-    "Goal: the most people with at least {target.with_noun("exposure", "exposures")}\n",
-    comparison(market, booked, outcome),
-    spending(market, plan),
-    reach_by_group(market, plan),
-    contributions(market, plan),
-  ].join("\n")
+  everyone = market.everyone()
+  tables = parallel.filled_by(4, table_number => match table_number {
+    0 => comparison(everyone, booked, outcome)
+    1 => spending(market, plan)
+    2 => reach_by_group(market, everyone, plan)
+    else => contributions(market, plan)
+  })
+
+  goal = "Goal: the most people with at least {target.with_noun("exposure", "exposures")}"
+  "{goal}\n\n{tables.join("\n")}"
 }
 
 // The numbers of exposures that reach is shown for.
@@ -26,22 +30,22 @@ fn levels(plan: Plan) -> List<Int> {
   if plan.tally.target == 1 { [1] } else { [1, plan.tally.target] }
 }
 
-fn comparison(market: Market, booked: Plan, outcome: Outcome) -> Text {
+fn comparison(everyone: Members, booked: Plan, outcome: Outcome) -> Text {
   header: List<Text> = ["", "Slots", "Cost"]
   rows = [
     header + levels(booked).map(times => "Reach {times}+"),
-    comparison_row(market, "Booked already", booked),
-    comparison_row(market, "Cheapest per viewer", outcome.ranked),
-    comparison_row(market, "This plan", outcome.plan),
+    comparison_row(everyone, "Booked already", booked),
+    comparison_row(everyone, "Cheapest per viewer", outcome.ranked),
+    comparison_row(everyone, "This plan", outcome.plan),
   ]
 
   columns(rows)
 }
 
-fn comparison_row(market: Market, label: Str, plan: Plan) -> List<Text> {
+fn comparison_row(everyone: Members, label: Str, plan: Plan) -> List<Text> {
   slot_count = plan.purchase.is_bought.count(is_bought => is_bought)
   cells: List<Text> = [label, slot_count.with_commas(), money(plan.purchase.cost)]
-  cells + levels(plan).map(times => plan.reach(market.everyone(), times).with_commas())
+  cells + levels(plan).map(times => plan.reach(everyone, times).with_commas())
 }
 
 fn spending(market: Market, plan: Plan) -> Text {
@@ -56,15 +60,14 @@ fn spending(market: Market, plan: Plan) -> Text {
   columns(rows)
 }
 
-fn reach_by_group(market: Market, plan: Plan) -> Text {
+fn reach_by_group(market: Market, everyone: Members, plan: Plan) -> Text {
   var header: List<Text> = ["Group", "People"]
   for times in levels(plan) { header.extend(["Reach {times}+", "Share"]) }
 
-  var rows: List<List<Text>> = [header, group_row(market, plan, "Everyone", market.everyone())]
-  for group in market.groups {
-    rows.push(group_row(market, plan, group.name, group.members))
-  }
-
+  var rows: List<List<Text>> = [header, group_row(market, plan, "Everyone", everyone)]
+  rows.append(
+    parallel.map(market.groups, group => group_row(market, plan, group.name, group.members))
+  )
   columns(rows)
 }
 
@@ -87,23 +90,24 @@ fn contributions(market: Market, plan: Plan) -> Text {
     header.push(if times == 1 { "Unique" } else { "Needed for {times}+" })
   }
 
+  bought =
+    List.filled_by(market.slots.size, slot => slot).filter(slot => plan.purchase.is_bought[slot])
   var rows: List<List<Text>> = [header]
-  for index, slot in market.slots {
-    if not plan.purchase.is_bought[index] { continue }
-    cells: List<Text> = [
-      slot.name,
-      slot.channel,
-      if slot.is_booked { "yes" } else { "" },
-      money(slot.price),
-      market.people(slot.viewers.members()).with_commas(),
-    ]
-
-    rows.push(
-      cells + levels(plan).map(times => plan.reach_lost_without(index, times).with_commas())
-    )
-  }
-
+  rows.append(parallel.map(bought, slot => contribution_row(market, plan, slot)))
   columns(rows, name_columns: 3)
+}
+
+fn contribution_row(market: Market, plan: Plan, index: Size) -> List<Text> {
+  slot = market.slots[index]
+  cells: List<Text> = [
+    slot.name,
+    slot.channel,
+    if slot.is_booked { "yes" } else { "" },
+    money(slot.price),
+    market.people(slot.viewers.members()).with_commas(),
+  ]
+
+  cells + levels(plan).map(times => plan.reach_lost_without(index, times).with_commas())
 }
 
 // Lists the accepted moves in order, each with the three parts of the goal after it.

@@ -1,7 +1,7 @@
 // Finds the pairs of slots that have the most people in common, without the whole overlap table.
 import parallel
 import ./bit_rows { BitRows }
-import ./market { Market, Member }
+import ./market { Market }
 
 pub data Pair { first: Size, second: Size, people: Int }
 
@@ -72,7 +72,7 @@ fn pairs_from(
   floor: Int,
 ) -> List<Pair> {
   slot = slots[row]
-  viewers = heavier_first(market, market.slots[slot].viewers.unpack(), audiences[slot])
+  viewers = market.slots[slot].viewers.unpack()
   var people = List.filled(slots.size, 0), uncounted = audiences[slot], done: Size = 0
   while done < viewers.size {
     // A pair can gain no more than the people who are still to be counted.
@@ -105,20 +105,4 @@ simd fn most(people: [Int]) -> Int {
   var largest_so_far = 0
   for count in people { largest_so_far = max(largest_so_far, count) }
   largest_so_far
-}
-
-// Puts the members who stand for more than their share of `people` before the others.
-fn heavier_first(market: Market, members: [Member], people: Int) -> List<Member> {
-  share = people / max(members.size, 1)
-  var sorted = List.filled(members.size, Member(0)), front: Size = 0, back = members.size - 1
-  for member in members {
-    // One of the two is overwritten later.
-    sorted[front] = member
-    sorted[back] = member
-    is_heavier = Int(market.weights[member] > share)
-    front += is_heavier
-    back -= 1 - is_heavier
-  }
-
-  sorted
 }
