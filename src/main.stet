@@ -122,16 +122,16 @@ fn print_plan(market: Market, options: PlanOptions) {
   })
 }
 
-fn print_overlap(market: Market, options: OverlapOptions) {
-  io.with_stdout(add => {
-    if options.csv {
-      // `add` can't be called beside a parallel loop. with_stdout still fails if any of this is
-      // lost.
-      report.write_overlap_table(market, bytes => Stdout.write(bytes))
-    } else {
-      add(report.largest_overlaps(market, options.top))
-    }
-  })
+fn print_overlap(take market: Market, options: OverlapOptions) {
+  if not options.csv {
+    io.with_stdout(add => add(report.largest_overlaps(market, options.top)))
+    return
+  }
+
+  // with_stdout's `add` can't be called beside a parallel loop, but it fails if any output was
+  // lost.
+  report.write_overlap_table(market, bytes => Stdout.write(bytes))
+  io.with_stdout(add => add(""))
 }
 
 fn write_sample(folder: Path, options: SampleOptions) {

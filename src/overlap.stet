@@ -3,6 +3,7 @@
 // The table is symmetric. So a row is only intersected from its own batch's columns on, and its
 // earlier cells are mirrored from the rows above. Each of those is kept just until it's been used.
 import parallel
+import ./audience { Audience }
 import ./bit_rows { BitRows }
 import ./market { Market }
 
@@ -15,18 +16,20 @@ const batch_rows = strip_rows * batch_strips
 type Patch = List<[u32; strip_rows]>
 
 pub type Overlap {
-  market: read Market,
+  viewers: List<Audience>,  // Each slot's, until its row is done.
   rows: BitRows,
   audiences: List<Int>,
   next_batch: Size = 0,
   patches: List<List<Patch>>,  // For each batch that's to come, the patches of the strips above it.
 }
 
-pub fn Overlap.new(market: Market) -> Overlap {
+pub fn Overlap.new(take market: Market) -> Overlap {
   patches = List.filled(market.slots.size.ceil_div(batch_rows), List<Patch>())
   rows = BitRows(market)
   audiences = rows.audiences()
-  Overlap { market, rows, audiences, patches }
+  var viewers = List<Audience>()
+  for slot in take market.slots { viewers.push(take slot.viewers) }
+  Overlap { viewers, rows, audiences, patches }
 }
 
 pub fn Overlap.batch_count(self) -> Size { @patches.size }
@@ -55,6 +58,7 @@ pub fn Overlap.add_batch<T: Owned>(
   })
 
   @patches[@next_batch] = []
+  @viewers.chunk_up_to(@next_batch, batch_rows).fill(Audience([]))
   @next_batch += 1
   for later in take new_patches {
     for index, patch in take later { @patches[@next_batch + index].push(patch) }
@@ -80,7 +84,7 @@ simd fn Overlap.fill_row(self, slot: Size, edit people: [Int]) {
   }
 
   people[mirrored..].fill(0)
-  @rows.add_people(@market.slots[slot].viewers.unpack(), mirrored, edit people)
+  @rows.add_people(@viewers[slot].unpack(), mirrored, edit people)
 }
 
 // Keeps the low 32 bits of the row's cells from `first` on. A row that needs more doesn't use them.

@@ -165,7 +165,7 @@ pub fn largest_overlaps(market: Market, count: Size) -> Text {
 type Label { name: Text, quotes_cells: Bool }
 
 // Passes the whole table to `add` as CSV. One batch is written while the next is worked out.
-pub fn write_overlap_table(market: Market, add: nonblocking fn([u8])) {
+pub fn write_overlap_table(take market: Market, add: nonblocking fn([u8])) {
   var sheet = csv.Writer.for_people(',', line_ending: :lf)
   sheet.write_cell("slot")
   for slot in market.slots { sheet.write_cell(slot.name) }

@@ -1,5 +1,6 @@
 import ./audience { Audience }
 import ./fixtures { Weights, random_market }
+import ./market { Member }
 import ./model
 
 fn plain_pairs(market: Market) -> List<Pair> {
@@ -35,7 +36,7 @@ test "so are they when some slots are ruled out, or only partly counted" {
 test "the largest pair may be of the smallest slots, which may tie with the floor" {
   var market = random_market(1, 3 * 600, 600, :equal)
   for index, edit slot in market.slots {
-    first = market.Member(3 * index)
+    first = Member(3 * index)
     slot.viewers = Audience([first, first + 1, first + 2])
   }
 

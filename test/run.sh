@@ -8,3 +8,19 @@ code=0
 "$PROGRAM" overlap missing 2> err || code=$?
 [ "$code" = 2 ]
 grep -q 'no such file or folder' err
+
+# A table that can't be written is an error.
+"$PROGRAM" sample market --members 500 --slots 300
+if [ -e /dev/full ]; then
+  code=0
+  "$PROGRAM" overlap market --csv > /dev/full 2> err || code=$?
+  [ "$code" = 2 ]
+  grep -q 'the disk is full' err
+fi
+
+# A file that's a pipe is read just once.
+"$PROGRAM" overlap market > expected
+mv market/seen.csv seen.csv
+mkfifo market/seen.csv
+cat seen.csv > market/seen.csv &
+"$PROGRAM" overlap market | cmp - expected
