@@ -68,11 +68,6 @@ const piece_bytes = 256 * 1024
 const large_file_bytes = 16 * 1024 * 1024
 
 fn load_quickly(folder: Path) -> Market {
-  // A pipe can't be read in pieces, or a second time.
-  if not input.File.all.all(file => io.stat(file_path(folder, file))?.kind == :file) {
-    fail quick_input.Unusual {}
-  }
-
   (panel, seen) = (io.open(file_path(folder, :panel)), io.open(file_path(folder, :seen)))
   if seen.size() >= large_file_bytes { cores.use_huge_pages() }
   panel.fail_if_changed(() => seen.fail_if_changed(() => {

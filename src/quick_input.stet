@@ -12,7 +12,7 @@ import ./market { Group, Market, Member, Weight }
 import ./roster { Roster }
 
 // The file has a mistake, a blank line before its header, or a quoted line break between pieces.
-pub data Unusual {}
+pub type Unusual {}
 
 // `read(file, at, edit bytes)` fills `bytes` from that position, and returns how many it could.
 pub fn read_market(

@@ -18,9 +18,10 @@ if [ -e /dev/full ]; then
   grep -q 'the disk is full' err
 fi
 
-# A file that's a pipe is read just once.
-"$PROGRAM" overlap market > expected
-mv market/seen.csv seen.csv
+# A pipe in place of a file is refused, and not waited on.
+rm market/seen.csv
 mkfifo market/seen.csv
-cat seen.csv > market/seen.csv &
-"$PROGRAM" overlap market | cmp - expected
+code=0
+"$PROGRAM" overlap market 2> err || code=$?
+[ "$code" = 2 ]
+grep -q "it's a pipe" err
