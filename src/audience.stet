@@ -9,6 +9,11 @@ pub type Seat = u16 where it < block_members
 
 // Block b's seats end at `ends[b]`. Blocks after the last member's have no entry.
 pub type Audience { seats: List<Seat>, ends: List<u32> }
+  where ends.size <= most_blocks
+    and (every end in ends { end <= seats.size })
+    and (every b in 1..ends.size { ends[b - 1] <= ends[b] })
+
+const most_blocks = (1 << 32) / block_members
 
 pub fn Audience.new(members: Members) -> Audience { pack(members) }
 
@@ -62,10 +67,16 @@ pub fn Audience.people(self, weights: [Weight]) -> Int {
   Int(people)
 }
 
-pub fn Audience.members(self) -> Members { @unpack() }
+pub fn Audience.members(self) -> Members {
+  claim result == @unpack()
+
+  @unpack()
+}
 
 // Returns the same as `members`, without testing that they're in order.
 pub simd fn Audience.unpack(self) -> List<Member> {
+  claim never panics
+
   var members = List.filled(@seats.size, Member(0)), start: Size = 0
   for block, end in @ends {
     first = Member(block * block_members)

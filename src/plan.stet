@@ -30,7 +30,7 @@ spec fn seen_once(slots: [Slot], is_bought: [Bool], member: Int, i: Int) -> Int 
 }
 
 spec fn saw(slots: [Slot], member: Int, i: Int) -> Bool {
-  slots.get(i) is some(slot) and slot.viewers.members().any(viewer => viewer == member)
+  slots.get(i) is some(slot) and slot.viewers.unpack().any(viewer => viewer == member)
 }
 
 proof fn one_more_slot(slots: [Slot], without: [Bool], including: [Bool], slot: Int) {
@@ -100,28 +100,37 @@ pub fn Plan.score(self) -> Score {
 
 // Makes the move if it's allowed and improves the goal, and returns whether it did.
 pub fn Plan.try_move(edit self, move: Move) -> Bool {
-  tested claim if result { @score().beats((old self).score()) } else { identical(self, old self) }
-  tested claim if result { @purchase.is_bought == moved(old @purchase.is_bought, move) }
-  tested claim @has_same_inputs(old self)
+  claim if result { @score().beats((old self).score()) } else { identical(self, old self) }
+  claim if result { @purchase.is_bought == moved(old @purchase.is_bought, move) }
+  claim @has_same_inputs(old self)
 
   if not @purchase.allows(move) { return false }
   before = @score()
   slots = @purchase.slots
-  recount(edit @tally, slots, move)
-  cost = @purchase.cost_after(move)
-  if not (Score { on_target: @tally.on_target, useful: @tally.useful, cost }).beats(before) {
-    // Refusals are rare, so undoing one is far cheaper than trying every move on a copy.
-    recount(edit @tally, slots, Move { dropped: move.added, added: move.dropped })
-    return false
+  spec bought = @purchase.is_bought
+  spec between = moved(bought, Move { dropped: move.dropped })
+  spec after = moved(bought, move)
+  if move.dropped is some(slot) {
+    @tally.count(slots[slot].viewers.members(), -1)
+    proof one_more_slot(slots, between, bought, slot)
   }
 
-  @purchase.apply(move)
-  true
-}
+  if move.added is some(slot) {
+    @tally.count(slots[slot].viewers.members(), 1)
+    proof one_more_slot(slots, between, after, slot)
+  }
 
-fn recount(edit tally: Tally, slots: [Slot], move: Move) {
-  if move.dropped is some(slot) { tally.count(slots[slot].viewers.members(), -1) }
-  if move.added is some(slot) { tally.count(slots[slot].viewers.members(), 1) }
+  cost = @purchase.cost_after(move)
+  if (Score { on_target: @tally.on_target, useful: @tally.useful, cost }).beats(before) {
+    @purchase.apply(move)
+    return true
+  }
+
+  // Refusals are rare, so undoing one is far cheaper than trying every move on a copy.
+  if move.added is some(slot) { @tally.count(slots[slot].viewers.members(), -1) }
+  if move.dropped is some(slot) { @tally.count(slots[slot].viewers.members(), 1) }
+  prove @tally.exposures == old @tally.exposures
+  false
 }
 
 // A member's weight if they saw at least `times` of the bought slots, and otherwise nothing.

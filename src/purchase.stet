@@ -152,6 +152,7 @@ pub fn Purchase.cost_after(self, move: Move) -> Money {
 pub fn Purchase.apply(edit self, move: Move) {
   require @allows(move)
   claim @is_bought == moved(old @is_bought, move)
+  claim @cost == (old self).cost_after(move)
   claim @slots == old @slots and identical(@limits, old @limits)
 
   if move.dropped is some(slot) { @drop(slot) }

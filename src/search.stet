@@ -25,29 +25,30 @@ type Ranking =
   | largest_gain
 
 pub fn best_plan(market: Market, booked: Plan) -> Outcome {
-  tested claim result.plan.has_same_inputs(booked)
+  claim result.plan.has_same_inputs(booked)
 
   rows = BitRows(market)
   audiences = rows.audiences()
   catalog = Frozen.of(Catalog { rows, audiences, shelves: shelves(market) })
 
   (gains, fringe) = booked_gains(market, catalog, booked.tally.target)
-  var outcomes = parallel.map(Ranking.all, ranking => {
-    var search = Search { catalog, plan: booked, gains, fringe }
-    search.fill(ranking)
-    filled: Plan? = if ranking is :viewers_per_price { search.plan } else { none }
-    search.improve()
-    (search.plan, search.steps, filled)
-  })
+  var best = Search { catalog, plan: booked, gains, fringe }
+  var by_gain = copy best, by_size = copy best, ranked = copy booked
+  _ = parallel.both_complete(
+    () => {
+      best.fill(:viewers_per_price)
+      ranked = best.plan
+      best.improve()
+    },
+    () => parallel.both_complete(
+      () => by_gain.finish(:gain_per_price),
+      () => by_size.finish(:largest_gain),
+    ),
+  )
 
-  var best = 0
-  for index, outcome in outcomes {
-    if outcome.0.score().beats(outcomes[best].0.score()) { best = index }
-  }
-
-  ranked = outcomes[0].2.take() else panic("the first ranking is by price per viewer")
-  (plan, steps, _) = outcomes.swap_remove(best)
-  Outcome { plan, steps, ranked }
+  if by_gain.plan.score().beats(best.plan.score()) { best = by_gain }
+  if by_size.plan.score().beats(best.plan.score()) { best = by_size }
+  Outcome { plan: best.plan, steps: best.steps, ranked }
 }
 
 // What the searches share.
@@ -93,6 +94,13 @@ type Search {
   steps: List<Step> = [],
 }
 
+fn Search.finish(edit self, ranking: Ranking) {
+  claim @plan.has_same_inputs(old @plan)
+
+  @fill(ranking)
+  @improve()
+}
+
 // Returns the shelf's offers that would fit the limits after any drop. Some may be bought already.
 fn Search.affordable(self, shelf: Shelf, dropped: Size?) -> [Offer] {
   from shelf
@@ -103,7 +111,7 @@ fn Search.affordable(self, shelf: Shelf, dropped: Size?) -> [Offer] {
 
 // Adds slots until none that's allowed would give anyone a useful exposure.
 fn Search.fill(edit self, ranking: Ranking) {
-  tested claim @plan.has_same_inputs(old @plan)
+  claim @plan.has_same_inputs(old @plan)
 
   while @best_addition(ranking) is some(offer) {
     now = @plan.score()
@@ -157,7 +165,7 @@ fn Search.ranks_above(self, ranking: Ranking, a: Offer, b: Offer) -> Bool {
 // Swaps slots, and spends what that frees, until no one move would improve the plan. That has to
 // end, since each move improves the goal.
 fn Search.improve(edit self) {
-  tested claim @plan.has_same_inputs(old @plan)
+  claim @plan.has_same_inputs(old @plan)
 
   // The slots from here on have been tried since the last move, so they needn't be tried again.
   var tried_from = @catalog.audiences.size
@@ -248,7 +256,7 @@ fn Search.best_swap(self, dropped: Size) -> Swap? {
 
 // The gains have to be without any slot that the step drops.
 fn Search.accept(edit self, step: Step) {
-  tested claim @plan.has_same_inputs(old @plan)
+  claim @plan.has_same_inputs(old @plan)
 
   if not @plan.try_move(step.move) or @plan.score() != step.score {
     panic("the bit rows and the member-by-member count disagree")
