@@ -170,6 +170,7 @@ test "overlap lists the pairs that share the most people" with scenarios {
       news        blog            2,000     22.2%      80.0%
       """)
 
+    expect run_command("overlap town --top {Int.max_value()}") == run_command("overlap town")
     write_file("town/seen.csv", "slot,members\nnews,ann\nquiz,bo\n")
     expect run_command("overlap town") == printed("No two slots have anyone in common.")
   })

@@ -143,7 +143,7 @@ fn slot_name(market: Market, slot: Size?) -> Str {
   if slot is some(index) { market.slots[index].name } else { "-" }
 }
 
-pub fn largest_overlaps(market: Market, count: Size) -> Text {
+pub fn largest_overlaps(market: Market, count: Int) -> Text {
   audiences = market.audiences()
   pairs = top_pairs.largest(market, audiences, count)
   if pairs.is_empty() { return "No two slots have anyone in common.\n" }

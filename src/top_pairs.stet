@@ -7,7 +7,7 @@ pub data Pair { first: Size, second: Size, people: Int }
 
 // Returns up to `count` pairs that have people in common, largest first. Ties are in the order of
 // the slots. `audiences` has the number of people who saw each slot.
-pub fn largest(market: Market, audiences: [Int], count: Size) -> List<Pair> {
+pub fn largest(market: Market, audiences: [Int], count: Int) -> List<Pair> {
   by_size = List.filled_by(audiences.size, slot => slot).sorted_by(slot => audiences[slot])
 
   // The pairs among a few large slots set a floor, which rules out every slot that's smaller.
@@ -31,7 +31,7 @@ fn largest_among(
   market: Market,
   audiences: [Int],
   slots: [Int],
-  count: Size,
+  count: Int,
   floor: Int,
 ) -> List<Pair> {
   rows = BitRows.of(market, slots)
