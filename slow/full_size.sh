@@ -7,4 +7,4 @@ recount=$(realpath "$(dirname "$0")/../test/recount.py")
 folder=$(mktemp -d)
 trap 'rm -r "$folder"' EXIT
 cd "$folder"
-"$recount" 200000 5000
+"$recount" 300000 8000

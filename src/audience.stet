@@ -48,8 +48,6 @@ simd fn seats_of(members: [Member]) -> List<Seat> {
   members.map(member => Seat(member % block_members))
 }
 
-pub fn Audience.size(self) -> Size { @seats.size }
-
 // Returns the seats of the viewers who are in this block, in ascending order.
 pub fn Audience.in_block(self, block: Size) -> [Seat] {
   if block >= @ends.size { return @seats[..0] }

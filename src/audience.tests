@@ -4,7 +4,7 @@ test "the members that are packed are the ones that come back" (spread: [u32], n
   members.sort()
   members.dedup()
   audience = Audience(members)
-  expect audience.members() == members and audience.size() == members.size
+  expect audience.members() == members
   expect from_any == audience
 }
 

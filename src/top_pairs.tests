@@ -29,7 +29,7 @@ test "the largest pairs are the first of all the pairs in order" (seed: u32, cou
 test "so are they when some slots are ruled out, or only partly counted" {
   // Slots that everyone saw would leave nothing for the second round to find.
   var market = random_market(3, each(9, 260), 150, each(Weights.equal, :scattered, :huge))
-  market.slots.retain(slot => slot.viewers.size() < market.weights.size)
+  market.slots.retain(slot => slot.viewers.members().size < market.weights.size)
   expect_plain_pairs(market, [1, 20, 70, 1000, 1 << 56])
 }
 

@@ -5,6 +5,7 @@ Runs the built program on a made-up market of a real size, and recounts what it 
 Only the built program uses real vector instructions and several cores.
 """
 import csv
+import heapq
 import os
 import re
 import subprocess
@@ -95,6 +96,14 @@ def check_overlap():
     assert len(pairs) == 20
     for first, second, shared, _, _ in pairs:
         assert number(shared) == people(viewers(first) & viewers(second))
+
+    # The list is found without the table, so it's checked against it.
+    largest = heapq.nsmallest(20, (
+        (-int(cell), first, second)
+        for first, row in enumerate(rows)
+        for second, cell in enumerate(row.split(",")[first + 2:], first + 1)
+    ))
+    assert [pair[:2] for pair in pairs] == [[names[a], names[b]] for _, a, b in largest]
 
 
 csv.field_size_limit(1 << 30)
