@@ -55,19 +55,29 @@ A folder has three CSV files, each with a header.
 | seen.csv | `slot,members` | `news,ann bo cy` | Spaces separate the members. A slot may have any number of rows. |
 
 ## Speed
-Each slot's audience is a row of bits. src/bit_rows.stet intersects a set of members with 64 rows at
-a time, with AVX-512 or AVX2. That builds the overlap table and scores every addition and swap.
+Each slot's audience is a row of bits. src/bit_rows.stet intersects a set of members with 8 rows at
+a time, with AVX-512 or AVX2. That builds the overlap table and scores every addition and swap. The
+rows are stored by column, without the words that are all zeros, which is most of them.
 
-These times are for `sample --members 200000 --slots 5000`, on four cores of a Xeon. They include
-1.3 s to read 94 MB of CSV. slow/full_size.sh checks the answers at this size.
+These times are for `sample --members 300000 --slots 8000`, on four cores of a Xeon. They include
+0.06 s to read 213 MB of CSV. The plans cap tv at 40% of the budget and radio at 20%. With weights
+drawn from 50 to 50,000 they take up to a quarter longer. slow/full_size.sh checks the answers at
+this size.
 
 | | AVX-512 | AVX2 | Memory |
 |-|-:|-:|-:|
-| `overlap`, of 12.5 million pairs | 2.2 s | 3.2 s | 310 MB |
-| `plan --budget 1000000 --exposures 3` | 4.7 s | 7.7 s | 210 MB |
+| `overlap` | 0.16 s | 0.18 s | 112 MB |
+| `overlap --csv`, of 345 MB | 0.46 s | 0.55 s | 206 MB |
+| `plan --budget 1000000`, at 1 or 3 exposures | 0.17 s | 0.20 s | 150 MB |
+| `plan --budget 5000000` | 0.23 s | 0.25 s | 150 MB |
+| `plan --budget 5000000 --exposures 3` | 0.27 s | 0.31 s | 150 MB |
+
+Reading is quickest if members are numbered, as in `m1` or `000123`, and each slot's are on one row
+in the panel's order. A file with a mistake, and some with a line break inside a cell, are read again
+by a plain reader, which takes about 2 s at this size.
 
 ## What's proved, checked and tested
-**Proved,** for the panel and slots as they were read:
+**Proved,** for the panel and slots as they were read and stored:
 - A plan never costs more than the budget, or more on a channel than its cap.
 - Every booked slot is in the plan.
 - A plan's reach, overall and by group, and each slot's unique contribution equal a plain
@@ -79,9 +89,10 @@ accepted move skips this, and that the recount is the plain count. If the vector
 other score, the program stops.
 
 **Only tested:**
-- The vector code and the overlap table, against a plain count.
+- The vector code, the overlap table and the list of the largest overlaps, against a plain count.
 - That the search leaves no improving move, and never does worse on the goal than Cheapest per
-  viewer, against a slow model.
+  viewer, against a slow model, and that it makes the same moves as a plain search.
 - That a move or a set of bookings within the limits is never refused.
-- Reading the files and options, including who is in which group, and printing the results.
+- Reading the files and options, including who is in which group, packing each slot's viewers into
+  two bytes each, and printing the results. The quick reader is compared with the plain one, and
   test/recount.py recounts the built program's output from the files.
