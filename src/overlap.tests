@@ -27,3 +27,10 @@ test "so is every cell of a table that takes several batches" {
   slot_count = each(batch_rows, batch_rows + 1, 2 * batch_rows + 12)
   expect_plain_table(random_market(2, 40, slot_count, each(Weights.scattered, :huge)))
 }
+
+test "a mirrored cell is whole on either side of 2^32 people" {
+  var market = random_market(1, 2, batch_rows + 1, :equal)
+  market.weights = [1 << 31, u32((1 << 31) + each(-1, 0, 1))]
+  for slot in [0, batch_rows] { market.slots[slot].viewers = Audience([0, 1]) }
+  expect_plain_table(market)
+}
