@@ -1,5 +1,6 @@
 // The members who saw a slot, packed into two bytes each.
 import ./market { Member, Members, Weight }
+import ./plain_count { is_in_order, is_listed }
 
 // The panel is divided into blocks, each small enough for its working data to stay in the cache.
 pub const block_members = 8192
@@ -12,13 +13,41 @@ pub type Audience { seats: List<Seat>, ends: List<u32> }
   where ends.size <= most_blocks
     and (every end in ends { end <= seats.size })
     and (every b in 1..ends.size { ends[b - 1] <= ends[b] })
+  claim @seats.size == (@ends.last() else 0)
+  claim is_in_order(@plain())
 
 const most_blocks = (1 << 32) / block_members
 
-pub fn Audience.new(members: Members) -> Audience { pack(members) }
+// The plain list of viewers, which is what other modules' claims are about. `new` claims that it's
+// the list that was packed.
+pub spec fn Audience.plain(self) -> [Member] { members_at(@seats, @ends) }
+
+spec fn members_at(seats: [Seat], ends: [u32]) -> [Member] {
+  opaque
+
+  claim result.size == seats.size
+
+  range_list(0, seats.size).map(i => member_at(seats, ends, i))
+}
+
+spec fn member_at(seats: [Seat], ends: [u32], i: Int) -> Member {
+  Member(min(block_at(ends, i), most_blocks - 1) * block_members + (seats.get(i) else 0))
+}
+
+spec fn block_at(ends: [u32], i: Int) -> Int { ends.find_where(end => i < end) else 0 }
+
+spec fn start_of(ends: [u32], block: Int) -> Int { ends.get(block - 1) else 0 }
+
+pub fn Audience.new(members: Members) -> Audience {
+  claim result.plain() == members
+
+  pack(members)
+}
 
 // The members may be in any order, and may be repeated.
 pub fn Audience.of_any(take members: List<Member>) -> Audience {
+  claim every m: Int { is_listed(result.plain(), m) == is_listed(old members, m) }
+
   if not is_ascending(members) {
     members.sort_by_int(member => Int(member))
     members.dedup()
@@ -28,19 +57,32 @@ pub fn Audience.of_any(take members: List<Member>) -> Audience {
 }
 
 simd fn is_ascending(members: [Member]) -> Bool {
+  claim result == every i in 1..members.size { members[i - 1] < members[i] }
+
   var is_out_of_order: u32 = 0
   for i in 1..members.size { is_out_of_order |= u32(members[i - 1] >= members[i]) }
   is_out_of_order == 0
 }
 
 fn pack(members: [Member]) -> Audience {
+  proved require is_in_order(members)
+  claim result.plain() == members
+
   last = members.last() else return Audience { seats: [], ends: [] }
   var end: Size = 0
   ends = List.filled_by(last / block_members + 1, block => {
+    invariant end <= members.size
+    invariant every i, member in members { (i < end) == (member / block_members < block) }
+
     end += members[end..].partition_point(member => member / block_members <= block)
     u32(end)
   })
 
+  prove every b in 0..ends.size {
+    every i, member in members { (i < ends[b]) == (member / block_members <= b) }
+  }
+
+  prove every i, member in members { block_at(ends, i) == member / block_members }
   Audience { seats: seats_of(members), ends }
 }
 
@@ -66,7 +108,7 @@ pub fn Audience.people(self, weights: [Weight]) -> Int {
 }
 
 pub fn Audience.members(self) -> Members {
-  claim result == @unpack()
+  claim result == @plain()
 
   @unpack()
 }
@@ -74,9 +116,14 @@ pub fn Audience.members(self) -> Members {
 // Returns the same as `members`, without testing that they're in order.
 pub simd fn Audience.unpack(self) -> List<Member> {
   claim never panics
+  claim result == @plain()
 
   var members = List.filled(@seats.size, Member(0)), start: Size = 0
   for block, end in @ends {
+    invariant start == start_of(@ends, block)
+    invariant every b in 0..block { @ends[b] <= start }
+    invariant every i in 0..start { members[i] == member_at(@seats, @ends, i) }
+
     first = Member(block * block_members)
     seats = @seats[start..end]
     for index, edit member in members[start..end] { member = first | seats[index] }

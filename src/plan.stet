@@ -1,8 +1,9 @@
 // A purchase together with who it reaches, and the goal that plans are compared by. A search may
 // propose any move, and a Plan only accepts one that's allowed and improves the goal.
 import ./market { Market, Members, Money, Slot }
+import ./plain_count { is_listed, weight_of }
 import ./purchase { Limits, Move, Purchase, moved }
-import ./tally { Tally, Target, weight_of }
+import ./tally { Tally, Target }
 
 pub data Score { on_target: Int, useful: Int, cost: Money }
 
@@ -30,7 +31,7 @@ spec fn seen_once(slots: [Slot], is_bought: [Bool], member: Int, i: Int) -> Int 
 }
 
 spec fn saw(slots: [Slot], member: Int, i: Int) -> Bool {
-  slots.get(i) is some(slot) and slot.viewers.unpack().any(viewer => viewer == member)
+  slots.get(i) is some(slot) and is_listed(slot.viewers.plain(), member)
 }
 
 proof fn one_more_slot(slots: [Slot], without: [Bool], including: [Bool], slot: Int) {
@@ -155,7 +156,7 @@ pub fn Plan.reach(self, members: Members, times: Target) -> Int {
 // that's the slot's unique contribution.
 pub fn Plan.reach_lost_without(self, slot: Size, times: Target) -> Int {
   require @purchase.is_bought[slot]
-  claim result == @purchase.slots[slot].viewers.members().sum(member => {
+  claim result == @purchase.slots[slot].viewers.plain().sum(member => {
     @weight_if_reached(member, times) - @weight_if_reached(member, times + 1)
   })
 

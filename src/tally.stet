@@ -1,14 +1,13 @@
 // Counts each panel member's exposures one by one, with no bit rows. Every figure for reach comes
 // from here, so the vector code can only affect which slots are proposed.
 import ./market { Members, Weight }
+import ./plain_count { weight_of }
 
 // The number of exposures that a plan aims to give each person.
 pub type Target = Int where it >= 1
 
 // How many of a plan's slots a member saw.
 pub type Count = u32
-
-pub spec fn weight_of(weights: [Weight], member: Int) -> Int { weights.get(member) else 0 }
 
 spec fn on_target_part(weights: [Weight], exposures: [Count], target: Int, member: Int) -> Int {
   if (exposures.get(member) else 0) >= target { weight_of(weights, member) } else { 0 }
