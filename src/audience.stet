@@ -1,6 +1,6 @@
 // The members who saw a slot, packed into two bytes each.
 import ./market { Member, Members, Weight }
-import ./plain_count { is_in_order, is_listed }
+import ./plain_count { is_in_order, is_listed, people_listed, total_weight, total_weight_is_plain }
 
 // The panel is divided into blocks, each small enough for its working data to stay in the cache.
 pub const block_members = 8192
@@ -96,14 +96,45 @@ pub fn Audience.in_block(self, block: Size) -> [Seat] {
   @seats[if block == 0 { 0 } else { @ends[block - 1] }..@ends[block]]
 }
 
-// Returns the number of people that the members stand for. Fewer than 2^32 weights can't wrap.
-pub fn Audience.people(self, weights: [Weight]) -> Int {
-  var people: u64 = 0
-  for block in 0..@ends.size {
-    block_weights = weights.chunk_up_to(block, block_members)
-    for seat in @in_block(block) { people = people +% u64(block_weights[seat]) }
+// A block's seats are those of its own stretch of the plain list.
+proof fn block_is_plain(audience: Audience, block: Int) {
+  require 0 <= block < audience.ends.size
+  claim every i in start_of(audience.ends, block)..audience.ends[block] {
+    audience.plain()[i] == block * block_members + audience.seats[i]
   }
 
+  prove every b in 0..block + 1 {
+    every a in 0..b { audience.ends[a] <= start_of(audience.ends, b) }
+  }
+
+  prove every i in start_of(audience.ends, block)..audience.ends[block] {
+    block_at(audience.ends, i) == block
+  }
+}
+
+// Returns the number of people that the members stand for.
+pub fn Audience.people(self, weights: [Weight]) -> Int {
+  claim result == people_listed(weights, @plain())
+
+  var people: u64 = 0
+  for block in 0..@ends.size {
+    invariant people == total_weight(weights, @plain()[..start_of(@ends, block)])
+    invariant people <= start_of(@ends, block) * Weight.max_value()
+
+    spec start = start_of(@ends, block)
+    proof block_is_plain(self, block)
+    block_weights = weights.chunk_up_to(block, block_members)
+    for done, seat in @in_block(block) {
+      invariant people == total_weight(weights, @plain()[..start + done])
+
+      // There are fewer than 2^32 seats, so the sum never wraps.
+      invariant people <= (start + done) * Weight.max_value()
+
+      people = people +% u64(block_weights[seat])
+    }
+  }
+
+  proof total_weight_is_plain(weights, @plain())
   Int(people)
 }
 

@@ -1,6 +1,7 @@
 // What a plan is made from: the audience panel, and the slots that are for sale.
 import parallel
 import ./audience { Audience }
+import ./plain_count { is_in_order, people_listed, total_weight_is_plain }
 
 pub type Amount = Decimal(2)
 pub type Money = Amount where it >= 0
@@ -22,11 +23,18 @@ pub data Market { weights: List<Weight>, groups: List<Group>, slots: List<Slot> 
 
 // Returns the number of people that these members stand for.
 pub fn Market.people(self, members: [Member]) -> Int {
+  proved require is_in_order(members)
+  claim result == people_listed(@weights, members)
+
+  proof total_weight_is_plain(@weights, members)
   members.sum(member => Int(@weights[member]))
 }
 
 // Returns the number of people who saw each slot.
 pub fn Market.audiences(self) -> List<Int> {
+  claim result.size == @slots.size
+  claim every i, slot in @slots { result[i] == people_listed(@weights, slot.viewers.plain()) }
+
   parallel.map(@slots, slot => slot.viewers.people(@weights))
 }
 

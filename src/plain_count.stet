@@ -14,3 +14,51 @@ pub spec fn is_in_order(members: [Member]) -> Bool {
     every i in 0..j { members[i] < members[j] }
   }
 }
+
+// The people who are in the list.
+pub spec fn people_listed(weights: [Weight], members: [Member]) -> Int {
+  opaque
+
+  range_list(0, weights.size).sum(m => weight_if_listed(weights, members, m))
+}
+
+pub spec fn weight_if_listed(weights: [Weight], members: [Member], member: Int) -> Int {
+  if is_listed(members, member) { weight_of(weights, member) } else { 0 }
+}
+
+// The code goes down a list, and not through the panel. That would count a repeated member twice.
+pub spec fn total_weight(weights: [Weight], members: [Member]) -> Int {
+  members.sum(member => weight_of(weights, member))
+}
+
+pub proof fn total_weight_is_plain(weights: [Weight], members: [Member]) {
+  require is_in_order(members)
+  claim total_weight(weights, members) == people_listed(weights, members)
+
+  nobody_is_added_twice(members, weights.size, m => weight_of(weights, m))
+}
+
+proof fn nobody_is_added_twice(members: [Member], panel_size: Int, part: fn(Int) -> Int) {
+  require is_in_order(members), panel_size >= 0
+  require every member in members { member < panel_size or part(member) == 0 }
+  claim members.sum(member => part(member))
+    == range_list(0, panel_size).sum(m => if is_listed(members, m) { part(m) } else { 0 })
+
+  if members.last() is some(last) {
+    earlier = members[..members.size - 1]
+    nobody_is_added_twice(earlier, panel_size, part)
+    prove not is_listed(earlier, last)
+    prove every m in 0..panel_size {
+      is_listed(members, m) == (m == last or is_listed(earlier, m))
+    }
+
+    if last < panel_size {
+      sum_differs_at(
+        range_list(0, panel_size),
+        last,
+        m => if is_listed(earlier, m) { part(m) } else { 0 },
+        m => if is_listed(members, m) { part(m) } else { 0 },
+      )
+    }
+  }
+}

@@ -5,6 +5,7 @@ import unicode
 import ./market { Market, Members, Money }
 import ./number_text { add_cells }
 import ./overlap { Overlap, batch_strips }
+import ./plain_count { people_listed }
 import ./plan { Plan }
 import ./purchase { Move }
 import ./search { Outcome, Step }
@@ -72,6 +73,8 @@ fn reach_by_group(market: Market, everyone: Members, plan: Plan) -> Text {
 }
 
 fn group_row(market: Market, plan: Plan, name: Str, members: Members) -> List<Text> {
+  claim result[1] == decimal_with_commas(people_listed(market.weights, members))
+
   people = market.people(members)
   var cells: List<Text> = [name, people.with_commas()]
   for times in levels(plan) {
@@ -98,6 +101,9 @@ fn contributions(market: Market, plan: Plan) -> Text {
 }
 
 fn contribution_row(market: Market, plan: Plan, index: Size) -> List<Text> {
+  claim result[4]
+    == decimal_with_commas(people_listed(market.weights, market.slots[index].viewers.plain()))
+
   slot = market.slots[index]
   cells: List<Text> = [
     slot.name,
