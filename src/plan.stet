@@ -1,8 +1,8 @@
 // A purchase together with who it reaches, and the goal that plans are compared by. A search may
 // propose any move, and a Plan only accepts one that's allowed and improves the goal.
-import ./market { Market, Members, Money, Slot }
+import ./market { Market, Members, Money, Slot, Weight }
 import ./plain_count { is_listed, weight_of }
-import ./purchase { Limits, Move, Purchase, moved }
+import ./purchase { Limits, Move, Purchase, is_within_limits, moved, total_cents }
 import ./tally { Tally, Target }
 
 pub data Score { on_target: Int, useful: Int, cost: Money }
@@ -58,6 +58,8 @@ pub type Plan { pub readonly purchase: Purchase, pub readonly tally: Tally }
 
 // Returns a plan of just the booked slots.
 pub fn Plan.new(market: Market, limits: Limits, target: Target) -> Plan {
+  // Bookings are refused only if they break a limit.
+  claim succeeds == is_within_limits(market.slots, market.slots.map(slot => slot.is_booked), limits)
   claim if succeeds {
     result.purchase.slots == market.slots and identical(result.purchase.limits, limits)
   }
@@ -95,12 +97,47 @@ pub spec fn Plan.has_same_inputs(self, other: Plan) -> Bool {
     and @tally.target == other.tally.target
 }
 
+// The goal for any choice of slots, by the plain count. A larger tuple is a better plan.
+spec fn goal_of(
+  slots: [Slot],
+  is_bought: [Bool],
+  weights: [Weight],
+  target: Int,
+) -> (Int, Int, Int) {
+  opaque
+
+  panel = range_list(0, weights.size)
+  on_target = panel.sum(m => if times_seen(slots, is_bought, m) >= target {
+    weight_of(weights, m)
+  } else {
+    0
+  })
+
+  useful = panel.sum(m => weight_of(weights, m) * min(times_seen(slots, is_bought, m), target))
+  (on_target, useful, -total_cents(slots, is_bought))
+}
+
+spec fn Plan.goal_with(self, is_bought: [Bool]) -> (Int, Int, Int) {
+  goal_of(@purchase.slots, is_bought, @tally.weights, @tally.target)
+}
+
+spec fn Plan.is_improved_by(self, move: Move) -> Bool {
+  @goal_with(moved(@purchase.is_bought, move)) > @goal_with(@purchase.is_bought)
+}
+
+proof fn tally_gives_goal(tally: Tally, slots: [Slot], is_bought: [Bool]) {
+  require every m in 0..tally.weights.size { tally.exposures[m] == times_seen(slots, is_bought, m) }
+  claim goal_of(slots, is_bought, tally.weights, tally.target)
+    == (tally.on_target, tally.useful, -total_cents(slots, is_bought))
+}
+
 pub fn Plan.score(self) -> Score {
   Score { on_target: @tally.on_target, useful: @tally.useful, cost: @purchase.cost }
 }
 
 // Makes the move if it's allowed and improves the goal, and returns whether it did.
 pub fn Plan.try_move(edit self, move: Move) -> Bool {
+  claim result == ((old @purchase).keeps_rules(move) and (old self).is_improved_by(move))
   claim if result { @score().beats((old self).score()) } else { identical(self, old self) }
   claim if result { @purchase.is_bought == moved(old @purchase.is_bought, move) }
   claim @has_same_inputs(old self)
@@ -111,6 +148,7 @@ pub fn Plan.try_move(edit self, move: Move) -> Bool {
   spec bought = @purchase.is_bought
   spec between = moved(bought, Move { dropped: move.dropped })
   spec after = moved(bought, move)
+  proof tally_gives_goal(@tally, slots, bought)
   if move.dropped is some(slot) {
     @tally.count(slots[slot].viewers.members(), -1)
     proof one_more_slot(slots, between, bought, slot)
@@ -121,6 +159,7 @@ pub fn Plan.try_move(edit self, move: Move) -> Bool {
     proof one_more_slot(slots, between, after, slot)
   }
 
+  proof tally_gives_goal(@tally, slots, after)
   cost = @purchase.cost_after(move)
   if (Score { on_target: @tally.on_target, useful: @tally.useful, cost }).beats(before) {
     @purchase.apply(move)

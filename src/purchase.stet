@@ -28,6 +28,11 @@ spec fn cents_paid_to(slots: [Slot], is_bought: [Bool], channel: Str, i: Int) ->
   if slots.get(i)?.channel == channel { cents_paid(slots, is_bought, i) } else { 0 }
 }
 
+pub spec fn is_within_limits(slots: [Slot], is_bought: [Bool], limits: Limits) -> Bool {
+  total_cents(slots, is_bought) <= limits.budget.units
+    and every channel, cap in limits.caps { channel_cents(slots, is_bought, channel) <= cap.units }
+}
+
 // Buying one more slot adds its price to the total and to its own channel, and to no other.
 proof fn one_more_slot(slots: [Slot], without: [Bool], including: [Bool], slot: Int) {
   require without.size == slots.size, including.size == slots.size, 0 <= slot < slots.size
@@ -79,6 +84,7 @@ pub type Purchase {
 
 // Returns a purchase of just the booked slots.
 pub fn Purchase.new(slots: [Slot], limits: Limits) -> Purchase {
+  claim succeeds == is_within_limits(slots, slots.map(slot => slot.is_booked), limits)
   claim if succeeds { result.slots == slots and identical(result.limits, limits) }
   claim if succeeds {
     every i, slot in slots { result.is_bought[i] == slot.is_booked }
@@ -99,6 +105,7 @@ pub fn Purchase.new(slots: [Slot], limits: Limits) -> Purchase {
     }
   }
 
+  prove is_bought == slots.map(slot => slot.is_booked)
   if cost > limits.budget { fail Overbooked.over_budget(cost, limits.budget) }
   for channel, cap in limits.caps {
     channel_cost = channel_costs.get(channel) else 0
@@ -110,7 +117,58 @@ pub fn Purchase.new(slots: [Slot], limits: Limits) -> Purchase {
 
 pub fn Purchase.channel_cost(self, channel: Str) -> Money { @channel_costs.get(channel) else 0 }
 
+// A move may drop a bought slot that isn't booked, and may add one that isn't bought.
+pub spec fn Purchase.is_possible(self, move: Move) -> Bool {
+  (if move.dropped is some(i) {
+    i < @slots.size and @is_bought[i] and not @slots[i].is_booked
+  }) and (if move.added is some(i) { i < @slots.size and not @is_bought[i] })
+}
+
+pub spec fn Purchase.keeps_rules(self, move: Move) -> Bool {
+  @is_possible(move) and is_within_limits(@slots, moved(@is_bought, move), @limits)
+}
+
+spec fn cents_of(slots: [Slot], slot: Size?) -> Int {
+  if slot is some(i) { slots.get(i)?.price.units else 0 } else { 0 }
+}
+
+spec fn cents_on(slots: [Slot], slot: Size?, channel: Str) -> Int {
+  if slot is some(i) and slots.get(i)?.channel == channel { cents_of(slots, slot) } else { 0 }
+}
+
+proof fn cost_of_move(purchase: Purchase, move: Move) {
+  require purchase.is_possible(move)
+
+  spec slots = purchase.slots
+  spec before = purchase.is_bought
+  spec after = moved(before, move)
+  claim total_cents(slots, after)
+    == total_cents(slots, before) - cents_of(slots, move.dropped) + cents_of(slots, move.added)
+  claim every channel: Text {
+    channel_cents(slots, after, channel)
+      == channel_cents(slots, before, channel)
+        - cents_on(slots, move.dropped, channel)
+        + cents_on(slots, move.added, channel)
+  }
+
+  between = moved(before, Move { dropped: move.dropped })
+  if move.dropped is some(slot) {
+    one_more_slot(slots, between, before, slot)
+  } else {
+    prove between == before
+  }
+
+  if move.added is some(slot) {
+    one_more_slot(slots, between, after, slot)
+  } else {
+    prove between == after
+  }
+}
+
 pub fn Purchase.allows(self, move: Move) -> Bool {
+  claim result == @keeps_rules(move)
+
+  proof if @is_possible(move) { cost_of_move(self, move) }
   if move.dropped is some(slot) and (not @is_bought[slot] or @slots[slot].is_booked) {
     return false
   }
@@ -142,7 +200,9 @@ pub fn Purchase.room(self, channel: Str, dropped: Size? = none) -> Amount {
 
 pub fn Purchase.cost_after(self, move: Move) -> Money {
   require @allows(move)
+  claim result.units == total_cents(@slots, moved(@is_bought, move))
 
+  proof cost_of_move(self, move)
   var cost = @cost
   if move.dropped is some(slot) { cost -= @slots[slot].price }
   if move.added is some(slot) { cost += @slots[slot].price }
