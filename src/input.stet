@@ -3,6 +3,7 @@
 import csv
 import ./audience { Audience }
 import ./market { Amount, Group, Market, Member, Members, Money, Slot, Weight }
+import ./plain_count { is_listed }
 
 pub table File | file_name: Str {
   panel        | "panel.csv"
@@ -13,6 +14,11 @@ pub table File | file_name: Str {
 pub data Mistake { file: File, line: Int, message: Text }
 
 pub fn read_market(panel_text: Str, slots_text: Str, seen_text: Str) -> Market {
+  claim if succeeds and read_panel(panel_text) returns rows {
+    result.weights == rows.map(row => row.weight)
+      and are_groups_of(result.groups, rows.map(row => row.groups))
+  }
+
   panel = read_panel(panel_text)
   var slots = read_slots(slots_text)
   viewers = read_viewers(seen_text, panel, slots)
@@ -81,17 +87,85 @@ fn read_panel(text: Str) -> List<Panelist> {
 
 pub fn parse_weight(text: Str) -> Weight? { Weight.of(try text.to_u64()) }
 
+// Who is in which group. `cells` has each member's cell in the column `groups`.
+pub spec fn is_in_group(cells: [Text], member: Int, group: [u8]) -> Bool {
+  cells.get(member) is some(cell) and names_group(cell, group)
+}
+
+pub spec fn names_group(cell: Str, group: [u8]) -> Bool {
+  opaque
+
+  has_name(cell.parts(';'), group)
+}
+
+pub spec fn has_name(names: [[u8]], group: [u8]) -> Bool {
+  names.any(name => is_name_of(name, group))
+}
+
+spec fn is_name_of(name: [u8], group: [u8]) -> Bool {
+  opaque
+
+  name.trim() == group and not utf8_chars(name).all(char => is_blank_char(char))
+}
+
+// Each group has just the members who name it, and each one that's named is there once.
+pub spec fn are_groups_of(groups: [Group], cells: [Text]) -> Bool {
+  (every group in groups {
+    every m: Int {
+      is_listed(group.members, m) == is_in_group(cells, m, group.name)
+    }
+  })
+    and (every name: Text {
+      every m in 0..cells.size {
+        if is_in_group(cells, m, name) { groups.any(group => group.name == name) }
+      }
+    })
+    and groups.all_distinct(group => group.name)
+}
+
+pub spec fn is_filed_under(by_name: Map<Text, List<Member>>, member: Int, name: Text) -> Bool {
+  by_name.get(name) is some(members) and is_listed(members, member)
+}
+
 // Returns the groups in order of their names.
 fn groups_of(panel: [Panelist]) -> List<Group> {
+  spec cells = panel.map(member => member.groups)
+  claim are_groups_of(result, cells)
+
   var by_name = Map<Text, List<Member>>()
   for index, member in panel {
-    for name in member.groups.split(';') {
-      if not name.is_blank() { by_name.get_or_insert(name.trim(), []).push(Member(index)) }
+    invariant every name: Text {
+      every m: Int {
+        is_filed_under(by_name, m, name) == (m < index and is_in_group(cells, m, name))
+      }
     }
+
+    add_to_groups(edit by_name, Member(index), member.groups)
   }
 
   groups = by_name.map((name, members) => Group { name, members: distinct_members(members) })
+  prove are_groups_of(groups, cells)
   groups.sorted_by(group => group.name[..])
+}
+
+fn add_to_groups(edit by_name: Map<Text, List<Member>>, member: Member, cell: Str) {
+  claim every group: Text {
+    every m: Int {
+      is_filed_under(by_name, m, group)
+        == (is_filed_under(old by_name, m, group) or (m == member and names_group(cell, group)))
+    }
+  }
+
+  for name in cell.split(';') {
+    invariant every group: Text {
+      every m: Int {
+        (is_filed_under(by_name, m, group) or (m == member and has_name(_rest.remaining(), group)))
+          == (is_filed_under(old by_name, m, group) or (m == member and names_group(cell, group)))
+      }
+    }
+
+    if not name.is_blank() { by_name.get_or_insert(name.trim(), []).push(member) }
+  }
 }
 
 pub fn read_slots(text: Str) -> List<Slot> {
@@ -141,6 +215,8 @@ fn read_viewers(text: Str, panel: [Panelist], slots: [Slot]) -> List<List<Member
 }
 
 fn distinct_members(take members: List<Member>) -> Members {
+  claim every m: Int { is_listed(result, m) == is_listed(old members, m) }
+
   members.sort_by_int(member => Int(member))
   members.dedup()
   members

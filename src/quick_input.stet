@@ -2,13 +2,18 @@
 //
 // It only says that a file is Unusual, and not why. input.read_market then reads it again, and
 // either finds the first mistake or copes with the oddity.
+part quick_groups
+
 import cores
 import csv
 import io
 import parallel
 import ./audience { Audience }
-import ./input { File, parse_weight }
+import ./input {
+  File, are_groups_of, has_name, is_filed_under, is_in_group, names_group, parse_weight,
+}
 import ./market { Group, Market, Member, Weight }
+import ./plain_count { is_listed }
 import ./roster { Roster }
 
 // The file has a mistake, a blank line before its header, or a quoted line break between pieces.
@@ -165,56 +170,40 @@ fn Rows.cell(self, number: Size) -> Str {
 }
 
 // Members are numbered from the start of the part, and there's a space after each name.
-type PanelPart { names: Text, weights: List<Weight>, groups: Map<Text, List<Member>> }
+type PanelPart {
+  names: Text,
+  weights: List<Weight>,
+  groups: Map<Text, List<Member>>,
+  cells: ProofOnly<List<Text>>,  // Each member's cell of groups.
+}
+  claim @cells.size == @weights.size
+  claim is_index_of(@groups, @cells)
 
 fn read_panel_part(lines: Lines, columns: Columns) -> PanelPart {
   var rows = Rows(lines, columns), names = "", weights = List<Weight>()
 
   // Most members have the same cell of groups as many others, so each is only split once.
   var cells = Map<Text, Size>(), cell_by_member = List<Size>()
+  spec var every_cell = List<Text>()
   while rows.next() {
+    invariant is_numbering(cells)
+    invariant every_cell.size == weights.size and cell_by_member.size == weights.size
+    invariant every m, cell in cell_by_member {
+      cell < cells.size and key_at(cells, cell) == every_cell[m]
+    }
+
     name = rows.cell(0)
     if name.is_empty() or name.bytes.any(byte => byte.is_space()) { fail Unusual {} }
     names.add(name)
     names.push(' ')
     weights.push(parse_weight(rows.cell(1)) else fail Unusual {})
-    cell_by_member.push(cells.get_or_insert(rows.cell(2), cells.size))
+    cell = rows.cell(2)
+    cell_by_member.push(number_for(edit cells, cell))
+    spec every_cell = every_cell + [cell]
   }
 
-  var numbers = Map<Text, Size>()
-  groups_by_cell = cells.map((cell, _) => {
-    var groups = List<Size>()
-    for name in cell.split(';') {
-      if not name.is_blank() {
-        groups.push_unique(numbers.get_or_insert(name.trim(), numbers.size))
-      }
-    }
-
-    groups
-  })
-
-  var members = List.filled(numbers.size, List<Member>())
-  for member, cell in cell_by_member {
-    for group in groups_by_cell[cell] { members[group].push(Member(member)) }
-  }
-
-  var groups = Map<Text, List<Member>>()
-  for name, number in numbers { groups[name] = members[number].take() }
-  PanelPart { names, weights, groups }
-}
-
-// Returns the groups in order of their names.
-fn join_groups(parts: [PanelPart]) -> List<Group> {
-  var by_name = Map<Text, List<Member>>(), first: Member = 0
-  for part in parts {
-    for name, members in part.groups {
-      by_name.get_or_insert(name, []).append(members.map(member => first + member))
-    }
-
-    first += Member(part.weights.size)
-  }
-
-  by_name.map((name, members) => Group { name, members }).sorted_by(group => group.name[..])
+  groups = members_by_group(cells, cell_by_member, proof_only(every_cell))
+  PanelPart { names, weights, groups, cells: proof_only(every_cell) }
 }
 
 // A row with fewer members than this would take more room as an Audience of its own.
