@@ -4,6 +4,8 @@
 // The lanes of a vector are different slots, and not different parts of one row. So the rows are
 // stored by column: a word has one member's bits from 8 rows, and masks that member's weight into
 // 8 sums at once. Members outside the set are never loaded, and words of zeros aren't stored.
+part bit_layout
+
 import parallel
 import cpu/simd512
 import ./audience { Seat, block_members }
@@ -50,6 +52,8 @@ pub fn BitRows.of(market: Market, slots: [Int]) -> BitRows {
 
 // Each block of members is measured, and then fills its own part of the strings.
 fn Tile.new(market: Market, slots: [Int]) -> Tile {
+  proved require slots.size <= tile_rows
+
   stretch_rows = max(slots.size.ceil_div(stretches), 1).round_up(lanes)
   var heads = List.filled(market.weights.size, Head { start: 0, weight: 0, sizes: [0; stretches] })
   var sizes = List.filled(heads.size.ceil_div(block_members), 0)
@@ -81,6 +85,12 @@ fn rows_in_block(market: Market, slots: [Int], block: Size) -> List<[Seat]> {
 
 // Returns the rows that share word number `word`, and asks for those that come two words earlier.
 inline fn rows_of_word(rows: [[Seat]], word: Size) -> [[Seat]] {
+  proved require word * lanes < rows.size
+  claim result == rows[word * lanes..min((word + 1) * lanes, rows.size)]
+  claim every seat in 0..block_members {
+    is_in_any(result, seat) == has_word(column_of_seat(rows, seat), word)
+  }
+
   for index in max(word - 2, 0) * lanes..max(word - 1, 0) * lanes {
     for line in 0..5 { rows[index].prefetch(line * 32) }
   }
@@ -91,20 +101,35 @@ inline fn rows_of_word(rows: [[Seat]], word: Size) -> [[Seat]] {
 // Sets the heads' sizes, and their starts within the block. Returns the block's number of strings.
 fn measure(rows: [[Seat]], stretch_rows: Size, edit heads: [Head]) -> Int {
   require heads.size <= block_members
+  proved require rows.size <= tile_rows,
+    rows.size <= stretches * stretch_rows,
+    stretch_rows % lanes == 0
+  claim every seat, head in heads {
+    are_sizes_of(head.sizes, column_of_seat(rows, seat), stretch_rows)
+  }
+
+  claim are_laid_out(heads, 0, result) and 0 <= result <= most_block_strings
 
   // Each member's count of words is in the top half, and the last word counted is in the bottom.
   var counts = [u32(0xffff); block_members]
   for stretch in reverse 0..stretches {
-    first = stretch * stretch_rows
-    for word in reverse first / lanes..min(first + stretch_rows, rows.size).ceil_div(lanes) {
-      // Words count down, so the sum carries into the count just if this word is a new one.
-      label = u32(word)
-      for row in rows_of_word(rows, word) {
-        for seat in row {
-          count = counts[seat]
-          counts[seat] = ((count +% (0xffff - label)) & 0xffff_0000) | label
-        }
+    invariant are_counted_from(counts, rows, min(stretch * stretch_rows, rows.size).ceil_div(lanes))
+    invariant every seat, head in heads {
+      every s in stretch..stretches {
+        head.sizes[s] == strings_from(column_of_seat(rows, seat), s * stretch_rows)
       }
+    }
+
+    first = stretch * stretch_rows
+    prove first % lanes == 0 by { cases stretch }
+    for word in reverse first / lanes..min(first + stretch_rows, rows.size).ceil_div(lanes) {
+      invariant are_counted_from(counts, rows, word)
+
+      count_word(rows_of_word(rows, word), u32(word), edit counts)
+    }
+
+    prove every seat in 0..block_members {
+      counts[seat] >> 16 == words_from(column_of_seat(rows, seat), first / lanes)
     }
 
     for seat, edit head in heads {
@@ -112,14 +137,69 @@ fn measure(rows: [[Seat]], stretch_rows: Size, edit heads: [Head]) -> Int {
     }
   }
 
+  lay_out(edit heads)
+}
+
+spec fn are_counted_from(counts: [u32; block_members], rows: [[Seat]], word: Int) -> Bool {
+  every seat in 0..block_members {
+    counts[seat] / 0x1_0000 == words_from(column_of_seat(rows, seat), word)
+      and counts[seat] % 0x1_0000 >= word
+  }
+}
+
+// Counts one more word for each member who's in any of these rows.
+inline fn count_word(rows: [[Seat]], word: u32, edit counts: [u32; block_members]) {
+  proved require every count in counts { count % 0x1_0000 > word and count / 0x1_0000 <= tile_rows }
+  claim every s in 0..block_members {
+    counts[s] == counted((old counts)[s], word, is_in_any(rows, s))
+  }
+
+  for lane, row in rows {
+    invariant every s in 0..block_members {
+      counts[s] == counted((old counts)[s], word, is_in_any(rows[..lane], s))
+    }
+
+    for done, seat in row {
+      invariant every s in 0..block_members {
+        counts[s]
+          == counted((old counts)[s], word, is_in_any(rows[..lane], s) or has_seat(row[..done], s))
+      }
+
+      counts[seat] = count_once(counts[seat], word)
+    }
+  }
+}
+
+spec fn counted(count: Int, word: Int, is_in_word: Bool) -> Int {
+  if is_in_word { (count / 0x1_0000 + 1) * 0x1_0000 + word } else { count }
+}
+
+// Words count down, so the sum carries into the count just if this word is a new one.
+inline fn count_once(count: u32, word: u32) -> u32 {
+  proved require count % 0x1_0000 >= word and count < 0xffff_0000
+  claim result == counted(count, word, count % 0x1_0000 > word)
+
+  ((count +% (0xffff - word)) & 0xffff_0000) | word
+}
+
+// Puts the columns one after another, and returns their number of strings.
+inline fn lay_out(edit heads: [Head]) -> Int {
+  claim every seat, head in heads { head.sizes == (old heads)[seat].sizes }
+  claim are_laid_out(heads, 0, result) and 0 <= result <= heads.size * u8.max_value()
+
   var size: u32 = 0
-  for edit head in heads {
+  for done, edit head in heads {
+    invariant every seat in 0..heads.size { heads[seat].sizes == (old heads)[seat].sizes }
+    invariant are_laid_out(heads[..done], 0, size) and size <= done * u8.max_value()
+
     head.start = size
     size += head.sizes[0]
   }
 
   size
 }
+
+const most_block_strings = block_members * 255
 
 // A word on its way to the strings: its position among the block's words, and then its 8 bits.
 type LooseWord = u32
