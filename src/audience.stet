@@ -92,6 +92,17 @@ simd fn seats_of(members: [Member]) -> List<Seat> {
 
 // Returns the seats of the viewers who are in this block, in ascending order.
 pub fn Audience.in_block(self, block: Size) -> [Seat] {
+  claim every seat in 0..block_members {
+    result.any(each => each == seat) == is_listed(@plain(), block * block_members + seat)
+  }
+
+  proof if block < @ends.size { block_is_plain(self, block) }
+  prove every i in 0..@seats.size {
+    if @plain()[i] / block_members == block {
+      block < @ends.size and start_of(@ends, block) <= i < @ends[block]
+    }
+  }
+
   if block >= @ends.size { return @seats[..0] }
   @seats[if block == 0 { 0 } else { @ends[block - 1] }..@ends[block]]
 }
@@ -110,6 +121,15 @@ proof fn block_is_plain(audience: Audience, block: Int) {
   prove every i in start_of(audience.ends, block)..audience.ends[block] {
     block_at(audience.ends, i) == block
   }
+}
+
+pub fn Audience.is_within(self, panel_size: Size) -> Bool {
+  claim result == every member in @plain() { member < panel_size }
+
+  seat = @seats.last() else return true
+  block = @ends.find_where(end => end == @seats.size) else panic("the last seat is in a block")
+  prove @plain()[@seats.size - 1] == block * block_members + seat
+  block * block_members + seat < panel_size
 }
 
 // Returns the number of people that the members stand for.

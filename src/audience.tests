@@ -27,3 +27,9 @@ test "a bit row picks out members in any block" {
 }
 
 expect Audience([Member.max_value()]).members() == [Member.max_value()]
+
+test "an audience is within a panel that has its last member" {
+  last = each(0, 8191, 8192, 3 * 8192 + 5)
+  expect Audience([Member(last)]).is_within(last + 1)
+  expect not Audience([Member(last)]).is_within(last)
+}

@@ -38,6 +38,15 @@ pub fn Market.audiences(self) -> List<Int> {
   parallel.map(@slots, slot => slot.viewers.people(@weights))
 }
 
+// The plain lists of these slots' viewers.
+pub spec fn Market.viewers_of(self, slots: [Int]) -> [[Member]] {
+  slots.map(slot => @viewers(slot))
+}
+
+pub spec fn Market.viewers(self, slot: Int) -> [Member] {
+  if @slots.get(slot) is some(found) { found.viewers.plain() } else { [] }
+}
+
 pub fn Market.everyone(self) -> Members {
   claim result.size == @weights.size and every i, member in result { member == i }
 
