@@ -486,3 +486,103 @@ proof fn member_is_stored(
     column_of(rows, member),
   )
 }
+
+spec fn rows_of_tile(rows: [[Member]], number: Int) -> [[Member]] {
+  first = number * tile_rows
+  if 0 <= first < rows.size { rows[first..min(first + tile_rows, rows.size)] } else { [] }
+}
+
+spec fn begins_column(strings: [String], column: [Bool]) -> Bool {
+  every number, string in strings {
+    every word in 0..string_words {
+      every row in 0..tile_rows {
+        is_bit_set(string.bits[word], row - string.places[word])
+          == (position_of(column, row) == number * string_words + word)
+      }
+    }
+  }
+}
+
+// The rows in the column's first `count` words have had the weight added, once.
+spec fn has_words_added(
+  after: [u32; tile_rows],
+  before: [u32; tile_rows],
+  weight: Int,
+  column: [Bool],
+  count: Int,
+) -> Bool {
+  every row in 0..tile_rows {
+    after[row] == Int(before[row]) + if 0 <= position_of(column, row) < count { weight } else { 0 }
+  }
+}
+
+spec fn is_picked(bits: u32, word: Int, lane: Int) -> Bool {
+  opaque
+
+  0 <= word < 4 and 0 <= lane < lanes and bits & (u32(1) << (word * lanes + lane)) != 0
+}
+
+proof fn lanes_pick_their_bits(bytes: [u8; string_words], half: Int, bits: u32, word: Int) {
+  require 0 <= half < 2, 0 <= word < 4, bits == bytes.load_le32(4 * half)
+  claim every lane: Int {
+    is_picked(bits, word, lane) == is_bit_set(bytes[4 * half + word], lane)
+  } by {
+    prove bytes[4 * half + word] == (bits >> (word * lanes)) & 0xff by { cases word }
+    bit_of_byte(bits, bytes[4 * half + word], word, lane)
+  }
+}
+
+proof fn bit_of_byte(bits: u32, byte: u8, word: Int, lane: Int) {
+  require 0 <= word < 4, byte == (bits >> (word * lanes)) & 0xff
+  claim is_picked(bits, word, lane) == is_bit_set(byte, lane)
+}
+
+// The strings that are read for a stretch have all of the member's rows from there on.
+proof fn stretch_has_later_rows(
+  tile: Tile,
+  weights: [Weight],
+  rows: [[Member]],
+  member: Int,
+  stretch: Int,
+  first_row: Int,
+) {
+  require tile.holds(weights, rows), 0 <= member < tile.heads.size, 0 <= stretch < stretches
+  require 0 <= stretch * tile.stretch_rows <= first_row
+
+  spec head = tile.heads[member]
+  spec size = Int(head.sizes[stretch])
+  spec column = column_of(rows, member)
+
+  require head.start + size <= tile.strings.size
+
+  claim begins_column(tile.strings[head.start..head.start + size], column) by {
+    later_words_are_fewer(column, 0, stretch * tile.stretch_rows / lanes)
+    first_strings_begin_column(tile.strings, head.start, head.end(), size, column)
+  }
+
+  claim every row in first_row..rows.size {
+    weight_if_listed(weights, rows[row], member)
+      == if 0 <= position_of(column, row) < size * string_words { head.weight } else { 0 }
+  } by {
+    position_is_counted(column, stretch * tile.stretch_rows / lanes, row)
+  }
+}
+
+proof fn first_strings_begin_column(
+  strings: [String],
+  start: Int,
+  end: Int,
+  size: Int,
+  column: [Bool],
+) {
+  require stores(strings, start, end, column, 0),
+    0 <= start <= start + size <= min(end, strings.size)
+  claim begins_column(strings[start..start + size], column)
+
+  prove every number, string in strings[start..start + size] {
+    every word in 0..string_words {
+      word_at(strings, (start + number) * string_words + word)
+        == (Int(string.places[word]), string.bits[word])
+    }
+  }
+}

@@ -22,6 +22,15 @@ pub spec fn people_listed(weights: [Weight], members: [Member]) -> Int {
   range_list(0, weights.size).sum(m => weight_if_listed(weights, members, m))
 }
 
+// The people who are in both lists.
+pub spec fn people_in_both(weights: [Weight], these: [Member], those: [Member]) -> Int {
+  opaque
+
+  range_list(0, weights.size).sum(m => {
+    if is_listed(these, m) and is_listed(those, m) { weight_of(weights, m) } else { 0 }
+  })
+}
+
 pub spec fn weight_if_listed(weights: [Weight], members: [Member], member: Int) -> Int {
   if is_listed(members, member) { weight_of(weights, member) } else { 0 }
 }
@@ -36,6 +45,18 @@ pub proof fn total_weight_is_plain(weights: [Weight], members: [Member]) {
   claim total_weight(weights, members) == people_listed(weights, members)
 
   nobody_is_added_twice(members, weights.size, m => weight_of(weights, m))
+}
+
+// The total weight of just those members who are in the row.
+pub spec fn weight_in_row(weights: [Weight], members: [Member], row: [Member]) -> Int {
+  members.sum(member => weight_if_listed(weights, row, member))
+}
+
+pub proof fn weight_in_row_is_plain(weights: [Weight], members: [Member], row: [Member]) {
+  require is_in_order(members)
+  claim weight_in_row(weights, members, row) == people_in_both(weights, members, row)
+
+  nobody_is_added_twice(members, weights.size, m => weight_if_listed(weights, row, m))
 }
 
 proof fn nobody_is_added_twice(members: [Member], panel_size: Int, part: fn(Int) -> Int) {
