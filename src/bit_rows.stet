@@ -97,18 +97,57 @@ pub fn BitRows.people_in(self, members: [Member]) -> List<Int> {
 
 // Returns the number of people in each row.
 pub fn BitRows.audiences(self) -> List<Int> {
-  member_count = @tiles.first()?.heads.size else 0
-  parallel.fold(
-    member_count.ceil_div(block_members),
-    8,
-    List.filled(@row_count, 0),
-    (edit people, block) => {
-      first = block * block_members
-      size = min(block_members, member_count - first)
-      @add_people(List.filled_by(size, seat => Member(first + seat)), 0, edit people)
-    },
-    (edit people, take more) => for row, count in more { people[row] += count },
-  )
+  claim result.size == @row_count
+  claim every row, viewers in @viewers { result[row] == people_listed(@weights, viewers) }
+
+  member_count = @tiles.first()?.heads.size else return []
+  prove member_count == @weights.size
+  parts = parallel.filled_by(8, part => {
+    @people_between(part * member_count / 8, (part + 1) * member_count / 8)
+  })
+
+  var people = List.filled(@row_count, 0)
+  for part, more in parts {
+    invariant every row, viewers in @viewers {
+      people[row] == people_from(@weights, viewers, 0, part * member_count / 8)
+    }
+
+    spec before = people
+    for row, count in more { people[row] += count }
+    prove every row in 0..@row_count { people[row] == before[row] + more[row] }
+  }
+
+  people
+}
+
+spec fn people_from(weights: [Weight], viewers: [Member], start: Int, end: Int) -> Int {
+  range_list(start, end).sum(m => weight_if_listed(weights, viewers, m))
+}
+
+// Returns the same for just the members from `start` up to `end`.
+fn BitRows.people_between(self, start: Size, end: Size) -> List<Int> {
+  proved require start <= end
+  claim result.size == @row_count
+  claim every row, viewers in @viewers { result[row] == people_from(@weights, viewers, start, end) }
+
+  var people = List.filled(@row_count, 0), first = start
+  while first < end {
+    invariant start <= first <= end
+    invariant every row, viewers in @viewers {
+      people[row] == people_from(@weights, viewers, start, first)
+    }
+
+    members = List.filled_by(min(block_members, end - first), index => Member(first + index))
+    prove every viewers in @viewers {
+      weight_in_row(@weights, members, viewers)
+        == people_from(@weights, viewers, first, first + members.size)
+    }
+
+    @add_people(members, 0, edit people)
+    first += members.size
+  }
+
+  people
 }
 
 // Adds what `people_in` would return to `people`, but only for the rows from `first_row` on.

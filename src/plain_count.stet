@@ -83,3 +83,13 @@ proof fn nobody_is_added_twice(members: [Member], panel_size: Int, part: fn(Int)
     }
   }
 }
+
+pub proof fn overlap_is_mutual(weights: [Weight], these: [Member], those: [Member]) {
+  claim people_in_both(weights, these, those) == people_in_both(weights, those, these)
+}
+
+// Two slots can't share more people than one of them has, and a slot shares all of its own.
+pub proof fn overlap_is_within_audience(weights: [Weight], these: [Member], those: [Member]) {
+  claim 0 <= people_in_both(weights, these, those) <= people_listed(weights, these)
+  claim people_in_both(weights, these, these) == people_listed(weights, these)
+}
