@@ -1,7 +1,7 @@
 // What a plan is made from: the audience panel, and the slots that are for sale.
 import parallel
 import ./audience { Audience }
-import ./plain_count { is_in_order, people_listed, total_weight_is_plain }
+import ./plain_count { is_in_order, people_in_both, people_listed, total_weight_is_plain }
 
 pub type Amount = Decimal(2)
 pub type Money = Amount where it >= 0
@@ -32,8 +32,7 @@ pub fn Market.people(self, members: [Member]) -> Int {
 
 // Returns the number of people who saw each slot.
 pub fn Market.audiences(self) -> List<Int> {
-  claim result.size == @slots.size
-  claim every i, slot in @slots { result[i] == people_listed(@weights, slot.viewers.plain()) }
+  claim @has_audiences(result)
 
   parallel.map(@slots, slot => slot.viewers.people(@weights))
 }
@@ -45,6 +44,18 @@ pub spec fn Market.viewers_of(self, slots: [Int]) -> [[Member]] {
 
 pub spec fn Market.viewers(self, slot: Int) -> [Member] {
   if @slots.get(slot) is some(found) { found.viewers.plain() } else { [] }
+}
+
+// The plain count of the people who saw a slot.
+pub spec fn Market.audience(self, slot: Int) -> Int { people_listed(@weights, @viewers(slot)) }
+
+// The plain count of the people who saw both slots.
+pub spec fn Market.overlap(self, slot: Int, other: Int) -> Int {
+  people_in_both(@weights, @viewers(slot), @viewers(other))
+}
+
+pub spec fn Market.has_audiences(self, audiences: [Int]) -> Bool {
+  audiences.size == @slots.size and every slot, people in audiences { people == @audience(slot) }
 }
 
 pub fn Market.everyone(self) -> Members {

@@ -150,6 +150,8 @@ fn slot_name(market: Market, slot: Size?) -> Str {
 }
 
 pub fn largest_overlaps(market: Market, count: Int) -> Text {
+  proved require count >= 0
+
   audiences = market.audiences()
   pairs = top_pairs.largest(market, audiences, count)
   if pairs.is_empty() { return "No two slots have anyone in common.\n" }
