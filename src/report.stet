@@ -9,7 +9,7 @@ import ./plain_count { people_listed }
 import ./plan { Plan }
 import ./purchase { Move }
 import ./search { Outcome, Step }
-import ./top_pairs
+import ./top_pairs { Pair }
 
 pub fn plan_report(market: Market, booked: Plan, outcome: Outcome) -> Text {
   plan = outcome.plan
@@ -157,17 +157,25 @@ pub fn largest_overlaps(market: Market, count: Int) -> Text {
   if pairs.is_empty() { return "No two slots have anyone in common.\n" }
 
   var rows: List<List<Text>> = [["First slot", "Second slot", "Saw both", "Of first", "Of second"]]
-  for pair in pairs {
-    rows.push([
-      market.slots[pair.first].name,
-      market.slots[pair.second].name,
-      pair.people.with_commas(),
-      percent(pair.people, audiences[pair.first]),
-      percent(pair.people, audiences[pair.second]),
-    ])
-  }
-
+  for pair in pairs { rows.push(pair_row(market, audiences, pair)) }
   columns(rows, name_columns: 2)
+}
+
+fn pair_row(market: Market, audiences: [Int], pair: Pair) -> List<Text> {
+  proved require market.has_audiences(audiences), pair.is_true(market)
+  spec both = market.overlap(pair.first, pair.second)
+  claim result[0] == market.slots[pair.first].name and result[1] == market.slots[pair.second].name
+  claim result[2] == decimal_with_commas(both)
+  claim result[3] == plain_percent(both, market.audience(pair.first))
+  claim result[4] == plain_percent(both, market.audience(pair.second))
+
+  [
+    market.slots[pair.first].name,
+    market.slots[pair.second].name,
+    pair.people.with_commas(),
+    percent(pair.people, audiences[pair.first]),
+    percent(pair.people, audiences[pair.second]),
+  ]
 }
 
 type Label { name: Text, quotes_cells: Bool }
@@ -225,9 +233,22 @@ fn columns(rows: [List<Text>], name_columns: Size = 1) -> Text {
 
 pub fn money(amount: Money) -> Text { amount.text().with_commas() }
 
+// A share to the nearest tenth of a percent, where a half rounds up.
+spec fn plain_percent(part: Int, whole: Int) -> [u8] {
+  opaque
+
+  if whole <= 0 { return ['-'] }
+  tenths = (2000 * part + whole) / (2 * whole)
+  signed_decimal(tenths / 10) + ['.'] + signed_decimal(tenths % 10) + ['%']
+}
+
 fn percent(part: Int, whole: Int) -> Text {
+  require part >= 0, whole >= 0
+  claim result == plain_percent(part, whole)
+
   if whole == 0 { return "-" }
   tenths = part.mul_div(1000, whole, :half_up) else panic("a part is at most the whole")
+  prove tenths == (2000 * part + whole) / (2 * whole)
   "{tenths / 10}.{tenths % 10}%"
 }
 
