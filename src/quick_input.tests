@@ -100,3 +100,21 @@ test "a mark at the start of a piece isn't dropped" {
   texts = bytes_of([panel, slots, "slot,members\n\u{feff}news,ann{each("\n", "\r\n")}"])
   expect read_quickly(texts, 100) is none
 }
+
+// Adds a row to one file of a good market. A carriage return sends its piece to the CSV reader.
+fn expect_both_refuse(file: File, row: Str) {
+  var texts = bytes_of([bare_panel, slots, bare_seen])
+  texts[Int(file)].extend("\n{row}{each("\n", "\r\n")}")
+  expect read_plainly(texts) is none and read_quickly(texts, each(8, 1000)) is none
+}
+
+test "each mistake in the panel is left to the plain reader" {
+  expect_both_refuse(
+    :panel,
+    each("ann,,1", " ,,1", "c y,,1", "c\ty,,1", "cy,,1.5", "cy,,4294967296", "cy,", "cy,,1,extra"),
+  )
+}
+
+test "so is each mistake in who saw what" {
+  expect_both_refuse(:seen, each("zed,news,", "ann,soap,", "ann,,", "ann,news", "ann,news,,extra"))
+}
