@@ -26,6 +26,11 @@ test "a bit row picks out members in any block" {
   expect Audience(members).members_in(row) == [63, 8191, 2 * 8192 + 70]
 }
 
+test "it picks out every member of a full block" {
+  everyone: Members = List.filled_by(8192, member => Member(member))
+  expect Audience(everyone).members_in(List.filled(8192 / 64, u64.max_value())) == everyone
+}
+
 expect Audience([Member.max_value()]).members() == [Member.max_value()]
 
 test "an audience is within a panel that has its last member" {

@@ -122,6 +122,21 @@ test "--moves shows the goal improving" with scenarios {
   })
 }
 
+test "a slot that a later one makes needless is dropped, unlike in a price list" with scenarios {
+  with_town(() => {
+    write_file("town/slots.csv", slots.replace("quiz,tv,60", "quiz,tv,10"))
+    write_file("town/seen.csv", "slot,members\nnews,ann cy di\nquiz,cy di\nblog,ed bo\n")
+    report = run_command("plan town --budget 80 --moves").stdout
+    expect report.contains("""
+      Booked already           1  10.00     2,500
+      Cheapest per viewer      3  80.00    10,500
+      This plan                2  70.00    10,500
+      """)
+
+    expect report.ends_with("\ndrop   quiz  -       10,500            10,500  70.00\n")
+  })
+}
+
 test "a cap keeps a slot out" with scenarios {
   with_town(() => {
     report = run_command("plan town --budget 130 --exposures 2 --cap tv=119.99").stdout
