@@ -71,7 +71,6 @@ fn pack(members: [Member]) -> Audience {
   last = members.last() else return Audience { seats: [], ends: [] }
   var end: Size = 0
   ends = List.filled_by(last / block_members + 1, block => {
-    invariant end <= members.size
     invariant every i, member in members { (i < end) == (member / block_members < block) }
 
     end += members[end..].partition_point(member => member / block_members <= block)
@@ -97,11 +96,6 @@ pub fn Audience.in_block(self, block: Size) -> [Seat] {
   }
 
   proof if block < @ends.size { block_is_plain(self, block) }
-  prove every i in 0..@seats.size {
-    if @plain()[i] / block_members == block {
-      block < @ends.size and start_of(@ends, block) <= i < @ends[block]
-    }
-  }
 
   if block >= @ends.size { return @seats[..0] }
   @seats[if block == 0 { 0 } else { @ends[block - 1] }..@ends[block]]
@@ -113,14 +107,6 @@ proof fn block_is_plain(audience: Audience, block: Int) {
   claim every i in start_of(audience.ends, block)..audience.ends[block] {
     audience.plain()[i] == block * block_members + audience.seats[i]
   }
-
-  prove every b in 0..block + 1 {
-    every a in 0..b { audience.ends[a] <= start_of(audience.ends, b) }
-  }
-
-  prove every i in start_of(audience.ends, block)..audience.ends[block] {
-    block_at(audience.ends, i) == block
-  }
 }
 
 pub fn Audience.is_within(self, panel_size: Size) -> Bool {
@@ -128,7 +114,6 @@ pub fn Audience.is_within(self, panel_size: Size) -> Bool {
 
   seat = @seats.last() else return true
   block = @ends.find_where(end => end == @seats.size) else panic("the last seat is in a block")
-  prove @plain()[@seats.size - 1] == block * block_members + seat
   block * block_members + seat < panel_size
 }
 

@@ -121,8 +121,6 @@ proof fn bits_are_rows(rows: [[Seat]], seat: Int) {
   require rows.size <= lanes
   claim every lane in 0..lanes {
     is_bit_set(bits_of(rows, seat), lane) == is_in_row(rows, seat, lane)
-  } by {
-    cases lane
   }
 
   claim (bits_of(rows, seat) != 0) == is_in_any(rows, seat)
@@ -130,10 +128,7 @@ proof fn bits_are_rows(rows: [[Seat]], seat: Int) {
 
 proof fn bits_with_next_row(rows: [[Seat]], seat: Int, lane: Int) {
   require 0 <= lane < rows.size <= lanes
-  claim bits_of(rows[..lane + 1], seat)
-      == bits_of(rows[..lane], seat) | bit_of(rows, seat, lane) by {
-    cases lane
-  }
+  claim bits_of(rows[..lane + 1], seat) == bits_of(rows[..lane], seat) | bit_of(rows, seat, lane)
 
   prove every k in 0..lanes {
     is_in_row(rows[..lane], seat, k) == (k < lane and is_in_row(rows, seat, k))
@@ -144,20 +139,9 @@ proof fn bits_with_next_row(rows: [[Seat]], seat: Int, lane: Int) {
   }
 }
 
-proof fn later_words_are_fewer(column: [Bool], early: Int, late: Int) {
-  require early <= late
-  decreases late - early
-  claim words_from(column, late) <= words_from(column, early)
-
-  if early < late { later_words_are_fewer(column, early + 1, late) }
-}
-
 proof fn position_is_counted(column: [Bool], word: Int, row: Int) {
   require 0 <= word * lanes <= row
   claim position_of(column, row) < words_from(column, word)
-
-  later_words_are_fewer(column, word, row / lanes)
-  prove if is_set(column, row) { has_word(column, row / lanes) }
 }
 
 // A column takes in 8 more rows by getting their word next, unless that's all zeros.
@@ -190,15 +174,6 @@ proof fn one_more_word(
     position_of(column, row) < words_from(column, word + 1)
   } by {
     position_is_counted(column, word + 1, row)
-  }
-
-  prove every row in word * lanes..(word + 1) * lanes {
-    position_of(column, row)
-      == if bits != 0 and is_bit_set(bits, row - word * lanes) {
-        words_from(column, word + 1)
-      } else {
-        -1
-      }
   }
 }
 
@@ -304,7 +279,6 @@ proof fn words_stay_in_their_columns(heads: [Head], rows: [[Seat]], size: Int, w
       <= end_in_block(heads, seat) * string_words
       <= size * string_words
   } by {
-    later_words_are_fewer(column_of_seat(rows, seat), 0, word)
     if seat >= heads.size { empty_column_has_no_words(column_of_seat(rows, seat), word) }
   }
 }
@@ -349,10 +323,6 @@ proof fn word_is_stored(
     words_stay_in_their_columns(heads, rows, after.size, word)
     bits_are_rows(word_rows, s)
     prove has_word(column_of_seat(rows, s), word)
-  }
-
-  prove every s in 0..block_members {
-    s == seat or end_in_block(heads, s) <= start or end <= start_in_block(heads, s)
   }
 
   prove every found in loose {
@@ -433,12 +403,6 @@ spec fn Head.is_moved(self, from: Head, offset: Int, weight: Weight) -> Bool {
   @start == from.start + offset and @sizes == from.sizes and @weight == weight
 }
 
-proof fn moved_heads_are_laid_out(from: [Head], to: [Head], offset: Int, size: Int) {
-  require are_laid_out(from, 0, size), to.size == from.size
-  require every i, head in to { head.is_moved(from[i], offset, head.weight) }
-  claim are_laid_out(to, offset, size)
-}
-
 // Everyone in the rows has a head, which has their column's length.
 spec fn are_heads_for(heads: [Head], rows: [[Member]]) -> Bool {
   (every m, head in heads { head.sizes[0] == strings_from(column_of(rows, m), 0) })
@@ -476,7 +440,6 @@ proof fn member_is_stored(
   claim stores(strings, heads[member].start, heads[member].end(), column_of(rows, member), 0)
 
   (own, seat) = (heads_of_block(heads, block), member % block_members)
-  prove identical(own[seat], heads[member]) and own[0].start == bounds[block]
   same_strings_store_the_same(
     strings[bounds[block]..bounds[block + 1]],
     strings,
@@ -526,15 +489,7 @@ proof fn lanes_pick_their_bits(bytes: [u8; string_words], half: Int, bits: u32, 
   require 0 <= half < 2, 0 <= word < 4, bits == bytes.load_le32(4 * half)
   claim every lane: Int {
     is_picked(bits, word, lane) == is_bit_set(bytes[4 * half + word], lane)
-  } by {
-    prove bytes[4 * half + word] == (bits >> (word * lanes)) & 0xff by { cases word }
-    bit_of_byte(bits, bytes[4 * half + word], word, lane)
   }
-}
-
-proof fn bit_of_byte(bits: u32, byte: u8, word: Int, lane: Int) {
-  require 0 <= word < 4, byte == (bits >> (word * lanes)) & 0xff
-  claim is_picked(bits, word, lane) == is_bit_set(byte, lane)
 }
 
 // The strings that are read for a stretch have all of the member's rows from there on.
@@ -556,7 +511,6 @@ proof fn stretch_has_later_rows(
   require head.start + size <= tile.strings.size
 
   claim begins_column(tile.strings[head.start..head.start + size], column) by {
-    later_words_are_fewer(column, 0, stretch * tile.stretch_rows / lanes)
     first_strings_begin_column(tile.strings, head.start, head.end(), size, column)
   }
 

@@ -71,11 +71,6 @@ pub fn BitRows.of(market: Market, slots: [Int]) -> BitRows {
     Tile(market, slots.chunk_up_to(number, tile_rows))
   })
 
-  prove every number in 0..tiles.size {
-    market.viewers_of(slots[number * tile_rows..min((number + 1) * tile_rows, slots.size)])
-      == rows_of_tile(viewers, number)
-  }
-
   BitRows {
     tiles,
     row_count: slots.size,
@@ -112,9 +107,7 @@ pub fn BitRows.audiences(self) -> List<Int> {
       people[row] == people_from(@weights, viewers, 0, part * member_count / 8)
     }
 
-    spec before = people
     for row, count in more { people[row] += count }
-    prove every row in 0..@row_count { people[row] == before[row] + more[row] }
   }
 
   people
@@ -133,15 +126,8 @@ fn BitRows.people_between(self, start: Size, end: Size) -> List<Int> {
   var people = List.filled(@row_count, 0), first = start
   while first < end {
     invariant start <= first <= end
-    invariant every row, viewers in @viewers {
-      people[row] == people_from(@weights, viewers, start, first)
-    }
 
     members = List.filled_by(min(block_members, end - first), index => Member(first + index))
-    prove every viewers in @viewers {
-      weight_in_row(@weights, members, viewers)
-        == people_from(@weights, viewers, first, first + members.size)
-    }
 
     @add_people(members, 0, edit people)
     first += members.size
@@ -204,9 +190,6 @@ fn Tile.add_people(
 
   var done: Size = 0
   while done < members.size {
-    invariant done <= members.size
-      and are_added(people, old people, source.weights, members[..done], source.rows, first_row)
-
     done += @intersect(members[done..], first_row, edit people, source)
   }
 }
@@ -231,10 +214,11 @@ simd fn Tile.intersect(
 
   simd512.enable()
   stretch = min(first_row / @stretch_rows, stretches - 1)
+
+  // So the strings that are left out have no wanted row.
   prove stretch * @stretch_rows <= first_row
   var sums = [u32(0); tile_rows], room = u32.max_value(), taken = members.size
   for index, member in members {
-    invariant taken == members.size
     invariant every sum in sums { Int(sum) + room <= u32.max_value() }
     invariant every row in first_row..people.size {
       sums[row] == weight_in_row(source.weights, members[..index], source.rows[row])
@@ -277,11 +261,7 @@ inline fn add_column(
 
   weights = [weight; lanes]
   for number, string in strings {
-    invariant has_words_added(sums, old sums, weight, column, number * string_words)
-
     for half in 0..2 {
-      invariant has_words_added(sums, old sums, weight, column, number * string_words + 4 * half)
-
       // Four words are spread over the lanes at once, and each lane picks its bit from each.
       bits = [string.bits.load_le32(4 * half); lanes]
       for word in 0..4 {

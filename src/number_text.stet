@@ -24,7 +24,6 @@ pub simd fn add_cells(edit text: List<u8>, numbers: [Int]) {
     invariant text == old text + cells_of(numbers[..min(done * run_size, numbers.size)])
 
     run = numbers.chunk_up_to(done, run_size)
-    prove numbers[..min((done + 1) * run_size, numbers.size)] == numbers[..done * run_size] + run
     if run.size != run_size or not are_small(run) {
       add_cells_plainly(edit text, run)
       continue
@@ -32,11 +31,7 @@ pub simd fn add_cells(edit text: List<u8>, numbers: [Int]) {
 
     for k in 0..run_size { small[k] = u32.wrap(run[k]) }
     spell(small, edit high, edit low, edit words)
-    for k in 0..run_size {
-      invariant every i in 0..k { sizes[i] == cell_size(small[i]) }
-
-      sizes[k] = cell_size(small[k])
-    }
+    for k in 0..run_size { sizes[k] = cell_size(small[k]) }
 
     prove every k in 0..run_size { spells(words[k], sizes[k], run[k]) } by {
       word_spells_cell(small[k], words[k])
@@ -68,25 +63,9 @@ inline fn spell(
   claim every i in 0..run_size { words[i] == eight_characters(numbers[i]) }
 
   for k in 0..run_size { high[k] = numbers[k] / 10_000 }
-  for k in 0..run_size {
-    invariant every i in 0..k { low[i] == four_characters(numbers[i] % 10_000) }
-
-    low[k] = four_digits(numbers[k] -% high[k] *% 10_000)
-  }
-
-  for k in 0..run_size {
-    invariant every i in 0..run_size {
-      high[i] == if i < k { four_characters(numbers[i] / 10_000) } else { numbers[i] / 10_000 }
-    }
-
-    high[k] = four_digits(high[k])
-  }
-
-  for k in 0..run_size {
-    invariant every i in 0..k { words[i] == eight_characters(numbers[i]) }
-
-    words[k] = u64(high[k]) | (u64(low[k]) << 32)
-  }
+  for k in 0..run_size { low[k] = four_digits(numbers[k] -% high[k] *% 10_000) }
+  for k in 0..run_size { high[k] = four_digits(high[k]) }
+  for k in 0..run_size { words[k] = u64(high[k]) | (u64(low[k]) << 32) }
 }
 
 // Writes the cells at the end of `bytes`, and returns where they start. They're written backward,
@@ -102,9 +81,9 @@ inline fn join_cells(
 
   var start: Size = most_run_bytes
   for k in reverse 0..run_size {
+    // The later cells are finished, whatever was left before them.
     invariant start <= most_run_bytes and bytes[start..] == cells_of(run[k..])
 
-    prove run[k..] == [run[k]] + run[k + 1..]
     start = put_cell(words[k], sizes[k], start, edit bytes)
   }
 
@@ -116,7 +95,6 @@ inline fn put_cell(word: u64, size: u32, end: Size, edit bytes: [u8; most_run_by
   claim result <= end and bytes[result..] == cell_in(word, size) + (old bytes)[end..]
 
   bytes.store_le64(end - 8, word)
-  prove bytes[end - 8..end] == bytes_of(word)
   start = end - size
   bytes[start] = ','
   start
@@ -181,32 +159,11 @@ proof fn word_spells_cell(number: u32, word: u64) {
 proof fn word_has_digits(number: u32, word: u64) {
   require number < 100_000_000, word == eight_characters(number)
   claim bytes_of(word) == eight_digits(number)
-
-  digits = eight_digits(number)
-  prove four_characters(number / 10_000)
-    == Int(digits[0])
-      + Int(digits[1]) * 0x100
-      + Int(digits[2]) * 0x1_0000
-      + Int(digits[3]) * 0x100_0000
-  prove four_characters(number % 10_000)
-    == Int(digits[4])
-      + Int(digits[5]) * 0x100
-      + Int(digits[6]) * 0x1_0000
-      + Int(digits[7]) * 0x100_0000
-  bytes_come_back(digits, word)
-}
-
-proof fn bytes_come_back(bytes: [u8], word: u64) {
-  require bytes.size == 8, word == little_endian(bytes)
-  claim bytes_of(word) == bytes
 }
 
 proof fn last_digits_are_number(number: u32, size: Int) {
   require number < 100_000_000, size == cell_size(number), 2 <= size <= 9
-  claim eight_digits(number)[9 - size..] == decimal(number) by {
-    cases size
-    unfold decimal(number) 8
-  }
+  claim eight_digits(number)[9 - size..] == decimal(number) by { unfold decimal(number) 8 }
 }
 
 // Counts the comma and up to 8 digits.

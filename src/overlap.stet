@@ -178,6 +178,7 @@ simd fn Overlap.fill_row(self, slot: Size, edit people: [Int]) {
     cell(@rows, other, slot) == cell(@rows, slot, other)
       and 0 <= cell(@rows, slot, other) <= @audiences[slot]
   } by {
+    // This is why a cell may be mirrored.
     overlap_is_mutual(@rows.weights, @rows.viewers[slot], @rows.viewers[other])
     overlap_is_within_audience(@rows.weights, @rows.viewers[slot], @rows.viewers[other])
   }
@@ -185,13 +186,8 @@ simd fn Overlap.fill_row(self, slot: Size, edit people: [Int]) {
   above = @patches[slot / batch_rows]
   mirrored = if @audiences[slot] <= u32.max_value() { above.size * strip_rows } else { 0 }
   for strip, patch in above[..mirrored / strip_rows] {
-    invariant every other in 0..strip * strip_rows { people[other] == cell(@rows, slot, other) }
-
     prove is_patch_of(patch, @rows, strip, @next_batch, strip_rows)
     cells = patch[slot % batch_rows]
-    prove every other in strip * strip_rows..(strip + 1) * strip_rows {
-      cells[other - strip * strip_rows] == cell(@rows, other, slot)
-    }
 
     edit part = people.chunk(strip, strip_rows)
     for k in 0..strip_rows { part[k] = cells[k] }
@@ -225,11 +221,8 @@ fn keep_row(
       is_patch_of(patches[i], rows, strip, batch + i, row_in_strip + Int(i < index))
     }
 
-    spec before = patch
     cells = people.chunk_up_to(batch + index, batch_rows)
     keep_cells(cells, row_in_strip, edit patch)
-    prove is_patch_of(before, rows, strip, batch + index, row_in_strip)
-    prove is_patch_of(patch, rows, strip, batch + index, row_in_strip + 1)
   }
 }
 
@@ -262,15 +255,7 @@ fn file_patches(
     are_patches_of(by_batch[b], rows, done + old by_strip.size, b)
   }
 
-  for strip, later in take by_strip {
-    invariant every b in first..by_batch.size { are_patches_of(by_batch[b], rows, done + strip, b) }
-
-    for index, patch in take later {
-      invariant every b in first..by_batch.size {
-        are_patches_of(by_batch[b], rows, done + strip + Int(b < first + index), b)
-      }
-
-      by_batch[first + index].push(patch)
-    }
+  for later in take by_strip {
+    for index, patch in take later { by_batch[first + index].push(patch) }
   }
 }

@@ -68,10 +68,6 @@ proof fn nobody_is_added_twice(members: [Member], panel_size: Int, part: fn(Int)
   if members.last() is some(last) {
     earlier = members[..members.size - 1]
     nobody_is_added_twice(earlier, panel_size, part)
-    prove not is_listed(earlier, last)
-    prove every m in 0..panel_size {
-      is_listed(members, m) == (m == last or is_listed(earlier, m))
-    }
 
     if last < panel_size {
       sum_differs_at(

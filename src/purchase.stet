@@ -96,6 +96,11 @@ pub fn Purchase.new(slots: [Slot], limits: Limits) -> Purchase {
   for i, slot in slots {
     invariant cost.units == total_cents(slots, is_bought)
 
+    // Each channel's total is kept in the same way.
+    invariant every channel: Text {
+      (channel_costs.get(channel) else 0).units == channel_cents(slots, is_bought, channel)
+    }
+
     if slot.is_booked {
       spec before = is_bought
       is_bought[i] = true
@@ -112,6 +117,8 @@ pub fn Purchase.new(slots: [Slot], limits: Limits) -> Purchase {
     if channel_cost > cap { fail Overbooked.over_cap(channel, channel_cost, cap) }
   }
 
+  // This step keeps the proof of the first claim short.
+  prove every channel, cap in limits.caps { channel_cents(slots, is_bought, channel) <= cap.units }
   Purchase { slots, limits, is_bought, cost, channel_costs }
 }
 
@@ -158,11 +165,7 @@ proof fn cost_of_move(purchase: Purchase, move: Move) {
     prove between == before
   }
 
-  if move.added is some(slot) {
-    one_more_slot(slots, between, after, slot)
-  } else {
-    prove between == after
-  }
+  if move.added is some(slot) { one_more_slot(slots, between, after, slot) }
 }
 
 pub fn Purchase.allows(self, move: Move) -> Bool {

@@ -43,7 +43,6 @@ fn members_by_group(
   spec by_number = members
   var groups = Map<Text, List<Member>>()
   for name, number in numbers {
-    invariant members.size == by_number.size
     invariant every key, n in numbers {
       if _rest.has(key) { members[n] == by_number[n] } else { groups.get(key) == by_number[n] }
     }
@@ -104,8 +103,6 @@ fn split_cell(cell: Str, edit numbers: Map<Text, Size>) -> List<Size> {
 
   var groups = List<Size>()
   for name in cell.split(';') {
-    invariant is_numbering(numbers) and only_adds_to(numbers, old numbers)
-    invariant every group in groups { group < numbers.size }
     invariant every group: Text {
       (has_group(numbers, groups, group) or has_name(_rest.remaining(), group))
         == names_group(cell, group)
@@ -146,12 +143,6 @@ fn invert(
 
   var members = List.filled(group_count, List<Member>())
   for member, cell in cell_by_member {
-    invariant every g, listed in members {
-      every m: Int {
-        is_listed(listed, m) == (0 <= m < member and groups_by_cell[cell_by_member[m]].has(g))
-      }
-    }
-
     spec before = members
     for done, group in groups_by_cell[cell] {
       invariant every g, listed in members {

@@ -186,11 +186,7 @@ fn read_panel_part(lines: Lines, columns: Columns) -> PanelPart {
   var cells = Map<Text, Size>(), cell_by_member = List<Size>()
   spec var every_cell = List<Text>()
   while rows.next() {
-    invariant is_numbering(cells)
     invariant every_cell.size == weights.size and cell_by_member.size == weights.size
-    invariant every m, cell in cell_by_member {
-      cell < cells.size and key_at(cells, cell) == every_cell[m]
-    }
 
     name = rows.cell(0)
     if name.is_empty() or name.bytes.any(byte => byte.is_space()) { fail Unusual {} }

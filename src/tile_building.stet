@@ -34,14 +34,6 @@ fn measure_blocks(
 
   var sizes = List.filled(heads.size.ceil_div(block_members), 0)
   parallel.each_index(sizes.size, block => {
-    invariant every m in 0..min(block * block_members, heads.size) {
-      are_sizes_of(heads[m].sizes, column_of(rows, m), stretch_rows)
-    }
-
-    invariant every b in 0..block {
-      0 <= sizes[b] <= most_block_strings and are_laid_out(heads_of_block(heads, b), 0, sizes[b])
-    }
-
     edit block_heads = heads.chunk_up_to(block, block_members)
     sizes[block] = measure(rows_in_block(market, slots, block), stretch_rows, edit block_heads)
   })
@@ -98,10 +90,6 @@ fn join_blocks(sizes: [Int], weights: [Weight], edit heads: [Head]) -> List<Int>
     }
   })
 
-  prove every b, size in sizes { are_laid_out(heads_of_block(heads, b), bounds[b], size) } by {
-    moved_heads_are_laid_out(heads_of_block(before, b), heads_of_block(heads, b), bounds[b], size)
-  }
-
   bounds
 }
 
@@ -143,7 +131,6 @@ fn fill_block(market: Market, slots: [Int], heads: [Head], block: Size, edit str
 
   rows = rows_in_block(market, slots, block)
   block_heads = heads.chunk_up_to(block, block_members)
-  prove identical(block_heads, heads_of_block(heads, block))
   prove every r, row in rows {
     every seat in row {
       is_set(column_of_seat(rows, seat), r)
@@ -195,22 +182,12 @@ fn measure(rows: [[Seat]], stretch_rows: Size, edit heads: [Head]) -> Int {
   var counts = [u32(0xffff); block_members]
   for stretch in reverse 0..stretches {
     invariant are_counted_from(counts, rows, min(stretch * stretch_rows, rows.size).ceil_div(lanes))
-    invariant every seat, head in heads {
-      every s in stretch..stretches {
-        head.sizes[s] == strings_from(column_of_seat(rows, seat), s * stretch_rows)
-      }
-    }
 
     first = stretch * stretch_rows
-    prove first % lanes == 0 by { cases stretch }
     for word in reverse first / lanes..min(first + stretch_rows, rows.size).ceil_div(lanes) {
       invariant are_counted_from(counts, rows, word)
 
       count_word(rows_of_word(rows, word), u32(word), edit counts)
-    }
-
-    prove every seat in 0..block_members {
-      counts[seat] >> 16 == words_from(column_of_seat(rows, seat), first / lanes)
     }
 
     for seat, edit head in heads {
@@ -236,10 +213,6 @@ inline fn count_word(rows: [[Seat]], word: u32, edit counts: [u32; block_members
   }
 
   for lane, row in rows {
-    invariant every s in 0..block_members {
-      counts[s] == counted((old counts)[s], word, is_in_any(rows[..lane], s))
-    }
-
     for done, seat in row {
       invariant every s in 0..block_members {
         counts[s]
@@ -269,10 +242,7 @@ inline fn lay_out(edit heads: [Head]) -> Int {
   claim are_laid_out(heads, 0, result) and 0 <= result <= heads.size * u8.max_value()
 
   var size: u32 = 0
-  for done, edit head in heads {
-    invariant every seat in 0..heads.size { heads[seat].sizes == (old heads)[seat].sizes }
-    invariant are_laid_out(heads[..done], 0, size) and size <= done * u8.max_value()
-
+  for edit head in heads {
     head.start = size
     size += head.sizes[0]
   }
@@ -291,13 +261,8 @@ fn fill(rows: [[Seat]], heads: [Head], edit strings: [String]) {
   claim is_filled_from(strings, heads, rows, 0)
 
   strings.fill(blank_string)
-  prove every position: Int { word_at(strings, position).1 == 0 }
   var next_words = [LooseWord(0); block_members], loose = List<LooseWord>()
   for seat, head in heads {
-    invariant every s in 0..block_members {
-      next_words[s] == if s < seat { start_in_block(heads, s) * string_words * 256 } else { 0 }
-    }
-
     next_words[seat] = ((head.start - heads[0].start) * string_words) << lanes
   }
 
@@ -331,11 +296,7 @@ fn fill(rows: [[Seat]], heads: [Head], edit strings: [String]) {
 inline fn store_words(words: [LooseWord], place: Place, edit strings: [String]) {
   claim are_stored(strings, old strings, words, place)
 
-  for done, found in words {
-    invariant are_stored(strings, old strings, words[..done], place)
-
-    store_word(found, place, edit strings)
-  }
+  for found in words { store_word(found, place, edit strings) }
 }
 
 inline fn store_word(word: LooseWord, place: Place, edit strings: [String]) {
@@ -366,23 +327,12 @@ fn gather_words(
   }
 
   set_bits(rows, edit next_words)
-  spec with_bits = next_words
   end = take_words(rows, edit next_words, edit loose)
-  prove every seat in 0..block_members { (bits_of(rows, seat) != 0) == is_in_any(rows, seat) } by {
-    bits_are_rows(rows, seat)
-  }
+  prove every seat in 0..block_members { (bits_of(rows, seat) != 0) == is_in_any(rows, seat) }
 
-  prove every seat in 0..block_members { with_bits[seat] % 256 == bits_of(rows, seat) }
   spec taken = loose[..end]
   count = keep_those_with_bits(edit loose[..end])
   prove loose[..count] == taken.filter(word => word % 256 != 0)
-  prove every seat in 0..block_members {
-    if bits_of(rows, seat) != 0 { taken.has(with_bits[seat]) }
-  }
-
-  prove every seat in 0..block_members {
-    if bits_of(rows, seat) != 0 { loose[..count].has(with_bits[seat]) }
-  }
 
   count
 }
@@ -428,9 +378,6 @@ inline fn take_words(
   loose.grow_to(rows.sum(row => row.size), 0)
   var end: Size = 0
   for lane, row in rows {
-    invariant end <= loose.size
-      and are_taken(loose[..end], words, old words, s => is_in_any(rows[..lane], s))
-
     for index, edit word in loose[end..end + row.size] {
       invariant are_taken(
         loose[..end + index],
@@ -456,7 +403,6 @@ inline fn keep_those_with_bits(edit words: [LooseWord]) -> Size {
   var count: Size = 0
   for index in 0..words.size {
     invariant count <= index and words[index..] == (old words)[index..]
-    invariant words[..count] == (old words)[..index].filter(each => each % 256 != 0)
 
     word = words[index]
     words[count] = word

@@ -102,7 +102,6 @@ proof fn small_slots_have_small_overlaps(
   claim every pair: Pair {
     if pair.is_true(market) and pair.people >= floor { pair.is_among(market, slots, floor) }
   } by {
-    overlap_is_mutual(market.weights, market.viewers(pair.first), market.viewers(pair.second))
     overlap_is_within_audience(
       market.weights,
       market.viewers(pair.first),
@@ -113,7 +112,6 @@ proof fn small_slots_have_small_overlaps(
       market.viewers(pair.second),
       market.viewers(pair.first),
     )
-    prove audiences[pair.first] >= floor and audiences[pair.second] >= floor
   }
 }
 
@@ -152,7 +150,6 @@ fn largest_among(
   var leaders = Leaders { count }
   var start: Size = 0
   while start < slots.size {
-    invariant start <= slots.size and leaders.count == count
     invariant are_leaders_before(leaders.pairs(), count, market, slots, floor, start)
 
     least = leaders.least() else floor
@@ -161,7 +158,6 @@ fn largest_among(
     })
 
     for index, pairs in found {
-      invariant leaders.count == count
       invariant are_leaders_before(leaders.pairs(), count, market, slots, floor, start + index)
       invariant every pair: Pair {
         if floor <= pair.people < least { is_accounted_for(pair, leaders.pairs(), count) }
@@ -220,7 +216,6 @@ fn Leaders.least(self) -> Int? {
       and every pair in @pairs() { pair.people >= least }
   }
 
-  proof weakest_is_first(@pairs())
   if @kept.size == @count { @kept.peek()?.people } else { none }
 }
 
@@ -228,11 +223,7 @@ fn Leaders.offer_all(edit self, pairs: [Pair]) {
   proved require pairs.all_distinct(pair => pair), every pair in pairs { not @pairs().has(pair) }
   claim @follow(old self, pairs)
 
-  for done, pair in pairs {
-    invariant @follow(old self, pairs[..done])
-
-    @offer(pair)
-  }
+  for pair in pairs { @offer(pair) }
 }
 
 inline fn Leaders.offer(edit self, pair: Pair) {
