@@ -77,22 +77,41 @@ in the panel's order. A file with a mistake, and some with a line break inside a
 by a plain reader, which takes about 2 s at this size.
 
 ## What's proved, checked and tested
-**Proved,** for the panel and slots as they were read and stored:
-- A plan never costs more than the budget, or more on a channel than its cap.
-- Every booked slot is in the plan.
-- A plan's reach, overall and by group, and each slot's unique contribution equal a plain
-  member-by-member count, in which each member's weight is added at most once.
+A *plain count* goes through the panel member by member, and adds each one's weight at most once.
+src/plain_count.stet defines it. The proofs are about the answers that the program gives, and don't
+show that it always gives one. `stet prove --list-claims` lists the claims.
 
-**Checked on every move:** before a plan accepts an addition, a drop or a swap, it recounts the
-members without the bit rows, and refuses the move unless the goal improves. It's proved that no
-accepted move skips this, and that the recount is the plain count. If the vector code predicted any
-other score, the program stops.
+**Proved,** for the weights, prices and lists of viewers that were read from the files:
+- Packing a slot's viewers and unpacking them gives back the same members, each once.
+- A plan never costs more than the budget, or more on a channel than its cap, and every booked slot
+  is in it. Bookings are refused exactly when they break one of those limits.
+- A plan accepts an addition, a drop or a swap exactly when it keeps those rules and improves the
+  goal, by the plain count. Which moves the search proposes is only tested.
+- A plan's reach, overall and by group, a group's People, and a slot's Audience, Unique and Needed
+  for each equal the plain count.
+- The bit rows have a bit for each viewer and no other, and the vector code adds each member's
+  weight to just their rows. Its sums never wrap, and nor does that of a slot's audience.
+- Each row that's worked out for `overlap --csv` has the plain count in every cell, mirrored or not,
+  and the vector code writes those numbers in decimal. Printing each row once, in order and after
+  the right name is only tested, and so are the quoted numbers after a name such as =a.
+- Each pair that `overlap` lists has the plain count, and the right shares of its two audiences. The
+  pairs are in order, and one that has anyone in common is left out only if the list is full of
+  pairs that come before it.
+
+**Proved of both readers,** from the cells of the column `groups` on: a group has exactly the members
+whose cell names it, and each group that's named is there once.
+
+**Checked at run time:** the program stops if the search predicted a score for a move that isn't the
+recounted one, or if the bit rows are given a viewer who isn't in the panel.
 
 **Only tested:**
-- The vector code, the overlap table and the list of the largest overlaps, against a plain count.
 - That the search leaves no improving move, and never does worse on the goal than Cheapest per
   viewer, against a slow model, and that it makes the same moves as a plain search.
-- That a move or a set of bookings within the limits is never refused.
-- Reading the files and options, including who is in which group, packing each slot's viewers into
-  two bytes each, and printing the results. The quick reader is compared with the plain one, and
-  test/recount.py recounts the built program's output from the files.
+- Reading the options, cutting the files into rows and cells, reading numbers, finding the members
+  and slots that seen.csv names, and refusing mistakes. The quick reader is compared with the plain
+  one.
+- Putting the figures in their tables, and printing them. test/recount.py recounts the built
+  program's output from the files.
+- That the output is the same on any processor. test/processors.py compares the usual build with one
+  that has no AVX-512, on one core and on all. It's skipped on a machine without AVX-512, and
+  nothing compares the code for Arm, or for x86 without AVX2.
