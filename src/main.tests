@@ -144,6 +144,18 @@ test "a cap keeps a slot out" with scenarios {
   })
 }
 
+test "a no-break space doesn't take a slot off its channel, or split a group" with scenarios {
+  with_town(() => {
+    command = "plan town --budget 130 --exposures 2 --cap tv=60"
+    usual = run_command(command)
+    write_file("town/slots.csv", slots.replace("quiz,tv", "quiz,tv\u{a0}"))
+    expect run_command(command) == usual
+    write_file("town/panel.csv", panel.replace("women;young", "women\u{a0};\u{3000}young"))
+    write_file("town/seen.csv", seen.replace("bo cy di", "bo\u{a0} cy\u{a0}di"))
+    expect run_command(command) == usual
+  })
+}
+
 test "there's no plan if the booked slots break a limit" with scenarios {
   with_town(() => {
     expect run_command("plan town --budget 9.99")

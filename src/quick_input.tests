@@ -115,6 +115,10 @@ test "each mistake in the panel is left to the plain reader" {
   )
 }
 
+test "so is a no-break space that's a member's name, or is inside one" {
+  expect_both_refuse(:panel, each("\u{a0},,1", "c\u{a0}y,,1"))
+}
+
 test "so is each mistake in who saw what" {
   expect_both_refuse(:seen, each("zed,news,", "ann,soap,", "ann,,", "ann,news", "ann,news,,extra"))
 }
