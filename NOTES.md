@@ -28,6 +28,7 @@
 - A cap on a channel that has no slot is refused, and so are two caps on one channel.
 - Names are compared exactly, apart from spaces around a cell. A member's name has no spaces in it.
   Spaces around a group's name are ignored too, and so is a blank name between semicolons.
+  A space is any of Unicode's, such as a tab or a no-break space.
   Columns may be in any order, and other columns are ignored.
 - A weight is from 0 to 4,294,967,295. A price has at most two decimal places, and may be 0.
 - The same files and options give the same plan, on any processor and any number of cores.

@@ -1,6 +1,7 @@
 // Reads a market from the text of its three CSV files, in the plain way. quick_input.stet reads
 // most markets, and leaves this to read the rest and to say what's wrong with a file.
 import csv
+import unicode
 import ./audience { Audience }
 import ./market { Amount, Group, Market, Member, Members, Money, Slot, Weight }
 import ./plain_count { is_listed }
@@ -52,7 +53,7 @@ fn Sheet.next(edit self) -> Bool {
 fn Sheet.cell(self, column: Str) -> Str {
   from self
 
-  (@reader.get(column) else panic("`open` checked the header")).trim()
+  unicode.trim(@reader.get(column) else panic("`open` checked the header"))
 }
 
 // Returns a cell that mustn't be blank.
@@ -75,7 +76,7 @@ fn read_panel(text: Str) -> List<Panelist> {
   var panel = List<Panelist>(), ids = Set<Text>()
   while sheet.next() {
     id = sheet.name("member")
-    if id.words().count() > 1 { fail sheet.mistake("member \"{id}\" has a space in it") }
+    if has_space(id) { fail sheet.mistake("member \"{id}\" has a space in it") }
     if not ids.add(id) { fail sheet.mistake("member \"{id}\" is listed twice") }
     weight = parse_weight(sheet.cell("weight"))
       else fail sheet.mistake("the weight has to be a whole number from 0 to 4294967295")
@@ -84,6 +85,8 @@ fn read_panel(text: Str) -> List<Panelist> {
 
   panel
 }
+
+pub fn has_space(name: Str) -> Bool { name.chars.any(char => char.is_space()) }
 
 pub fn parse_weight(text: Str) -> Weight? { Weight.of(try text.to_u64()) }
 
@@ -105,7 +108,8 @@ pub spec fn has_name(names: [[u8]], group: [u8]) -> Bool {
 spec fn is_name_of(name: [u8], group: [u8]) -> Bool {
   opaque
 
-  name.trim() == group and not utf8_chars(name).all(char => is_blank_char(char))
+  if name.size > Size.max_items() { return false }  // No real text is that long.
+  name.utf8() is some(text) and not text.is_blank() and unicode.trim(text) == group
 }
 
 // Each group has just the members who name it, and each one that's named is there once.
@@ -164,7 +168,7 @@ fn add_to_groups(edit by_name: Map<Text, List<Member>>, member: Member, cell: St
       }
     }
 
-    if not name.is_blank() { by_name.get_or_insert(name.trim(), []).push(member) }
+    if not name.is_blank() { by_name.get_or_insert(unicode.trim(name), []).push(member) }
   }
 }
 
@@ -205,7 +209,7 @@ fn read_viewers(text: Str, panel: [Panelist], slots: [Slot]) -> List<List<Member
   while sheet.next() {
     name = sheet.name("slot")
     slot = slot_by_name.get(name) else fail sheet.mistake("slot \"{name}\" isn't in slots.csv")
-    for id in sheet.cell("members").words() {
+    for id in unicode.words(sheet.cell("members")) {
       member = member_by_id.get(id) else fail sheet.mistake("member \"{id}\" isn't in panel.csv")
       viewers[slot].push(member)
     }

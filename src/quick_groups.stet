@@ -108,7 +108,7 @@ fn split_cell(cell: Str, edit numbers: Map<Text, Size>) -> List<Size> {
         == names_group(cell, group)
     }
 
-    if not name.is_blank() { add_group(edit groups, name.trim(), edit numbers) }
+    if not name.is_blank() { add_group(edit groups, unicode.trim(name), edit numbers) }
   }
 
   groups

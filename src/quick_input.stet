@@ -8,6 +8,7 @@ import cores
 import csv
 import io
 import parallel
+import unicode
 import ./audience { Audience }
 import ./input {
   File, are_groups_of, has_name, is_filed_under, is_in_group, names_group, parse_weight,
@@ -16,7 +17,8 @@ import ./market { Group, Market, Member, Weight }
 import ./plain_count { is_listed }
 import ./roster { Roster }
 
-// The file has a mistake, a blank line before its header, or a quoted line break between pieces.
+// The file has a mistake, a blank line before its header, a quoted line break between pieces, or a
+// space between members that isn't ASCII.
 pub type Unusual {}
 
 // `read(file, at, edit bytes)` fills `bytes` from that position, and returns how many it could.
@@ -166,7 +168,7 @@ fn Rows.cell(self, number: Size) -> Str {
   from self
 
   column = @columns.wanted[number]
-  if @reader is some(reader) { reader.row[column].trim() } else { @cells[column].trim() }
+  unicode.trim(if @reader is some(reader) { reader.row[column][..] } else { @cells[column] })
 }
 
 // Members are numbered from the start of the part, and there's a space after each name.
@@ -189,7 +191,7 @@ fn read_panel_part(lines: Lines, columns: Columns) -> PanelPart {
     invariant every_cell.size == weights.size and cell_by_member.size == weights.size
 
     name = rows.cell(0)
-    if name.is_empty() or name.bytes.any(byte => byte.is_space()) { fail Unusual {} }
+    if name.is_empty() or input.has_space(name) { fail Unusual {} }
     names.add(name)
     names.push(' ')
     weights.push(parse_weight(rows.cell(1)) else fail Unusual {})
