@@ -240,6 +240,13 @@ test "sample writes a market that can be read" with scenarios {
   })
 }
 
+test "sample refuses a number of slots that no market could have" with scenarios {
+  with_town(() => {
+    expect run_command("sample city --slots 92337203685477580")
+      == refusal(2, "--slots must be 1 to 4294967295 (see --help)")
+  })
+}
+
 test "sample writes nothing if one of its files is there" with scenarios {
   with_town(() => {
     write_file("city/seen.csv", seen)
