@@ -179,6 +179,24 @@ test "a mistake in the options is refused" with scenarios {
   })
 }
 
+test "each option takes the numbers in its range, and refuses the rest" with scenarios {
+  with_town(() => {
+    number = each(Int.min_value(), -1, 0, 1, 1 << 32, (1 << 56) + 1, Int.max_value())
+    (command, least, most) = each(
+      ("plan town --budget 999 --cap tv=", 0, Int.max_value() / 100),
+      ("plan town --budget 999 --exposures=", 1, Int.max_value()),
+      ("plan town --budget=", 0, Int.max_value() / 100),
+      ("overlap town --top=", 1, Int.max_value()),
+      ("sample city --slots 1 --members=", 1, 4_294_967_295),
+      ("sample city --members 1 --slots=", 1, 4_294_967_295),
+      ("sample city --members 1 --slots 1 --seed=", Int.min_value(), Int.max_value()),
+    )
+
+    write_file("town/slots.csv", slots.replace("yes", "no"))
+    expect run_command("{command}{number}").exit_code == if least <= number <= most { 0 } else { 2 }
+  })
+}
+
 test "an empty market has an empty plan" with scenarios {
   with_town(() => {
     write_file("town/panel.csv", "member,weight,groups\n")
