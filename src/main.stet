@@ -21,7 +21,9 @@ type Command =
   | sample(folder: cli.File, SampleOptions)  // make up a market to try
 
 type Count = Int where it >= 1
-type PanelSize = Int where 1 <= it <= 4_294_967_295  // Members are numbered in 32 bits.
+
+// A member's number has 32 bits, and so has the count of the slots that they saw.
+type MarketSize = Int where 1 <= it <= 4_294_967_295
 
 data PlanOptions {
   budget: Money,              // the most to spend, including booked slots
@@ -36,9 +38,9 @@ data OverlapOptions {
 }
 
 data SampleOptions {
-  members: PanelSize = 20_000,  // the size of the panel
-  slots: Count = 1000,          // how many slots are for sale
-  seed: Int = 1,                // the same seed gives the same files
+  members: MarketSize = 20_000,  // the size of the panel
+  slots: MarketSize = 1000,      // how many slots are for sale
+  seed: Int = 1,                 // the same seed gives the same files
 }
 
 Command is cli.Cli
