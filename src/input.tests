@@ -42,6 +42,11 @@ test "columns may be in any order, and others are ignored" {
   expect read_market(panel, slots, reordered) == read_market(panel, slots, seen)
 }
 
+test "spaces around a column's name are ignored" {
+  spaced = "slot, members\nnews, ann bo\n\"quiz, late\", cy\n"
+  expect read_market(panel, slots, spaced) == read_market(panel, slots, seen)
+}
+
 // Returns the complaint about these files, or "" if there's none.
 fn complaint(panel_text: Str, slots_text: Str, seen_text: Str) -> Text {
   _ = read_market(panel_text, slots_text, seen_text) catch e {
@@ -76,6 +81,11 @@ test "a mistake in the slots is refused" {
     == "slots.csv 4: the price has to be an amount such as 1200 or 1200.50"
   expect complaint(panel, "{slots}film,tv,92233720368547758.07,\n", seen)
     == "slots.csv 4: the prices are too large to add up"
+}
+
+test "a column that's there twice is refused, even if one has a space" {
+  expect complaint(panel, "slot,channel,price,booked,booked \nnews,tv,1,,yes\n", "slot,members\n")
+    .starts_with("slots.csv 1: ")
 }
 
 test "an unknown slot or member is refused" {
