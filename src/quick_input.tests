@@ -61,6 +61,39 @@ test "so are rows of any length, in any order" (seed: u32, piece_bytes: u16) {
   expect_same_market([panel_text, slots, seen_text], piece_bytes % 2000 + 100)
 }
 
+const paddings: List<Text> = ["", "", " ", " \t", "\u{b}", "\u{a0}", " \u{202f}", "\u{3000} "]
+
+// Puts spaces at random on both sides of every cell, group and member.
+fn padded(edit rng: random.Rng, text: Str) -> Text {
+  var output = copy paddings[rng.below(paddings.size)]
+  for char in text.trim_end().chars {
+    is_separator = char is ',' | ';' | ' ' | '\n'
+    if is_separator { output.add(paddings[rng.below(paddings.size)]) }
+    output.push_char(char)
+    if is_separator { output.add(paddings[rng.below(paddings.size)]) }
+  }
+
+  output
+}
+
+test "spaces around any cell or name make no difference to either reader" (seed: u32) {
+  var rng = random.new(seed)
+  tidy: List<Text> = [
+    "member,weight,groups\nann,300,women;north\nbo,1,north\né,2,\n",
+    "slot,channel,price,booked\nnews,tv,12.50,yes\nfilm,tv,1,\n",
+    "slot,members\nnews,ann\nfilm,é\nnews,bo\n",
+  ]
+
+  market = read_plainly(tidy.map(text => text.bytes.list())) else panic("the files have no mistake")
+  var texts = tidy.map(text => padded(edit rng, text).into_bytes())
+  expect read_plainly(texts) == market and read_quickly(texts, rng.between(1, 100)) == market
+
+  // The quick reader may leave the spaces between members to the plain one.
+  texts[Int(File.seen)] = padded(edit rng, "slot,members\nnews,ann bo\nfilm,é\n").into_bytes()
+  expect read_plainly(texts) == market
+  if read_quickly(texts, 100) is some(quick) { expect quick == market }
+}
+
 const slips: List<Text> = [
   "",
   "\"",
