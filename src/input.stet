@@ -32,7 +32,7 @@ pub fn read_market(panel_text: Str, slots_text: Str, seen_text: Str) -> Market {
 type Sheet { file: File, reader: csv.Reader }
 
 fn Sheet.open(file: File, text: Str, columns: [Str]) -> Sheet {
-  reader = csv.named_reader(text, ',') catch e { fail syntax_mistake(file, e) }
+  reader = read_header(text) catch e { fail syntax_mistake(file, e) }
   for column in columns {
     if not reader.names.any(name => name == column) {
       fail Mistake { file, line: 1, message: "the header has no column \"{column}\"" }
@@ -40,6 +40,13 @@ fn Sheet.open(file: File, text: Str, columns: [Str]) -> Sheet {
   }
 
   Sheet { file, reader }
+}
+
+// Returns a reader that has the columns' names, without the spaces around them.
+pub fn read_header(text: Str) -> csv.Reader {
+  var reader = csv.named_reader(text, ',')
+  reader.rename_columns(name => unicode.trim(name))
+  reader
 }
 
 fn syntax_mistake(file: File, problem: csv.ParseError) -> Mistake {

@@ -121,7 +121,7 @@ fn Lines.text(self) -> Str { @bytes[@start..].utf8() else fail Unusual {} }
 type Columns { count: Size, wanted: List<Int> }
 
 fn Columns.new(header: Lines, wanted: [Str]) -> Columns {
-  names = (csv.named_reader(header.text(), ',') catch _ { fail Unusual {} }).names
+  names = (input.read_header(header.text()) catch _ { fail Unusual {} }).names
   Columns {
     count: names.size,
     wanted: wanted.map(column => names.find_where(name => name == column) else fail Unusual {}),
