@@ -88,6 +88,11 @@ test "a column that's there twice is refused, even if one has a space" {
     .starts_with("slots.csv 1: ")
 }
 
+test "a missing column is reported on the header's own line" {
+  expect complaint("\n\r\nmember,groups\n", slots, seen)
+    == `panel.csv 3: the header has no column "weight"`
+}
+
 test "an unknown slot or member is refused" {
   expect complaint(panel, slots, "{seen}film,ann\n") == `seen.csv 4: slot "film" isn't in slots.csv`
   expect complaint(panel, slots, "{seen}news,di\n") == `seen.csv 4: member "di" isn't in panel.csv`
