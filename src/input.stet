@@ -35,7 +35,7 @@ fn Sheet.open(file: File, text: Str, columns: [Str]) -> Sheet {
   reader = read_header(text) catch e { fail syntax_mistake(file, e) }
   for column in columns {
     if not reader.names.any(name => name == column) {
-      fail Mistake { file, line: 1, message: "the header has no column \"{column}\"" }
+      fail Mistake { file, line: reader.line, message: "the header has no column \"{column}\"" }
     }
   }
 
