@@ -179,6 +179,16 @@ test "a mistake in the options is refused" with scenarios {
   })
 }
 
+test "a point that marks thousands isn't taken for a decimal point" with scenarios {
+  with_town(() => {
+    expect run_command("plan town --budget 50.000").exit_code == 2
+    expect run_command("plan town --budget 99 --cap tv=1.200").exit_code == 2
+    write_file("town/slots.csv", slots.replace("news,tv,60", "news,tv,1.200"))
+    expect run_command("plan town --budget 99")
+      == refusal(2, "slots.csv, line 2: the price has to be an amount such as 1200 or 1200.50")
+  })
+}
+
 test "each option takes the numbers in its range, and refuses the rest" with scenarios {
   with_town(() => {
     number = each(Int.min_value(), -1, 0, 1, 1 << 32, (1 << 56) + 1, Int.max_value())
