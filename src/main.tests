@@ -189,6 +189,21 @@ test "a point that marks thousands isn't taken for a decimal point" with scenari
   })
 }
 
+test "any amount is exact with up to two places, and is refused with more" with scenarios {
+  with_town(() => {
+    fraction = each("0000", "5000", "0500", "9999").first_bytes(each(0..=4))
+    var amounts: List<Text> = ["1", "999", "999"]
+    amounts[each(0..3)] = if fraction.is_empty() { "12" } else { "12.{fraction}" }
+    write_file("town/slots.csv", slots.replace("web,10", "web,{amounts[0]}"))
+    outcome = run_command("plan town --budget {amounts[1]} --cap web={amounts[2]}")
+    if fraction.size <= 2 {
+      expect outcome.exit_code == 0 and outcome.stdout.contains(" 12.{fraction.pad_end(2, '0')}")
+    } else {
+      expect outcome.exit_code == 2 and outcome.stdout == ""
+    }
+  })
+}
+
 test "each option takes the numbers in its range, and refuses the rest" with scenarios {
   with_town(() => {
     number = each(Int.min_value(), -1, 0, 1, 1 << 32, (1 << 56) + 1, Int.max_value())
