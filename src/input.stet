@@ -186,7 +186,7 @@ pub fn read_slots(text: Str) -> List<Slot> {
     name = sheet.name("slot")
     if not names.add(name) { fail sheet.mistake("slot \"{name}\" is listed twice") }
     channel = sheet.name("channel")
-    price = parse_price(sheet.cell("price"))
+    price = parse_money(sheet.cell("price"))
       else fail sheet.mistake("the price has to be an amount such as 1200 or 1200.50")
 
     // If all the prices can be added up, then so can those of any plan.
@@ -203,7 +203,13 @@ pub fn read_slots(text: Str) -> List<Slot> {
   slots
 }
 
-fn parse_price(text: Str) -> Money? { Money.of(try Amount.read(text)) }
+// A third decimal place is refused even if it's 0, since 1.200 may mean twelve hundred.
+pub fn parse_money(text: Str) -> Money? {
+  if text.cut('.').1 is some(fraction) and fraction.skip(0, digits) > 2 { return none }
+  Money.of(try Amount.read(text))
+}
+
+const digits = ascii_set("0123456789")
 
 // Returns the members who saw each slot, as they're listed, so a member may be repeated.
 fn read_viewers(text: Str, panel: [Panelist], slots: [Slot]) -> List<List<Member>> {

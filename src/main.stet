@@ -25,10 +25,23 @@ type Count = Int where it >= 1
 // A member's number has 32 bits, and so has the count of the slots that they saw.
 type MarketSize = Int where 1 <= it <= 4_294_967_295
 
+// An amount in an option, which is read as a price is.
+data Limit { amount: Money }
+
+Limit is Shown {
+  fn text(self) -> Text { "{@amount}" }
+}
+
+Limit is FromText {
+  misfit = "must be at least 0, with at most 2 decimal places"
+
+  fn read(text: Str) -> Limit? { Limit { amount: try input.parse_money(text) } }
+}
+
 data PlanOptions {
-  budget: Money,              // the most to spend, including booked slots
+  budget: Limit,              // the most to spend, including booked slots
   exposures: Count = 1,       // how many of the plan's slots each person should see
-  caps: List<(Text, Money)>,  // the most to spend on one channel
+  caps: List<(Text, Limit)>,  // the most to spend on one channel
   moves: Bool,                // also list each addition and swap that led to the plan
 }
 
@@ -91,9 +104,9 @@ type BadCap { message: Text }
 
 // A misspelled channel is refused, since the real one would be left without its cap.
 fn read_limits(market: Market, options: PlanOptions) -> Limits {
-  claim if succeeds { result.budget == options.budget }
+  claim if succeeds { result.budget == options.budget.amount }
   claim if succeeds {
-    every cap in options.caps { result.caps.get(cap.0) == cap.1 }
+    every cap in options.caps { result.caps.get(cap.0) == cap.1.amount }
   }
 
   var caps = Map<Text, Money>()
@@ -103,10 +116,10 @@ fn read_limits(market: Market, options: PlanOptions) -> Limits {
     }
 
     if caps.has(channel) { fail BadCap { message: "\"{channel}\" has two caps" } }
-    caps[channel] = cap
+    caps[channel] = cap.amount
   }
 
-  Limits { budget: options.budget, caps }
+  Limits { budget: options.budget.amount, caps }
 }
 
 fn print_plan(market: Market, options: PlanOptions) {

@@ -172,7 +172,7 @@ test "a mistake in the options is refused" with scenarios {
     expect run_command("plan town --budget 99 --cap tv=5 --cap tv=6")
       == refusal(2, `--cap: "tv" has two caps`)
     expect run_command("plan town --budget -1")
-      == refusal(2, "--budget must be at least 0 (see --help)")
+      == refusal(2, "--budget must be at least 0, with at most 2 decimal places (see --help)")
     expect run_command("plan town --budget 99 --exposures 0")
       == refusal(2, "--exposures must be at least 1 (see --help)")
     expect run_command("plan town").exit_code == 2
