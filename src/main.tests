@@ -156,6 +156,14 @@ test "a no-break space doesn't take a slot off its channel, or split a group" wi
   })
 }
 
+test "a channel with = in its name can be capped" with scenarios {
+  with_town(() => {
+    write_file("town/slots.csv", slots.replace("tv", "tv>=30s"))
+    report = run_command("plan town --budget 130 --exposures 2 --cap tv>=30s=119.99").stdout
+    expect report.contains("\ntv>=30s        60.00  119.99\n") and not report.contains("quiz")
+  })
+}
+
 test "there's no plan if the booked slots break a limit" with scenarios {
   with_town(() => {
     expect run_command("plan town --budget 9.99")
