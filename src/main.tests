@@ -164,6 +164,16 @@ test "a channel with = in its name can be capped" with scenarios {
   })
 }
 
+test "a cap applies to its channel, whatever marks are in the name" with scenarios {
+  with_town(() => {
+    mark = each("=", "==", "=5", "-", ".", ";", ",", "é")
+    channel = each("{mark}web", "we{mark}b", "web{mark}")
+    write_file("town/slots.csv", slots.replace("web", "\"{channel}\""))
+    expect run_command("plan town --budget 99 --cap={channel}=5")
+      == refusal(1, "the booked slots on {channel} cost 10.00, and its cap is 5.00")
+  })
+}
+
 test "there's no plan if the booked slots break a limit" with scenarios {
   with_town(() => {
     expect run_command("plan town --budget 9.99")
