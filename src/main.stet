@@ -25,24 +25,39 @@ type Count = Int where it >= 1
 // A member's number has 32 bits, and so has the count of the slots that they saw.
 type MarketSize = Int where 1 <= it <= 4_294_967_295
 
-// An amount in an option, which is read as a price is.
-data Limit { amount: Money }
+// The amounts of a Budget and a Cap are read as prices are.
+data Budget { amount: Money }
 
-Limit is Shown {
+Budget is Shown {
   fn text(self) -> Text { "{@amount}" }
 }
 
-Limit is FromText {
+Budget is FromText {
   misfit = "must be at least 0, with at most 2 decimal places"
 
-  fn read(text: Str) -> Limit? { Limit { amount: try input.parse_money(text) } }
+  fn read(text: Str) -> Budget? { Budget { amount: try input.parse_money(text) } }
+}
+
+data Cap { channel: Text, amount: Money }
+
+Cap is Shown {
+  fn text(self) -> Text { "{@channel}={@amount}" }
+}
+
+Cap is FromText {
+  misfit = "must be CHANNEL=AMOUNT, with an amount of at least 0 and at most 2 decimal places"
+
+  fn read(text: Str) -> Cap? {
+    (channel, amount) = text.cut_last('=')  // A channel's name may have an = too.
+    Cap { channel, amount: try input.parse_money(try amount) }
+  }
 }
 
 data PlanOptions {
-  budget: Limit,              // the most to spend, including booked slots
-  exposures: Count = 1,       // how many of the plan's slots each person should see
-  caps: List<(Text, Limit)>,  // the most to spend on one channel
-  moves: Bool,                // also list each addition and swap that led to the plan
+  budget: Budget,        // the most to spend, including booked slots
+  exposures: Count = 1,  // how many of the plan's slots each person should see
+  caps: List<Cap>,       // the most to spend on one channel
+  moves: Bool,           // also list each addition and swap that led to the plan
 }
 
 data OverlapOptions {
@@ -106,17 +121,17 @@ type BadCap { message: Text }
 fn read_limits(market: Market, options: PlanOptions) -> Limits {
   claim if succeeds { result.budget == options.budget.amount }
   claim if succeeds {
-    every cap in options.caps { result.caps.get(cap.0) == cap.1.amount }
+    every cap in options.caps { result.caps.get(cap.channel) == cap.amount }
   }
 
   var caps = Map<Text, Money>()
-  for (channel, cap) in options.caps {
+  for Cap { channel, amount } in options.caps {
     if not market.slots.any(slot => slot.channel == channel) {
       fail BadCap { message: "no slot is on the channel \"{channel}\"" }
     }
 
     if caps.has(channel) { fail BadCap { message: "\"{channel}\" has two caps" } }
-    caps[channel] = cap.amount
+    caps[channel] = amount
   }
 
   Limits { budget: options.budget.amount, caps }
