@@ -18,6 +18,11 @@ if [ -e /dev/full ]; then
   grep -q 'the disk is full' err
 fi
 
+# A member may be in any number of groups. These take about a second to read.
+"$PROGRAM" sample joiner --members 1 --slots 1
+{ printf 'm2,1,'; seq 2000000 | tr '\n' ';'; } >> joiner/panel.csv
+timeout 30 "$PROGRAM" overlap joiner > /dev/null
+
 # A pipe in place of a file is refused, and not waited on.
 rm market/seen.csv
 mkfifo market/seen.csv
