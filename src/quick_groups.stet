@@ -111,6 +111,8 @@ fn split_cell(cell: Str, edit numbers: Map<Text, Size>) -> List<Size> {
     if not name.is_blank() { add_group(edit groups, unicode.trim(name), edit numbers) }
   }
 
+  groups.sort()
+  groups.dedup()
   groups
 }
 
@@ -123,7 +125,7 @@ fn add_group(edit groups: List<Size>, name: Str, edit numbers: Map<Text, Size>) 
       == (group == name or has_group(old numbers, old groups, group))
   }
 
-  groups.push_unique(numbers.get_or_insert(name, numbers.size))
+  groups.push(numbers.get_or_insert(name, numbers.size))
 }
 
 // Returns each group's members.
