@@ -6,7 +6,7 @@ import system
 import ./input
 import ./market { Market, Money }
 import ./plan { Plan }
-import ./purchase { Limits, Overbooked }
+import ./purchase { Limits, Overbooked, channel_cents, total_cents }
 import ./quick_input
 import ./report { money }
 import ./sample
@@ -124,8 +124,21 @@ fn read_limits(market: Market, options: PlanOptions) -> Limits {
     every cap in options.caps { result.caps.get(cap.channel) == cap.amount }
   }
 
+  // No cap is made up, and no good one is refused.
+  claim if succeeds {
+    every channel, _ in result.caps { options.caps.any(cap => cap.channel == channel) }
+  }
+
+  claim succeeds
+    == (options.caps.all_distinct(cap => cap.channel)
+      and every cap in options.caps { market.slots.any(slot => slot.channel == cap.channel) })
+
   var caps = Map<Text, Money>()
-  for Cap { channel, amount } in options.caps {
+  for done, Cap { channel, amount } in options.caps {
+    invariant every name, _ in caps {
+      any i in 0..done { options.caps[i].channel == name }
+    }
+
     if not market.slots.any(slot => slot.channel == channel) {
       fail BadCap { message: "no slot is on the channel \"{channel}\"" }
     }
@@ -137,7 +150,23 @@ fn read_limits(market: Market, options: PlanOptions) -> Limits {
   Limits { budget: options.budget.amount, caps }
 }
 
+// The plan is for this market and target, and keeps to the amounts on the command line.
+spec fn is_as_asked(plan: Plan, market: Market, options: PlanOptions) -> Bool {
+  is_bought = plan.purchase.is_bought
+  plan.purchase.slots == market.slots
+    and plan.tally.weights == market.weights
+    and plan.tally.target == options.exposures
+    and total_cents(market.slots, is_bought) <= options.budget.amount.units
+    and every cap in options.caps {
+      channel_cents(market.slots, is_bought, cap.channel) <= cap.amount.units
+    }
+}
+
 fn print_plan(market: Market, options: PlanOptions) {
+  claim before report.plan_report(_, _, shown) {
+    is_as_asked(shown.plan, market, options) and is_as_asked(shown.ranked, market, options)
+  }
+
   limits = read_limits(market, options)
   booked = Plan(market, limits, options.exposures)
   outcome = search.best_plan(market, booked)

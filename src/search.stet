@@ -25,7 +25,7 @@ type Ranking =
   | largest_gain
 
 pub fn best_plan(market: Market, booked: Plan) -> Outcome {
-  claim result.plan.has_same_inputs(booked)
+  claim result.plan.has_same_inputs(booked) and result.ranked.has_same_inputs(booked)
 
   rows = BitRows(market)
   audiences = rows.audiences()
