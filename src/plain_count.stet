@@ -59,7 +59,7 @@ pub proof fn weight_in_row_is_plain(weights: [Weight], members: [Member], row: [
   nobody_is_added_twice(members, weights.size, m => weight_if_listed(weights, row, m))
 }
 
-proof fn nobody_is_added_twice(members: [Member], panel_size: Int, part: fn(Int) -> Int) {
+pub proof fn nobody_is_added_twice(members: [Member], panel_size: Int, part: fn(Int) -> Int) {
   require is_in_order(members), panel_size >= 0
   require every member in members { member < panel_size or part(member) == 0 }
   claim members.sum(member => part(member))

@@ -1,7 +1,7 @@
 // A purchase together with who it reaches, and the goal that plans are compared by. A search may
 // propose any move, and a Plan only accepts one that's allowed and improves the goal.
-import ./market { Market, Members, Money, Slot, Weight }
-import ./plain_count { is_listed, weight_of }
+import ./market { Market, Member, Members, Money, Slot, Weight }
+import ./plain_count { is_listed, nobody_is_added_twice, weight_of }
 import ./purchase { Limits, Move, Purchase, is_within_limits, moved, total_cents }
 import ./tally { Tally, Target }
 
@@ -179,12 +179,38 @@ spec fn Plan.weight_if_reached(self, member: Int, times: Int) -> Int {
   if is_reached { weight_of(@tally.weights, member) } else { 0 }
 }
 
+spec fn Plan.weight_if_just_reached(self, member: Int, times: Int) -> Int {
+  @weight_if_reached(member, times) - @weight_if_reached(member, times + 1)
+}
+
+// The plain count of the people in this list who see at least `times` of the bought slots.
+pub spec fn Plan.people_reached(self, members: [Member], times: Int) -> Int {
+  opaque
+
+  range_list(0, @tally.weights.size).sum(m => {
+    if is_listed(members, m) { @weight_if_reached(m, times) } else { 0 }
+  })
+}
+
+// The plain count of the people who see at least `times` slots with this one, and fewer without it.
+pub spec fn Plan.people_lost_without(self, slot: Size, times: Int) -> Int {
+  opaque
+
+  others = moved(@purchase.is_bought, Move { dropped: slot })
+  range_list(0, @tally.weights.size).sum(m => {
+    if times_seen(@purchase.slots, others, m) < times { @weight_if_reached(m, times) } else { 0 }
+  })
+}
+
 // Returns how many people, out of those that these members stand for, see at least `times` slots.
 pub fn Plan.reach(self, members: Members, times: Target) -> Int {
-  claim result == members.sum(member => @weight_if_reached(member, times))
+  claim result == @people_reached(members, times)
 
+  proof nobody_is_added_twice(members, @tally.weights.size, m => @weight_if_reached(m, times))
   var people = 0
-  for member in members {
+  for done, member in members {
+    invariant people == members[..done].sum(m => @weight_if_reached(m, times))
+
     if @tally.exposures[member] >= times { people += @tally.weights[member] }
   }
 
@@ -195,13 +221,16 @@ pub fn Plan.reach(self, members: Members, times: Target) -> Int {
 // that's the slot's unique contribution.
 pub fn Plan.reach_lost_without(self, slot: Size, times: Target) -> Int {
   require @purchase.is_bought[slot]
-  claim result == @purchase.slots[slot].viewers.plain().sum(member => {
-    @weight_if_reached(member, times) - @weight_if_reached(member, times + 1)
-  })
+  claim result == @people_lost_without(slot, times)
 
   viewers = @purchase.slots[slot].viewers.members()
+  spec others = moved(@purchase.is_bought, Move { dropped: slot })
+  proof one_more_slot(@purchase.slots, others, @purchase.is_bought, slot)
+  proof nobody_is_added_twice(viewers, @tally.weights.size, m => @weight_if_just_reached(m, times))
   var people = 0
-  for member in viewers {
+  for done, member in viewers {
+    invariant people == viewers[..done].sum(m => @weight_if_just_reached(m, times))
+
     if @tally.exposures[member] == times { people += @tally.weights[member] }
   }
 

@@ -74,6 +74,9 @@ fn reach_by_group(market: Market, everyone: Members, plan: Plan) -> Text {
 
 fn group_row(market: Market, plan: Plan, name: Str, members: Members) -> List<Text> {
   claim result[1] == decimal_with_commas(people_listed(market.weights, members))
+  claim result[2] == decimal_with_commas(plan.people_reached(members, 1))
+  claim result[result.size - 2]
+    == decimal_with_commas(plan.people_reached(members, plan.tally.target))
 
   people = market.people(members)
   var cells: List<Text> = [name, people.with_commas()]
@@ -103,6 +106,9 @@ fn contributions(market: Market, plan: Plan) -> Text {
 fn contribution_row(market: Market, plan: Plan, index: Size) -> List<Text> {
   claim result[4]
     == decimal_with_commas(people_listed(market.weights, market.slots[index].viewers.plain()))
+  claim result[5] == decimal_with_commas(plan.people_lost_without(index, 1))
+  claim result[result.size - 1]
+    == decimal_with_commas(plan.people_lost_without(index, plan.tally.target))
 
   slot = market.slots[index]
   cells: List<Text> = [
