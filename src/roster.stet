@@ -71,9 +71,25 @@ const not_digits: u64 = 2
 const not_a_code: u32 = 20_000_000
 const each_byte: u64 = 0x0101_0101_0101_0101
 
+// What `digits_of` returns, worked out a byte at a time.
+spec fn plain_digits(bytes: u64) -> u64 {
+  var digits: u64 = 0
+  for at in 0..8 {
+    byte = (bytes >> (8 * at)) & 0xff
+    if byte == ' ' { return digits }
+    if byte < '0' or byte > '9' { return not_digits }
+    digits = (digits >> 8) | ((byte - '0' + 1) << 56)
+  }
+
+  not_digits
+}
+
 // Returns the digits that start these 8 bytes, moved to the top, or `not_digits` unless there's a
 // space after them. Digits count from 1 to 10 here, so that 7 and 07 get different codes.
 inline fn digits_of(bytes: u64) -> u64 {
+  claim result == plain_digits(bytes) by bits
+  claim are_digits(u32.wrap(result)) and are_digits(u32(result >> 32)) by bits
+
   digits = bytes ^ (each_byte * '0')
   non_digits = ((digits +% each_byte * 0x76) | digits) & (each_byte * 0x80)
   first_non_digit = non_digits & (0 -% non_digits)
@@ -83,10 +99,35 @@ inline fn digits_of(bytes: u64) -> u64 {
   if has_space { moved } else { not_digits }
 }
 
+spec fn are_digits(digits: u32) -> Bool {
+  every at in 0..4 { digit_at(digits, at) <= 10 }
+}
+
+spec fn digit_at(digits: u32, at: Int) -> Int {
+  require 0 <= at < 4
+
+  (digits >> (8 * at)) & 0xff
+}
+
+spec fn plain_value(digits: u32) -> Int {
+  digit_at(digits, 0) * 1000
+    + digit_at(digits, 1) * 100
+    + digit_at(digits, 2) * 10
+    + digit_at(digits, 3)
+}
+
 // Joins the digits in pairs, and then in fours. No operator wraps.
-inline fn code_of(high: u32, low: u32) -> u32 { value_of(high) *% 10_000 +% value_of(low) }
+inline fn code_of(high: u32, low: u32) -> u32 {
+  claim if are_digits(high) and are_digits(low) {
+    result == plain_value(high) * 10_000 + plain_value(low)
+  }
+
+  value_of(high) *% 10_000 +% value_of(low)
+}
 
 inline fn value_of(digits: u32) -> u32 {
+  claim if are_digits(digits) { result == plain_value(digits) }
+
   pairs = (digits *% 10 +% (digits >> 8)) & 0x00ff_00ff
   (pairs & 0xffff) *% 100 +% (pairs >> 16)
 }
