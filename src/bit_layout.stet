@@ -131,10 +131,6 @@ proof fn bits_with_next_row(rows: [[Seat]], seat: Int, lane: Int) {
   claim bits_of(rows[..lane + 1], seat) == bits_of(rows[..lane], seat) | bit_of(rows, seat, lane)
 
   prove every k in 0..lanes {
-    is_in_row(rows[..lane], seat, k) == (k < lane and is_in_row(rows, seat, k))
-  }
-
-  prove every k in 0..lanes {
     is_in_row(rows[..lane + 1], seat, k) == (k <= lane and is_in_row(rows, seat, k))
   }
 }

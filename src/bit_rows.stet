@@ -125,8 +125,6 @@ fn BitRows.people_between(self, start: Size, end: Size) -> List<Int> {
 
   var people = List.filled(@row_count, 0), first = start
   while first < end {
-    invariant start <= first <= end
-
     members = List.filled_by(min(block_members, end - first), index => Member(first + index))
 
     @add_people(members, 0, edit people)

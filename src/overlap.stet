@@ -217,6 +217,7 @@ fn keep_row(
 
   row_in_strip = slot % strip_rows
   for index, edit patch in patches {
+    // The patches that the loop has passed have one row more.
     invariant every i in 0..patches.size {
       is_patch_of(patches[i], rows, strip, batch + i, row_in_strip + Int(i < index))
     }

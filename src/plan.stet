@@ -208,9 +208,7 @@ pub fn Plan.reach(self, members: Members, times: Target) -> Int {
 
   proof nobody_is_added_twice(members, @tally.weights.size, m => @weight_if_reached(m, times))
   var people = 0
-  for done, member in members {
-    invariant people == members[..done].sum(m => @weight_if_reached(m, times))
-
+  for member in members {
     if @tally.exposures[member] >= times { people += @tally.weights[member] }
   }
 

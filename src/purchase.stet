@@ -94,6 +94,7 @@ pub fn Purchase.new(slots: [Slot], limits: Limits) -> Purchase {
   var cost: Money = 0
   var channel_costs = Map<Text, Money>()
   for i, slot in slots {
+    // The cost is that of the booked slots so far.
     invariant cost.units == total_cents(slots, is_bought)
 
     // Each channel's total is kept in the same way.
