@@ -8,6 +8,17 @@
 - **What does a channel's cap limit?** We took it as money, and not as a number of slots.
 - **May a weight be a fraction?** We took a weight as a whole number of people, so that every total
   is exact. A fraction is refused, and never rounded.
+- **How near the best does a plan have to be?** The search changes one slot at a time, and with 3 or
+  more exposures and little money it can stop well short. On the default `sample`,
+  `--budget 10000 --exposures 3` reaches 61,640 people, though a plan for that money reaches 80,358
+  (add `--cap web=637 --cap print=0 --cap tv=4419`). Starting from more plans would help, and be slower.
+- **Are `tv` and `TV` one channel?** We took them as two, so a cap on one doesn't limit the other.
+  Names that differ by an invisible mark, or in how an accent is encoded, are two as well. They could
+  be merged or refused.
+- **Is a second `--budget` a mistake?** We use the last one, as for `--exposures`. It could be refused,
+  as a second cap on a channel is.
+- **May a file be a link to another folder,** as for a panel that several markets share? It's refused,
+  since the program may only use the folder that it's given.
 
 ## Rules that must always hold
 1. Nobody is counted twice. Every figure for reach or overlap is exactly what I'd get by going
@@ -25,14 +36,17 @@
 - Money is left unspent if no slot that it could buy would give anyone a useful exposure. If the
   target is out of reach, the budget still goes on useful exposures.
 - Cheapest per viewer skips a slot that doesn't fit the limits or would give no useful exposure.
-- A cap on a channel that has no slot is refused, and so are two caps on one channel.
+- A cap on a channel that has no slot is refused, and so are two caps on one channel. A cap's
+  amount is what follows its last `=`.
 - Names are compared exactly, apart from spaces around a cell. A member's name has no spaces in it.
   Spaces around a group's name are ignored too, and so is a blank name between semicolons.
   A space is any of Unicode's, such as a tab or a no-break space.
   Columns may be in any order, and other columns are ignored.
-- A weight is from 0 to 4,294,967,295. A price has at most two decimal places, and may be 0.
+- A weight is from 0 to 4,294,967,295. A price, a budget or a cap may be 0, and may have an
+  exponent, as in 1e5. It has at most two decimal places, so 1.200 is refused.
 - The same files and options give the same plan, on any processor and any number of cores.
 - The plan's slots are in the order of slots.csv, and groups and channels in order of their names.
 - `overlap` leaves pairs with nobody in common out of its list. The diagonal of its CSV table is each
   slot's audience, and a name that a spreadsheet would run as a formula gets a ' before it.
-- `sample` writes nothing if any of the three files is already there.
+- `sample` writes nothing if any of the three files is already there. If it fails partway, the
+  files that it finished stay. It takes up to 4,294,967,295 members or slots, if they fit in memory.

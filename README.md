@@ -36,14 +36,15 @@ no other slot of the plan, and those it's **Needed for** would fall short of the
 **The goal** is the most people with at least `--exposures` exposures (1 by default). Between plans
 that tie, it's the most *useful exposures*, which leave out any that a person gets beyond the
 target, and then the lowest cost. The search stops when no one addition, drop or swap would improve
-the goal. That's a good plan, but it may not be the best possible.
+the goal. That may not be the best possible plan, and with 3 or more exposures and a small budget it
+can be well short of it.
 
     tmp/reach plan tmp/demo --budget 50000 --moves    # also lists each addition and swap
     tmp/reach overlap tmp/demo --top 10               # the pairs that share the most people
     tmp/reach overlap tmp/demo --csv > tmp/table.csv  # the whole overlap table
 
 It exits with 1 if the booked slots alone break the budget or a cap, and with 2 for a mistake in the
-options or the files, or a file that can't be read or written.
+options or the files, or a file that can't be read or written. A closed pipe ends it with 141.
 
 ## The files
 A folder has three CSV files, each with a header.
@@ -84,7 +85,8 @@ show that it always gives one. `stet prove --list-claims` lists the claims.
 **Proved,** for the weights, prices and lists of viewers that were read from the files:
 - Packing a slot's viewers and unpacking them gives back the same members, each once.
 - A plan never costs more than the budget, or more on a channel than its cap, and every booked slot
-  is in it. Bookings are refused exactly when they break one of those limits.
+  is in it. Bookings are refused exactly when they break one of those limits. The plan that's
+  printed, and Cheapest per viewer, keep to the budget and caps that were read from the options.
 - A plan accepts an addition, a drop or a swap exactly when it keeps those rules and improves the
   goal, by the plain count. Which moves the search proposes is only tested.
 - A plan's reach, overall and by group, a group's People, and a slot's Audience, Unique and Needed
@@ -98,8 +100,11 @@ show that it always gives one. `stet prove --list-claims` lists the claims.
   pairs are in order, and one that has anyone in common is left out only if the list is full of
   pairs that come before it.
 
-**Proved of both readers,** from the cells of the column `groups` on: a group has exactly the members
-whose cell names it, and each group that's named is there once.
+**Proved of the readers:**
+- From the cells of the column `groups` on, a group has exactly the members whose cell names it, and
+  each group that's named is there once. For the quick reader, that's proved of each piece of the
+  file and of joining pieces. That it joins them all, in the order of the weights, is only tested.
+- The bit tricks that read the digits of a member's name agree with reading them one at a time.
 
 **Checked at run time:** the program stops if the search predicted a score for a move that isn't the
 recounted one, or if the bit rows are given a viewer who isn't in the panel.
