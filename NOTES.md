@@ -1,13 +1,6 @@
 # Notes
 
 ## Open questions about the spec
-- **What is the goal?** The spec asks for "a plan aimed at a chosen number of exposures per
-  person". We took that as effective reach: the most people who see at least that many of the
-  plan's slots. The other reading, in which two exposures out of three earn part of the credit,
-  only breaks ties.
-- **What does a channel's cap limit?** We took it as money, and not as a number of slots.
-- **May a weight be a fraction?** We took a weight as a whole number of people, so that every total
-  is exact. A fraction is refused, and never rounded.
 - **How near the best does a plan have to be?** The search changes one slot at a time, and with 3 or
   more exposures and little money it can stop well short. On the default `sample`,
   `--budget 10000 --exposures 3` reaches 61,640 people, though a plan for that money reaches 80,358
@@ -17,8 +10,6 @@
   be merged or refused.
 - **Is a second `--budget` a mistake?** We use the last one, as for `--exposures`. It could be refused,
   as a second cap on a channel is.
-- **May a file be a link to another folder,** as for a panel that several markets share? It's refused,
-  since the program may only use the folder that it's given.
 
 ## Rules that must always hold
 1. Nobody is counted twice. Every figure for reach or overlap is exactly what I'd get by going
@@ -30,6 +21,9 @@
 6. A mistake in my files or options is refused with a message, and never planned around.
 
 ## Other rules that a user would notice
+- The goal is the most people with at least the chosen number of exposures.
+- A cap limits the money that's spent on a channel, and not its number of slots.
+- A weight is a whole number of people. A fraction is refused, and never rounded.
 - A slot is bought once or not at all, and gives each of its viewers one exposure. A member who's
   listed twice for a slot or a group counts once.
 - Booked slots count toward the budget and their channels' caps, and are kept even if they add nobody.

@@ -47,7 +47,8 @@ It exits with 1 if the booked slots alone break the budget or a cap, and with 2 
 options or the files, or a file that can't be read or written. A closed pipe ends it with 141.
 
 ## The files
-A folder has three CSV files, each with a header.
+A folder has three CSV files, each with a header. A file that's a link to another folder is
+refused, since the program may only use the folder that it's given.
 
 | File | Columns | A row | |
 |-|-|-|-|
