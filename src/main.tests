@@ -197,6 +197,41 @@ test "a mistake in the options is refused" with scenarios {
   })
 }
 
+test "a second budget doesn't replace the first" with scenarios {
+  with_town(() => {
+    expect run_command("plan town --budget 60 --budget 200")
+      == refusal(2, "--budget was given twice (see --help)")
+  })
+}
+
+test "no option but --cap may be given twice, even with the same value" with scenarios {
+  with_town(() => {
+    (command, option, value) = each(
+      ("plan town", "--budget", " 99"),
+      ("plan town --budget 99", "--exposures", " 1"),
+      ("plan town --budget 99", "--moves", ""),
+      ("overlap town", "--top", " 20"),
+      ("overlap town", "--csv", ""),
+      ("sample city", "--members", " 5"),
+      ("sample city", "--slots", " 5"),
+      ("sample city --members 5", "--seed", " 1"),
+    )
+
+    expect run_command("{command} {option}{value} {option}{value.replace(" ", each(" ", "="))}")
+      == refusal(2, "{option} was given twice (see --help)")
+    expect read_file("city/panel.csv") is none
+  })
+}
+
+test "--cap may be given for each channel" with scenarios {
+  with_town(() => {
+    expect run_command("plan town --budget 200 --cap tv=60 --cap radio=30").stdout.contains("""
+      radio          0.00   30.00
+      tv            60.00   60.00
+      """)
+  })
+}
+
 test "a point that marks thousands isn't taken for a decimal point" with scenarios {
   with_town(() => {
     expect run_command("plan town --budget 50.000").exit_code == 2
