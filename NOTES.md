@@ -8,8 +8,6 @@
 - **Are `tv` and `TV` one channel?** We took them as two, so a cap on one doesn't limit the other.
   Names that differ by an invisible mark, or in how an accent is encoded, are two as well. They could
   be merged or refused.
-- **Is a second `--budget` a mistake?** We use the last one, as for `--exposures`. It could be refused,
-  as a second cap on a channel is.
 
 ## Rules that must always hold
 1. Nobody is counted twice. Every figure for reach or overlap is exactly what I'd get by going
@@ -30,6 +28,7 @@
 - Money is left unspent if no slot that it could buy would give anyone a useful exposure. If the
   target is out of reach, the budget still goes on useful exposures.
 - Cheapest per viewer skips a slot that doesn't fit the limits or would give no useful exposure.
+- Any option but `--cap` is refused if it's given twice, even with the same value.
 - A cap on a channel that has no slot is refused, and so are two caps on one channel. A cap's
   amount is what follows its last `=`.
 - Names are compared exactly, apart from spaces around a cell. A member's name has no spaces in it.

@@ -225,8 +225,24 @@ fn report_error(exit_code: u8, message: Str) -> u8 {
   io.report(exit_code, "reach: {system.unquoted_line(message)}")
 }
 
+fn read_command() -> Command {
+  command = cli.read<Command>("reach")
+
+  // cli's `reject_repeats` wouldn't do, since it lets a flag such as --moves be repeated.
+  var given = Set<Text>()
+  for argument in Env.args() {
+    if argument == "--" { break }
+    (name, _) = argument.cut('=')
+    if name.starts_with("--") and name != "--cap" and not given.add(name) {
+      fail cli.invalid("reach", "{system.unquoted_line(name)} was given twice")
+    }
+  }
+
+  command
+}
+
 fn main() -> u8 {
-  command = cli.read<Command>("reach") catch e { return cli.report(e) }
+  command = read_command() catch e { return cli.report(e) }
   run(command) catch failure {
     return match failure {
       Overbooked(e) => report_error(1, explain(e))

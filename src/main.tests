@@ -223,6 +223,12 @@ test "no option but --cap may be given twice, even with the same value" with sce
   })
 }
 
+test "a folder that's named like an option isn't a repeat of it" with scenarios {
+  with_town(() => {
+    expect run_command("sample --members 5 --slots 5 -- --slots") == CommandResult {}
+  })
+}
+
 test "--cap may be given for each channel" with scenarios {
   with_town(() => {
     expect run_command("plan town --budget 200 --cap tv=60 --cap radio=30").stdout.contains("""
