@@ -156,6 +156,33 @@ test "a no-break space doesn't take a slot off its channel, or split a group" wi
   })
 }
 
+const slight = "only in capitals, accent encoding or invisible marks"
+
+test "a channel that's spelled two ways doesn't escape its cap" with scenarios {
+  with_town(() => {
+    write_file("town/slots.csv", slots.replace("quiz,tv", "quiz,TV"))
+    expect run_command(each("plan town --budget 200 --cap tv=60", "overlap town"))
+      == refusal(2, "slots.csv, line 3: channel \"TV\" differs from \"tv\" {slight}")
+  })
+}
+
+test "a group that's spelled two ways isn't split over two rows" with scenarios {
+  with_town(() => {
+    write_file("town/panel.csv", panel.replace("4000,women", "4000,north;Women"))
+    expect run_command(each("plan town --budget 200", "overlap town --csv"))
+      == refusal(2, "panel.csv, line 5: group \"Women\" differs from \"women\" {slight}")
+  })
+}
+
+test "a group can't pass for the total" with scenarios {
+  with_town(() => {
+    name = each("Everyone", "everyone", "EVERY\u{ad}ONE")
+    write_file("town/panel.csv", panel.replace("young", name))
+    expect run_command(each("plan town --budget 200", "overlap town"))
+      == refusal(2, "panel.csv, line 2: group \"{name}\" would look like the total, Everyone")
+  })
+}
+
 test "a channel with = in its name can be capped" with scenarios {
   with_town(() => {
     write_file("town/slots.csv", slots.replace("tv", "tv>=30s"))
