@@ -155,3 +155,75 @@ test "so is a no-break space that's a member's name, or is inside one" {
 test "so is each mistake in who saw what" {
   expect_both_refuse(:seen, each("zed,news,", "ann,soap,", "ann,,", "ann,news", "ann,news,,extra"))
 }
+
+// The spellings on a row are one name, and those on different rows are different names.
+const spellings: List<List<Text>> = [
+  ["Everyone", "everyone", "EVERYONE"],
+  ["tv", "TV", "Tv", "tv \u{200b}"],
+  ["t v"],
+  ["ｔｖ", "ＴＶ"],
+  ["tele"],
+  ["t\u{e9}l\u{e9}", "te\u{301}le\u{301}", "T\u{c9}LE\u{301}"],
+  ["vi\u{1ec7}t", "vie\u{323}\u{302}t", "VIE\u{302}\u{323}T", "vie\u{302}\u{34f}\u{323}t"],
+  ["straße", "STRASSE", "STRAẞE"],
+  ["νέος", "ΝΈΟΣ"],
+  ["\u{1fb4}", "α\u{345}\u{301}", "Α\u{301}Ι"],
+  ["kir", "KIR", "\u{212a}ir"],
+  ["kır"],
+]
+
+const invisible_marks = "\u{ad}\u{34f}\u{200b}\u{200d}\u{200e}\u{2060}\u{fe0f}\u{feff}\u{e0041}"
+
+type Drawn { row: Size, name: Text }
+
+fn draw_names(seed: u32) -> List<Drawn> {
+  var rng = random.new(seed)
+  marks = invisible_marks.char_list()
+  List.filled_by(4, _ => {
+    row = rng.below(spellings.size)
+    var name = ""
+    for char in spellings[row][rng.below(spellings[row].size)].chars {
+      if rng.chance(0.1) { name.push_char(marks[rng.below(marks.size)]) }
+      name.push_char(char)
+    }
+
+    Drawn { row, name }
+  })
+}
+
+// Returns the position of the first name that has to be refused.
+fn first_lookalike(file: File, names: [Drawn]) -> Int? {
+  for index, Drawn { row, name } in names {
+    if file is :panel and spellings[row].has("Everyone") { return index }
+    if names[..index].any(earlier => earlier.row == row and earlier.name != name) { return index }
+  }
+
+  none
+}
+
+test "both readers take channels and groups exactly if none looks like another" (seed: u32) {
+  file = each(File.panel, :slots)
+  names = draw_names(seed)
+  var texts: List<Text> = [
+    "member,weight,groups\nann,1,north\n",
+    "slot,channel,price,booked\nnews,North,1,\n",
+    "slot,members\n",
+  ]
+
+  for index, Drawn { name, .. } in names {
+    texts[Int(file)].add(
+      if file is :panel { "m{index},1,north; {name}\n" } else { "s{index},{name},1,\n" }
+    )
+  }
+
+  quick = read_quickly(texts.map(text => text.bytes.list()), each(8, 1000))
+  plain = input.read_market(texts[0], texts[1], texts[2]) catch mistake {
+    expect quick is none and mistake.file == file
+    expect first_lookalike(file, names) is some(index)
+      and mistake.line == index + 3
+      and mistake.message.split('"').get(1) == names[index].name
+    return
+  }
+
+  expect first_lookalike(file, names) is none and quick == plain
+}
