@@ -5,9 +5,8 @@
   more exposures and little money it can stop well short. On the default `sample`,
   `--budget 10000 --exposures 3` reaches 61,640 people, though a plan for that money reaches 80,358
   (add `--cap web=637 --cap print=0 --cap tv=4419`). Starting from more plans would help, and be slower.
-- **Are `tv` and `TV` one channel?** We took them as two, so a cap on one doesn't limit the other.
-  Names that differ by an invisible mark, or in how an accent is encoded, are two as well. They could
-  be merged or refused.
+- **May a channel be named All channels?** It would look like the total, as a group named Everyone
+  would. Only the group is ruled out, so the channel is accepted.
 
 ## Rules that must always hold
 1. Nobody is counted twice. Every figure for reach or overlap is exactly what I'd get by going
@@ -31,7 +30,7 @@
 - Any option but `--cap` is refused if it's given twice, even with the same value.
 - A cap on a channel that has no slot is refused, and so are two caps on one channel. A cap's
   amount is what follows its last `=`.
-- Names are compared exactly, apart from spaces around a cell. A member's name has no spaces in it.
+- Spaces around a cell are ignored. A member's name has no spaces in it.
   Spaces around a group's name are ignored too, and so is a blank name between semicolons.
   A space is any of Unicode's, such as a tab or a no-break space.
   Columns may be in any order, and other columns are ignored.

@@ -56,6 +56,13 @@ refused, since the program may only use the folder that it's given.
 | slots.csv | `slot,channel,price,booked` | `news,tv,950.50,yes` | `booked` is `yes`, `no` or blank. |
 | seen.csv | `slot,members` | `news,ann bo cy` | Spaces separate the members. A slot may have any number of rows. |
 
+Two channels, or two groups, are refused if their names differ only in capitals, in how an accent is
+encoded, or by invisible marks. So is a group named Everyone, in any such spelling. That goes by
+Unicode's default rules: full case folding, canonical equivalence and default ignorable code points.
+So `straße` clashes with `STRASSE`, but `télé` doesn't with `tele`, or Turkish `ışık` with `IŞIK`.
+Slots' and members' names are compared exactly, a cap has to spell its channel exactly, and a group
+may share a name with a channel.
+
 ## Speed
 Each slot's audience is a row of bits. src/bit_rows.stet intersects a set of members with 8 rows at
 a time, with AVX-512 or AVX2. That builds the overlap table and scores every addition and swap. The

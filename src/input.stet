@@ -5,6 +5,7 @@ import unicode
 import ./audience { Audience }
 import ./market { Amount, Group, Market, Member, Members, Money, Slot, Weight }
 import ./plain_count { is_listed }
+import ./spelling { Spellings }
 
 pub table File | file_name: Str {
   panel        | "panel.csv"
@@ -80,14 +81,20 @@ type Panelist { id: Text, weight: Weight, groups: Text }
 
 fn read_panel(text: Str) -> List<Panelist> {
   var sheet = Sheet.open(:panel, text, ["member", "weight", "groups"])
-  var panel = List<Panelist>(), ids = Set<Text>()
+  var panel = List<Panelist>(), ids = Set<Text>(), group_names = Spellings(:group)
   while sheet.next() {
     id = sheet.name("member")
     if has_space(id) { fail sheet.mistake("member \"{id}\" has a space in it") }
     if not ids.add(id) { fail sheet.mistake("member \"{id}\" is listed twice") }
     weight = parse_weight(sheet.cell("weight"))
       else fail sheet.mistake("the weight has to be a whole number from 0 to 4294967295")
-    panel.push(Panelist { id, weight, groups: sheet.cell("groups") })
+    groups = sheet.cell("groups")
+    for name in groups.split(';') {
+      if name.is_blank() { continue }
+      group_names.add(unicode.trim(name)) catch e { fail sheet.mistake(e.message) }
+    }
+
+    panel.push(Panelist { id, weight, groups })
   }
 
   panel
@@ -182,10 +189,12 @@ fn add_to_groups(edit by_name: Map<Text, List<Member>>, member: Member, cell: St
 pub fn read_slots(text: Str) -> List<Slot> {
   var sheet = Sheet.open(:slots, text, ["slot", "channel", "price", "booked"])
   var slots = List<Slot>(), names = Set<Text>(), total: Money = 0
+  var channels = Spellings(:channel)
   while sheet.next() {
     name = sheet.name("slot")
     if not names.add(name) { fail sheet.mistake("slot \"{name}\" is listed twice") }
     channel = sheet.name("channel")
+    channels.add(channel) catch e { fail sheet.mistake(e.message) }
     price = parse_money(sheet.cell("price"))
       else fail sheet.mistake("the price has to be an amount such as 1200 or 1200.50")
 

@@ -183,6 +183,29 @@ test "a group can't pass for the total" with scenarios {
   })
 }
 
+test "slots and members may differ in capitals, and a group may be named as a channel"
+    with scenarios {
+  with_town(() => {
+    write_file("town/panel.csv", "member,weight,groups\nann,100,TV\nAnn,200,men\ncy,300,men\n")
+    write_file(
+      "town/slots.csv",
+      "slot,channel,price,booked\nnews,tv,60,no\nNews,tv,60,no\ndawn,radio,30,no\n",
+    )
+    write_file("town/seen.csv", "slot,members\nnews,ann\nNews,Ann\ndawn,cy\n")
+    expect run_command("plan town --budget 200 --cap tv=60 --cap radio=30").stdout.ends_with("""
+      Group     People  Reach 1+   Share
+      Everyone     600       500   83.3%
+      TV           100         0    0.0%
+      men          500       500  100.0%
+
+      Slot  Channel  Booked  Price  Audience  Unique
+      News  tv               60.00       200     200
+      dawn  radio            30.00       300     300
+
+      """)
+  })
+}
+
 test "a channel with = in its name can be capped" with scenarios {
   with_town(() => {
     write_file("town/slots.csv", slots.replace("tv", "tv>=30s"))

@@ -16,6 +16,7 @@ import ./input {
 import ./market { Group, Market, Member, Weight }
 import ./plain_count { is_listed }
 import ./roster { Roster }
+import ./spelling { Spellings }
 
 // The file has a mistake, a blank line before its header, a quoted line break between pieces, or a
 // space between members that isn't ASCII.
@@ -32,6 +33,11 @@ pub fn read_market(
   require piece_bytes > 0
 
   (roster, weights, groups) = read_panel(panel_size, piece_bytes, read)
+  var group_names = Spellings(:group)
+  for group in groups {
+    group_names.add(group.name) catch _ { fail Unusual {} }
+  }
+
   var slots = input.read_slots(slots_text) catch _ { fail Unusual {} }
   var slot_by_name = Map<Text, Size>()
   for index, slot in slots { slot_by_name[slot.name] = index }

@@ -9,6 +9,7 @@ import ./plain_count { people_listed }
 import ./plan { Plan }
 import ./purchase { Move }
 import ./search { Outcome, Step }
+import ./spelling
 import ./top_pairs { Pair }
 
 pub fn plan_report(market: Market, booked: Plan, outcome: Outcome) -> Text {
@@ -65,7 +66,7 @@ fn reach_by_group(market: Market, everyone: Members, plan: Plan) -> Text {
   var header: List<Text> = ["Group", "People"]
   for times in levels(plan) { header.extend(["Reach {times}+", "Share"]) }
 
-  var rows: List<List<Text>> = [header, group_row(market, plan, "Everyone", everyone)]
+  var rows: List<List<Text>> = [header, group_row(market, plan, spelling.everyone, everyone)]
   rows.append(
     parallel.map(market.groups, group => group_row(market, plan, group.name, group.members))
   )
