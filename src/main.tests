@@ -102,6 +102,149 @@ test "plan buys that slot if people should see two" with scenarios {
   })
 }
 
+test "plan buys slots that only reach anyone together" with scenarios {
+  with_town(() => {
+    write_file(
+      "town/panel.csv",
+      """
+        member,weight,groups
+        ann,500,women
+        bo,490,men
+        cy,480,men
+        dee,400,women
+        """,
+    )
+
+    write_file(
+      "town/slots.csv",
+      """
+        slot,channel,price,booked
+        news,tv,100,no
+        film,tv,100,no
+        quiz,tv,100,no
+        dawn,radio,100,no
+        noon,radio,100,no
+        blog,web,100,no
+        """,
+    )
+
+    write_file(
+      "town/seen.csv",
+      """
+        slot,members
+        news,ann
+        film,bo
+        quiz,cy
+        dawn,dee
+        noon,dee
+        blog,dee
+        """,
+    )
+
+    expect run_command("plan town --budget 300 --exposures 3") == printed("""
+      Goal: the most people with at least 3 exposures
+
+                           Slots    Cost  Reach 1+  Reach 3+
+      Booked already           0    0.00         0         0
+      Cheapest per viewer      3  300.00     1,470         0
+      This plan                3  300.00       400       400
+
+      Channel         Cost   Limit
+      radio         200.00       -
+      tv              0.00       -
+      web           100.00       -
+      All channels  300.00  300.00
+
+      Group     People  Reach 1+  Share  Reach 3+  Share
+      Everyone   1,870       400  21.4%       400  21.4%
+      men          970         0   0.0%         0   0.0%
+      women        900       400  44.4%       400  44.4%
+
+      Slot  Channel  Booked   Price  Audience  Unique  Needed for 3+
+      dawn  radio            100.00       400       0            400
+      noon  radio            100.00       400       0            400
+      blog  web              100.00       400       0            400
+      """)
+  })
+}
+
+test "it passes over those that a cap keeps apart" with scenarios {
+  with_town(() => {
+    write_file(
+      "town/panel.csv",
+      """
+        member,weight,groups
+        ann,500,women
+        bo,490,men
+        cy,480,men
+        dee,400,women
+        eve,450,women
+        """,
+    )
+
+    write_file(
+      "town/slots.csv",
+      """
+        slot,channel,price,booked
+        news,tv,100,no
+        film,tv,100,no
+        quiz,tv,100,no
+        daily,print,50,yes
+        dawn,radio,100,no
+        blog,web,100,no
+        feed,web,100,no
+        noon,radio,100,no
+        dusk,radio,100,no
+        late,radio,100,no
+        """,
+    )
+
+    write_file(
+      "town/seen.csv",
+      """
+        slot,members
+        news,ann
+        film,bo
+        quiz,cy
+        daily,dee eve
+        dawn,dee
+        blog,dee
+        feed,dee
+        noon,eve
+        dusk,eve
+        late,eve
+        """,
+    )
+
+    expect run_command("plan town --budget 350 --exposures 4 --cap radio=200") == printed("""
+      Goal: the most people with at least 4 exposures
+
+                           Slots    Cost  Reach 1+  Reach 4+
+      Booked already           1   50.00       850         0
+      Cheapest per viewer      4  350.00     2,320         0
+      This plan                4  350.00       850       400
+
+      Channel         Cost   Limit
+      print          50.00       -
+      radio         100.00  200.00
+      tv              0.00       -
+      web           200.00       -
+      All channels  350.00  350.00
+
+      Group     People  Reach 1+  Share  Reach 4+  Share
+      Everyone   2,320       850  36.6%       400  17.2%
+      men          970         0   0.0%         0   0.0%
+      women      1,350       850  63.0%       400  29.6%
+
+      Slot   Channel  Booked   Price  Audience  Unique  Needed for 4+
+      daily  print    yes      50.00       850     450            400
+      dawn   radio            100.00       400       0            400
+      blog   web              100.00       400       0            400
+      feed   web              100.00       400       0            400
+      """)
+  })
+}
+
 test "--moves shows the goal improving" with scenarios {
   with_town(() => {
     expect run_command("plan town --budget 70 --moves").stdout.ends_with("""
