@@ -32,6 +32,17 @@ pub fn random_market(seed: Int, member_count: Size, slot_count: Size, kind: Weig
   Market { weights, groups, slots }
 }
 
+// Each slot has about one viewer, so those that share one are easy for a search to miss.
+pub fn sparse_market(seed: Int) -> Market {
+  var rng = random.new(~seed), market = random_market(seed, 4, 9, :scattered)
+  for edit slot in market.slots {
+    slot.price = Amount.units(rng.below(5) * 100)
+    slot.viewers = Audience.of_any(random_members(edit rng, 4, 0.1) + [Member(rng.below(4))])
+  }
+
+  market
+}
+
 pub fn random_members(edit rng: random.Rng, member_count: Size, share: F64) -> Members {
   var members = List<Member>()
   for member in 0..member_count {

@@ -57,3 +57,21 @@ pub fn keeps_rules(market: Market, is_bought: [Bool], limits: Limits) -> Bool {
   cost(market, is_bought, none) <= limits.budget
     and limits.caps.all((channel, cap) => cost(market, is_bought, channel) <= cap)
 }
+
+// Returns the members who are short of the target with the bookings, and on it with some choice of
+// slots that keeps the rules.
+pub fn within_reach(market: Market, limits: Limits, target: Int) -> List<Int> {
+  booked = market.slots.map(slot => slot.is_booked)
+  var members = Set<Int>()
+  for choice in 0..(1 << market.slots.size) {
+    is_bought = List.filled_by(market.slots.size, slot => (choice >> slot) % 2 == 1)
+    if not keeps_rules(market, is_bought, limits) { continue }
+    for member in 0..market.weights.size {
+      if times_seen(market, booked, member) < target <= times_seen(market, is_bought, member) {
+        members.add(member)
+      }
+    }
+  }
+
+  members.keys().sorted()
+}

@@ -1,5 +1,6 @@
+import random
 import ./audience { Audience }
-import ./fixtures { Weights, random_market }
+import ./fixtures { Weights, random_market, sparse_market }
 import ./market { Amount, Members, Slot }
 import ./model
 import ./plain_search { after, plain_search }
@@ -54,6 +55,15 @@ test "every step keeps the rules and improves the goal, and no move is left that
       }
     }
   }
+}
+
+test "a plan gains no less than it would by putting any one member on target" (seed: u32) {
+  var rng = random.new(seed)
+  (market, target) = (sparse_market(seed), each(3, 4))
+  limits = limits_with_room(market, rng.below(10) * 100, rng.below(5) * 100)
+  booked = Plan(market, limits, target)
+  gain = best_plan(market, booked).plan.score().on_target - booked.score().on_target
+  for member in model.within_reach(market, limits, target) { expect gain >= market.weights[member] }
 }
 
 fn expect_plain_moves(market: Market, limits: Limits, target: Int) {
