@@ -1,9 +1,9 @@
 // Looks for a good plan. It fills the budget in several ways, improves each of those plans by swaps
 // until none helps, and keeps the best.
 import parallel
-import ./bit_rows { BitRows }
+import ./catalog { Catalog, Offer }
 import ./gains { Fringe, Gains, Margin }
-import ./market { Market, Money }
+import ./market { Market }
 import ./plan { Plan, Score }
 import ./purchase { Move }
 import ./tally { Tally }
@@ -27,13 +27,13 @@ type Ranking =
 pub fn best_plan(market: Market, booked: Plan) -> Outcome {
   claim result.plan.has_same_inputs(booked) and result.ranked.has_same_inputs(booked)
 
-  rows = BitRows(market)
-  audiences = rows.audiences()
-  catalog = Frozen.of(Catalog { rows, audiences, shelves: shelves(market) })
+  best_by_rankings(Search(market, booked))
+}
 
-  (gains, fringe) = booked_gains(market, catalog, booked.tally.target)
-  var best = Search { catalog, plan: booked, gains, fringe }
-  var by_gain = copy best, by_size = copy best, ranked = copy booked
+fn best_by_rankings(take start: Search) -> Outcome {
+  claim result.plan.has_same_inputs(start.plan) and result.ranked.has_same_inputs(start.plan)
+
+  var best = copy start, by_gain = copy start, by_size = copy start, ranked = copy start.plan
   _ = parallel.both_complete(
     () => {
       best.fill(:viewers_per_price)
@@ -49,27 +49,6 @@ pub fn best_plan(market: Market, booked: Plan) -> Outcome {
   if by_gain.plan.score().beats(best.plan.score()) { best = by_gain }
   if by_size.plan.score().beats(best.plan.score()) { best = by_size }
   Outcome { plan: best.plan, steps: best.steps, ranked }
-}
-
-// What the searches share.
-type Catalog { rows: BitRows, audiences: List<Int>, shelves: List<Shelf> }
-
-// One channel's slots that aren't booked, from the cheapest up.
-type Shelf { channel: Text, offers: List<Offer> }
-
-type Offer { slot: Size, price: Money }
-
-fn shelves(market: Market) -> List<Shelf> {
-  var by_channel = Map<Text, List<Offer>>()
-  for index, slot in market.slots {
-    if not slot.is_booked {
-      by_channel.get_or_insert(slot.channel, []).push(Offer { slot: index, price: slot.price })
-    }
-  }
-
-  by_channel.map((channel, offers) => {
-    Shelf { channel, offers: offers.sorted_by(offer => offer.price.units) }
-  })
 }
 
 fn booked_gains(market: Market, catalog: Catalog, target: Int) -> (Gains, Fringe) {
@@ -94,19 +73,17 @@ type Search {
   steps: List<Step> = [],
 }
 
+fn Search.new(market: Market, booked: Plan) -> Search {
+  catalog = Frozen.of(Catalog(market))
+  (gains, fringe) = booked_gains(market, catalog, booked.tally.target)
+  Search { catalog, plan: booked, gains, fringe }
+}
+
 fn Search.finish(edit self, ranking: Ranking) {
   claim @plan.has_same_inputs(old @plan)
 
   @fill(ranking)
   @improve()
-}
-
-// Returns the shelf's offers that would fit the limits after any drop. Some may be bought already.
-fn Search.affordable(self, shelf: Shelf, dropped: Size?) -> [Offer] {
-  from shelf
-
-  room = @plan.purchase.room(shelf.channel, dropped)
-  shelf.offers[..shelf.offers.partition_point(offer => offer.price <= room)]
 }
 
 // Adds slots until none that's allowed would give anyone a useful exposure.
@@ -131,7 +108,7 @@ fn Search.best_addition(self, ranking: Ranking) -> Offer? {
   var best: Offer? = none
   var bar = 0.0
   for shelf in @catalog.shelves {
-    for offer in @affordable(shelf, none) {
+    for offer in shelf.affordable(@plan.purchase) {
       (worth, price, _) = @merit(ranking, offer)
       if F64(worth) < bar * F64(price) { continue }
       if @gains.useful[offer.slot] == 0 or @plan.purchase.is_bought[offer.slot] { continue }
@@ -227,7 +204,7 @@ fn Search.best_swap(self, dropped: Size) -> Swap? {
   // they rule out nearly every swap, for half of the work.
   var hopes = List<(Size, Score)>()
   for shelf in @catalog.shelves {
-    for offer in @affordable(shelf, dropped) {
+    for offer in shelf.affordable(@plan.purchase, dropped) {
       regained = just_on_target[offer.slot]
       gain = @gains.on_target[offer.slot] + regained
       if gain < lost or @plan.purchase.is_bought[offer.slot] { continue }

@@ -1,7 +1,7 @@
 import random
 import ./audience { Audience }
 import ./fixtures { Weights, random_market, sparse_market }
-import ./market { Amount, Members, Slot }
+import ./market { Amount, Members, Money, Slot }
 import ./model
 import ./plain_search { after, plain_search }
 import ./purchase { Limits }
