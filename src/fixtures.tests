@@ -1,7 +1,9 @@
 // Markets for tests to use.
 import random
 import ./audience { Audience }
-import ./market { Amount, Group, Market, Member, Members, Slot, Weight }
+import ./market { Amount, Group, Market, Member, Members, Money, Slot, Weight }
+import ./model
+import ./purchase { Limits }
 
 // Equal weights make ties, and huge ones make totals that don't fit in 32 bits.
 pub type Weights = equal | few_in_order | scattered | huge
@@ -50,4 +52,14 @@ pub fn random_members(edit rng: random.Rng, member_count: Size, share: F64) -> M
   }
 
   members
+}
+
+// Returns limits that leave this much to spend after the booked slots.
+pub fn limits_with_room(market: Market, cents: Size, tv_cents: Size) -> Limits {
+  booked = market.slots.map(slot => slot.is_booked)
+  tv_cap: Money = model.cost(market, booked, "tv") + Amount.units(tv_cents)
+  Limits {
+    budget: model.cost(market, booked, none) + Amount.units(cents),
+    caps: Map.of_pairs([("tv", tv_cap)]),
+  }
 }

@@ -5,6 +5,7 @@ import ./catalog { Catalog, Offer }
 import ./gains { Fringe, Gains, Margin }
 import ./market { Market }
 import ./plan { Plan, Score }
+import ./prospects { Prospects }
 import ./purchase { Move }
 import ./tally { Tally }
 
@@ -24,10 +25,24 @@ type Ranking =
   // Cheap slots can otherwise crowd out a large one that's worth more than them all.
   | largest_gain
 
+// From this target up, a slot seldom pays without several others that share its viewers. The
+// rankings judge each slot alone, so searches also start from whole sets of slots.
+const high_target = 3
+
 pub fn best_plan(market: Market, booked: Plan) -> Outcome {
   claim result.plan.has_same_inputs(booked) and result.ranked.has_same_inputs(booked)
 
-  best_by_rankings(Search(market, booked))
+  start = Search(market, booked)
+  if booked.tally.target < high_target { return best_by_rankings(start) }
+
+  var best = best_by_rankings(start)
+  var search = copy start
+  search.finish_from(Prospects(start.catalog, booked).slots_for_heaviest)
+  if search.plan.score().beats(best.plan.score()) {
+    (best.plan, best.steps) = (search.plan, search.steps)
+  }
+
+  best
 }
 
 fn best_by_rankings(take start: Search) -> Outcome {
@@ -86,21 +101,36 @@ fn Search.finish(edit self, ranking: Ranking) {
   @improve()
 }
 
+// The slots have to fit the limits together. Any that would give no useful exposure is left out.
+fn Search.finish_from(edit self, slots: [Size]) {
+  claim @plan.has_same_inputs(old @plan)
+
+  for slot in slots {
+    if @gains.useful[slot] > 0 { @add(slot) }
+  }
+
+  @finish(:gain_per_price)
+}
+
 // Adds slots until none that's allowed would give anyone a useful exposure.
 fn Search.fill(edit self, ranking: Ranking) {
   claim @plan.has_same_inputs(old @plan)
 
-  while @best_addition(ranking) is some(offer) {
-    now = @plan.score()
-    @accept(Step {
-      move: Move { added: offer.slot },
-      score: Score {
-        on_target: now.on_target + @gains.on_target[offer.slot],
-        useful: now.useful + @gains.useful[offer.slot],
-        cost: now.cost + offer.price,
-      },
-    })
-  }
+  while @best_addition(ranking) is some(offer) { @add(offer.slot) }
+}
+
+fn Search.add(edit self, slot: Size) {
+  claim @plan.has_same_inputs(old @plan)
+
+  now = @plan.score()
+  @accept(Step {
+    move: Move { added: slot },
+    score: Score {
+      on_target: now.on_target + @gains.on_target[slot],
+      useful: now.useful + @gains.useful[slot],
+      cost: now.cost + @plan.purchase.slots[slot].price,
+    },
+  })
 }
 
 fn Search.best_addition(self, ranking: Ranking) -> Offer? {

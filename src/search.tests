@@ -1,22 +1,12 @@
 import random
 import ./audience { Audience }
-import ./fixtures { Weights, random_market, sparse_market }
+import ./fixtures { Weights, limits_with_room, random_market, sparse_market }
 import ./market { Amount, Members, Money, Slot }
 import ./model
 import ./plain_search { after, plain_search }
 import ./purchase { Limits }
 
 type SmallTarget = Int where 1 <= it <= 4
-
-// Returns limits that leave this much to spend after the booked slots.
-fn limits_with_room(market: Market, cents: Size, tv_cents: Size) -> Limits {
-  booked = market.slots.map(slot => slot.is_booked)
-  tv_cap: Money = model.cost(market, booked, "tv") + Amount.units(tv_cents)
-  Limits {
-    budget: model.cost(market, booked, none) + Amount.units(cents),
-    caps: Map.of_pairs([("tv", tv_cap)]),
-  }
-}
 
 // Replays the steps in the model, and returns what they buy.
 fn expect_steps_improve(market: Market, limits: Limits, target: Int, steps: [Step]) -> List<Bool> {
@@ -62,14 +52,28 @@ test "a plan gains no less than it would by putting any one member on target" (s
   (market, target) = (sparse_market(seed), each(3, 4))
   limits = limits_with_room(market, rng.below(10) * 100, rng.below(5) * 100)
   booked = Plan(market, limits, target)
-  gain = best_plan(market, booked).plan.score().on_target - booked.score().on_target
+  outcome = best_plan(market, booked)
+  expect expect_steps_improve(market, limits, target, outcome.steps)
+    == outcome.plan.purchase.is_bought
+  gain = outcome.plan.score().on_target - booked.score().on_target
   for member in model.within_reach(market, limits, target) { expect gain >= market.weights[member] }
 }
 
+// The plain search only has the rankings. Its plan stands unless another start leads to a better
+// one.
 fn expect_plain_moves(market: Market, limits: Limits, target: Int) {
-  outcome = best_plan(market, Plan(market, limits, target))
-  expect (outcome.steps.map(step => step.move), outcome.ranked.purchase.is_bought)
+  booked = Plan(market, limits, target)
+  plain = best_by_rankings(Search(market, booked))
+  expect (plain.steps.map(step => step.move), plain.ranked.purchase.is_bought)
     == plain_search(market, limits, target)
+
+  outcome = best_plan(market, booked)
+  expect outcome.ranked.purchase.is_bought == plain.ranked.purchase.is_bought
+  if outcome.steps != plain.steps {
+    expect target >= 3
+    expect model.goal(market, outcome.plan.purchase.is_bought, target)
+      > model.goal(market, plain.plan.purchase.is_bought, target)
+  }
 }
 
 test "the moves are those of the plain search, even where they tie" (
