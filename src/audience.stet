@@ -143,6 +143,8 @@ pub fn Audience.people(self, weights: [Weight]) -> Int {
   Int(people)
 }
 
+pub fn Audience.member_count(self) -> Size { @seats.size }
+
 pub fn Audience.members(self) -> Members {
   claim result == @plain()
 

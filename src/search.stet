@@ -2,10 +2,10 @@
 // until none helps, and keeps the best.
 import parallel
 import ./catalog { Catalog, Offer }
+import ./drafts
 import ./gains { Fringe, Gains, Margin }
 import ./market { Market }
 import ./plan { Plan, Score }
-import ./prospects { Prospects }
 import ./purchase { Move }
 import ./tally { Tally }
 
@@ -36,10 +36,16 @@ pub fn best_plan(market: Market, booked: Plan) -> Outcome {
   if booked.tally.target < high_target { return best_by_rankings(start) }
 
   var best = best_by_rankings(start)
-  var search = copy start
-  search.finish_from(Prospects(start.catalog, booked).slots_for_heaviest)
-  if search.plan.score().beats(best.plan.score()) {
-    (best.plan, best.steps) = (search.plan, search.steps)
+  searches = parallel.map(drafts.best(start.catalog, booked), slots => {
+    var search = copy start
+    search.finish_from(slots)
+    search
+  })
+
+  for search in take searches {
+    if search.plan.score().beats(best.plan.score()) {
+      (best.plan, best.steps) = (search.plan, search.steps)
+    }
   }
 
   best

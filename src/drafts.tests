@@ -1,0 +1,58 @@
+import random
+import ./audience { Audience }
+import ./fixtures { Weights, limits_with_room, random_market }
+import ./market { Market, Slot, Weight }
+import ./model
+
+type Pick = Int where 0 <= it < 8
+type HighTarget = Int where 3 <= it <= 5
+
+test "after any additions, a slot's credit is what its viewers within reach would earn" (
+  seed: u32,
+  weights: Weights,
+  target: HighTarget,
+  picks: [Pick],
+) {
+  market = random_market(seed, 30, 8, weights)
+  limits = limits_with_room(market, 99_999, 99_999)
+  (catalog, booked) = (Catalog(market), Plan(market, limits, target))
+  prospects = Prospects(catalog, booked).members
+  var drafter = Drafter(catalog, booked, prospects, 0.5)
+  for slot in Set.of(picks) { drafter.add(catalog, slot) }
+
+  is_bought = drafter.plan.purchase.is_bought
+  for index, slot in market.slots {
+    if is_bought[index] { continue }
+    expect drafter.credits[index] == slot.viewers.members().sum(member => {
+      short = target - model.times_seen(market, is_bought, member)
+      if short > 0 and prospects.has(member) {
+        F64(market.weights[member]) / F64(1 << (short - 1))
+      } else {
+        0.0
+      }
+    })
+  }
+}
+
+// Adds a member, and slots that nobody else saw.
+fn add_loner(edit market: Market, weight: Weight, slot_count: Size, channel: Str) {
+  viewers = Audience([Member(market.weights.size)])
+  market.weights.push(weight)
+  market.slots.grow_by(slot_count, Slot { name: "", channel, price: 1, is_booked: false, viewers })
+}
+
+test "heavy members who see too few slots, or only capped ones, don't lead a draft astray" {
+  target = each(3, 4, 9)
+  var market = Market { weights: [], groups: [], slots: [] }, rng = random.new(target)
+  for _ in 0..20 {
+    add_loner(edit market, 1_000_000, target - 1, "web")
+    add_loner(edit market, 1_000_000, target, "tv")
+  }
+
+  for _ in 0..3 { add_loner(edit market, 1, target, "web") }
+  rng.shuffle(edit market.slots)
+  limits = limits_with_room(market, 3 * target * 100, target * 100 - 1)
+  slots = best(Catalog(market), Plan(market, limits, target))[0]
+  expect model.reach(market, List.filled_by(market.slots.size, slot => slots.has(slot)), target)
+    == 3
+}
