@@ -32,6 +32,9 @@ const high_target = 3
 pub fn best_plan(market: Market, booked: Plan) -> Outcome {
   claim result.plan.has_same_inputs(booked) and result.ranked.has_same_inputs(booked)
 
+  // Drafts never make the plan worse.
+  claim not best_by_rankings(Search(market, booked)).plan.score().beats(result.plan.score())
+
   start = Search(market, booked)
   if booked.tally.target < high_target { return best_by_rankings(start) }
 
