@@ -5,7 +5,7 @@ import unicode
 import ./audience { Audience }
 import ./market { Amount, Group, Market, Member, Members, Money, Slot, Weight }
 import ./plain_count { is_listed }
-import ./spelling { Spellings }
+import ./spelling { Spellings, are_channels_unlike, are_groups_unlike }
 
 pub table File | file_name: Str {
   panel        | "panel.csv"
@@ -16,6 +16,10 @@ pub table File | file_name: Str {
 pub data Mistake { file: File, line: Int, message: Text }
 
 pub fn read_market(panel_text: Str, slots_text: Str, seen_text: Str) -> Market {
+  claim if succeeds {
+    are_channels_unlike(result.slots) and are_groups_unlike(result.groups)
+  }
+
   claim if succeeds and read_panel(panel_text) returns rows {
     result.weights == rows.map(row => row.weight)
       and are_groups_of(result.groups, rows.map(row => row.groups))
@@ -83,21 +87,41 @@ fn read_panel(text: Str) -> List<Panelist> {
   var sheet = Sheet.open(:panel, text, ["member", "weight", "groups"])
   var panel = List<Panelist>(), ids = Set<Text>(), group_names = Spellings(:group)
   while sheet.next() {
+    invariant every member in panel {
+      every group: Text {
+        if names_group(member.groups, group) { group_names.has(group) }
+      }
+    }
+
     id = sheet.name("member")
     if has_space(id) { fail sheet.mistake("member \"{id}\" has a space in it") }
     if not ids.add(id) { fail sheet.mistake("member \"{id}\" is listed twice") }
     weight = parse_weight(sheet.cell("weight"))
       else fail sheet.mistake("the weight has to be a whole number from 0 to 4294967295")
     groups = sheet.cell("groups")
-    for name in groups.split(';') {
-      if name.is_blank() { continue }
-      group_names.add(unicode.trim(name)) catch e { fail sheet.mistake(e.message) }
-    }
-
+    add_group_names(edit group_names, groups) catch e { fail sheet.mistake(e.message) }
     panel.push(Panelist { id, weight, groups })
   }
 
   panel
+}
+
+fn add_group_names(edit spellings: Spellings, cell: Str) {
+  claim if succeeds {
+    every group: Text {
+      if (old spellings).has(group) or names_group(cell, group) { spellings.has(group) }
+    }
+  }
+
+  for name in cell.split(';') {
+    invariant every group: Text {
+      if (old spellings).has(group) or names_group(cell, group) {
+        spellings.has(group) or has_name(_rest.remaining(), group)
+      }
+    }
+
+    if not name.is_blank() { spellings.add(unicode.trim(name)) }
+  }
 }
 
 pub fn has_space(name: Str) -> Bool { name.chars.any(char => char.is_space()) }
@@ -149,9 +173,11 @@ pub spec fn is_filed_under(by_name: Map<Text, List<Member>>, member: Int, name: 
 fn groups_of(panel: [Panelist]) -> List<Group> {
   spec cells = panel.map(member => member.groups)
   claim are_groups_of(result, cells)
+  claim every group in result { panel.any(member => names_group(member.groups, group.name)) }
 
   var by_name = Map<Text, List<Member>>()
   for index, member in panel {
+    invariant every name, _ in by_name { panel.any(each => names_group(each.groups, name)) }
     invariant every name: Text {
       every m: Int {
         is_filed_under(by_name, m, name) == (m < index and is_in_group(cells, m, name))
@@ -167,6 +193,7 @@ fn groups_of(panel: [Panelist]) -> List<Group> {
 }
 
 fn add_to_groups(edit by_name: Map<Text, List<Member>>, member: Member, cell: Str) {
+  claim every group, _ in by_name { (old by_name).has(group) or names_group(cell, group) }
   claim every group: Text {
     every m: Int {
       is_filed_under(by_name, m, group)
@@ -182,15 +209,25 @@ fn add_to_groups(edit by_name: Map<Text, List<Member>>, member: Member, cell: St
       }
     }
 
+    invariant every group: Text {
+      if by_name.has(group) or has_name(_rest.remaining(), group) {
+        (old by_name).has(group) or names_group(cell, group)
+      }
+    }
+
     if not name.is_blank() { by_name.get_or_insert(unicode.trim(name), []).push(member) }
   }
 }
 
 pub fn read_slots(text: Str) -> List<Slot> {
+  claim if succeeds { are_channels_unlike(result) }
+
   var sheet = Sheet.open(:slots, text, ["slot", "channel", "price", "booked"])
   var slots = List<Slot>(), names = Set<Text>(), total: Money = 0
   var channels = Spellings(:channel)
   while sheet.next() {
+    invariant every slot in slots { channels.has(slot.channel) }
+
     name = sheet.name("slot")
     if not names.add(name) { fail sheet.mistake("slot \"{name}\" is listed twice") }
     channel = sheet.name("channel")

@@ -11,6 +11,7 @@ import ./quick_input
 import ./report { money }
 import ./sample
 import ./search
+import ./spelling { are_channels_unlike, are_groups_unlike }
 
 // Measures the overlap between advertising slots, and plans which of them to buy.
 // FOLDER holds panel.csv, slots.csv and seen.csv.
@@ -81,6 +82,10 @@ fn file_path(folder: Path, file: input.File) -> Path { "{folder}/{file.file_name
 fn file_text(folder: Path, file: input.File) -> Text { io.read_text(file_path(folder, file)) }
 
 fn load(folder: Path) -> Market {
+  claim if succeeds {
+    are_channels_unlike(result.slots) and are_groups_unlike(result.groups)
+  }
+
   // Whatever stops the quick reader, the plain one gets past it or reports it.
   load_quickly(folder) catch _ {
     input.read_market(

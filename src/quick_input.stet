@@ -16,7 +16,7 @@ import ./input {
 import ./market { Group, Market, Member, Weight }
 import ./plain_count { is_listed }
 import ./roster { Roster }
-import ./spelling { Spellings }
+import ./spelling { Spellings, are_channels_unlike, are_groups_unlike }
 
 // The file has a mistake, a blank line before its header, a quoted line break between pieces, or a
 // space between members that isn't ASCII.
@@ -31,10 +31,15 @@ pub fn read_market(
   read: concurrent fn(File, Size, edit [u8]) -> Int fails io.Error,
 ) -> Market {
   require piece_bytes > 0
+  claim if succeeds {
+    are_channels_unlike(result.slots) and are_groups_unlike(result.groups)
+  }
 
   (roster, weights, groups) = read_panel(panel_size, piece_bytes, read)
   var group_names = Spellings(:group)
-  for group in groups {
+  for done, group in groups {
+    invariant every earlier in groups[..done] { group_names.has(earlier.name) }
+
     group_names.add(group.name) catch _ { fail Unusual {} }
   }
 
