@@ -1,10 +1,9 @@
 # Notes
 
 ## Open questions about the spec
-- **How near the best does a plan have to be?** The search changes one slot at a time, and with 3 or
-  more exposures and little money it can stop well short. On the default `sample`,
-  `--budget 10000 --exposures 3` reaches 61,640 people, though a plan for that money reaches 80,358
-  (add `--cap web=637 --cap print=0 --cap tv=4419`). Starting from more plans would help, and be slower.
+- **Should plans for 2 exposures start from drafts too?** Better plans were asked for at 3 or more,
+  so those for 2 keep their slots and their speed. On small budgets drafts would find some that reach
+  about a tenth more, but they take longer. `high_target` in src/search.stet decides.
 - **May a channel be named All channels?** It would look like the total, as a group named Everyone
   would. Only the group is ruled out, so the channel is accepted.
 
@@ -16,6 +15,10 @@
 4. The slots that I've already booked stay in the plan.
 5. Every swap that's accepted improves the stated goal.
 6. A mistake in my files or options is refused with a message, and never planned around.
+7. The same files and options give the same plan, on any processor and any number of cores.
+8. No plan is worse on the goal than the one that the search finds without drafts.
+9. No two channels, and no two rows of groups, have names that differ only in capitals, in how an
+   accent is encoded, or by invisible marks.
 
 ## Other rules that a user would notice
 - The goal is the most people with at least the chosen number of exposures.
@@ -36,7 +39,8 @@
   Columns may be in any order, and other columns are ignored.
 - A weight is from 0 to 4,294,967,295. A price, a budget or a cap may be 0, and may have an
   exponent, as in 1e5. It has at most two decimal places, so 1.200 is refused.
-- The same files and options give the same plan, on any processor and any number of cores.
+- The message for a lookalike name gives the file, the first line with the later spelling, and both
+  spellings.
 - The plan's slots are in the order of slots.csv, and groups and channels in order of their names.
 - `overlap` leaves pairs with nobody in common out of its list. The diagonal of its CSV table is each
   slot's audience, and a name that a spreadsheet would run as a formula gets a ' before it.

@@ -36,8 +36,12 @@ no other slot of the plan, and those it's **Needed for** would fall short of the
 **The goal** is the most people with at least `--exposures` exposures (1 by default). Between plans
 that tie, it's the most *useful exposures*, which leave out any that a person gets beyond the
 target, and then the lowest cost. The search stops when no one addition, drop or swap would improve
-the goal. That may not be the best possible plan, and with 3 or more exposures and a small budget it
-can be well short of it.
+the goal. **That may not be the best possible plan, and more money doesn't always give a better one.**
+
+With 3 or more exposures, slots often pay only together. So the search also starts from *drafts*,
+which each grow from one slot by adding others that share its viewers (src/drafts.stet). Their number
+is limited by a count of work, so in a large market many slots aren't tried as a start. `--moves`
+lists only the moves that lead to the printed plan.
 
     tmp/reach plan tmp/demo --budget 50000 --moves    # also lists each addition and swap
     tmp/reach overlap tmp/demo --top 10               # the pairs that share the most people
@@ -77,9 +81,10 @@ this size.
 |-|-:|-:|-:|
 | `overlap` | 0.16 s | 0.18 s | 112 MB |
 | `overlap --csv`, of 345 MB | 0.46 s | 0.55 s | 206 MB |
-| `plan --budget 1000000`, at 1 or 3 exposures | 0.17 s | 0.20 s | 150 MB |
+| `plan --budget 1000000` | 0.17 s | 0.20 s | 150 MB |
+| `plan --budget 1000000 --exposures 3` | 0.32 s | 0.35 s | 150 MB |
 | `plan --budget 5000000` | 0.23 s | 0.25 s | 150 MB |
-| `plan --budget 5000000 --exposures 3` | 0.27 s | 0.31 s | 150 MB |
+| `plan --budget 5000000 --exposures 3` | 0.62 s | 0.79 s | 150 MB |
 
 Reading is quickest if members are numbered, as in `m1` or `000123`, and each slot's are on one row
 in the panel's order. A file with a mistake, and some with a line break inside a cell, are read again
@@ -97,6 +102,7 @@ show that it always gives one. `stet prove --list-claims` lists the claims.
   printed, and Cheapest per viewer, keep to the budget and caps that were read from the options.
 - A plan accepts an addition, a drop or a swap exactly when it keeps those rules and improves the
   goal, by the plain count. Which moves the search proposes is only tested.
+- The plan is never worse on the goal than the one that the search finds without drafts.
 - A plan's reach, overall and by group, a group's People, and a slot's Audience, Unique and Needed
   for each equal the plain count.
 - The bit rows have a bit for each viewer and no other, and the vector code adds each member's
@@ -112,6 +118,9 @@ show that it always gives one. `stet prove --list-claims` lists the claims.
 - From the cells of the column `groups` on, a group has exactly the members whose cell names it, and
   each group that's named is there once. For the quick reader, that's proved of each piece of the
   file and of joining pieces. That it joins them all, in the order of the weights, is only tested.
+- No two channels that are read have the same *key*, no two groups do, and no group has Everyone's.
+  A key is a name without its capitals, accent encoding and invisible marks. Working it out is only
+  tested, and so is that files without such names are accepted.
 - The bit tricks that read the digits of a member's name agree with reading them one at a time.
 
 **Checked at run time:** the program stops if the search predicted a score for a move that isn't the
@@ -119,7 +128,10 @@ recounted one, or if the bit rows are given a viewer who isn't in the panel.
 
 **Only tested:**
 - That the search leaves no improving move, and never does worse on the goal than Cheapest per
-  viewer, against a slow model, and that it makes the same moves as a plain search.
+  viewer, against a slow model. It makes the same moves as a plain search, unless a draft does better.
+- That with 3 or more exposures, a plan puts more people on target than the bookings do whenever any
+  plan could, against every choice of slots in small markets. test/known_plans.py checks the reach of
+  five plans for the samples.
 - Reading the options, cutting the files into rows and cells, reading numbers, finding the members
   and slots that seen.csv names, and refusing mistakes. The quick reader is compared with the plain
   one.
