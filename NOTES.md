@@ -1,11 +1,7 @@
 # Notes
 
 ## Open questions about the spec
-- **Should plans for 2 exposures start from drafts too?** Better plans were asked for at 3 or more,
-  so those for 2 keep their slots and their speed. On small budgets drafts would find some that reach
-  about a tenth more, but they take longer. `high_target` in src/search.stet decides.
-- **May a channel be named All channels?** It would look like the total, as a group named Everyone
-  would. Only the group is ruled out, so the channel is accepted.
+None.
 
 ## Rules that must always hold
 1. Nobody is counted twice. Every figure for reach or overlap is exactly what I'd get by going
@@ -18,19 +14,36 @@
 7. The same files and options give the same plan, on any processor and any number of cores.
 8. No plan is worse on the goal than the one that the search finds without drafts.
 9. No two channels, and no two rows of groups, have names that differ only in capitals, in how an
-   accent is encoded, or by invisible marks.
+   accent is encoded, or by invisible marks. That includes the totals All channels, Everyone and
+   In the target, with or without a target.
+10. People outside the target never sway the answer. The plan's slots, its first table, its moves and
+    all that `overlap` prints are exactly what I'd get with no target, after deleting those members
+    from the files.
+11. Each person in the target counts once, however many of the named groups they're in.
 
 ## Other rules that a user would notice
-- The goal is the most people with at least the chosen number of exposures.
+- The goal is the most people in the target with at least the chosen number of exposures.
+- A member is in the target if they're in a group of every `--target`, and in no group of `--except`.
+  With neither option, everyone counts.
+- A blank name in either option, a name that isn't exactly a group's, or a target of 0 people is
+  refused with 2, before the bookings are judged. Everyone isn't a group's name, and a semicolon at
+  the end leaves a blank one. Mistakes in the files are refused even if they're outside the target.
+- The Target line has the names as they were given, even one that's repeated, without the spaces
+  around them. A control character in one is shown as it is in the tables.
+- The groups' table counts the whole panel, even with a target.
+- Affinity is rounded once, to a whole number, and a half goes up. It's `-` for a slot whose whole
+  audience is 0 people.
+- A plan that reaches nobody at the chosen exposures is printed, with a warning, and exits with 0.
+- Plans for 2 exposures are searched for in the same ways as those for 3 or more.
 - A cap limits the money that's spent on a channel, and not its number of slots.
 - A weight is a whole number of people. A fraction is refused, and never rounded.
 - A slot is bought once or not at all, and gives each of its viewers one exposure. A member who's
   listed twice for a slot or a group counts once.
 - Booked slots count toward the budget and their channels' caps, and are kept even if they add nobody.
 - Money is left unspent if no slot that it could buy would give anyone a useful exposure. If the
-  target is out of reach, the budget still goes on useful exposures.
+  chosen exposures are out of reach, the budget still goes on useful exposures.
 - Cheapest per viewer skips a slot that doesn't fit the limits or would give no useful exposure.
-- Any option but `--cap` is refused if it's given twice, even with the same value.
+- Any option but `--cap` and `--target` is refused if it's given twice, even with the same value.
 - A cap on a channel that has no slot is refused, and so are two caps on one channel. A cap's
   amount is what follows its last `=`.
 - Spaces around a cell are ignored. A member's name has no spaces in it.
