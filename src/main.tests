@@ -326,6 +326,24 @@ test "a group can't pass for the total" with scenarios {
   })
 }
 
+test "nor for the target's, even if there's no target" with scenarios {
+  with_town(() => {
+    name = each("In the target", "in the TARGET", "In the tar\u{ad}get")
+    write_file("town/panel.csv", panel.replace("young", name))
+    expect run_command(each("plan town --budget 200", "overlap town"))
+      == refusal(2, "panel.csv, line 2: group \"{name}\" would look like the total, In the target")
+  })
+}
+
+test "a channel can't pass for the total" with scenarios {
+  with_town(() => {
+    name = each("All channels", "all Channels", "All chan\u{ad}nels")
+    write_file("town/slots.csv", slots.replace("radio", name))
+    expect run_command(each("plan town --budget 200", "overlap town"))
+      == refusal(2, "slots.csv, line 4: channel \"{name}\" would look like the total, All channels")
+  })
+}
+
 test "slots and members may differ in capitals, and a group may be named as a channel"
     with scenarios {
   with_town(() => {

@@ -159,6 +159,8 @@ test "so is each mistake in who saw what" {
 // The spellings on a row are one name, and those on different rows are different names.
 const spellings: List<List<Text>> = [
   ["Everyone", "everyone", "EVERYONE"],
+  ["In the target", "in the Target"],
+  ["All channels", "ALL CHANNELS"],
   ["tv", "TV", "Tv", "tv \u{200b}"],
   ["t v"],
   ["ｔｖ", "ＴＶ"],
@@ -193,8 +195,9 @@ fn draw_names(seed: u32) -> List<Drawn> {
 
 // Returns the position of the first name that has to be refused.
 fn first_lookalike(file: File, names: [Drawn]) -> Int? {
+  totals: List<Text> = if file is :panel { ["Everyone", "In the target"] } else { ["All channels"] }
   for index, Drawn { row, name } in names {
-    if file is :panel and spellings[row].has("Everyone") { return index }
+    if totals.has(spellings[row][0]) { return index }
     if names[..index].any(earlier => earlier.row == row and earlier.name != name) { return index }
   }
 

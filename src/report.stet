@@ -58,7 +58,7 @@ fn spending(market: Market, plan: Plan) -> Text {
     rows.push([channel, money(purchase.channel_cost(channel)), cap])
   }
 
-  rows.push(["All channels", money(purchase.cost), money(purchase.limits.budget)])
+  rows.push([spelling.all_channels, money(purchase.cost), money(purchase.limits.budget)])
   columns(rows)
 }
 

@@ -3,9 +3,14 @@
 import unicode
 import ./market { Group, Slot }
 
-// The name of the row that has the whole panel.
+// The names of the rows that have totals.
+pub const all_channels = "All channels"
 pub const everyone = "Everyone"
+pub const in_the_target = "In the target"
+
+const all_channels_key = key(all_channels)
 const everyone_key = key(everyone)
+const in_the_target_key = key(in_the_target)
 
 // Names have the same key if they differ only in capitals, accent encoding or invisible marks.
 fn key(name: Str) -> Text {
@@ -22,18 +27,30 @@ fn key(name: Str) -> Text {
 
 pub spec fn are_channels_unlike(slots: [Slot]) -> Bool {
   every a in slots {
-    every b in slots { a.channel == b.channel or key(a.channel) != key(b.channel) }
+    key(a.channel) != all_channels_key
+      and every b in slots { a.channel == b.channel or key(a.channel) != key(b.channel) }
   }
 }
 
 pub spec fn are_groups_unlike(groups: [Group]) -> Bool {
   every a in groups {
     key(a.name) != everyone_key
+      and key(a.name) != in_the_target_key
       and every b in groups { a.name == b.name or key(a.name) != key(b.name) }
   }
 }
 
 pub type Kind = channel | group
+
+// Returns the total that a name with this key would look like, in the table of its kind.
+fn Kind.total_like(self, name_key: Str) -> Text? {
+  match self {
+    :channel if name_key == all_channels_key => all_channels
+    :group if name_key == everyone_key => everyone
+    :group if name_key == in_the_target_key => in_the_target
+    else => none
+  }
+}
 
 pub data Lookalike { message: Text }
 
@@ -43,22 +60,21 @@ pub type Spellings { pub readonly kind: Kind, by_key: Map<Text, Text> }
 pub fn Spellings.new(kind: Kind) -> Spellings { Spellings { kind, by_key: Map() } }
 
 pub spec fn Spellings.has(self, name: Str) -> Bool {
-  @by_key.get(key(name)) == name and not (@kind is :group and key(name) == everyone_key)
+  @by_key.get(key(name)) == name and @kind.total_like(key(name)) is none
 }
 
 // A name may be added any number of times, as long as it's spelled the same.
 pub fn Spellings.add(edit self, name: Str) {
   claim succeeds
-    == (((old @by_key).get(key(name)) else name) == name
-      and not (@kind is :group and key(name) == everyone_key))
+    == (((old @by_key).get(key(name)) else name) == name and @kind.total_like(key(name)) is none)
   claim if succeeds { @has(name) }
   claim every earlier: Text {
     if (old self).has(earlier) { @has(earlier) }
   }
 
   name_key = key(name)
-  if @kind is :group and name_key == everyone_key {
-    fail Lookalike { message: "group \"{name}\" would look like the total, {everyone}" }
+  if @kind.total_like(name_key) is some(total) {
+    fail Lookalike { message: "{@kind.name} \"{name}\" would look like the total, {total}" }
   }
 
   first = @by_key.get_or_insert(name_key, name)
