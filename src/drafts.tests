@@ -5,7 +5,7 @@ import ./market { Market, Slot, Weight }
 import ./model
 
 type Pick = Int where 0 <= it < 8
-type HighTarget = Int where 3 <= it <= 5
+type HighTarget = Int where 2 <= it <= 5
 
 test "after any additions, a slot's credit is what its viewers within reach would earn" (
   seed: u32,

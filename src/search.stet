@@ -25,9 +25,9 @@ type Ranking =
   // Cheap slots can otherwise crowd out a large one that's worth more than them all.
   | largest_gain
 
-// From this target up, a slot seldom pays without several others that share its viewers. The
+// From this target up, a slot seldom pays without others that share its viewers. The
 // rankings judge each slot alone, so searches also start from whole sets of slots.
-const high_target = 3
+const high_target = 2
 
 pub fn best_plan(market: Market, booked: Plan) -> Outcome {
   claim result.plan.has_same_inputs(booked) and result.ranked.has_same_inputs(booked)

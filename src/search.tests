@@ -49,7 +49,7 @@ test "every step keeps the rules and improves the goal, and no move is left that
 
 test "a plan gains no less than it would by putting any one member on target" (seed: u32) {
   var rng = random.new(seed)
-  (market, target) = (sparse_market(seed), each(3, 4))
+  (market, target) = (sparse_market(seed), each(2, 3, 4))
   limits = limits_with_room(market, rng.below(10) * 100, rng.below(5) * 100)
   booked = Plan(market, limits, target)
   outcome = best_plan(market, booked)
@@ -70,7 +70,7 @@ fn expect_plain_moves(market: Market, limits: Limits, target: Int) {
   outcome = best_plan(market, booked)
   expect outcome.ranked.purchase.is_bought == plain.ranked.purchase.is_bought
   if outcome.steps != plain.steps {
-    expect target >= 3
+    expect target >= 2
     expect model.goal(market, outcome.plan.purchase.is_bought, target)
       > model.goal(market, plain.plan.purchase.is_bought, target)
   }

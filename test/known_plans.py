@@ -9,6 +9,7 @@ from pathlib import Path
 
 # The sample's seed, the budget, the exposures, and the least reach that will do.
 WANTED = [
+    (1, 12_000, 2, 295_000),
     (1, 10_000, 3, 90_000),
     (1, 8000, 4, 24_000),
     (1, 10_000, 5, 36_000),
