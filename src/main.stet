@@ -179,6 +179,11 @@ fn print_plan(market: Market, options: PlanOptions) {
     add(report.plan_report(market, booked, outcome))
     if options.moves { add("\n{report.moves(market, booked, outcome.steps)}") }
   })
+
+  if outcome.plan.score().on_target == 0 {
+    exposures = options.exposures.with_noun("exposure", "exposures")
+    io.print_error("reach: warning: the plan reaches nobody with at least {exposures}")
+  }
 }
 
 fn print_overlap(take market: Market, options: OverlapOptions) {

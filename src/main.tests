@@ -501,6 +501,16 @@ test "an empty market has an empty plan" with scenarios {
   })
 }
 
+test "a plan that reaches nobody is printed, with a warning" with scenarios {
+  with_town(() => {
+    expect run_command("plan town --budget 200 --exposures 3").stderr == ""
+    outcome = run_command("plan town --budget 200 --exposures 4")
+    expect outcome.exit_code == 0
+    expect outcome.stdout.contains("\nThis plan                4  180.00    10,500         0\n")
+    expect outcome.stderr == "reach: warning: the plan reaches nobody with at least 4 exposures\n"
+  })
+}
+
 test "overlap lists the pairs that share the most people" with scenarios {
   with_town(() => {
     expect run_command("overlap town --top 3") == printed("""
