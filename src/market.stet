@@ -68,3 +68,19 @@ pub fn Market.everyone(self) -> Members {
 pub fn Market.channels(self) -> List<Text> {
   Set.of(@slots.map(slot => slot.channel)).keys().sorted()
 }
+
+// Returns the market with every other member deleted, and with no groups.
+//
+// Giving the others a weight of 0 wouldn't do. They'd still count toward the work that drafts are
+// allowed, and so could change a plan.
+pub fn Market.only(self, members: Members) -> Market {
+  var new_numbers: List<Member?> = List.filled(@weights.size, none)
+  for number, member in members { new_numbers[member] = Member(number) }
+
+  slots = parallel.map(@slots, slot => {
+    viewers = slot.viewers.unpack().filter_map(member => new_numbers[member])
+    Slot { ..slot, viewers: Audience.of_any(viewers) }
+  })
+
+  Market { weights: members.map(member => @weights[member]), groups: [], slots }
+}
