@@ -11,6 +11,7 @@ import ./quick_input
 import ./report { money }
 import ./sample
 import ./search
+import ./segment { BadCriteria, Criteria, GroupNames }
 import ./spelling { are_channels_unlike, are_groups_unlike }
 
 // Measures the overlap between advertising slots, and plans which of them to buy.
@@ -64,6 +65,9 @@ data PlanOptions {
 data OverlapOptions {
   top: Count = 20,  // how many pairs to list
   csv: Bool,        // print the whole table as CSV instead
+  // count only people in one of these groups, as in "a;b"; repeat to narrow
+  targets: List<GroupNames>,
+  except: GroupNames?,  // leave out people in any of these groups
 }
 
 data SampleOptions {
@@ -74,7 +78,7 @@ data SampleOptions {
 
 Command is cli.Cli
 PlanOptions is cli.Cli { budget as "--budget AMOUNT", caps as "--cap CHANNEL=AMOUNT" }
-OverlapOptions is cli.Cli
+OverlapOptions is cli.Cli { targets as "--target GROUPS", except as "--except GROUPS" }
 SampleOptions is cli.Cli
 
 fn file_path(folder: Path, file: input.File) -> Path { "{folder}/{file.file_name}" }
@@ -186,7 +190,13 @@ fn print_plan(market: Market, options: PlanOptions) {
   }
 }
 
-fn print_overlap(take market: Market, options: OverlapOptions) {
+fn print_overlap(take whole: Market, options: OverlapOptions) {
+  criteria = Criteria { wanted: options.targets, unwanted: options.except }
+  market = match take segment.select(whole, criteria) {
+    some(chosen) => chosen.market
+    none => whole
+  }
+
   if not options.csv {
     io.with_stdout(add => add(report.largest_overlaps(market, options.top)))
     return
@@ -243,7 +253,7 @@ fn read_command() -> Command {
   for argument in Env.args() {
     if argument == "--" { break }
     (name, _) = argument.cut('=')
-    if name.starts_with("--") and name != "--cap" and not given.add(name) {
+    if name.starts_with("--") and name is not "--cap" | "--target" and not given.add(name) {
       fail cli.invalid("reach", "{system.unquoted_line(name)} was given twice")
     }
   }
@@ -257,6 +267,8 @@ fn main() -> u8 {
     return match failure {
       Overbooked(e) => report_error(1, explain(e))
       BadCap(e) => report_error(2, "--cap: {e.message}")
+      BadCriteria(:unknown_group(name)) => report_error(2, "no group is named \"{name}\"")
+      BadCriteria(:nobody) => report_error(2, "there is nobody in the target")
       input.Mistake(e) => report_error(2, "{e.file.file_name}, line {e.line}: {e.message}")
       io.Error(e) => report_error(2, "{e}")
     }

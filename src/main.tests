@@ -415,7 +415,8 @@ test "a second budget doesn't replace the first" with scenarios {
   })
 }
 
-test "no option but --cap may be given twice, even with the same value" with scenarios {
+test "no option but --cap and --target may be given twice, even with the same value"
+    with scenarios {
   with_town(() => {
     (command, option, value) = each(
       ("plan town", "--budget", " 99"),
@@ -423,6 +424,7 @@ test "no option but --cap may be given twice, even with the same value" with sce
       ("plan town --budget 99", "--moves", ""),
       ("overlap town", "--top", " 20"),
       ("overlap town", "--csv", ""),
+      ("overlap town", "--except", " men"),
       ("sample city", "--members", " 5"),
       ("sample city", "--slots", " 5"),
       ("sample city --members 5", "--seed", " 1"),
@@ -575,5 +577,107 @@ test "sample writes nothing if one of its files is there" with scenarios {
     write_file("city/seen.csv", seen)
     expect run_command("sample city") == refusal(2, `"city/seen.csv": it already exists`)
     expect read_file("city/seen.csv") == seen and read_file("city/panel.csv") is none
+  })
+}
+
+const county_panel = """
+  member,weight,groups
+  ann,100,women;age 35-54;north
+  bea,200,women;age 55+
+  cat,300,women;age 18-34;north
+  dee,150,women;age 55+;customers
+  eve,50,women;age 35-54;staff
+  fred,900,men;age 55+;north
+  gus,700,men;age 18-34;customers
+  hal,0,men;lapsed
+  """
+
+const county_slots = """
+  slot,channel,price,booked
+  match,tv,40,yes
+  news,tv,50,no
+  soap,tv,50,no
+  talk,radio,20,no
+  drive,radio,20,no
+  blog,web,10,no
+  """
+
+const county_seen = """
+  slot,members
+  match,fred gus
+  news,bea dee fred gus
+  soap,ann bea cat dee
+  talk,ann bea eve fred
+  drive,cat eve gus
+  blog,ann dee
+  """
+
+// Adds the folder `county`, whose market has enough groups to choose a target from.
+fn with_county(scene: fn()) {
+  with_town(() => {
+    write_file("county/panel.csv", county_panel)
+    write_file("county/slots.csv", county_slots)
+    write_file("county/seen.csv", county_seen)
+    scene()
+  })
+}
+
+test "overlap counts each person in the target once, and nobody else" with scenarios {
+  with_county(() => {
+    expect run_command("overlap county --top 4 --target ' north ; age 55+;north'") == printed("""
+      First slot  Second slot  Saw both  Of first  Of second
+      news        talk            1,100     88.0%      91.7%
+      match       news              900    100.0%      72.0%
+      match       talk              900    100.0%      75.0%
+      news        soap              350     28.0%      46.7%
+      """)
+
+    expect run_command("overlap county --csv --target women --except customers") == printed("""
+      slot,match,news,soap,talk,drive,blog
+      match,0,0,0,0,0,0
+      news,0,200,200,200,0,0
+      soap,0,200,600,300,300,100
+      talk,0,200,300,350,50,100
+      drive,0,0,300,50,350,0
+      blog,0,0,100,100,0,100
+      """)
+  })
+}
+
+test "a name that isn't exactly a group's is refused" with scenarios {
+  with_county(() => {
+    (option, name) = (each("--target", "--except"), each("Women", "Everyone", "wo\u{ad}men", "tv"))
+    expect run_command("overlap county {option} 'north;{name}'")
+      == refusal(2, "no group is named \"{name}\"")
+  })
+}
+
+test "so is a blank name" with scenarios {
+  with_county(() => {
+    (option, names) = (each("--target", "--except"), each("", " ", "men;", "men;\u{a0};north"))
+    rule = "must be groups' names with semicolons between them, and none may be blank"
+    expect run_command("overlap county {option} '{names}'")
+      == refusal(2, "{option} {rule} (see --help)")
+  })
+}
+
+test "so is a target of 0 people, even if it has members" with scenarios {
+  with_county(() => {
+    options = each(
+      "--target men --target 'lapsed;staff'",
+      "--target men --target women",
+      "--target staff --except staff",
+      "--except 'men;women'",
+    )
+
+    expect run_command("overlap county {options}") == refusal(2, "there is nobody in the target")
+  })
+}
+
+test "a mistake about a member outside the target is still refused" with scenarios {
+  with_county(() => {
+    write_file("county/panel.csv", "{county_panel}\ngus,1,men")
+    expect run_command("overlap county --target women")
+      == refusal(2, `panel.csv, line 10: member "gus" is listed twice`)
   })
 }
