@@ -19,6 +19,16 @@ pub data Group { name: Text, members: Members }
 
 pub data Slot { name: Text, channel: Text, price: Money, is_booked: Bool, viewers: Audience }
 
+// The slots are the same, apart from who saw them.
+pub spec fn have_same_terms(these: [Slot], those: [Slot]) -> Bool {
+  these.size == those.size and every i, slot in these {
+    slot.name == those[i].name
+      and slot.channel == those[i].channel
+      and slot.price == those[i].price
+      and slot.is_booked == those[i].is_booked
+  }
+}
+
 pub data Market { weights: List<Weight>, groups: List<Group>, slots: List<Slot> }
 
 // Returns the number of people that these members stand for.
@@ -74,6 +84,8 @@ pub fn Market.channels(self) -> List<Text> {
 // Giving the others a weight of 0 wouldn't do. They'd still count toward the work that drafts are
 // allowed, and so could change a plan.
 pub fn Market.only(self, members: Members) -> Market {
+  claim have_same_terms(result.slots, @slots)
+
   var new_numbers: List<Member?> = List.filled(@weights.size, none)
   for number, member in members { new_numbers[member] = Member(number) }
 

@@ -1,6 +1,6 @@
 // A purchase together with who it reaches, and the goal that plans are compared by. A search may
 // propose any move, and a Plan only accepts one that's allowed and improves the goal.
-import ./market { Market, Member, Members, Money, Slot, Weight }
+import ./market { Market, Member, Members, Money, Slot, Weight, have_same_terms }
 import ./plain_count { is_listed, nobody_is_added_twice, weight_of }
 import ./purchase { Limits, Move, Purchase, is_within_limits, moved, total_cents }
 import ./tally { Tally, Target }
@@ -68,21 +68,37 @@ pub fn Plan.new(market: Market, limits: Limits, target: Target) -> Plan {
     result.tally.weights == market.weights and result.tally.target == target
   }
 
-  purchase = Purchase(market.slots, limits)
-  var tally = Tally(market.weights, target)
-  spec var counted = List.filled(market.slots.size, false)
-  for i, slot in market.slots {
-    // `counted` marks the booked slots that the loop has passed.
-    invariant every j in 0..counted.size { counted[j] == (j < i and market.slots[j].is_booked) }
+  Plan.of(Purchase(market.slots, limits), market.weights, target)
+}
+
+// Returns a plan of the same slots, with their reach in another panel.
+pub fn Plan.measured_in(self, market: Market) -> Plan {
+  proved require have_same_terms(@purchase.slots, market.slots)
+  claim result.purchase.is_bought == @purchase.is_bought and result.tally.target == @tally.target
+  claim result.purchase.slots == market.slots and result.tally.weights == market.weights
+
+  Plan.of(@purchase.with_slots(market.slots), market.weights, @tally.target)
+}
+
+fn Plan.of(take purchase: Purchase, weights: [Weight], target: Target) -> Plan {
+  claim identical(result.purchase, old purchase)
+  claim result.tally.weights == weights and result.tally.target == target
+
+  slots = purchase.slots
+  var tally = Tally(weights, target)
+  spec var counted = List.filled(slots.size, false)
+  for i, slot in slots {
+    // `counted` marks the bought slots that the loop has passed.
+    invariant every j in 0..counted.size { counted[j] == (j < i and purchase.is_bought[j]) }
     invariant every m in 0..tally.weights.size {
-      tally.exposures[m] == times_seen(market.slots, counted, m)
+      tally.exposures[m] == times_seen(slots, counted, m)
     }
 
-    if slot.is_booked {
+    if purchase.is_bought[i] {
       tally.count(slot.viewers.members(), 1)
       spec before = counted
       spec counted[i] = true
-      proof one_more_slot(market.slots, before, counted, i)
+      proof one_more_slot(slots, before, counted, i)
     }
   }
 

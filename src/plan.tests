@@ -50,3 +50,19 @@ test "a slot's contribution is the reach with it, less the reach without it" (
     expect plan.reach_lost_without(slot, times) == with_all - model.reach(market, others, times)
   }
 }
+
+test "a plan for some members can be measured in the whole panel" (
+  seed: u32,
+  weights: Weights,
+  target: SmallTarget,
+  picks: [Pick],
+) {
+  whole = random_market(seed, 10, 8, weights)
+  (smaller, limits) = (whole.only([1, 4, 5, 9]), Limits { budget: 1000, caps: Map() })
+  var plan = Plan(smaller, limits, target)
+  for added in picks { _ = plan.try_move(Move { added }) }
+
+  score = plan.measured_in(whole).score()
+  expect (score.on_target, score.useful, -score.cost.units)
+    == model.goal(whole, plan.purchase.is_bought, target)
+}

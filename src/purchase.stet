@@ -1,5 +1,5 @@
 // Which slots are bought, and the rules about money. No Purchase can break them.
-import ./market { Amount, Money, Slot }
+import ./market { Amount, Money, Slot, have_same_terms }
 
 // A channel that has no cap is only limited by the budget.
 pub data Limits { budget: Money, caps: Map<Text, Money> }
@@ -121,6 +121,13 @@ pub fn Purchase.new(slots: [Slot], limits: Limits) -> Purchase {
   // This step keeps the proof of the first claim short.
   prove every channel, cap in limits.caps { channel_cents(slots, is_bought, channel) <= cap.units }
   Purchase { slots, limits, is_bought, cost, channel_costs }
+}
+
+// Returns the same purchase, of slots that have other viewers.
+pub fn Purchase.with_slots(self, slots: [Slot]) -> Purchase {
+  proved require have_same_terms(@slots, slots)
+
+  Purchase { ..self, slots }
 }
 
 pub fn Purchase.channel_cost(self, channel: Str) -> Money { @channel_costs.get(channel) else 0 }
