@@ -60,6 +60,9 @@ data PlanOptions {
   exposures: Count = 1,  // how many of the plan's slots each person should see
   caps: List<Cap>,       // the most to spend on one channel
   moves: Bool,           // also list each addition and swap that led to the plan
+  // count only people in one of these groups, as in "a;b"; repeat to narrow
+  targets: List<GroupNames>,
+  except: GroupNames?,  // leave out people in any of these groups
 }
 
 data OverlapOptions {
@@ -77,7 +80,14 @@ data SampleOptions {
 }
 
 Command is cli.Cli
-PlanOptions is cli.Cli { budget as "--budget AMOUNT", caps as "--cap CHANNEL=AMOUNT" }
+
+PlanOptions is cli.Cli {
+  budget as "--budget AMOUNT",
+  caps as "--cap CHANNEL=AMOUNT",
+  targets as "--target GROUPS",
+  except as "--except GROUPS"
+}
+
 OverlapOptions is cli.Cli { targets as "--target GROUPS", except as "--except GROUPS" }
 SampleOptions is cli.Cli
 
@@ -171,22 +181,26 @@ spec fn is_as_asked(plan: Plan, market: Market, options: PlanOptions) -> Bool {
     }
 }
 
-fn print_plan(market: Market, options: PlanOptions) {
-  claim before report.plan_report(_, _, shown) {
+fn print_plan(whole: Market, options: PlanOptions) {
+  claim before report.plan_report(_, chosen, _, shown) {
+    market = segment.counted(whole, chosen)
     is_as_asked(shown.plan, market, options) and is_as_asked(shown.ranked, market, options)
   }
 
-  limits = read_limits(market, options)
+  limits = read_limits(whole, options)
+  chosen = segment.select(whole, Criteria { wanted: options.targets, unwanted: options.except })
+  market = segment.counted(whole, chosen)
   booked = Plan(market, limits, options.exposures)
   outcome = search.best_plan(market, booked)
   io.with_stdout(add => {
-    add(report.plan_report(market, booked, outcome))
+    add(report.plan_report(whole, chosen, booked, outcome))
     if options.moves { add("\n{report.moves(market, booked, outcome.steps)}") }
   })
 
   if outcome.plan.score().on_target == 0 {
     exposures = options.exposures.with_noun("exposure", "exposures")
-    io.print_error("reach: warning: the plan reaches nobody with at least {exposures}")
+    nobody = if chosen is none { "nobody" } else { "nobody in the target" }
+    io.print_error("reach: warning: the plan reaches {nobody} with at least {exposures}")
   }
 }
 

@@ -681,3 +681,185 @@ test "a mistake about a member outside the target is still refused" with scenari
       == refusal(2, `panel.csv, line 10: member "gus" is listed twice`)
   })
 }
+
+test "a plan aims at the target, and keeps a booking that misses it" with scenarios {
+  with_county(() => {
+    expect run_command("plan county --budget 70 --target women") == printed("""
+      Goal: the most people in the target with at least 1 exposure
+      Target: women
+
+                           Slots   Cost  Reach 1+
+      Booked already           1  40.00         0
+      Cheapest per viewer      3  70.00       500
+      This plan                3  70.00       600
+
+      Channel        Cost  Limit
+      radio         20.00      -
+      tv            40.00      -
+      web           10.00      -
+      All channels  70.00  70.00
+
+      Group          People  Reach 1+   Share
+      Everyone        2,400     2,200   91.7%
+      In the target     800       600   75.0%
+      age 18-34       1,000     1,000  100.0%
+      age 35-54         150       150  100.0%
+      age 55+         1,250     1,050   84.0%
+      customers         850       850  100.0%
+      lapsed              0         0       -
+      men             1,600     1,600  100.0%
+      north           1,300     1,300  100.0%
+      staff              50        50  100.0%
+      women             800       600   75.0%
+
+      Slot   Channel  Booked  Price  Audience  Unique
+      match  tv       yes     40.00         0       0
+      drive  radio            20.00       350     350
+      blog   web              10.00       250     250
+      """)
+  })
+}
+
+test "a target may be narrowed, and have exceptions" with scenarios {
+  with_county(() => {
+    target = "--target women --target 'age 35-54;age 55+' --except 'customers;staff'"
+    outcome = run_command("plan county --budget 120 --exposures 2 --cap tv=90 {target}")
+    expect outcome == printed("""
+      Goal: the most people in the target with at least 2 exposures
+      Target: women and (age 35-54 or age 55+), except customers or staff
+
+                           Slots    Cost  Reach 1+  Reach 2+
+      Booked already           1   40.00         0         0
+      Cheapest per viewer      4  120.00       300       300
+      This plan                3  110.00       300       300
+
+      Channel         Cost   Limit
+      radio          20.00       -
+      tv             90.00   90.00
+      web             0.00       -
+      All channels  110.00  120.00
+
+      Group          People  Reach 1+   Share  Reach 2+   Share
+      Everyone        2,400     2,400  100.0%     1,200   50.0%
+      In the target     300       300  100.0%       300  100.0%
+      age 18-34       1,000     1,000  100.0%         0    0.0%
+      age 35-54         150       150  100.0%       100   66.7%
+      age 55+         1,250     1,250  100.0%     1,100   88.0%
+      customers         850       850  100.0%         0    0.0%
+      lapsed              0         0       -         0       -
+      men             1,600     1,600  100.0%       900   56.3%
+      north           1,300     1,300  100.0%     1,000   76.9%
+      staff              50        50  100.0%         0    0.0%
+      women             800       800  100.0%       300   37.5%
+
+      Slot   Channel  Booked  Price  Audience  Unique  Needed for 2+
+      match  tv       yes     40.00         0       0              0
+      soap   tv               50.00       300       0            300
+      talk   radio            20.00       300       0            300
+      """)
+  })
+}
+
+test "--except works alone, and keeps those who are in no group" with scenarios {
+  with_town(() => {
+    write_file(
+      "town/panel.csv",
+      "member,weight,groups\nann,1,\nbo,7,customers\ncy,3,\ndi,9,customers\n",
+    )
+    write_file(
+      "town/slots.csv",
+      "slot,channel,price,booked\nnews,tv,10,no\nfilm,tv,10,no\ndark,web,5,yes\n",
+    )
+    write_file("town/seen.csv", "slot,members\nnews,ann bo\nfilm,bo di\n")
+    expect run_command("plan town --budget 15 --moves --except customers") == printed("""
+      Goal: the most people in the target with at least 1 exposure
+      Target: Everyone, except customers
+
+                           Slots   Cost  Reach 1+
+      Booked already           1   5.00         0
+      Cheapest per viewer      2  15.00         1
+      This plan                2  15.00         1
+
+      Channel        Cost  Limit
+      tv            10.00      -
+      web            5.00      -
+      All channels  15.00  15.00
+
+      Group          People  Reach 1+  Share
+      Everyone           20         8  40.0%
+      In the target       4         1  25.0%
+      customers          16         7  43.8%
+
+      Slot  Channel  Booked  Price  Audience  Unique
+      news  tv               10.00         1       1
+      dark  web      yes      5.00         0       0
+
+      Move   Out  In    Reach 1+  Useful exposures   Cost
+      start  -    -            0                 0   5.00
+      add    -    news         1                 1  15.00
+      """)
+  })
+}
+
+test "a target that's out of reach gets a plan and a warning" with scenarios {
+  with_county(() => {
+    outcome = run_command("plan county --budget 200 --exposures 3 --target staff")
+    expect outcome.stderr
+      == "reach: warning: the plan reaches nobody in the target with at least 3 exposures\n"
+    expect CommandResult { ..outcome, stderr: "" } == printed("""
+      Goal: the most people in the target with at least 3 exposures
+      Target: staff
+
+                           Slots   Cost  Reach 1+  Reach 3+
+      Booked already           1  40.00         0         0
+      Cheapest per viewer      3  80.00        50         0
+      This plan                3  80.00        50         0
+
+      Channel        Cost   Limit
+      radio         40.00       -
+      tv            40.00       -
+      web            0.00       -
+      All channels  80.00  200.00
+
+      Group          People  Reach 1+   Share  Reach 3+  Share
+      Everyone        2,400     2,250   93.8%         0   0.0%
+      In the target      50        50  100.0%         0   0.0%
+      age 18-34       1,000     1,000  100.0%         0   0.0%
+      age 35-54         150       150  100.0%         0   0.0%
+      age 55+         1,250     1,100   88.0%         0   0.0%
+      customers         850       700   82.4%         0   0.0%
+      lapsed              0         0       -         0      -
+      men             1,600     1,600  100.0%         0   0.0%
+      north           1,300     1,300  100.0%         0   0.0%
+      staff              50        50  100.0%         0   0.0%
+      women             800       650   81.3%         0   0.0%
+
+      Slot   Channel  Booked  Price  Audience  Unique  Needed for 3+
+      match  tv       yes     40.00         0       0              0
+      talk   radio            20.00        50       0              0
+      drive  radio            20.00        50       0              0
+      """)
+
+    // The booked slot reaches only men.
+    expect run_command("plan county --budget 40 --target women").stderr.contains("nobody")
+  })
+}
+
+test "a mistake in the target comes before the bookings, which still count" with scenarios {
+  with_county(() => {
+    expect run_command("plan county --budget {each(10, 100)} --target 'north;Women'")
+      == refusal(2, `no group is named "Women"`)
+    expect run_command("plan county --budget 10 --target men --target 'lapsed;staff'")
+      == refusal(2, "there is nobody in the target")
+    expect run_command("plan county --budget 10 --target women")
+      == refusal(1, "the booked slots cost 40.00, and the budget is 10.00")
+  })
+}
+
+test "the Target line has the names as given, but no control characters" with scenarios {
+  with_town(() => {
+    write_file("town/panel.csv", panel.replace("young", "y\u{1b}g"))
+    report = run_command("plan town --budget 99 --target ' women;men ;women' --except y\u{1b}g")
+    expect report.stdout.lines()[1] == "Target: (women or men or women), except y\u{fffd}g"
+  })
+}

@@ -2,29 +2,52 @@
 import csv
 import parallel
 import unicode
-import ./market { Market, Members, Money }
+import ./market { Market, Members, Money, have_same_terms }
 import ./number_text { add_cells }
 import ./overlap { Overlap, batch_strips }
 import ./plain_count { people_listed }
 import ./plan { Plan }
 import ./purchase { Move }
 import ./search { Outcome, Step }
+import ./segment { Criteria, Segment, counted }
 import ./spelling
 import ./top_pairs { Pair }
 
-pub fn plan_report(market: Market, booked: Plan, outcome: Outcome) -> Text {
+// With a segment, the plans have to be for its market.
+pub fn plan_report(whole: Market, chosen: Segment?, booked: Plan, outcome: Outcome) -> Text {
+  proved require have_same_terms(outcome.plan.purchase.slots, whole.slots)
+
   plan = outcome.plan
-  target = plan.tally.target
-  everyone = market.everyone()
+  market = counted(whole, chosen)
   tables = parallel.filled_by(4, table_number => match table_number {
-    0 => comparison(everyone, booked, outcome)
+    0 => comparison(market.everyone(), booked, outcome)
     1 => spending(market, plan)
-    2 => reach_by_group(market, everyone, plan)
+    2 if chosen is none => reach_by_group(whole, none, plan)
+    2 => reach_by_group(whole, chosen, plan.measured_in(whole))
     else => contributions(market, plan)
   })
 
-  goal = "Goal: the most people with at least {target.with_noun("exposure", "exposures")}"
-  "{goal}\n\n{tables.join("\n")}"
+  "{heading(chosen, plan.tally.target)}\n{tables.join("\n")}"
+}
+
+fn heading(chosen: Segment?, times: Int) -> Text {
+  exposures = times.with_noun("exposure", "exposures")
+  criteria = chosen?.criteria else return "Goal: the most people with at least {exposures}\n"
+
+  // This goes through `columns` so that a control character in a name can't reach the terminal.
+  target_line = columns([["Target: {describe(criteria)}"]])
+  "Goal: the most people in the target with at least {exposures}\n{target_line}"
+}
+
+fn describe(criteria: Criteria) -> Text {
+  choices = criteria.wanted.map(groups => {
+    names = groups.names.join(" or ")
+    if groups.names.size > 1 { "({names})" } else { names }
+  })
+
+  var text: Text = if choices.is_empty() { spelling.everyone } else { choices.join(" and ") }
+  if criteria.unwanted is some(groups) { text.add(", except {groups.names.join(" or ")}") }
+  text
 }
 
 // The numbers of exposures that reach is shown for.
@@ -62,11 +85,18 @@ fn spending(market: Market, plan: Plan) -> Text {
   columns(rows)
 }
 
-fn reach_by_group(market: Market, everyone: Members, plan: Plan) -> Text {
+fn reach_by_group(market: Market, chosen: Segment?, plan: Plan) -> Text {
   var header: List<Text> = ["Group", "People"]
   for times in levels(plan) { header.extend(["Reach {times}+", "Share"]) }
 
-  var rows: List<List<Text>> = [header, group_row(market, plan, spelling.everyone, everyone)]
+  var rows: List<List<Text>> = [
+    header,
+    group_row(market, plan, spelling.everyone, market.everyone()),
+  ]
+  if chosen is some(Segment { members, .. }) {
+    rows.push(group_row(market, plan, spelling.in_the_target, members))
+  }
+
   rows.append(
     parallel.map(market.groups, group => group_row(market, plan, group.name, group.members))
   )

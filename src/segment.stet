@@ -70,3 +70,8 @@ fn marks_for(market: Market, names: [Text]) -> List<Bool> {
 
   marks
 }
+
+// Returns the market of just the people who count.
+pub fn counted(whole: Market, segment: Segment?) -> read Market {
+  if segment is some(chosen) { chosen.market } else { whole }
+}
