@@ -712,10 +712,10 @@ test "a plan aims at the target, and keeps a booking that misses it" with scenar
       staff              50        50  100.0%
       women             800       600   75.0%
 
-      Slot   Channel  Booked  Price  Audience  Unique
-      match  tv       yes     40.00         0       0
-      drive  radio            20.00       350     350
-      blog   web              10.00       250     250
+      Slot   Channel  Booked  Price  Audience  Unique  Affinity
+      match  tv       yes     40.00         0       0         0
+      drive  radio            20.00       350     350       100
+      blog   web              10.00       250     250       300
       """)
   })
 }
@@ -752,10 +752,10 @@ test "a target may be narrowed, and have exceptions" with scenarios {
       staff              50        50  100.0%         0    0.0%
       women             800       800  100.0%       300   37.5%
 
-      Slot   Channel  Booked  Price  Audience  Unique  Needed for 2+
-      match  tv       yes     40.00         0       0              0
-      soap   tv               50.00       300       0            300
-      talk   radio            20.00       300       0            300
+      Slot   Channel  Booked  Price  Audience  Unique  Needed for 2+  Affinity
+      match  tv       yes     40.00         0       0              0         0
+      soap   tv               50.00       300       0            300       320
+      talk   radio            20.00       300       0            300       192
       """)
   })
 }
@@ -790,9 +790,9 @@ test "--except works alone, and keeps those who are in no group" with scenarios 
       In the target       4         1  25.0%
       customers          16         7  43.8%
 
-      Slot  Channel  Booked  Price  Audience  Unique
-      news  tv               10.00         1       1
-      dark  web      yes      5.00         0       0
+      Slot  Channel  Booked  Price  Audience  Unique  Affinity
+      news  tv               10.00         1       1        63
+      dark  web      yes      5.00         0       0         -
 
       Move   Out  In    Reach 1+  Useful exposures   Cost
       start  -    -            0                 0   5.00
@@ -834,10 +834,10 @@ test "a target that's out of reach gets a plan and a warning" with scenarios {
       staff              50        50  100.0%         0   0.0%
       women             800       650   81.3%         0   0.0%
 
-      Slot   Channel  Booked  Price  Audience  Unique  Needed for 3+
-      match  tv       yes     40.00         0       0              0
-      talk   radio            20.00        50       0              0
-      drive  radio            20.00        50       0              0
+      Slot   Channel  Booked  Price  Audience  Unique  Needed for 3+  Affinity
+      match  tv       yes     40.00         0       0              0         0
+      talk   radio            20.00        50       0              0       192
+      drive  radio            20.00        50       0              0       229
       """)
 
     // The booked slot reaches only men.

@@ -24,7 +24,7 @@ pub fn plan_report(whole: Market, chosen: Segment?, booked: Plan, outcome: Outco
     1 => spending(market, plan)
     2 if chosen is none => reach_by_group(whole, none, plan)
     2 => reach_by_group(whole, chosen, plan.measured_in(whole))
-    else => contributions(market, plan)
+    else => contributions(whole, chosen, plan)
   })
 
   "{heading(chosen, plan.tally.target)}\n{tables.join("\n")}"
@@ -119,7 +119,7 @@ fn group_row(market: Market, plan: Plan, name: Str, members: Members) -> List<Te
   cells
 }
 
-fn contributions(market: Market, plan: Plan) -> Text {
+fn contributions(whole: Market, chosen: Segment?, plan: Plan) -> Text {
   if not plan.purchase.is_bought.has(true) { return "The plan has no slots.\n" }
 
   var header: List<Text> = ["Slot", "Channel", "Booked", "Price", "Audience"]
@@ -127,10 +127,16 @@ fn contributions(market: Market, plan: Plan) -> Text {
     header.push(if times == 1 { "Unique" } else { "Needed for {times}+" })
   }
 
+  market = counted(whole, chosen)
   bought =
     List.filled_by(market.slots.size, slot => slot).filter(slot => plan.purchase.is_bought[slot])
   var rows: List<List<Text>> = [header]
   rows.append(parallel.map(bought, slot => contribution_row(market, plan, slot)))
+  if chosen is not none {
+    rows[0].push("Affinity")
+    for row, cell in affinities(whole, market, bought) { rows[1 + row].push(cell) }
+  }
+
   columns(rows, name_columns: 3)
 }
 
@@ -151,6 +157,29 @@ fn contribution_row(market: Market, plan: Plan, index: Size) -> List<Text> {
   ]
 
   cells + levels(plan).map(times => plan.reach_lost_without(index, times).with_commas())
+}
+
+fn affinities(whole: Market, part: Market, slots: [Int]) -> List<Text> {
+  of_panel = Share { part: part.people(part.everyone()), whole: whole.people(whole.everyone()) }
+  parallel.map(slots, slot => {
+    of_audience = Share {
+      part: part.slots[slot].viewers.people(part.weights),
+      whole: whole.slots[slot].viewers.people(whole.weights),
+    }
+
+    affinity(of_audience, of_panel)
+  })
+}
+
+type Share { part: Int, whole: Int }
+
+// Returns 100 times the first share divided by the second, which is only rounded at the end.
+fn affinity(of_audience: Share, of_panel: Share) -> Text {
+  if of_audience.whole == 0 { return "-" }
+  divisor = i128(of_audience.whole) * of_panel.part
+  index = (i128(of_audience.part) * 100).mul_div(of_panel.whole, divisor, :half_up)
+    else panic("a target has someone in it")
+  index.text().with_commas()
 }
 
 // Lists the accepted moves in order, each with the three parts of the goal after it.

@@ -32,3 +32,19 @@ test "the table is what the CSV writer would write, whatever the names" (names: 
 test "so is one with formulas for names, or with several batches" {
   expect_plain_table(["=a", "b,\nc", "-3", "a@b", "q\"", "sep=x", "a,0", "é"], each(0, 8, 270))
 }
+
+test "an affinity is rounded once, and a half goes up" {
+  fifth = Share { part: 4, whole: 20 }
+  expect affinity(Share { part: 1, whole: 8 }, fifth) == "63"
+  expect affinity(Share { part: 1 << 57, whole: (1 << 60) + 1 }, fifth) == "62"
+  expect affinity(Share { part: 0, whole: 8 }, fifth) == "0"
+  expect affinity(Share { part: 0, whole: 0 }, fifth) == "-"
+}
+
+test "no number of people is too large for an affinity" {
+  most = Int.max_value()
+  all = Share { part: most, whole: most }
+  expect affinity(all, all) == "100"
+  expect affinity(Share { part: 1, whole: 1 }, Share { part: 1, whole: most })
+    == "922,337,203,685,477,580,700"
+}
