@@ -1,4 +1,5 @@
 // These tests run the real main on a simulated machine.
+import random
 import server/scenarios { CommandResult, read_file, run_command, write_file }
 
 const panel = """
@@ -861,5 +862,73 @@ test "the Target line has the names as given, but no control characters" with sc
     write_file("town/panel.csv", panel.replace("young", "y\u{1b}g"))
     report = run_command("plan town --budget 99 --target ' women;men ;women' --except y\u{1b}g")
     expect report.stdout.lines()[1] == "Target: (women or men or women), except y\u{fffd}g"
+  })
+}
+
+type Panelist { name: Text, weight: Int, groups: List<Text>, saw: List<Text> }
+
+const some_groups: List<Text> = ["a", "b", "c", "d"]
+const town_slots: List<Text> = ["news", "quiz", "drive", "blog"]
+
+fn write_market(folder: Str, members: [Panelist]) {
+  var panel_text = "member,weight,groups\n", seen_text = "slot,members\n"
+  for Panelist { name, weight, groups, saw } in members {
+    panel_text.add("{name},{weight},{groups.join(";")}\n")
+    for slot in saw { seen_text.add("{slot},{name}\n") }
+  }
+
+  write_file("{folder}/panel.csv", panel_text)
+  write_file("{folder}/slots.csv", slots)
+  write_file("{folder}/seen.csv", seen_text)
+}
+
+// Each group has a member, so that it can be named.
+fn draw_panel(edit rng: random.Rng) -> List<Panelist> {
+  List.filled_by(10, number => Panelist {
+    name: "m{number}",
+    weight: rng.below(5),
+    groups: some_groups.filter(group => rng.chance(0.3) or some_groups.get(number) == group),
+    saw: town_slots.filter(_ => rng.chance(0.5)),
+  })
+}
+
+fn draw_groups(edit rng: random.Rng) -> List<Text> {
+  List.filled_by(rng.between(1, 3), _ => some_groups[rng.below(some_groups.size)])
+}
+
+test "a target gives the same answers as deleting everyone else" (seed: u32) with scenarios {
+  var rng = random.new(seed)
+  members = draw_panel(edit rng)
+  wanted = List.filled_by(rng.below(3), _ => draw_groups(edit rng))
+  unwanted: List<Text> = if wanted.is_empty() or rng.chance(0.5) {
+    draw_groups(edit rng)
+  } else {
+    []
+  }
+
+  var target = wanted.map(names => "--target '{names.join(";")}'").join(" ")
+  if not unwanted.is_empty() { target.add(" --except '{unwanted.join(";")}'") }
+  kept = members.filter(member => {
+    wanted.all(names => names.any(name => member.groups.has(name)))
+      and not unwanted.any(name => member.groups.has(name))
+  })
+
+  options = "--budget {rng.between(10, 200)} --exposures {rng.between(1, 3)} --moves"
+  with_town(() => {
+    write_market("whole", members)
+    write_market("kept", kept)
+    outcome = run_command("plan whole {options} {target}")
+    if kept.sum(member => member.weight) == 0 {
+      expect outcome == refusal(2, "there is nobody in the target")
+      return
+    }
+
+    plain = run_command("plan kept {options}")
+    (tables, plain_tables) = (outcome.stdout.split_text("\n\n"), plain.stdout.split_text("\n\n"))
+    for number in [1, 2, 5] { expect tables[number] == plain_tables[number] }
+    expect tables[4].lines().map(line => line.cut_last(' ').0.trim_end()) == plain_tables[4].lines()
+    for form in ["--top 3", "--csv"] {
+      expect run_command("overlap whole {form} {target}") == run_command("overlap kept {form}")
+    }
   })
 }

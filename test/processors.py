@@ -12,6 +12,7 @@ USUAL, NARROW = os.environ["PROGRAM"], os.path.abspath("without-avx512")
 COMMANDS = [
     "plan --budget 100000 --moves",
     "plan --budget 100000 --moves --exposures 3 --cap tv=40000 --cap radio=20000",
+    "plan --budget 30000 --moves --exposures 2 --target women",
     "overlap --top 200",
     "overlap --csv",
 ]

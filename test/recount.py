@@ -8,10 +8,12 @@ import csv
 import heapq
 import os
 import re
+import shutil
 import subprocess
 import sys
 from collections import Counter
 from decimal import Decimal
+from fractions import Fraction
 
 MEMBERS, SLOTS = map(int, sys.argv[1:] or [50_000, 3000])
 BUDGET, CAPS, TARGET = 5 * MEMBERS, {"radio": MEMBERS, "web": 2 * MEMBERS}, 3
@@ -106,8 +108,54 @@ def check_overlap():
     assert [pair[:2] for pair in pairs] == [[names[a], names[b]] for _, a, b in largest]
 
 
+def write_market_of(folder, members):
+    os.mkdir(folder)
+    shutil.copy("market/slots.csv", folder)
+    with open(f"{folder}/panel.csv", "w") as file:
+        file.write("member,weight,groups\n")
+        file.writelines(f"{m},{row['weight']},\n" for m, row in panel.items() if m in members)
+    with open(f"{folder}/seen.csv", "w") as file:
+        file.write("slot,members\n")
+        file.writelines(f"{name},{' '.join(viewers(name) & members)}\n" for name in slots)
+
+
+def check_target():
+    options = ["--target", "women;age 35-54", "--target", "women;men", "--except", "age 18-34"]
+    by_group = {"Everyone": set(panel)}
+    for member, row in panel.items():
+        for group in row["groups"].split(";"):
+            by_group.setdefault(group, set()).add(member)
+    chosen = (by_group["women"] | by_group["age 35-54"]) - by_group["age 18-34"]
+    by_group["In the target"] = chosen
+    write_market_of("chosen", chosen)
+
+    for form in ("--top=200", "--csv"):
+        assert run("overlap", "market", form, *options) == run("overlap", "chosen", form)
+
+    # Drafts matter most on a small budget.
+    for budget, exposures in ((BUDGET // 5, 2), (BUDGET // 5, 4), (BUDGET, 1), (BUDGET, TARGET)):
+        command = ["plan", "--budget", budget, "--exposures", exposures, "--moves"]
+        report = run(*command, "market", *options)
+        _, comparison, spending, groups, contributions, moves = map(body, report.split("\n\n"))
+        plain = list(map(body, run(*command, "chosen").split("\n\n")))
+        assert (comparison, spending, moves) == (plain[1], plain[2], plain[5])
+        assert [row[:-1] for row in contributions] == plain[4]
+
+        times = Counter(member for name, *_ in contributions for member in viewers(name))
+        assert len(groups) == 7
+        for group, size, *_, reach, _ in groups:
+            assert number(size) == people(by_group[group])
+            assert number(reach) == people(m for m in by_group[group] if times[m] >= exposures)
+
+        usual_share = Fraction(people(chosen), people(panel))
+        for name, *_, affinity in contributions:
+            share = Fraction(people(viewers(name) & chosen), people(viewers(name)))
+            assert number(affinity) == int(100 * share / usual_share + Fraction(1, 2))
+
+
 csv.field_size_limit(1 << 30)
 run("sample", "market", "--members", MEMBERS, "--slots", SLOTS)
 panel, slots, seen = read("panel", "member"), read("slots", "slot"), read("seen", "slot")
 check_plan()
 check_overlap()
+check_target()
