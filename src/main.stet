@@ -11,7 +11,7 @@ import ./quick_input
 import ./report { money }
 import ./sample
 import ./search
-import ./segment { BadCriteria, Criteria, GroupNames }
+import ./segment { BadCriteria, Criteria, GroupNames, is_selection }
 import ./spelling { are_channels_unlike, are_groups_unlike }
 
 // Measures the overlap between advertising slots, and plans which of them to buy.
@@ -182,6 +182,13 @@ spec fn is_as_asked(plan: Plan, market: Market, options: PlanOptions) -> Bool {
 }
 
 fn print_plan(whole: Market, options: PlanOptions) {
+  claim before report.plan_report(panel, chosen, _, _) {
+    panel == whole and is_selection(chosen, whole, Criteria {
+      wanted: options.targets,
+      unwanted: options.except,
+    })
+  }
+
   claim before report.plan_report(_, chosen, _, shown) {
     market = segment.counted(whole, chosen)
     is_as_asked(shown.plan, market, options) and is_as_asked(shown.ranked, market, options)
@@ -205,6 +212,15 @@ fn print_plan(whole: Market, options: PlanOptions) {
 }
 
 fn print_overlap(take whole: Market, options: OverlapOptions) {
+  spec asked = Criteria { wanted: options.targets, unwanted: options.except }
+  claim before report.largest_overlaps(shown, _) {
+    segment.select(old whole, asked) returns chosen and shown == segment.counted(old whole, chosen)
+  }
+
+  claim before report.write_overlap_table(shown, _) {
+    segment.select(old whole, asked) returns chosen and shown == segment.counted(old whole, chosen)
+  }
+
   criteria = Criteria { wanted: options.targets, unwanted: options.except }
   market = match take segment.select(whole, criteria) {
     some(chosen) => chosen.market

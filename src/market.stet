@@ -1,7 +1,9 @@
 // What a plan is made from: the audience panel, and the slots that are for sale.
 import parallel
 import ./audience { Audience }
-import ./plain_count { is_in_order, people_in_both, people_listed, total_weight_is_plain }
+import ./plain_count {
+  is_in_order, is_listed, people_in_both, people_listed, total_weight_is_plain,
+}
 
 pub type Amount = Decimal(2)
 pub type Money = Amount where it >= 0
@@ -38,6 +40,12 @@ pub fn Market.people(self, members: [Member]) -> Int {
 
   proof total_weight_is_plain(@weights, members)
   members.sum(member => Int(@weights[member]))
+}
+
+pub fn Market.population(self) -> Int {
+  claim result == @weights.sum()
+
+  @weights.sum(weight => Int(weight))
 }
 
 // Returns the number of people who saw each slot.
@@ -79,20 +87,57 @@ pub fn Market.channels(self) -> List<Text> {
   Set.of(@slots.map(slot => slot.channel)).keys().sorted()
 }
 
+// Member n of this market is `members[n]` of the whole one, and it has nobody else.
+pub spec fn Market.is_cut_from(self, whole: Market, members: [Member]) -> Bool {
+  have_same_terms(@slots, whole.slots)
+    and @weights.size == members.size
+    and (every n, member in members { whole.weights.get(member) == @weights[n] })
+    and every i, slot in @slots {
+      are_renumbered(slot.viewers.plain(), whole.slots[i].viewers.plain(), members)
+    }
+}
+
+spec fn are_renumbered(kept: [Member], viewers: [Member], members: [Member]) -> Bool {
+  every n: Int {
+    is_listed(kept, n) == (members.get(n) is some(member) and is_listed(viewers, member))
+  }
+}
+
 // Returns the market with every other member deleted, and with no groups.
 //
 // Giving the others a weight of 0 wouldn't do. They'd still count toward the work that drafts are
 // allowed, and so could change a plan.
 pub fn Market.only(self, members: Members) -> Market {
-  claim have_same_terms(result.slots, @slots)
+  claim result.is_cut_from(self, members)
 
   var new_numbers: List<Member?> = List.filled(@weights.size, none)
-  for number, member in members { new_numbers[member] = Member(number) }
+  for number, member in members {
+    invariant are_positions_in(new_numbers, members[..number])
 
+    new_numbers[member] = Member(number)
+  }
+
+  kept: ProofOnly<List<Member>> = proof_only(members)
   slots = parallel.map(@slots, slot => {
-    viewers = slot.viewers.unpack().filter_map(member => new_numbers[member])
-    Slot { ..slot, viewers: Audience.of_any(viewers) }
+    Slot { ..slot, viewers: renumber(slot.viewers, new_numbers, kept) }
   })
 
   Market { weights: members.map(member => @weights[member]), groups: [], slots }
+}
+
+// Each member who's in the list has their position in it for a number, and the rest have none.
+spec fn are_positions_in(numbers: [Member?], members: [Member]) -> Bool {
+  (every n, member in members {
+    member < numbers.size and numbers[member] is some(k) and k == n
+  })
+    and every m, number in numbers {
+      if number is some(n) { n < members.size and members[n] == m }
+    }
+}
+
+fn renumber(viewers: Audience, numbers: [Member?], members: ProofOnly<List<Member>>) -> Audience {
+  proved require are_positions_in(numbers, members)
+  claim are_renumbered(result.plain(), viewers.plain(), members)
+
+  Audience.of_any(viewers.unpack().filter_map(member => numbers[member]))
 }

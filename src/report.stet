@@ -160,7 +160,16 @@ fn contribution_row(market: Market, plan: Plan, index: Size) -> List<Text> {
 }
 
 fn affinities(whole: Market, part: Market, slots: [Int]) -> List<Text> {
-  of_panel = Share { part: part.people(part.everyone()), whole: whole.people(whole.everyone()) }
+  claim result.size == slots.size and every row, slot in slots {
+    result[row] == plain_affinity(
+      part.audience(slot),
+      whole.audience(slot),
+      part.weights.sum(),
+      whole.weights.sum(),
+    )
+  }
+
+  of_panel = Share { part: part.population(), whole: whole.population() }
   parallel.map(slots, slot => {
     of_audience = Share {
       part: part.slots[slot].viewers.people(part.weights),
@@ -171,14 +180,27 @@ fn affinities(whole: Market, part: Market, slots: [Int]) -> List<Text> {
   })
 }
 
-type Share { part: Int, whole: Int }
+// 100 * (a / b) / (c / d), to the nearest whole number, where a half rounds up.
+spec fn plain_affinity(a: Int, b: Int, c: Int, d: Int) -> [u8] {
+  opaque
+
+  if b <= 0 or c <= 0 { return ['-'] }
+  decimal_with_commas((200 * a * d + b * c) / (2 * b * c))
+}
+
+type Share { part: Int, whole: Int } where part >= 0 and whole >= 0
 
 // Returns 100 times the first share divided by the second, which is only rounded at the end.
 fn affinity(of_audience: Share, of_panel: Share) -> Text {
+  claim result == plain_affinity(of_audience.part, of_audience.whole, of_panel.part, of_panel.whole)
+
   if of_audience.whole == 0 { return "-" }
   divisor = i128(of_audience.whole) * of_panel.part
   index = (i128(of_audience.part) * 100).mul_div(of_panel.whole, divisor, :half_up)
     else panic("a target has someone in it")
+  prove divisor >= 1 and of_panel.part > 0
+  prove index == (200 * of_audience.part * of_panel.whole + divisor) / (2 * divisor)
+  prove index >= 0
   index.text().with_commas()
 }
 

@@ -1,7 +1,8 @@
 // The target audience that --target and --except choose. The code calls it a segment, since
 // elsewhere a target is a number of exposures.
 import unicode
-import ./market { Market, Members }
+import ./market { Group, Market, Member, Members }
+import ./plain_count { is_listed }
 
 // The names of one or more groups, as they were given.
 pub data GroupNames { names: List<Text> }
@@ -27,6 +28,26 @@ pub GroupNames is FromText {
 // A member has to be in a group of each of `wanted`, and in no group of `unwanted`.
 pub data Criteria { wanted: List<GroupNames>, unwanted: GroupNames? }
 
+spec fn is_in_any(groups: [Group], names: [Text], member: Int) -> Bool {
+  groups.any(group => names.has(group.name) and is_listed(group.members, member))
+}
+
+spec fn Criteria.are_met_by(self, market: Market, member: Int) -> Bool {
+  0 <= member < market.weights.size
+    and (every groups in @wanted { is_in_any(market.groups, groups.names, member) })
+    and not (@unwanted is some(groups) and is_in_any(market.groups, groups.names, member))
+}
+
+spec fn are_known(market: Market, names: [Text]) -> Bool {
+  every name in names { market.groups.any(group => group.name == name) }
+}
+
+spec fn Criteria.are_good_for(self, market: Market) -> Bool {
+  (every groups in @wanted { are_known(market, groups.names) })
+    and (if @unwanted is some(groups) { are_known(market, groups.names) })
+    and any m, weight in market.weights { weight > 0 and @are_met_by(market, m) }
+}
+
 pub type BadCriteria = unknown_group(Text) | nobody
 
 pub type Segment {
@@ -35,12 +56,37 @@ pub type Segment {
   pub readonly market: Market,    // The market without anyone else.
 }
 
+// The segment has just the members who meet the criteria. They're in order, so each is there once.
+pub spec fn is_selection(segment: Segment?, whole: Market, criteria: Criteria) -> Bool {
+  chosen = segment else return criteria.wanted.is_empty() and criteria.unwanted is none
+  chosen.criteria == criteria
+    and chosen.market.is_cut_from(whole, chosen.members)
+    and every m: Int {
+      is_listed(chosen.members, m) == criteria.are_met_by(whole, m)
+    }
+}
+
 // Returns none if there are no criteria, so that the whole market can be used as it is.
 pub fn select(whole: Market, criteria: Criteria) -> Segment? {
+  claim if succeeds { is_selection(result, whole, criteria) }
+  claim if criteria.wanted.is_empty() and criteria.unwanted is none {
+    succeeds and result is none
+  } else {
+    succeeds == criteria.are_good_for(whole)
+  }
+
   if criteria.wanted.is_empty() and criteria.unwanted is none { return none }
 
   var members = whole.everyone()
-  for groups in criteria.wanted {
+  for done, groups in criteria.wanted {
+    invariant every earlier in criteria.wanted[..done] { are_known(whole, earlier.names) }
+    invariant every m: Int {
+      is_listed(members, m)
+        == (0 <= m < whole.weights.size and every earlier in criteria.wanted[..done] {
+          is_in_any(whole.groups, earlier.names, m)
+        })
+    }
+
     is_wanted = marks_for(whole, groups.names)
     members = members.filter(member => is_wanted[member])
   }
@@ -56,12 +102,24 @@ pub fn select(whole: Market, criteria: Criteria) -> Segment? {
 
 // Returns, for each member of the panel, whether they're in any of these groups.
 fn marks_for(market: Market, names: [Text]) -> List<Bool> {
+  claim succeeds == are_known(market, names)
+  claim if succeeds {
+    result.size == market.weights.size
+      and every m, mark in result { mark == is_in_any(market.groups, names, m) }
+  }
+
   var marks = List.filled(market.weights.size, false), found = Set<Text>()
   named = Set.of(names)
-  for group in market.groups {
+  for done, group in market.groups {
+    invariant every name: Text {
+      found.has(name) == (names.has(name) and market.groups[..done].any(each => each.name == name))
+    }
+
+    invariant every m, mark in marks { mark == is_in_any(market.groups[..done], names, m) }
+
     if not named.has(group.name) { continue }
     found.add(group.name)
-    for member in group.members { marks[member] = true }
+    mark_all(edit marks, group.members)
   }
 
   for name in names {
@@ -69,6 +127,12 @@ fn marks_for(market: Market, names: [Text]) -> List<Bool> {
   }
 
   marks
+}
+
+fn mark_all(edit marks: [Bool], members: [Member]) {
+  claim every m, mark in marks { mark == ((old marks)[m] or is_listed(members, m)) }
+
+  for member in members { marks[member] = true }
 }
 
 // Returns the market of just the people who count.
