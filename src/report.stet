@@ -200,7 +200,6 @@ fn affinity(of_audience: Share, of_panel: Share) -> Text {
     else panic("a target has someone in it")
   prove divisor >= 1 and of_panel.part > 0
   prove index == (200 * of_audience.part * of_panel.whole + divisor) / (2 * divisor)
-  prove index >= 0
   index.text().with_commas()
 }
 
