@@ -42,6 +42,13 @@ pub spec fn are_groups_unlike(groups: [Group]) -> Bool {
 
 pub type Kind = channel | group
 
+spec fn Kind.reserves(self, name: Str) -> Bool {
+  match self {
+    :channel => key(name) == all_channels_key
+    :group => key(name) == everyone_key or key(name) == in_the_target_key
+  }
+}
+
 // Returns the total that a name with this key would look like, in the table of its kind.
 fn Kind.total_like(self, name_key: Str) -> Text? {
   match self {
@@ -60,13 +67,12 @@ pub type Spellings { pub readonly kind: Kind, by_key: Map<Text, Text> }
 pub fn Spellings.new(kind: Kind) -> Spellings { Spellings { kind, by_key: Map() } }
 
 pub spec fn Spellings.has(self, name: Str) -> Bool {
-  @by_key.get(key(name)) == name and @kind.total_like(key(name)) is none
+  @by_key.get(key(name)) == name and not @kind.reserves(name)
 }
 
 // A name may be added any number of times, as long as it's spelled the same.
 pub fn Spellings.add(edit self, name: Str) {
-  claim succeeds
-    == (((old @by_key).get(key(name)) else name) == name and @kind.total_like(key(name)) is none)
+  claim succeeds == (((old @by_key).get(key(name)) else name) == name and not @kind.reserves(name))
   claim if succeeds { @has(name) }
   claim every earlier: Text {
     if (old self).has(earlier) { @has(earlier) }
