@@ -13,32 +13,33 @@ Goal: the most people with at least 2 exposures
                      Slots       Cost   Reach 1+   Reach 2+
 Booked already           3   5,729.00    412,700      3,403
 Cheapest per viewer     65  49,950.00  4,807,688  1,874,450
-This plan               71  49,997.00  4,657,381  1,964,895
+This plan               68  49,995.00  4,719,644  1,965,662
 
 Channel            Cost      Limit
 print              0.00          -
-radio         14,966.00  15,000.00
+radio         14,898.00  15,000.00
 …
 Group          People   Reach 1+  Share   Reach 2+  Share
-Everyone   10,637,211  4,657,381  43.8%  1,964,895  18.5%
-age 18-34   5,340,792  2,370,453  44.4%  1,048,562  19.6%
+Everyone   10,637,211  4,719,644  44.4%  1,965,662  18.5%
+age 18-34   5,340,792  2,402,523  45.0%  1,017,522  19.1%
 …
 Slot        Channel  Booked     Price  Audience   Unique  Needed for 2+
-tv1-01      tv       yes     4,419.00   250,481  149,118         65,464
-radio1-01   radio    yes       673.00   110,350   39,095         46,240
+tv1-01      tv       yes     4,419.00   250,481  148,101         71,761
+radio1-01   radio    yes       673.00   110,350   38,118         47,699
 …
 ```
 
 **Reach 2+** is the people who see at least two of the plan's slots. A slot's **Unique** people see
-no other slot of the plan, and those it's **Needed for** would fall short of the target without it.
+no other slot of the plan, and those it's **Needed for** would see too few without it.
 **Cheapest per viewer** is what buying down a price list would give, within the same limits.
 
 **The goal** is the most people with at least `--exposures` exposures (1 by default). Between plans
-that tie, it's the most *useful exposures*, which leave out any that a person gets beyond the
-target, and then the lowest cost. The search stops when no one addition, drop or swap would improve
+that tie, it's the most *useful exposures*, which leave out any that a person gets beyond that
+number, and then the lowest cost. The search stops when no one addition, drop or swap would improve
 the goal. **That may not be the best possible plan, and more money doesn't always give a better one.**
+A plan that reaches nobody at the chosen exposures is still printed, with a warning on standard error.
 
-With 3 or more exposures, slots often pay only together. So the search also starts from *drafts*,
+With 2 or more exposures, slots often pay only together. So the search also starts from *drafts*,
 which each grow from one slot by adding others that share its viewers (src/drafts.stet). Their number
 is limited by a count of work, so in a large market many slots aren't tried as a start. `--moves`
 lists only the moves that lead to the printed plan.
@@ -49,6 +50,39 @@ lists only the moves that lead to the printed plan.
 
 It exits with 1 if the booked slots alone break the budget or a cap, and with 2 for a mistake in the
 options or the files, or a file that can't be read or written. A closed pipe ends it with 141.
+
+## A target audience
+    tmp/reach plan tmp/demo --budget 50000 --exposures 2 --target women --target "age 35-54;age 55+"
+
+```text
+Goal: the most people in the target with at least 2 exposures
+Target: women and (age 35-54 or age 55+)
+
+                     Slots       Cost   Reach 1+  Reach 2+
+Booked already           3   5,729.00    111,366     1,489
+Cheapest per viewer     85  49,968.00  1,256,241   660,841
+This plan               87  49,998.00  1,368,013   787,172
+…
+Group              People   Reach 1+  Share   Reach 2+  Share
+Everyone       10,637,211  4,175,237  39.3%  1,794,009  16.9%
+In the target   2,719,628  1,368,013  50.3%    787,172  28.9%
+age 18-34       5,340,792  1,714,259  32.1%    555,076  10.4%
+…
+Slot        Channel  Booked     Price  Audience  Unique  Needed for 2+  Affinity
+tv1-01      tv       yes     4,419.00    70,657  39,698         17,982       110
+radio1-01   radio    yes       673.00    17,802   6,333          4,128        63
+…
+```
+
+`--target` and `--except` each take groups' names, with semicolons between them. A member is in the
+target if they're in at least one group of every `--target`, and in no group of `--except`. Either
+works alone, and only `--target` may be repeated. A blank name, a name that isn't exactly a group's,
+or a target of 0 people is a mistake.
+
+The plan and its figures are those that you'd get by deleting everyone else from the files. But the
+groups' table still counts the whole panel, to show who else is reached. **Affinity** is 100 times
+the target's share of the slot's whole audience, divided by its share of all people, so a slot above
+100 leans toward the target. `overlap` takes both options too, and then counts only the target.
 
 ## The files
 A folder has three CSV files, each with a header. A file that's a link to another folder is
@@ -61,9 +95,10 @@ refused, since the program may only use the folder that it's given.
 | seen.csv | `slot,members` | `news,ann bo cy` | Spaces separate the members. A slot may have any number of rows. |
 
 Two channels, or two groups, are refused if their names differ only in capitals, in how an accent is
-encoded, or by invisible marks. So is a group named Everyone, in any such spelling. That goes by
-Unicode's default rules: full case folding, canonical equivalence and default ignorable code points.
-So `straße` clashes with `STRASSE`, but `télé` doesn't with `tele`, or Turkish `ışık` with `IŞIK`.
+encoded, or by invisible marks. So is a group named Everyone or In the target, or a channel named All
+channels, in any such spelling. That goes by Unicode's default rules: full case folding, canonical
+equivalence and default ignorable code points. So `straße` clashes with `STRASSE`, but `télé`
+doesn't with `tele`, or Turkish `ışık` with `IŞIK`.
 Slots' and members' names are compared exactly, a cap has to spell its channel exactly, and a group
 may share a name with a channel.
 
@@ -73,18 +108,23 @@ a time, with AVX-512 or AVX2. That builds the overlap table and scores every add
 rows are stored by column, without the words that are all zeros, which is most of them.
 
 These times are for `sample --members 300000 --slots 8000`, on four cores of a Xeon. They include
-0.06 s to read 213 MB of CSV. The plans cap tv at 40% of the budget and radio at 20%. With weights
+0.09 s to read 213 MB of CSV. The plans cap tv at 40% of the budget and radio at 20%. With weights
 drawn from 50 to 50,000 they take up to a quarter longer. slow/full_size.sh checks the answers at
 this size.
 
 | | AVX-512 | AVX2 | Memory |
 |-|-:|-:|-:|
-| `overlap` | 0.16 s | 0.18 s | 112 MB |
-| `overlap --csv`, of 345 MB | 0.46 s | 0.55 s | 206 MB |
-| `plan --budget 1000000` | 0.17 s | 0.20 s | 150 MB |
-| `plan --budget 1000000 --exposures 3` | 0.32 s | 0.35 s | 150 MB |
-| `plan --budget 5000000` | 0.23 s | 0.25 s | 150 MB |
-| `plan --budget 5000000 --exposures 3` | 0.62 s | 0.79 s | 150 MB |
+| `overlap` | 0.21 s | 0.22 s | 111 MB |
+| `overlap --csv`, of 345 MB | 0.66 s | 0.86 s | 204 MB |
+| `plan --budget 1000000` | 0.24 s | 0.30 s | 148 MB |
+| `plan --budget 1000000 --exposures 2` | 0.56 s | 0.64 s | 154 MB |
+| `plan --budget 1000000 --exposures 3` | 0.43 s | 0.58 s | 152 MB |
+| `plan --budget 5000000` | 0.29 s | 0.39 s | 151 MB |
+| `plan --budget 5000000 --exposures 2` | 0.85 s | 1.02 s | 158 MB |
+| `plan --budget 5000000 --exposures 3` | 0.95 s | 1.31 s | 154 MB |
+
+A target that has everyone in it adds up to 0.2 s and 80 MB. With half of the panel or less, a run is
+about as quick as with no target, or quicker.
 
 Reading is quickest if members are numbered, as in `m1` or `000123`, and each slot's are on one row
 in the panel's order. A file with a mistake, and some with a line break inside a cell, are read again
@@ -114,13 +154,22 @@ show that it always gives one. `stet prove --list-claims` lists the claims.
   pairs are in order, and one that has anyone in common is left out only if the list is full of
   pairs that come before it.
 
+**Proved of a target,** from the names that were read from the options:
+- It has exactly the members who are in a group of every `--target` and in none of `--except`, each
+  once. It's refused exactly when a name is no group's, or it has 0 people.
+- The printed plan, Cheapest per viewer and both forms of `overlap` are for a market with just those
+  members, their weights and what they saw, and with the same slots, prices and bookings. So all of
+  the above holds of that market.
+- Measuring the plan in the whole panel, for the groups' table, keeps its slots.
+- Affinity is the exact ratio of the plain counts, rounded to a whole number with halves up.
+
 **Proved of the readers:**
 - From the cells of the column `groups` on, a group has exactly the members whose cell names it, and
   each group that's named is there once. For the quick reader, that's proved of each piece of the
   file and of joining pieces. That it joins them all, in the order of the weights, is only tested.
-- No two channels that are read have the same *key*, no two groups do, and no group has Everyone's.
-  A key is a name without its capitals, accent encoding and invisible marks. Working it out is only
-  tested, and so is that files without such names are accepted.
+- No two channels that are read have the same *key*, no two groups do, and none has that of a total
+  in its table. A key is a name without its capitals, accent encoding and invisible marks. Working it
+  out is only tested, and so is that files without such names are accepted.
 - The bit tricks that read the digits of a member's name agree with reading them one at a time.
 
 **Checked at run time:** the program stops if the search predicted a score for a move that isn't the
@@ -129,14 +178,16 @@ recounted one, or if the bit rows are given a viewer who isn't in the panel.
 **Only tested:**
 - That the search leaves no improving move, and never does worse on the goal than Cheapest per
   viewer, against a slow model. It makes the same moves as a plain search, unless a draft does better.
-- That with 3 or more exposures, a plan puts more people on target than the bookings do whenever any
+- That with 2 or more exposures, a plan puts more people on target than the bookings do whenever any
   plan could, against every choice of slots in small markets. test/known_plans.py checks the reach of
-  five plans for the samples.
+  six plans for the samples.
+- That a run with a target prints the same plan, moves and overlap as one on files without the other
+  members, and that the groups' table is the one that counts the whole panel.
 - Reading the options, cutting the files into rows and cells, reading numbers, finding the members
   and slots that seen.csv names, and refusing mistakes. The quick reader is compared with the plain
   one.
-- Putting the figures in their tables, and printing them. test/recount.py recounts the built
-  program's output from the files.
+- Putting the figures in their tables, and printing them and the warning. test/recount.py recounts
+  the built program's output from the files.
 - That the output is the same on any processor. test/processors.py compares the usual build with one
   that has no AVX-512, on one core and on all. It's skipped on a machine without AVX-512, and
   nothing compares the code for Arm, or for x86 without AVX2.
