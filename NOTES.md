@@ -1,7 +1,9 @@
 # Notes
 
 ## Open questions about the spec
-None.
+- What should `--skip` do with a slot that's already booked? The ticket doesn't say, and rule 4 keeps
+  bookings in the plan. So for now it stays in and is paid for, with a warning that names it. It's
+  still a match for its NAME, and counts in the Skipped line. To drop it, unbook it in slots.csv.
 
 ## Rules that must always hold
 1. Nobody is counted twice. Every figure for reach or overlap is exactly what I'd get by going
@@ -20,6 +22,10 @@ None.
     all that `overlap` prints are exactly what I'd get with no target, after deleting those members
     from the files.
 11. Each person in the target counts once, however many of the named groups they're in.
+12. A slot that I've ruled out is never chosen for me, by This plan, by Cheapest per viewer or in a
+    move. It's only in a plan if I booked it myself.
+13. No one addition, drop or swap among the slots that are left would improve the plan within my
+    limits.
 
 ## Other rules that a user would notice
 - The goal is the most people in the target with at least the chosen number of exposures.
@@ -33,6 +39,15 @@ None.
 - The groups' table counts the whole panel, even with a target.
 - Affinity is rounded once, to a whole number, and a half goes up. It's `-` for a slot whose whole
   audience is 0 people.
+- `--skip` compares names exactly, with their capitals and any spaces around them. Only a `*` at the
+  very end stands for the rest of a name, so `a**` matches the names that begin with `a*`. A NAME that
+  looks like an option has to be joined to it, as in `--skip=-late`.
+- A NAME that matches no slot is refused with 2, before the bookings are judged. That includes a
+  blank one, and `*` in a market with no slots. Mistakes in the files are refused even if they're
+  about a skipped slot.
+- The Skipped line has the names as they were given, even one that's repeated, and counts each slot
+  once. A control character in a name is shown as it is in the tables.
+- A channel whose slots are all skipped keeps its row, and may have a cap.
 - A plan that reaches nobody at the chosen exposures is printed, with a warning, and exits with 0.
 - Plans for 2 exposures are searched for in the same ways as those for 3 or more.
 - A cap limits the money that's spent on a channel, and not its number of slots.
@@ -43,7 +58,8 @@ None.
 - Money is left unspent if no slot that it could buy would give anyone a useful exposure. If the
   chosen exposures are out of reach, the budget still goes on useful exposures.
 - Cheapest per viewer skips a slot that doesn't fit the limits or would give no useful exposure.
-- Any option but `--cap` and `--target` is refused if it's given twice, even with the same value.
+- Any option but `--cap`, `--target` and `--skip` is refused if it's given twice, even with the same
+  value.
 - A cap on a channel that has no slot is refused, and so are two caps on one channel. A cap's
   amount is what follows its last `=`.
 - Spaces around a cell are ignored. A member's name has no spaces in it.
