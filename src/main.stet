@@ -12,6 +12,7 @@ import ./report { money }
 import ./sample
 import ./search
 import ./segment { BadCriteria, Criteria, GroupNames, is_selection }
+import ./skips { UnmatchedSkip }
 import ./spelling { are_channels_unlike, are_groups_unlike }
 
 // Measures the overlap between advertising slots, and plans which of them to buy.
@@ -63,6 +64,8 @@ data PlanOptions {
   // count only people in one of these groups, as in "a;b"; repeat to narrow
   targets: List<GroupNames>,
   except: GroupNames?,  // leave out people in any of these groups
+  // never choose this slot; a * at the end stands for the rest of any name
+  skips: List<Text>,
 }
 
 data OverlapOptions {
@@ -85,7 +88,8 @@ PlanOptions is cli.Cli {
   budget as "--budget AMOUNT",
   caps as "--cap CHANNEL=AMOUNT",
   targets as "--target GROUPS",
-  except as "--except GROUPS"
+  except as "--except GROUPS",
+  skips as "--skip NAME"
 }
 
 OverlapOptions is cli.Cli { targets as "--target GROUPS", except as "--except GROUPS" }
@@ -181,26 +185,30 @@ spec fn is_as_asked(plan: Plan, market: Market, options: PlanOptions) -> Bool {
     }
 }
 
-fn print_plan(whole: Market, options: PlanOptions) {
-  claim before report.plan_report(panel, chosen, _, _) {
+fn print_plan(take whole: Market, options: PlanOptions) {
+  claim before report.plan_report(panel, _, chosen, _, _, _) {
     panel == whole and is_selection(chosen, whole, Criteria {
       wanted: options.targets,
       unwanted: options.except,
     })
   }
 
-  claim before report.plan_report(_, chosen, _, shown) {
+  claim before report.plan_report(_, _, chosen, _, _, shown) {
     market = segment.counted(whole, chosen)
     is_as_asked(shown.plan, market, options) and is_as_asked(shown.ranked, market, options)
   }
 
+  // These come first, since a channel keeps its cap and its row even if all its slots are skipped.
   limits = read_limits(whole, options)
+  channels = whole.channels()
+
+  skipped = skips.rule_out(edit whole, options.skips)
   chosen = segment.select(whole, Criteria { wanted: options.targets, unwanted: options.except })
   market = segment.counted(whole, chosen)
   booked = Plan(market, limits, options.exposures)
   outcome = search.best_plan(market, booked)
   io.with_stdout(add => {
-    add(report.plan_report(whole, chosen, booked, outcome))
+    add(report.plan_report(whole, channels, chosen, skipped, booked, outcome))
     if options.moves { add("\n{report.moves(market, booked, outcome.steps)}") }
   })
 
@@ -283,7 +291,9 @@ fn read_command() -> Command {
   for argument in Env.args() {
     if argument == "--" { break }
     (name, _) = argument.cut('=')
-    if name.starts_with("--") and name is not "--cap" | "--target" and not given.add(name) {
+    if name.starts_with("--")
+        and name is not "--cap" | "--target" | "--skip"
+        and not given.add(name) {
       fail cli.invalid("reach", "{system.unquoted_line(name)} was given twice")
     }
   }
@@ -297,6 +307,7 @@ fn main() -> u8 {
     return match failure {
       Overbooked(e) => report_error(1, explain(e))
       BadCap(e) => report_error(2, "--cap: {e.message}")
+      UnmatchedSkip(e) => report_error(2, "--skip: no slot matches \"{e.name}\"")
       BadCriteria(:unknown_group(name)) => report_error(2, "no group is named \"{name}\"")
       BadCriteria(:nobody) => report_error(2, "there is nobody in the target")
       input.Mistake(e) => report_error(2, "{e.file.file_name}, line {e.line}: {e.message}")

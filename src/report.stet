@@ -10,24 +10,32 @@ import ./plan { Plan }
 import ./purchase { Move }
 import ./search { Outcome, Step }
 import ./segment { Criteria, Segment, counted }
+import ./skips { Skipped }
 import ./spelling
 import ./top_pairs { Pair }
 
-// With a segment, the plans have to be for its market.
-pub fn plan_report(whole: Market, chosen: Segment?, booked: Plan, outcome: Outcome) -> Text {
+// With a segment, the plans have to be for its market. Some of the channels may have no slot left.
+pub fn plan_report(
+  whole: Market,
+  channels: [Text],
+  chosen: Segment?,
+  skipped: Skipped,
+  booked: Plan,
+  outcome: Outcome,
+) -> Text {
   proved require have_same_terms(outcome.plan.purchase.slots, whole.slots)
 
   plan = outcome.plan
   market = counted(whole, chosen)
   tables = parallel.filled_by(4, table_number => match table_number {
     0 => comparison(market.everyone(), booked, outcome)
-    1 => spending(market, plan)
+    1 => spending(channels, plan)
     2 if chosen is none => reach_by_group(whole, none, plan)
     2 => reach_by_group(whole, chosen, plan.measured_in(whole))
     else => contributions(whole, chosen, plan)
   })
 
-  "{heading(chosen, plan.tally.target)}\n{tables.join("\n")}"
+  "{heading(chosen, plan.tally.target)}{skipped_line(skipped)}\n{tables.join("\n")}"
 }
 
 fn heading(chosen: Segment?, times: Int) -> Text {
@@ -48,6 +56,11 @@ fn describe(criteria: Criteria) -> Text {
   var text: Text = if choices.is_empty() { spelling.everyone } else { choices.join(" and ") }
   if criteria.unwanted is some(groups) { text.add(", except {groups.names.join(" or ")}") }
   text
+}
+
+fn skipped_line(skipped: Skipped) -> Text {
+  if skipped.names.is_empty() { return "" }
+  columns([["Skipped: {skipped.names.join(", ")} ({skipped.slot_count.with_noun("slot")})"]])
 }
 
 // The numbers of exposures that reach is shown for.
@@ -73,10 +86,10 @@ fn comparison_row(everyone: Members, label: Str, plan: Plan) -> List<Text> {
   cells + levels(plan).map(times => plan.reach(everyone, times).with_commas())
 }
 
-fn spending(market: Market, plan: Plan) -> Text {
+fn spending(channels: [Text], plan: Plan) -> Text {
   purchase = plan.purchase
   var rows: List<List<Text>> = [["Channel", "Cost", "Limit"]]
-  for channel in market.channels() {
+  for channel in channels {
     cap = if purchase.limits.caps.get(channel) is some(amount) { money(amount) } else { "-" }
     rows.push([channel, money(purchase.channel_cost(channel)), cap])
   }
