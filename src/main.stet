@@ -212,6 +212,11 @@ fn print_plan(take whole: Market, options: PlanOptions) {
     if options.moves { add("\n{report.moves(market, booked, outcome.steps)}") }
   })
 
+  for name in skipped.kept {
+    shown = system.unquoted_line(name)
+    io.print_error("reach: warning: \"{shown}\" is booked, so it stays in the plan despite --skip")
+  }
+
   if outcome.plan.score().on_target == 0 {
     exposures = options.exposures.with_noun("exposure", "exposures")
     nobody = if chosen is none { "nobody" } else { "nobody in the target" }

@@ -1272,3 +1272,23 @@ test "the Skipped line has commas in its count, and no control characters" with 
     expect report.stdout.lines()[1] == "Skipped: --a\u{fffd}* (1,200 slots)"
   })
 }
+
+test "a booked slot stays in the plan if it's skipped, with a warning" with scenarios {
+  with_town(() => {
+    name = each("blog", "b*")
+    usual = run_command("plan town --budget 130").stdout
+    expect run_command("plan town --budget 130 --skip '{name}'") == CommandResult {
+      stdout: usual.replace("1 exposure\n", "1 exposure\nSkipped: {name} (1 slot)\n"),
+      stderr: "reach: warning: \"blog\" is booked, so it stays in the plan despite --skip\n",
+    }
+  })
+}
+
+test "and it still counts toward the limits" with scenarios {
+  with_town(() => {
+    expect run_command("plan town --budget 9.99 --skip '*'")
+      == refusal(1, "the booked slots cost 10.00, and the budget is 9.99")
+    expect run_command("plan town --budget 99 --cap web=5 --skip blog")
+      == refusal(1, "the booked slots on web cost 10.00, and its cap is 5.00")
+  })
+}

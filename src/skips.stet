@@ -5,6 +5,7 @@ import ./market { Market, Slot }
 pub data Skipped {
   names: List<Text>,  // As they were given.
   slot_count: Size,   // How many slots they match, including booked ones.
+  kept: List<Text>,   // The names of the booked slots that they match.
 }
 
 pub data UnmatchedSkip { name: Text }
@@ -24,5 +25,6 @@ pub fn rule_out(edit market: Market, names: [Text]) -> Skipped {
 
   slot_count = market.slots.count(slot => matches_any(names, slot))
   market.slots.retain(slot => slot.is_booked or not matches_any(names, slot))
-  Skipped { names, slot_count }
+  kept = market.slots.filter(slot => matches_any(names, slot)).map(slot => slot.name)
+  Skipped { names, slot_count, kept }
 }

@@ -14,7 +14,7 @@ fn deleted_by(names: [Text]) -> List<Text> {
   var market = market_of(slot_names)
   skipped = rule_out(edit market, names)
   deleted = slot_names.filter(name => market.slots.all(slot => slot.name != name))
-  expect skipped == Skipped { names, slot_count: deleted.size }
+  expect skipped == Skipped { names, slot_count: deleted.size, kept: [] }
   deleted
 }
 
@@ -47,7 +47,8 @@ test "so is a star, in a market with no slots" {
 
 test "a booked slot is matched and counted, but stays" {
   var market = market_of(["tv1", "tv2", "blog"])
-  market.slots[1].is_booked = true
-  expect rule_out(edit market, ["tv*", "tv2"]).slot_count == 2
+  for edit slot in market.slots[1..] { slot.is_booked = true }
+  names: List<Text> = ["tv*", "tv2"]
+  expect rule_out(edit market, names) == Skipped { names, slot_count: 2, kept: ["tv2"] }
   expect market.slots.map(slot => slot.name) == ["tv2", "blog"]
 }
