@@ -1292,3 +1292,27 @@ test "and it still counts toward the limits" with scenarios {
       == refusal(1, "the booked slots on web cost 10.00, and its cap is 5.00")
   })
 }
+
+fn without_rows(file: Str, names: [Text]) -> Text {
+  file.lines().filter(line => names.all(name => not line.starts_with("{name},"))).join("\n")
+}
+
+test "skipping slots gives the same plan as deleting them" (seed: u32) with scenarios {
+  var rng = random.new(seed)
+  members = draw_panel(edit rng)
+  names = List.filled_by(rng.between(1, 3), _ => town_slots[rng.below(3)])  // The fourth is booked.
+  var options = "--budget {rng.between(10, 200)} --exposures {rng.between(1, 3)} --moves"
+  if members[0].weight > 0 and rng.chance(0.5) { options.add(" --target a") }
+  with_town(() => {
+    write_market("m", members)
+    outcome = run_command("plan m {options} --skip {names.join(" --skip ")}")
+    for path in ["m/slots.csv", "m/seen.csv"] {
+      write_file(path, without_rows(read_file(path) else panic("it was just written"), names))
+    }
+
+    plain = run_command("plan m {options}")
+    (tables, plain_tables) = (outcome.stdout.split_text("\n\n"), plain.stdout.split_text("\n\n"))
+    for number in [1, 3, 4, 5] { expect tables[number] == plain_tables[number] }
+    expect outcome.stderr == plain.stderr
+  })
+}

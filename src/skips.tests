@@ -1,4 +1,10 @@
 import ./audience { Audience }
+import ./fixtures { Weights, limits_with_room, random_market }
+import ./model
+import ./plain_search { after }
+import ./plan { Plan }
+import ./purchase { Move }
+import ./search
 
 const slot_names: List<Text> = ["tv", "tv1", "TV2", "my tv", "t*", "t*v", "télé"]
 
@@ -51,4 +57,44 @@ test "a booked slot is matched and counted, but stays" {
   names: List<Text> = ["tv*", "tv2"]
   expect rule_out(edit market, names) == Skipped { names, slot_count: 2, kept: ["tv2"] }
   expect market.slots.map(slot => slot.name) == ["tv2", "blog"]
+}
+
+type Pick = Int where 0 <= it < 12
+type SmallTarget = Int where 1 <= it <= 4
+
+// Returns, for each slot of the market as it was before any were deleted, whether the plan has it.
+fn bought_in(whole: Market, plan: Plan) -> List<Bool> {
+  whole.slots.map(slot => plan.purchase.slots.find(slot) is some(i) and plan.purchase.is_bought[i])
+}
+
+test "no skipped slot is chosen, and no move among the rest would improve the plan" (
+  seed: u32,
+  weights: Weights,
+  target: SmallTarget,
+  room: u8,
+  tv_room: u8,
+  pick: Pick,
+) {
+  whole = random_market(seed, 12, 12, weights)
+  limits = limits_with_room(whole, Int(room) * 25, Int(tv_room) * 25)
+  var left = copy whole
+  _ = rule_out(edit left, ["slot 1*", "slot {pick}"])
+  ruled_out: List<Int> = [1, 10, 11, pick]
+
+  outcome = search.best_plan(left, Plan(left, limits, target))
+  (is_bought, is_ranked) = (bought_in(whole, outcome.plan), bought_in(whole, outcome.ranked))
+  expect model.keeps_rules(whole, is_bought, limits)
+  for i in ruled_out {
+    expect is_bought[i] == whole.slots[i].is_booked and is_ranked[i] == whole.slots[i].is_booked
+  }
+
+  goal = model.goal(whole, is_bought, target)
+  for dropped in 0..=12 {  // There's no slot 12, so that stands for none.
+    for added in 0..=12 {
+      neighbor = after(is_bought, Move { dropped, added })
+      if not ruled_out.has(added) and model.keeps_rules(whole, neighbor, limits) {
+        expect model.goal(whole, neighbor, target) <= goal
+      }
+    }
+  }
 }

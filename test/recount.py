@@ -153,9 +153,33 @@ def check_target():
             assert number(affinity) == int(100 * share / usual_share + Fraction(1, 2))
 
 
+def write_market_without(folder, names):
+    os.mkdir(folder)
+    shutil.copy("market/panel.csv", folder)
+    for file in ("slots.csv", "seen.csv"):
+        with open(f"market/{file}") as whole, open(f"{folder}/{file}", "w") as rest:
+            rest.writelines(line for line in whole if line.partition(",")[0] not in names)
+
+
+def check_skips():
+    matched = {name for name in slots if name.startswith(("tv", "radio1")) or name == "web2-01"}
+    booked = {name for name in matched if slots[name]["booked"] == "yes"}
+    assert booked
+    write_market_without("rest", matched - booked)
+
+    for options in (["--exposures=1"], ["--exposures=2", "--target=women"], ["--exposures=4"]):
+        command = ["plan", "--budget", BUDGET // 5, "--moves", *options]
+        report = run(*command, "market", "--skip=tv*", "--skip=radio1*", "--skip=web2-01")
+        heading, *tables = report.split("\n\n")
+        assert heading.endswith(f"\nSkipped: tv*, radio1*, web2-01 ({len(matched):,} slots)")
+        assert tables == run(*command, "rest").split("\n\n")[1:]
+        assert {name for name, *_ in body(tables[3])} & matched == booked
+
+
 csv.field_size_limit(1 << 30)
 run("sample", "market", "--members", MEMBERS, "--slots", SLOTS)
 panel, slots, seen = read("panel", "member"), read("slots", "slot"), read("seen", "slot")
 check_plan()
 check_overlap()
 check_target()
+check_skips()
