@@ -12,7 +12,7 @@ import ./report { money }
 import ./sample
 import ./search
 import ./segment { BadCriteria, Criteria, GroupNames, is_selection }
-import ./skips { UnmatchedSkip }
+import ./skips { UnmatchedSkip, is_left_of, is_ruled_out }
 import ./spelling { are_channels_unlike, are_groups_unlike }
 
 // Measures the overlap between advertising slots, and plans which of them to buy.
@@ -185,17 +185,35 @@ spec fn is_as_asked(plan: Plan, market: Market, options: PlanOptions) -> Bool {
     }
 }
 
+// The plan has every slot that was booked, and no other that's ruled out.
+spec fn respects_bookings_and_skips(plan: Plan, loaded: Market, names: [Text]) -> Bool {
+  (slots, is_bought) = (plan.purchase.slots, plan.purchase.is_bought)
+  (every booking in loaded.slots {
+    if booking.is_booked {
+      any i, slot in slots { is_bought[i] and slot.name == booking.name }
+    }
+  })
+    and every i, slot in slots {
+      if is_bought[i] and is_ruled_out(slot.name, names) { slot.is_booked }
+    }
+}
+
 fn print_plan(take whole: Market, options: PlanOptions) {
   claim before report.plan_report(panel, _, chosen, _, _, _) {
-    panel == whole and is_selection(chosen, whole, Criteria {
+    is_left_of(panel, old whole, options.skips) and is_selection(chosen, panel, Criteria {
       wanted: options.targets,
       unwanted: options.except,
     })
   }
 
-  claim before report.plan_report(_, _, chosen, _, _, shown) {
-    market = segment.counted(whole, chosen)
+  claim before report.plan_report(panel, _, chosen, _, _, shown) {
+    market = segment.counted(panel, chosen)
     is_as_asked(shown.plan, market, options) and is_as_asked(shown.ranked, market, options)
+  }
+
+  claim before report.plan_report(_, _, _, _, _, shown) {
+    respects_bookings_and_skips(shown.plan, old whole, options.skips)
+      and respects_bookings_and_skips(shown.ranked, old whole, options.skips)
   }
 
   // These come first, since a channel keeps its cap and its row even if all its slots are skipped.
