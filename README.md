@@ -84,6 +84,28 @@ groups' table still counts the whole panel, to show who else is reached. **Affin
 the target's share of the slot's whole audience, divided by its share of all people, so a slot above
 100 leans toward the target. `overlap` takes both options too, and then counts only the target.
 
+## Ruling out slots
+    tmp/reach plan tmp/demo --budget 50000 --skip "radio3-*" --skip tv2-01
+
+```text
+Goal: the most people with at least 1 exposure
+Skipped: radio3-*, tv2-01 (26 slots)
+
+                     Slots       Cost   Reach 1+
+Booked already           3   5,729.00    412,700
+Cheapest per viewer     93  49,986.00  4,290,214
+This plan               75  49,999.00  4,946,924
+…
+```
+
+Each `--skip NAME` rules out the slot with exactly that name. A NAME that ends in `*` rules out every
+slot whose name begins with what comes before it, and anywhere else `*` is an ordinary character. A
+NAME that matches no slot is a mistake. `overlap` doesn't take `--skip`.
+
+The plan is the one that you'd get by deleting those slots from the files, but a channel with no slot
+left keeps its row and may have a cap. **A booked slot stays in the plan even if a NAME matches it.**
+It counts in the Skipped line, and a warning on standard error names it.
+
 ## The files
 A folder has three CSV files, each with a header. A file that's a link to another folder is
 refused, since the program may only use the folder that it's given.
@@ -124,7 +146,8 @@ this size.
 | `plan --budget 5000000 --exposures 3` | 0.95 s | 1.31 s | 154 MB |
 
 A target that has everyone in it adds up to 0.2 s and 80 MB. With half of the panel or less, a run is
-about as quick as with no target, or quicker.
+about as quick as with no target, or quicker. A few `--skip`s add no time to speak of, and one for
+each of the 8,000 slots takes about 0.2 s.
 
 Reading is quickest if members are numbered, as in `m1` or `000123`, and each slot's are on one row
 in the panel's order. A file with a mistake, and some with a line break inside a cell, are read again
@@ -158,10 +181,17 @@ show that it always gives one. `stet prove --list-claims` lists the claims.
 - It has exactly the members who are in a group of every `--target` and in none of `--except`, each
   once. It's refused exactly when a name is no group's, or it has 0 people.
 - The printed plan, Cheapest per viewer and both forms of `overlap` are for a market with just those
-  members, their weights and what they saw, and with the same slots, prices and bookings. So all of
-  the above holds of that market.
+  members, their weights and what they saw, and with the same slots, prices and bookings, apart from
+  any slots that are skipped. So all of the above holds of that market.
 - Measuring the plan in the whole panel, for the groups' table, keeps its slots.
 - Affinity is the exact ratio of the plain counts, rounded to a whole number with halves up.
+
+**Proved of `--skip`,** from the names that were read from the options:
+- Neither the printed plan nor Cheapest per viewer has a slot that's ruled out, unless it's booked.
+  Both have every booked slot.
+- They're for a market that has lost just the slots that are ruled out and aren't booked.
+- The names are refused exactly when one matches no slot. The number that's worked out for the Skipped
+  line counts each slot that they match once.
 
 **Proved of the readers:**
 - From the cells of the column `groups` on, a group has exactly the members whose cell names it, and
@@ -178,6 +208,8 @@ recounted one, or if the bit rows are given a viewer who isn't in the panel.
 **Only tested:**
 - That the search leaves no improving move, and never does worse on the goal than Cheapest per
   viewer, against a slow model. It makes the same moves as a plain search, unless a draft does better.
+- That with `--skip`, no move among the slots that are left would improve the plan, and that the plan
+  and its moves are those of a run on files without the skipped slots.
 - That with 2 or more exposures, a plan puts more people on target than the bookings do whenever any
   plan could, against every choice of slots in small markets. test/known_plans.py checks the reach of
   six plans for the samples.
@@ -186,7 +218,7 @@ recounted one, or if the bit rows are given a viewer who isn't in the panel.
 - Reading the options, cutting the files into rows and cells, reading numbers, finding the members
   and slots that seen.csv names, and refusing mistakes. The quick reader is compared with the plain
   one.
-- Putting the figures in their tables, and printing them and the warning. test/recount.py recounts
+- Putting the figures in their tables, and printing them and the warnings. test/recount.py recounts
   the built program's output from the files.
 - That the output is the same on any processor. test/processors.py compares the usual build with one
   that has no AVX-512, on one core and on all. It's skipped on a machine without AVX-512, and
