@@ -155,24 +155,28 @@ by a plain reader, which takes about 2 s at this size.
 
 ## What's proved, checked and tested
 A *plain count* goes through the panel member by member, and adds each one's weight at most once.
-src/plain_count.stet defines it. The proofs are about the answers that the program gives, and don't
-show that it always gives one. `stet prove --list-claims` lists the claims.
+src/plain_count.stet defines it. `stet prove --list-claims` lists the claims.
+
+The proofs show that a plan keeps your rules, and that its figures are worked out rightly. **They
+don't show that it's a good plan:** one with only your bookings would meet them too. Nor do they show
+that the program always gives an answer. The search's choices, and printing the figures in the right
+places, are only tested.
 
 **Proved,** for the weights, prices and lists of viewers that were read from the files:
-- Packing a slot's viewers and unpacking them gives back the same members, each once.
-- A plan never costs more than the budget, or more on a channel than its cap, and every booked slot
-  is in it. Bookings are refused exactly when they break one of those limits. The plan that's
-  printed, and Cheapest per viewer, keep to the budget and caps that were read from the options.
-- A plan accepts an addition, a drop or a swap exactly when it keeps those rules and improves the
-  goal, by the plain count. Which moves the search proposes is only tested.
+- Neither This plan nor Cheapest per viewer costs more than the budget, or more on a channel than its
+  cap, as those were read from the options. Both have every booked slot. Bookings are refused exactly
+  when they break one of those limits.
+- An addition, a drop or a swap that the search proposes is accepted exactly when it keeps those
+  rules and improves the goal, by the plain count.
 - The plan is never worse on the goal than the one that the search finds without drafts.
 - A plan's reach, overall and by group, a group's People, and a slot's Audience, Unique and Needed
   for each equal the plain count.
-- The bit rows have a bit for each viewer and no other, and the vector code adds each member's
-  weight to just their rows. Its sums never wrap, and nor does that of a slot's audience.
-- Each row that's worked out for `overlap --csv` has the plain count in every cell, mirrored or not,
-  and the vector code writes those numbers in decimal. Printing each row once, in order and after
-  the right name is only tested, and so are the quoted numbers after a name such as =a.
+- Storing an audience, packed or as a row of bits, loses no viewer and adds none. The vector code
+  adds each member's weight to just the slots that they saw. Its sums never overflow, and nor does
+  that of a slot's audience.
+- Each row that's worked out for `overlap --csv` has the plain count in every cell, and those numbers
+  are turned into the right digits. Printing each row once, in order and after the right name is only
+  tested. So are the digits in a row that's put in quotes, as it is after a name such as =a.
 - Each pair that `overlap` lists has the plain count, and the right shares of its two audiences. The
   pairs are in order, and one that has anyone in common is left out only if the list is full of
   pairs that come before it.
@@ -183,24 +187,24 @@ show that it always gives one. `stet prove --list-claims` lists the claims.
 - The printed plan, Cheapest per viewer and both forms of `overlap` are for a market with just those
   members, their weights and what they saw, and with the same slots, prices and bookings, apart from
   any slots that are skipped. So all of the above holds of that market.
-- Measuring the plan in the whole panel, for the groups' table, keeps its slots.
+- Recounting the plan in the whole panel, for the groups' table, doesn't change which slots it has.
 - Affinity is the exact ratio of the plain counts, rounded to a whole number with halves up.
 
 **Proved of `--skip`,** from the names that were read from the options:
 - Neither the printed plan nor Cheapest per viewer has a slot that's ruled out, unless it's booked.
   Both have every booked slot.
-- They're for a market that has lost just the slots that are ruled out and aren't booked.
+- No other slot is taken out of the market that they're chosen from.
 - The names are refused exactly when one matches no slot. The number that's worked out for the Skipped
   line counts each slot that they match once.
 
-**Proved of the readers:**
-- From the cells of the column `groups` on, a group has exactly the members whose cell names it, and
-  each group that's named is there once. For the quick reader, that's proved of each piece of the
-  file and of joining pieces. That it joins them all, in the order of the weights, is only tested.
-- No two channels that are read have the same *key*, no two groups do, and none has that of a total
-  in its table. A key is a name without its capitals, accent encoding and invisible marks. Working it
-  out is only tested, and so is that files without such names are accepted.
-- The bit tricks that read the digits of a member's name agree with reading them one at a time.
+**Proved of reading the files,** once they've been cut into rows and cells:
+- A group has exactly the members whose `groups` cell names it, and each group that's named is there
+  once. Most files are read in pieces, by a *quick reader*. For that, it's proved of each piece and
+  of joining pieces, but that it joins them all, in the panel's order, is only tested.
+- No two channels, and no two groups, are accepted if their names are the same once capitals, accent
+  encoding and invisible marks are taken out. Nor is a name that then matches a total in its table.
+  Taking those out is only tested, and so is that files without such names are accepted.
+- The quick way to read the digits of a member's name agrees with reading them one at a time.
 
 **Checked at run time:** the program stops if the search predicted a score for a move that isn't the
 recounted one, or if the bit rows are given a viewer who isn't in the panel.
@@ -208,6 +212,8 @@ recounted one, or if the bit rows are given a viewer who isn't in the panel.
 **Only tested:**
 - That the search leaves no improving move, and never does worse on the goal than Cheapest per
   viewer, against a slow model. It makes the same moves as a plain search, unless a draft does better.
+- That Cheapest per viewer is what buying down a price list gives, and that `--moves` lists the moves
+  that led to the plan, with the right figures.
 - That with `--skip`, no move among the slots that are left would improve the plan, and that the plan
   and its moves are those of a run on files without the skipped slots.
 - That with 2 or more exposures, a plan puts more people on target than the bookings do whenever any
@@ -217,7 +223,7 @@ recounted one, or if the bit rows are given a viewer who isn't in the panel.
   members, and that the groups' table is the one that counts the whole panel.
 - Reading the options, cutting the files into rows and cells, reading numbers, finding the members
   and slots that seen.csv names, and refusing mistakes. The quick reader is compared with the plain
-  one.
+  one. The message and exit code of every refusal are only tested too.
 - Putting the figures in their tables, and printing them and the warnings. test/recount.py recounts
   the built program's output from the files.
 - That the output is the same on any processor. test/processors.py compares the usual build with one
