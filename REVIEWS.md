@@ -38,3 +38,47 @@ None of these breaks a stated rule, but each could hurt a user. The worst is fir
    station is worth.
 5. **Slots' names aren't checked for lookalikes.** `--skip "radio3-*"` misses a slot `radio3-b` whose
    name starts with a zero-width space, and the plan buys it. The ticket does say "exactly".
+
+## 2027-01-08, a second look at the same code
+**No bug found.** This review looked where the one above didn't.
+
+### What I tried
+- 13,450 markets with awkward members' names, against a recount of `overlap --csv`. They had long,
+  numeric and non-ASCII prefixes, leading zeros, 7 and 8 digits, and odd spaces between names. Slots'
+  names had quotes, line breaks and formulas. In 5,898 of them one viewer's name was nearly a
+  member's, and each of those was refused.
+- 3,762 plans for 8,191 to 25,000 members, with viewers crowded around each 8,192nd member, and with
+  caps, bookings, `--except` and `--skip`. Each had the right reach, and no move left that would help.
+- 30,894 tiny plans against every choice of slots. None reached nobody when some plan could reach
+  someone, and 109 fell short of the best (see 7).
+- Speed with thousands of slots bought: equal prices, mostly free slots, chains of overlaps, and up
+  to 2,000 exposures. The slowest plan took 6 s. `overlap --top 10000000` took 24 s and 2.8 GB.
+- Two `sample`s at once in one folder never mixed their files. One that's killed leaves no file cut
+  short under its real name, though it can leave a hidden temporary one.
+- Repeated columns, invisible marks beside spaces, odd numbers, shortened options, empty markets and
+  closed output. The first table of each of README.md's three plans is what the program prints.
+
+### For the owner to decide
+These go on from the five above, which still stand. The worst is first.
+
+6. **Ditto marks in an ignored column swallow rows, with no warning.** Give seen.csv the header
+   `slot,members,note` and the rows `a,ann,"` and `b,bo cy,"`. By CSV's rules that's one row with a
+   long note, so `b` has no viewers, isn't bought, and the run exits with 0. In slots.csv it can lose
+   a booked slot, but only one with no row in seen.csv. It takes a file that's edited by hand. The
+   warning that 2 asks for would catch this example.
+7. **A plan can reach about half of what the budget could, even with three slots.** `a` costs 51 and
+   reaches 5,200 people. `b` and `c` cost 50 each and reach 5,000 each, with nobody in common.
+   `--budget 100` buys `a` and leaves 49 unspent, though `b` and `c` reach 10,000. README.md says that
+   a plan may not be the best, but not by how much. Should one slot be swapped for two?
+8. **The other two files can be cut short in their last row too,** as seen.csv can in 2. If slots.csv
+   ends at `b,radio,95,` in place of `b,radio,95,yes`, the booking is lost and the plan can leave it
+   out. If panel.csv ends at `ann,100,wom`, `--except women` counts her. Both exit with 0. Should a
+   file with no final line break get a warning?
+9. **Groups that are separated by a comma are one group.** With `ann,100,"women,young"`, and `women`
+   in another row, `--except women` still counts her. The only sign is a row `women,young` in the
+   groups' table, which `overlap` doesn't print.
+10. **Two kinds of file are refused that NOTES.md seems to allow.** It says that other columns are
+    ignored, but the header `slot,members,note,note` gives "two columns have the same name". It says
+    that spaces around a cell are ignored, but `ann, 100, "women;young"` gives "an unquoted cell
+    contains a quote". Both exit with 2 and name the line, and strict CSV is a fair choice, so I don't
+    count them as bugs. Should they be accepted, or should NOTES.md give the exceptions?
