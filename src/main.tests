@@ -318,6 +318,70 @@ test "a group that's spelled two ways isn't split over two rows" with scenarios 
   })
 }
 
+test "a pasted name doesn't escape its cap" with scenarios {
+  with_town(() => {
+    pasted = slots.replace("news,tv", "news,local tv").replace("quiz,tv", "quiz,local\u{a0}tv")
+    write_file("town/slots.csv", pasted)
+    names = "\"local\u{a0}tv\" (with U+00A0) differs from \"local tv\""
+    expect run_command("plan town --budget 1000 --cap 'local tv=0'")
+      == refusal(2, "slots.csv, line 3: channel {names} {slight}")
+  })
+}
+
+test "a pasted name doesn't keep a member out of the target" with scenarios {
+  with_town(() => {
+    pasted = panel.replace("women;young", "age 18-34").replace("men;young", "Age  18–34")
+    write_file("town/panel.csv", pasted)
+    names = `"Age  18–34" differs from "age 18-34"`
+    expect run_command("overlap town --target 'age 18-34'")
+      == refusal(2, "panel.csv, line 3: group {names} {slight}")
+  })
+}
+
+test "names that really differ are taken, whatever marks they have" with scenarios {
+  with_town(() => {
+    write_file(
+      "town/panel.csv",
+      """
+        member,weight,groups
+        ann,500,"income 50,000+;women"
+        bo,400,age 18–34
+        cy,300,"women;income 50,000+"
+        """,
+    )
+
+    write_file(
+      "town/slots.csv",
+      "slot,channel,price,booked\na,local tv,60,no\nb,localtv,50,no\nc,kid’s,20,no\n",
+    )
+    write_file("town/seen.csv", "slot,members\na,ann bo\nb,ann\nc,cy\n")
+    expect run_command("plan town --budget 200 --cap 'local tv=0'") == printed("""
+      Goal: the most people with at least 1 exposure
+
+                           Slots   Cost  Reach 1+
+      Booked already           0   0.00         0
+      Cheapest per viewer      2  70.00       800
+      This plan                2  70.00       800
+
+      Channel        Cost   Limit
+      kid’s         20.00       -
+      local tv       0.00    0.00
+      localtv       50.00       -
+      All channels  70.00  200.00
+
+      Group           People  Reach 1+   Share
+      Everyone         1,200       800   66.7%
+      age 18–34          400         0    0.0%
+      income 50,000+     800       800  100.0%
+      women              800       800  100.0%
+
+      Slot  Channel  Booked  Price  Audience  Unique
+      b     localtv          50.00       500     500
+      c     kid’s            20.00       300     300
+      """)
+  })
+}
+
 test "a group can't pass for the total" with scenarios {
   with_town(() => {
     name = each("Everyone", "everyone", "EVERY\u{ad}ONE")
