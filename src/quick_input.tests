@@ -172,9 +172,19 @@ const spellings: List<List<Text>> = [
   ["\u{1fb4}", "α\u{345}\u{301}", "Α\u{301}Ι"],
   ["kir", "KIR", "\u{212a}ir"],
   ["kır"],
+  ["kid's", "KID'S"],
+  ["âge 18-34", "A\u{302}ge 18-34"],
 ]
 
 const invisible_marks = "\u{ad}\u{34f}\u{200b}\u{200d}\u{200e}\u{2060}\u{fe0f}\u{feff}\u{e0041}"
+
+// What pasted text may have in place of a character.
+table stand_ins(char: Char) -> Str {
+  ' '  => " |  |\t|\u{a0}|\u{2009} |\u{3000}\u{202f}| \u{200b} "
+  '\'' => "'|\u{2018}|\u{2019}"
+  '-'  => "-|\u{2010}|\u{2011}|\u{2012}|\u{2013}|\u{2014}|\u{2015}|\u{2212}"
+  else => ""
+}
 
 type Drawn { row: Size, name: Text }
 
@@ -186,7 +196,12 @@ fn draw_names(seed: u32) -> List<Drawn> {
     var name = ""
     for char in spellings[row][rng.below(spellings[row].size)].chars {
       if rng.chance(0.1) { name.push_char(marks[rng.below(marks.size)]) }
-      name.push_char(char)
+      choices = stand_ins(char).split('|').list()
+      if choices.size > 1 {
+        name.add(choices[rng.below(choices.size)])
+      } else {
+        name.push_char(char)
+      }
     }
 
     Drawn { row, name }
