@@ -16,7 +16,8 @@
 7. The same files and options give the same plan, on any processor and any number of cores.
 8. No plan is worse on the goal than the one that the search finds without drafts.
 9. No two channels, and no two rows of groups, have names that differ only in capitals, in how an
-   accent is encoded, or by invisible marks. That includes the totals All channels, Everyone and
+   accent is encoded, by invisible marks, in the kind or number of spaces in a row, in the kind of
+   apostrophe or dash, or in any mix of those. That includes the totals All channels, Everyone and
    In the target, with or without a target.
 10. People outside the target never sway the answer. The plan's slots, its first table, its moves and
     all that `overlap` prints are exactly what I'd get with no target, after deleting those members
@@ -66,10 +67,12 @@
   Spaces around a group's name are ignored too, and so is a blank name between semicolons.
   A space is any of Unicode's, such as a tab or a no-break space.
   Columns may be in any order, and other columns are ignored.
+  But two columns with one name are refused, even ignored ones, and so is a space before a quoted cell.
+- Slots' names are compared exactly, and aren't checked for lookalikes.
 - A weight is from 0 to 4,294,967,295. A price, a budget or a cap may be 0, and may have an
   exponent, as in 1e5. It has at most two decimal places, so 1.200 is refused.
 - The message for a lookalike name gives the file, the first line with the later spelling, and both
-  spellings.
+  spellings. After each come the codes of its invisible marks, and of any space but U+0020, once each.
 - The plan's slots are in the order of slots.csv, and groups and channels in order of their names.
 - `overlap` leaves pairs with nobody in common out of its list. The diagonal of its CSV table is each
   slot's audience, and a name that a spreadsheet would run as a formula gets a ' before it.

@@ -116,11 +116,17 @@ refused, since the program may only use the folder that it's given.
 | slots.csv | `slot,channel,price,booked` | `news,tv,950.50,yes` | `booked` is `yes`, `no` or blank. |
 | seen.csv | `slot,members` | `news,ann bo cy` | Spaces separate the members. A slot may have any number of rows. |
 
-Two channels, or two groups, are refused if their names differ only in capitals, in how an accent is
-encoded, or by invisible marks. So is a group named Everyone or In the target, or a channel named All
-channels, in any such spelling. That goes by Unicode's default rules: full case folding, canonical
-equivalence and default ignorable code points. So `straße` clashes with `STRASSE`, but `télé`
-doesn't with `tele`, or Turkish `ışık` with `IŞIK`.
+Two channels, or two groups, are refused if they're *lookalikes*, whose names differ only in any mix of:
+- capitals, how an accent is encoded, or invisible marks;
+- the kind or number of spaces in a row;
+- the apostrophes `'`, `‘` and `’`;
+- `-`, the dashes U+2010 to U+2015, and the minus U+2212.
+
+So is a group named Everyone or In the target, or a channel named All channels, in any such spelling.
+That goes by Unicode's default rules: full case folding, canonical equivalence, default ignorable code
+points and white space. So `straße` clashes with `STRASSE`, but `télé` doesn't with `tele`, `localtv`
+with `local tv`, or Turkish `ışık` with `IŞIK`. The message gives the code of each invisible mark or
+unusual space, as in U+00A0.
 Slots' and members' names are compared exactly, a cap has to spell its channel exactly, and a group
 may share a name with a channel.
 
@@ -201,8 +207,8 @@ places, are only tested.
 - A group has exactly the members whose `groups` cell names it, and each group that's named is there
   once. Most files are read in pieces, by a *quick reader*. For that, it's proved of each piece and
   of joining pieces, but that it joins them all, in the panel's order, is only tested.
-- No two channels, and no two groups, are accepted if their names are the same once capitals, accent
-  encoding and invisible marks are taken out. Nor is a name that then matches a total in its table.
+- No two channels, and no two groups, are accepted if their names are the same once the differences
+  between lookalikes are taken out. Nor is a name that then matches a total in its table.
   Taking those out is only tested, and so is that files without such names are accepted.
 - The quick way to read the digits of a member's name agrees with reading them one at a time.
 

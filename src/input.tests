@@ -88,6 +88,11 @@ test "a column that's there twice is refused, even if one has a space" {
     .starts_with("slots.csv 1: ")
 }
 
+test "so is a space before a quoted cell" {
+  expect complaint("{panel}di,1, \"men;north\"\n", slots, seen)
+    == "panel.csv 5: an unquoted cell contains a quote"
+}
+
 test "a missing column is reported on the header's own line" {
   expect complaint("\n\r\nmember,groups\n", slots, seen)
     == `panel.csv 3: the header has no column "weight"`

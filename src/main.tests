@@ -300,7 +300,7 @@ test "a no-break space doesn't take a slot off its channel, or split a group" wi
   })
 }
 
-const slight = "only in capitals, accent encoding or invisible marks"
+const slight = "only in capitals, accent encoding, invisible marks, spaces, apostrophes or dashes"
 
 test "a channel that's spelled two ways doesn't escape its cap" with scenarios {
   with_town(() => {
@@ -382,30 +382,39 @@ test "names that really differ are taken, whatever marks they have" with scenari
   })
 }
 
+// How a message shows a name whose only odd character is a soft hyphen, if it has any.
+fn quoted(name: Str) -> Text {
+  if name.contains("\u{ad}") { "\"{name}\" (with U+00AD)" } else { "\"{name}\"" }
+}
+
 test "a group can't pass for the total" with scenarios {
   with_town(() => {
     name = each("Everyone", "everyone", "EVERY\u{ad}ONE")
     write_file("town/panel.csv", panel.replace("young", name))
     expect run_command(each("plan town --budget 200", "overlap town"))
-      == refusal(2, "panel.csv, line 2: group \"{name}\" would look like the total, Everyone")
+      == refusal(2, "panel.csv, line 2: group {quoted(name)} would look like the total, Everyone")
   })
 }
 
 test "nor for the target's, even if there's no target" with scenarios {
   with_town(() => {
-    name = each("In the target", "in the TARGET", "In the tar\u{ad}get")
+    name = each("In the target", "in the TARGET", "In  the target", "In the tar\u{ad}get")
     write_file("town/panel.csv", panel.replace("young", name))
-    expect run_command(each("plan town --budget 200", "overlap town"))
-      == refusal(2, "panel.csv, line 2: group \"{name}\" would look like the total, In the target")
+    expect run_command(each("plan town --budget 200", "overlap town")) == refusal(
+      2,
+      "panel.csv, line 2: group {quoted(name)} would look like the total, In the target",
+    )
   })
 }
 
 test "a channel can't pass for the total" with scenarios {
   with_town(() => {
-    name = each("All channels", "all Channels", "All chan\u{ad}nels")
+    name = each("All channels", "all Channels", "All  channels", "All chan\u{ad}nels")
     write_file("town/slots.csv", slots.replace("radio", name))
-    expect run_command(each("plan town --budget 200", "overlap town"))
-      == refusal(2, "slots.csv, line 4: channel \"{name}\" would look like the total, All channels")
+    expect run_command(each("plan town --budget 200", "overlap town")) == refusal(
+      2,
+      "slots.csv, line 4: channel {quoted(name)} would look like the total, All channels",
+    )
   })
 }
 

@@ -12,17 +12,42 @@ const all_channels_key = key(all_channels)
 const everyone_key = key(everyone)
 const in_the_target_key = key(in_the_target)
 
-// Names have the same key if they differ only in capitals, accent encoding or invisible marks.
-fn key(name: Str) -> Text {
-  if name.is_ascii() { return unicode.name_key(name) }
+table plain_form(char: Char) -> Char {
+  '\u{2018}' or '\u{2019}'              => '\''
+  '\u{2010}'..='\u{2015}' or '\u{2212}' => '-'
+  else                                  => char
+}
 
-  // The marks go first, since one between two accents would keep them from being put in order.
-  var visible = ""
-  for char in name.chars {
-    if not unicode.is_default_ignorable(char) { visible.push_char(char) }
+// Names have the same key if they differ only in capitals, accent encoding, invisible marks, the
+// kind or number of spaces in a row, or the kind of apostrophe or dash.
+fn key(name: Str) -> Text {
+  if name.bytes.all(byte => byte is ' '..='~') and not name.contains("  ") {
+    return unicode.name_key(name)
   }
 
-  unicode.name_key(visible)
+  // The marks go first, since one between two accents would keep them from being put in order.
+  var plain = ""
+  for char in name.chars {
+    if char.is_space() {
+      if not plain.ends_with(" ") { plain.push(' ') }
+    } else if not unicode.is_default_ignorable(char) {
+      plain.push_char(plain_form(char))
+    }
+  }
+
+  unicode.name_key(plain)
+}
+
+// Returns the name in quotes, with the code of each character that a reader couldn't make out.
+fn quoted(name: Str) -> Text {
+  var codes = Set<Text>()
+  for char in name.chars {
+    if unicode.is_default_ignorable(char) or (char.is_space() and char != ' ') {
+      codes.add("U+{Int(char).hex(4).upper_ascii()}")
+    }
+  }
+
+  if codes.is_empty() { "\"{name}\"" } else { "\"{name}\" (with {codes.keys().join(", ")})" }
 }
 
 pub spec fn are_channels_unlike(slots: [Slot]) -> Bool {
@@ -80,12 +105,12 @@ pub fn Spellings.add(edit self, name: Str) {
 
   name_key = key(name)
   if @kind.total_like(name_key) is some(total) {
-    fail Lookalike { message: "{@kind.name} \"{name}\" would look like the total, {total}" }
+    fail Lookalike { message: "{@kind.name} {quoted(name)} would look like the total, {total}" }
   }
 
   first = @by_key.get_or_insert(name_key, name)
   if first != name {
-    how = "only in capitals, accent encoding or invisible marks"
-    fail Lookalike { message: "{@kind.name} \"{name}\" differs from \"{first}\" {how}" }
+    how = "only in capitals, accent encoding, invisible marks, spaces, apostrophes or dashes"
+    fail Lookalike { message: "{@kind.name} {quoted(name)} differs from {quoted(first)} {how}" }
   }
 }

@@ -31,9 +31,8 @@ test "two spaces, apostrophes or dashes clash, and nothing else does with them" 
 }
 
 test "only spaces may be repeated without making another name" {
-  for space in families[0].chars {
-    expect complaint("x y", "x {each("", "\u{200b}")}{space}y") != ""
-  }
+  mark = each("", "\u{200b}")
+  for space in families[0].chars { expect complaint("x y", "x {mark}{space}y") != "" }
 
   expect complaint("x-y", "x--y") == "" and complaint("x'y", "x''y") == ""
   expect complaint("x-y", "x - y") == ""
