@@ -1389,3 +1389,51 @@ test "skipping slots gives the same plan as deleting them" (seed: u32) with scen
     expect outcome.stderr == plain.stderr
   })
 }
+
+fn no_row_warning(count: Str, first: Str) -> Text {
+  "reach: warning: seen.csv has no row for {count}, starting with \"{first}\". Is it cut short?\n"
+}
+
+test "slots that seen.csv leaves out get a warning, but one that nobody saw doesn't"
+    with scenarios {
+  with_stations(() => {
+    write_file(
+      "m/slots.csv",
+      """
+        slot,channel,price,booked
+        news,tv,100,no
+        quiz,tv,40,no
+        drive,radio,30,no
+        talk,radio,35,no
+        banner,web,45,no
+        """,
+    )
+
+    write_file("m/seen.csv", "slot,members\nnews,ann bo\nquiz,\nbanner,bo di\n")
+    outcome = run_command("plan m --budget 150")
+    expect outcome.stderr == no_row_warning("2 slots", "drive")
+    expect CommandResult { ..outcome, stderr: "" } == printed("""
+      Goal: the most people with at least 1 exposure
+
+                           Slots    Cost  Reach 1+
+      Booked already           0    0.00         0
+      Cheapest per viewer      2  145.00     1,100
+      This plan                2  145.00     1,100
+
+      Channel         Cost   Limit
+      radio           0.00       -
+      tv            100.00       -
+      web            45.00       -
+      All channels  145.00  150.00
+
+      Group     People  Reach 1+  Share
+      Everyone   1,500     1,100  73.3%
+      men          500       400  80.0%
+      women      1,000       700  70.0%
+
+      Slot    Channel  Booked   Price  Audience  Unique
+      news    tv               100.00       900     500
+      banner  web               45.00       600     200
+      """)
+  })
+}
