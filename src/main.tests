@@ -1437,3 +1437,40 @@ test "slots that seen.csv leaves out get a warning, but one that nobody saw does
       """)
   })
 }
+
+test "whichever rows are lost, every command warns once and is otherwise the same" (seed: u32)
+    with scenarios {
+  var rng = random.new(seed), rows = List<Text>()
+  lost = town_slots.filter(_ => rng.chance(0.3))
+  for slot in town_slots.filter(slot => not lost.has(slot)) {
+    for _ in 0..rng.between(1, 2) {
+      rows.push("{slot},{["", " ", "ann", "cy ed"][rng.below(4)]}\n")
+    }
+  }
+
+  rng.shuffle(edit rows)
+
+  // A blank line before the header sends the file to the plain reader.
+  cut_short = "{if rng.chance(0.5) { "\n" } else { "" }}slot,members\n{rows.join("")}"
+  commands = [
+    "plan town --budget 130 --moves",
+    "plan town --budget 130 --skip quiz --skip blog --target women",
+    "plan town --budget 5",
+    "overlap town --except men",
+    "overlap town --csv",
+  ]
+
+  with_town(() => {
+    for command in commands {
+      write_file("town/seen.csv", cut_short + lost.map(slot => "{slot},\n").join(""))
+      var expected = run_command(command)
+      expect not expected.stderr.contains("seen.csv")
+      if lost.first() is some(first) {
+        expected.stderr = no_row_warning(lost.size.with_noun("slot"), first) + expected.stderr
+      }
+
+      write_file("town/seen.csv", cut_short)
+      expect run_command(command) == expected
+    }
+  })
+}
