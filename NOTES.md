@@ -49,6 +49,8 @@
 - The Skipped line has the names as they were given, even one that's repeated, and counts each slot
   once. A control character in a name is shown as it is in the tables.
 - A channel whose slots are all skipped keeps its row, and may have a cap.
+- The warning about slots with no row in seen.csv comes as soon as the files are read. So it's given
+  even if the options or the bookings are then refused.
 - A plan that reaches nobody at the chosen exposures is printed, with a warning, and exits with 0.
 - Plans for 2 exposures are searched for in the same ways as those for 3 or more.
 - A cap limits the money that's spent on a channel, and not its number of slots.

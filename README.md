@@ -116,6 +116,12 @@ refused, since the program may only use the folder that it's given.
 | slots.csv | `slot,channel,price,booked` | `news,tv,950.50,yes` | `booked` is `yes`, `no` or blank. |
 | seen.csv | `slot,members` | `news,ann bo cy` | Spaces separate the members. A slot may have any number of rows. |
 
+A row with no members, as in `news,`, says that nobody saw the slot. A slot with no row has no viewers
+either, but seen.csv may have been cut short. So `plan` and `overlap` give one warning on standard
+error, with the number of such slots, booked and skipped ones included, and the first one's name.
+**Other cuts can go unnoticed,** such as one inside any file's last row, or one that leaves each slot
+some of its rows.
+
 Two channels, or two groups, are refused if they're *lookalikes*, whose names differ only in any mix of:
 - capitals, how an accent is encoded, or invisible marks;
 - the kind or number of spaces in a row;
@@ -228,8 +234,8 @@ recounted one, or if the bit rows are given a viewer who isn't in the panel.
 - That a run with a target prints the same plan, moves and overlap as one on files without the other
   members, and that the groups' table is the one that counts the whole panel.
 - Reading the options, cutting the files into rows and cells, reading numbers, finding the members
-  and slots that seen.csv names, and refusing mistakes. The quick reader is compared with the plain
-  one. The message and exit code of every refusal are only tested too.
+  and slots that seen.csv names and the slots that it leaves out, and refusing mistakes. The quick
+  reader is compared with the plain one. The message and exit code of every refusal are only tested too.
 - Putting the figures in their tables, and printing them and the warnings. test/recount.py recounts
   the built program's output from the files.
 - That the output is the same on any processor. test/processors.py compares the usual build with one

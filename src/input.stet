@@ -28,9 +28,16 @@ pub fn read_market(panel_text: Str, slots_text: Str, seen_text: Str) -> Market {
   panel = read_panel(panel_text)
   var slots = read_slots(slots_text)
   viewers = read_viewers(seen_text, panel, slots)
-  for index, members in take viewers { slots[index].viewers = Audience(distinct_members(members)) }
+  var slots_without_rows = List<Text>()
+  for index, listed in take viewers {
+    match take listed {
+      some(members) => slots[index].viewers = Audience(distinct_members(members))
+      none => slots_without_rows.push(slots[index].name)
+    }
+  }
 
-  Market { weights: panel.map(member => member.weight), groups: groups_of(panel), slots }
+  weights = panel.map(member => member.weight)
+  Market { weights, groups: groups_of(panel), slots, slots_without_rows }
 }
 
 // A CSV file with a header, whose failures say which file and line they're about.
@@ -257,21 +264,25 @@ pub fn parse_money(text: Str) -> Money? {
 
 const digits = ascii_set("0123456789")
 
-// Returns the members who saw each slot, as they're listed, so a member may be repeated.
-fn read_viewers(text: Str, panel: [Panelist], slots: [Slot]) -> List<List<Member>> {
+// Returns the members who saw each slot, as they're listed, so a member may be repeated. A slot
+// with no row has no list.
+fn read_viewers(text: Str, panel: [Panelist], slots: [Slot]) -> List<List<Member>?> {
   var member_by_id = Map<Text, Member>(), slot_by_name = Map<Text, Size>()
   for index, member in panel { member_by_id[member.id] = Member(index) }
   for index, slot in slots { slot_by_name[slot.name] = index }
 
   var sheet = Sheet.open(:seen, text, ["slot", "members"])
-  var viewers = List.filled(slots.size, List<Member>())
+  var viewers: List<List<Member>?> = List.filled(slots.size, none)
   while sheet.next() {
     name = sheet.name("slot")
     slot = slot_by_name.get(name) else fail sheet.mistake("slot \"{name}\" isn't in slots.csv")
+    var members = viewers[slot].take() else List<Member>()
     for id in unicode.words(sheet.cell("members")) {
       member = member_by_id.get(id) else fail sheet.mistake("member \"{id}\" isn't in panel.csv")
-      viewers[slot].push(member)
+      members.push(member)
     }
+
+    viewers[slot] = members
   }
 
   viewers

@@ -105,13 +105,23 @@ fn load(folder: Path) -> Market {
   }
 
   // Whatever stops the quick reader, the plain one gets past it or reports it.
-  load_quickly(folder) catch _ {
+  market = load_quickly(folder) catch _ {
     input.read_market(
       file_text(folder, :panel),
       file_text(folder, :slots),
       file_text(folder, :seen),
     )
   }
+
+  // This comes before any output, so that a closed pipe can't lose it.
+  warn_of_missing_rows(market.slots_without_rows)
+  market
+}
+
+fn warn_of_missing_rows(slot_names: [Text]) {
+  first = system.unquoted_line(slot_names.first() else return)
+  missing = "{slot_names.size.with_noun("slot")}, starting with \"{first}\""
+  io.print_error("reach: warning: seen.csv has no row for {missing}. Is it cut short?")
 }
 
 // A piece of this size is still in the cache after it's been read.

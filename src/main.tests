@@ -597,7 +597,7 @@ test "overlap lists the pairs that share the most people" with scenarios {
       """)
 
     expect run_command("overlap town --top {Int.max_value()}") == run_command("overlap town")
-    write_file("town/seen.csv", "slot,members\nnews,ann\nquiz,bo\n")
+    write_file("town/seen.csv", "slot,members\nnews,ann\nquiz,bo\ndrive,\nblog,\n")
     expect run_command("overlap town") == printed("No two slots have anyone in common.")
   })
 }
@@ -844,7 +844,7 @@ test "--except works alone, and keeps those who are in no group" with scenarios 
       "town/slots.csv",
       "slot,channel,price,booked\nnews,tv,10,no\nfilm,tv,10,no\ndark,web,5,yes\n",
     )
-    write_file("town/seen.csv", "slot,members\nnews,ann bo\nfilm,bo di\n")
+    write_file("town/seen.csv", "slot,members\nnews,ann bo\nfilm,bo di\ndark,\n")
     expect run_command("plan town --budget 15 --moves --except customers") == printed("""
       Goal: the most people in the target with at least 1 exposure
       Target: Everyone, except customers
@@ -945,6 +945,7 @@ const town_slots: List<Text> = ["news", "quiz", "drive", "blog"]
 
 fn write_market(folder: Str, members: [Panelist]) {
   var panel_text = "member,weight,groups\n", seen_text = "slot,members\n"
+  for slot in town_slots { seen_text.add("{slot},\n") }
   for Panelist { name, weight, groups, saw } in members {
     panel_text.add("{name},{weight},{groups.join(";")}\n")
     for slot in saw { seen_text.add("{slot},{name}\n") }
@@ -1472,5 +1473,13 @@ test "whichever rows are lost, every command warns once and is otherwise the sam
       write_file("town/seen.csv", cut_short)
       expect run_command(command) == expected
     }
+  })
+}
+
+test "that warning has no control characters" with scenarios {
+  with_town(() => {
+    write_file("town/slots.csv", "{slots}\n\"a\n\u{1b}[31m\",tv,1,")
+    warning = run_command("overlap town").stderr
+    expect warning.lines().size == 1 and not warning.contains("\u{1b}")
   })
 }

@@ -60,11 +60,16 @@ pub fn read_market(
   )
 
   sightings.parallel_each((_, edit sighted) => sighted.merge())
+  var slots_without_rows = List<Text>()
   for index, edit sighted in sightings {
-    if sighted.packed.pop() is some(viewers) { slots[index].viewers = viewers }
+    if sighted.packed.pop() is some(viewers) {
+      slots[index].viewers = viewers
+    } else if not sighted.has_blank_row {
+      slots_without_rows.push(slots[index].name)
+    }
   }
 
-  Market { weights, groups, slots }
+  Market { weights, groups, slots, slots_without_rows }
 }
 
 fn read_panel(
@@ -219,7 +224,11 @@ fn read_panel_part(lines: Lines, columns: Columns) -> PanelPart {
 const fewest_to_pack = 64
 
 // Who a piece says saw which slots.
-type SeenPart { packed: List<(Size, Audience)> = [], loose: List<(Size, Member)> = [] }
+type SeenPart {
+  packed: List<(Size, Audience)> = [],
+  loose: List<(Size, Member)> = [],
+  blank: List<Size> = [],  // The slot of each row that has no members.
+}
 
 fn read_seen_part(
   lines: Lines,
@@ -233,6 +242,8 @@ fn read_seen_part(
     members = roster.members(rows.cell(1)) else fail Unusual {}
     if members.size >= fewest_to_pack {
       part.packed.push((slot, Audience.of_any(members)))
+    } else if members.is_empty() {
+      part.blank.push(slot)
     } else {
       for member in members { part.loose.push((slot, member)) }
     }
@@ -242,9 +253,14 @@ fn read_seen_part(
 }
 
 // Who the rows so far say saw one slot.
-type Sightings { packed: List<Audience> = [], loose: List<Member> = [] }
+type Sightings {
+  packed: List<Audience> = [],
+  loose: List<Member> = [],
+  has_blank_row: Bool = false,
+}
 
 fn add_part(edit by_slot: [Sightings], take part: SeenPart) {
+  for slot in part.blank { by_slot[slot].has_blank_row = true }
   for (slot, member) in part.loose { by_slot[slot].loose.push(member) }
   for (slot, viewers) in take part.packed { by_slot[slot].packed.push(viewers) }
 }
