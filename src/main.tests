@@ -1358,6 +1358,67 @@ test "a booked slot stays in the plan if it's skipped, with a warning" with scen
   })
 }
 
+test "the report doesn't count it as skipped, and says that it was kept" with scenarios {
+  with_stations(() => {
+    write_file(
+      "m/slots.csv",
+      """
+        slot,channel,price,booked
+        tv1-01,tv,50,yes
+        radio1-01,radio,20,yes
+        radio1-02,radio,10,no
+        radio1-03,radio,15,no
+        radio2-01,radio,30,no
+        web1-01,web,5,yes
+        """,
+    )
+
+    write_file(
+      "m/seen.csv",
+      """
+        slot,members
+        tv1-01,ann
+        radio1-01,ann bo
+        radio1-02,cy di
+        radio1-03,cy di ed
+        radio2-01,cy
+        web1-01,ed
+        """,
+    )
+
+    outcome = run_command("plan m --budget 110 --skip 'radio1-*' --skip tv1-01 --skip radio1-01")
+    expect outcome.stderr.lines().map(line => line.split('"').get(1) else "")
+      == ["tv1-01", "radio1-01"]
+    expect CommandResult { ..outcome, stderr: "" } == printed("""
+      Goal: the most people with at least 1 exposure
+      Skipped: radio1-*, tv1-01, radio1-01 (2 slots)
+      Booked, so kept: tv1-01, radio1-01
+
+                           Slots    Cost  Reach 1+
+      Booked already           3   75.00     1,000
+      Cheapest per viewer      4  105.00     1,300
+      This plan                4  105.00     1,300
+
+      Channel         Cost   Limit
+      radio          50.00       -
+      tv             50.00       -
+      web             5.00       -
+      All channels  105.00  110.00
+
+      Group     People  Reach 1+   Share
+      Everyone   1,500     1,300   86.7%
+      men          500       500  100.0%
+      women      1,000       800   80.0%
+
+      Slot       Channel  Booked  Price  Audience  Unique
+      tv1-01     tv       yes     50.00       500       0
+      radio1-01  radio    yes     20.00       900     400
+      radio2-01  radio            30.00       300     300
+      web1-01    web      yes      5.00       100     100
+      """)
+  })
+}
+
 test "and it still counts toward the limits" with scenarios {
   with_town(() => {
     expect run_command("plan town --budget 9.99 --skip '*'")
