@@ -226,6 +226,11 @@ fn print_plan(take whole: Market, options: PlanOptions) {
       and respects_bookings_and_skips(shown.ranked, old whole, options.skips)
   }
 
+  // The Skipped line counts just the slots that are gone from the market that the plan is made of.
+  claim before report.plan_report(_, _, _, left_out, _, shown) {
+    left_out.slot_count == (old whole).slots.size - shown.plan.purchase.slots.size
+  }
+
   // These come first, since a channel keeps its cap and its row even if all its slots are skipped.
   limits = read_limits(whole, options)
   channels = whole.channels()
