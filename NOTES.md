@@ -1,9 +1,7 @@
 # Notes
 
 ## Open questions about the spec
-- What should `--skip` do with a slot that's already booked? The ticket doesn't say, and rule 4 keeps
-  bookings in the plan. So for now it stays in and is paid for, with a warning that names it. It's
-  still a match for its NAME, and counts in the Skipped line. To drop it, unbook it in slots.csv.
+None.
 
 ## Rules that must always hold
 1. Nobody is counted twice. Every figure for reach or overlap is exactly what I'd get by going
@@ -27,6 +25,7 @@
     move. It's only in a plan if I booked it myself.
 13. No one addition, drop or swap among the slots that are left would improve the plan within my
     limits.
+14. The Skipped line never counts a slot that's in the plan.
 
 ## Other rules that a user would notice
 - The goal is the most people in the target with at least the chosen number of exposures.
@@ -47,7 +46,7 @@
   blank one, and `*` in a market with no slots. Mistakes in the files are refused even if they're
   about a skipped slot.
 - The Skipped line has the names as they were given, even one that's repeated, and counts each slot
-  once. A control character in a name is shown as it is in the tables.
+  once. A control character in a name is shown as it is in the tables, there and in the line beneath.
 - A channel whose slots are all skipped keeps its row, and may have a cap.
 - The warning about slots with no row in seen.csv comes as soon as the files are read. So it's given
   even if the options or the bookings are then refused.

@@ -104,7 +104,13 @@ NAME that matches no slot is a mistake. `overlap` doesn't take `--skip`.
 
 The plan is the one that you'd get by deleting those slots from the files, but a channel with no slot
 left keeps its row and may have a cap. **A booked slot stays in the plan even if a NAME matches it.**
-It counts in the Skipped line, and a warning on standard error names it.
+It's paid for, and a warning on standard error names it. The Skipped line leaves it out of its number,
+and a line just beneath names each such booking once, in the order of slots.csv:
+
+```text
+Skipped: radio1-*, tv1-01 (24 slots)
+Booked, so kept: tv1-01, radio1-01
+```
 
 ## The files
 A folder has three CSV files, each with a header. A file that's a link to another folder is
@@ -207,7 +213,8 @@ places, are only tested.
   Both have every booked slot.
 - No other slot is taken out of the market that they're chosen from.
 - The names are refused exactly when one matches no slot. The number that's worked out for the Skipped
-  line counts each slot that they match once.
+  line counts each slot that they match once, unless it's booked, and so counts none that's in the
+  plan. The names in the line beneath are only tested.
 
 **Proved of reading the files,** once they've been cut into rows and cells:
 - A group has exactly the members whose `groups` cell names it, and each group that's named is there

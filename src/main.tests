@@ -1351,8 +1351,9 @@ test "a booked slot stays in the plan if it's skipped, with a warning" with scen
   with_town(() => {
     name = each("blog", "b*")
     usual = run_command("plan town --budget 130").stdout
+    lines = "Skipped: {name} (0 slots)\nBooked, so kept: blog\n"
     expect run_command("plan town --budget 130 --skip '{name}'") == CommandResult {
-      stdout: usual.replace("1 exposure\n", "1 exposure\nSkipped: {name} (1 slot)\n"),
+      stdout: usual.replace("1 exposure\n", "1 exposure\n{lines}"),
       stderr: "reach: warning: \"blog\" is booked, so it stays in the plan despite --skip\n",
     }
   })
@@ -1419,7 +1420,16 @@ test "the report doesn't count it as skipped, and says that it was kept" with sc
   })
 }
 
-test "and it still counts toward the limits" with scenarios {
+test "a kept booking's name is shown as it is in the tables" with scenarios {
+  with_town(() => {
+    write_file("town/slots.csv", "{slots}\n\"b\n\u{200e}\u{1b}\",tv,1,yes")
+    report = run_command("plan town --budget 99 --skip 'b*'").stdout
+    expect report.lines()[2] == "Booked, so kept: blog, b\u{fffd}\u{fffd}"
+    expect report.contains("\nb\u{fffd}\u{fffd} ")
+  })
+}
+
+test "a kept booking still counts toward the limits" with scenarios {
   with_town(() => {
     expect run_command("plan town --budget 9.99 --skip '*'")
       == refusal(1, "the booked slots cost 10.00, and the budget is 9.99")

@@ -35,7 +35,7 @@ pub fn plan_report(
     else => contributions(whole, chosen, plan)
   })
 
-  "{heading(chosen, plan.tally.target)}{skipped_line(skipped)}\n{tables.join("\n")}"
+  "{heading(chosen, plan.tally.target)}{skipped_lines(skipped)}\n{tables.join("\n")}"
 }
 
 fn heading(chosen: Segment?, times: Int) -> Text {
@@ -58,9 +58,12 @@ fn describe(criteria: Criteria) -> Text {
   text
 }
 
-fn skipped_line(skipped: Skipped) -> Text {
+fn skipped_lines(skipped: Skipped) -> Text {
   if skipped.names.is_empty() { return "" }
-  columns([["Skipped: {skipped.names.join(", ")} ({skipped.slot_count.with_noun("slot")})"]])
+  count = skipped.slot_count.with_noun("slot")
+  var rows: List<List<Text>> = [["Skipped: {skipped.names.join(", ")} ({count})"]]
+  if not skipped.kept.is_empty() { rows.push(["Booked, so kept: {skipped.kept.join(", ")}"]) }
+  columns(rows)
 }
 
 // The numbers of exposures that reach is shown for.

@@ -4,7 +4,7 @@ import ./market { Market, Slot }
 
 pub data Skipped {
   names: List<Text>,  // As they were given.
-  slot_count: Size,   // How many slots they match, including booked ones.
+  slot_count: Size,   // How many slots they match, apart from booked ones.
   kept: List<Text>,   // The names of the booked slots that they match.
 }
 
@@ -51,15 +51,16 @@ pub fn rule_out(edit market: Market, names: [Text]) -> Skipped {
   }
 
   claim if succeeds {
-    result.slot_count == (old market).slots.count(slot => is_ruled_out(slot.name, names))
+    result.slot_count
+      == (old market).slots.count(slot => not slot.is_booked and is_ruled_out(slot.name, names))
   }
 
   for name in names {
     if not market.slots.any(slot => matches(name, slot)) { fail UnmatchedSkip { name } }
   }
 
-  slot_count = market.slots.count(slot => matches_any(names, slot))
+  size_before = market.slots.size
   market.slots.retain(slot => slot.is_booked or not matches_any(names, slot))
   kept = market.slots.filter(slot => matches_any(names, slot)).map(slot => slot.name)
-  Skipped { names, slot_count, kept }
+  Skipped { names, slot_count: size_before - market.slots.size, kept }
 }

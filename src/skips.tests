@@ -51,11 +51,11 @@ test "so is a star, in a market with no slots" {
   expect rule_out(edit market, ["*"]) fails UnmatchedSkip { name: "*" }
 }
 
-test "a booked slot is matched and counted, but stays" {
+test "a booked slot is matched, but stays and isn't counted" {
   var market = market_of(["tv1", "tv2", "blog"])
   for edit slot in market.slots[1..] { slot.is_booked = true }
   names: List<Text> = ["tv*", "tv2"]
-  expect rule_out(edit market, names) == Skipped { names, slot_count: 2, kept: ["tv2"] }
+  expect rule_out(edit market, names) == Skipped { names, slot_count: 1, kept: ["tv2"] }
   expect market.slots.map(slot => slot.name) == ["tv2", "blog"]
 }
 

@@ -171,7 +171,10 @@ def check_skips():
         command = ["plan", "--budget", BUDGET // 5, "--moves", *options]
         report = run(*command, "market", "--skip=tv*", "--skip=radio1*", "--skip=web2-01")
         heading, *tables = report.split("\n\n")
-        assert heading.endswith(f"\nSkipped: tv*, radio1*, web2-01 ({len(matched):,} slots)")
+        assert heading.splitlines()[-2:] == [
+            f"Skipped: tv*, radio1*, web2-01 ({len(matched - booked):,} slots)",
+            f"Booked, so kept: {', '.join(name for name in slots if name in booked)}",
+        ]
         assert tables == run(*command, "rest").split("\n\n")[1:]
         assert {name for name, *_ in body(tables[3])} & matched == booked
 
