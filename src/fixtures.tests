@@ -45,6 +45,18 @@ pub fn sparse_market(seed: Int) -> Market {
   market
 }
 
+// Each slot costs a cent for each person who saw it. So the best plan is the one that packs the
+// budget best, which a search by single moves often misses.
+pub fn close_market(seed: Int, slot_count: Size) -> Market {
+  var rng = random.new(~seed), market = random_market(seed, 24, slot_count, :scattered)
+  for edit slot in market.slots {
+    slot.viewers = Audience(random_members(edit rng, 24, 0.1))
+    slot.price = Amount.units(slot.viewers.people(market.weights))
+  }
+
+  market
+}
+
 pub fn random_members(edit rng: random.Rng, member_count: Size, share: F64) -> Members {
   var members = List<Member>()
   for member in 0..member_count {

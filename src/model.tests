@@ -58,6 +58,19 @@ pub fn keeps_rules(market: Market, is_bought: [Bool], limits: Limits) -> Bool {
     and limits.caps.all((channel, cap) => cost(market, is_bought, channel) <= cap)
 }
 
+// Returns the best goal of any choice of slots that keeps the rules.
+pub fn best_goal(market: Market, limits: Limits, target: Int) -> (Int, Int, Int) {
+  var best = goal(market, market.slots.map(slot => slot.is_booked), target)
+  for choice in 0..(1 << market.slots.size) {
+    is_bought = List.filled_by(market.slots.size, slot => (choice >> slot) % 2 == 1)
+    if keeps_rules(market, is_bought, limits) and goal(market, is_bought, target) > best {
+      best = goal(market, is_bought, target)
+    }
+  }
+
+  best
+}
+
 // Returns the members who are short of the target with the bookings, and on it with some choice of
 // slots that keeps the rules.
 pub fn within_reach(market: Market, limits: Limits, target: Int) -> List<Int> {

@@ -1,6 +1,6 @@
 import random
 import ./audience { Audience }
-import ./fixtures { Weights, limits_with_room, random_market, sparse_market }
+import ./fixtures { Weights, close_market, limits_with_room, random_market, sparse_market }
 import ./market { Amount, Members, Money, Slot }
 import ./model
 import ./plain_search { after, plain_search }
@@ -57,6 +57,31 @@ test "a plan gains no less than it would by putting any one member on target" (s
     == outcome.plan.purchase.is_bought
   gain = outcome.plan.score().on_target - booked.score().on_target
   for member in model.within_reach(market, limits, target) { expect gain >= market.weights[member] }
+}
+
+fn expect_best_possible(market: Market, limits: Limits, target: Int) {
+  outcome = best_plan(market, Plan(market, limits, target))
+  is_bought = expect_steps_improve(market, limits, target, outcome.steps)
+  expect is_bought == outcome.plan.purchase.is_bought
+  expect model.goal(market, is_bought, target) == model.best_goal(market, limits, target)
+}
+
+test "on a short list, no plan within the limits is better" (seed: u32, weights: Weights) {
+  var rng = random.new(~seed)
+  market = random_market(seed, 16, rng.between(0, 9), weights)
+  var limits = limits_with_room(market, rng.below(4000), rng.below(2000))
+  if rng.chance(0.5) {
+    limits.caps["web"] = limits_with_room(market, 1000, 0).budget
+  }
+
+  expect_best_possible(market, limits, each(1, 2, 3, 5, Int.max_value()))
+}
+
+test "nor is one where the slots are all about as good" (seed: u32) {
+  var rng = random.new(seed)
+  market = close_market(seed, 9)
+  limits = limits_with_room(market, rng.between(10_000, 30_000), rng.between(5000, 20_000))
+  expect_best_possible(market, limits, each(1, 2, 3))
 }
 
 // The plain search only has the rankings. Its plan stands unless another start leads to a better
