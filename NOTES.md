@@ -26,6 +26,7 @@ None.
 13. No one addition, drop or swap among the slots that are left would improve the plan within my
     limits.
 14. The Skipped line never counts a slot that's in the plan.
+15. With at most 16 slots to choose from, no plan within my limits is better on the goal.
 
 ## Other rules that a user would notice
 - The goal is the most people in the target with at least the chosen number of exposures.
@@ -51,6 +52,9 @@ None.
 - The warning about slots with no row in seen.csv comes as soon as the files are read. So it's given
   even if the options or the bookings are then refused.
 - A plan that reaches nobody at the chosen exposures is printed, with a warning, and exits with 0.
+- On a short list, the search's plan and moves are kept unless a plan is better on the goal. Then the
+  moves add the best plan's slots in the order of slots.csv. Between best plans that tie, it's the one
+  that does without the last slot that they differ in.
 - Plans for 2 exposures are searched for in the same ways as those for 3 or more.
 - A cap limits the money that's spent on a channel, and not its number of slots.
 - A weight is a whole number of people. A fraction is refused, and never rounded.

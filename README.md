@@ -35,9 +35,13 @@ no other slot of the plan, and those it's **Needed for** would see too few witho
 
 **The goal** is the most people with at least `--exposures` exposures (1 by default). Between plans
 that tie, it's the most *useful exposures*, which leave out any that a person gets beyond that
-number, and then the lowest cost. The search stops when no one addition, drop or swap would improve
-the goal. **That may not be the best possible plan, and more money doesn't always give a better one.**
-A plan that reaches nobody at the chosen exposures is still printed, with a warning on standard error.
+number, and then the lowest cost. A plan that reaches nobody at the chosen exposures is still printed,
+with a warning on standard error.
+
+**If at most 16 slots are neither booked nor skipped, you get the best possible plan,** since every
+choice from such a *short list* is tried (src/short_list.stet). With 17 or more, the search stops when
+no one addition, drop or swap would improve the goal. **That may not be the best possible plan, and
+more money doesn't always give a better one.**
 
 With 2 or more exposures, slots often pay only together. So the search also starts from *drafts*,
 which each grow from one slot by adding others that share its viewers (src/drafts.stet). Their number
@@ -165,7 +169,7 @@ this size.
 
 A target that has everyone in it adds up to 0.2 s and 80 MB. With half of the panel or less, a run is
 about as quick as with no target, or quicker. A few `--skip`s add no time to speak of, and one for
-each of the 8,000 slots takes about 0.2 s.
+each of the 8,000 slots takes about 0.2 s. Trying every choice of 16 slots adds about 0.1 s and 30 MB.
 
 Reading is quickest if members are numbered, as in `m1` or `000123`, and each slot's are on one row
 in the panel's order. A file with a mistake, and some with a line break inside a cell, are read again
@@ -231,6 +235,8 @@ recounted one, or if the bit rows are given a viewer who isn't in the panel.
 **Only tested:**
 - That the search leaves no improving move, and never does worse on the goal than Cheapest per
   viewer, against a slow model. It makes the same moves as a plain search, unless a draft does better.
+- That a short list gets the best plan, against every choice of slots, and keeps the search's plan and
+  moves if those are as good. test/short_list.py tries 16 slots with 300,000 members.
 - That Cheapest per viewer is what buying down a price list gives, and that `--moves` lists the moves
   that led to the plan, with the right figures.
 - That with `--skip`, no move among the slots that are left would improve the plan, and that the plan

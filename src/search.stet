@@ -1,5 +1,5 @@
 // Looks for a good plan. It fills the budget in several ways, improves each of those plans by swaps
-// until none helps, and keeps the best.
+// until none helps, and keeps the best. On a short list, that's then compared with every choice.
 import parallel
 import ./catalog { Catalog, Offer }
 import ./drafts
@@ -7,6 +7,7 @@ import ./gains { Fringe, Gains, Margin }
 import ./market { Market }
 import ./plan { Plan, Score }
 import ./purchase { Move }
+import ./short_list
 import ./tally { Tally }
 
 // An accepted move, and the score that it led to.
@@ -36,10 +37,30 @@ pub fn best_plan(market: Market, booked: Plan) -> Outcome {
   claim not best_by_rankings(Search(market, booked)).plan.score().beats(result.plan.score())
 
   start = Search(market, booked)
-  if booked.tally.target < high_target { return best_by_rankings(start) }
+  var best = best_by_moves(start)
+  if short_list.best(booked) is some(choice) and choice.score.beats(best.plan.score()) {
+    // Each slot of a best plan gives someone a useful exposure, so adding it improves the goal.
+    var search = copy start
+    search.finish_from(choice.slots)
+    if search.plan.score() != choice.score {
+      panic("the short list's table and the member-by-member count disagree")
+    }
+
+    (best.plan, best.steps) = (search.plan, search.steps)
+  }
+
+  best
+}
+
+// This is all of the search that a long list gets.
+fn best_by_moves(take start: Search) -> Outcome {
+  claim result.plan.has_same_inputs(start.plan) and result.ranked.has_same_inputs(start.plan)
+  claim not best_by_rankings(start).plan.score().beats(result.plan.score())
 
   var best = best_by_rankings(start)
-  searches = parallel.map(drafts.best(start.catalog, booked), slots => {
+  if start.plan.tally.target < high_target { return best }
+
+  searches = parallel.map(drafts.best(start.catalog, start.plan), slots => {
     var search = copy start
     search.finish_from(slots)
     search

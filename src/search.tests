@@ -8,6 +8,12 @@ import ./purchase { Limits }
 
 type SmallTarget = Int where 1 <= it <= 4
 
+// The markets here are mostly short lists, whose best plans would hide a fault in the search that
+// a long one gets. So this gives a run of the test to each.
+fn each_search(market: Market, booked: Plan) -> Outcome {
+  if each(false, true) { best_plan(market, booked) } else { best_by_moves(Search(market, booked)) }
+}
+
 // Replays the steps in the model, and returns what they buy.
 fn expect_steps_improve(market: Market, limits: Limits, target: Int, steps: [Step]) -> List<Bool> {
   var is_bought = market.slots.map(slot => slot.is_booked)
@@ -31,7 +37,7 @@ test "every step keeps the rules and improves the goal, and no move is left that
 ) {
   market = random_market(seed, 20, 9, weights)
   limits = limits_with_room(market, Int(room) * 25, Int(tv_room) * 25)
-  outcome = best_plan(market, Plan(market, limits, target))
+  outcome = each_search(market, Plan(market, limits, target))
   is_bought = expect_steps_improve(market, limits, target, outcome.steps)
   expect is_bought == outcome.plan.purchase.is_bought
 
@@ -52,7 +58,7 @@ test "a plan gains no less than it would by putting any one member on target" (s
   (market, target) = (sparse_market(seed), each(2, 3, 4))
   limits = limits_with_room(market, rng.below(10) * 100, rng.below(5) * 100)
   booked = Plan(market, limits, target)
-  outcome = best_plan(market, booked)
+  outcome = each_search(market, booked)
   expect expect_steps_improve(market, limits, target, outcome.steps)
     == outcome.plan.purchase.is_bought
   gain = outcome.plan.score().on_target - booked.score().on_target
@@ -60,10 +66,19 @@ test "a plan gains no less than it would by putting any one member on target" (s
 }
 
 fn expect_best_possible(market: Market, limits: Limits, target: Int) {
-  outcome = best_plan(market, Plan(market, limits, target))
+  booked = Plan(market, limits, target)
+  outcome = best_plan(market, booked)
   is_bought = expect_steps_improve(market, limits, target, outcome.steps)
   expect is_bought == outcome.plan.purchase.is_bought
-  expect model.goal(market, is_bought, target) == model.best_goal(market, limits, target)
+  best_goal = model.best_goal(market, limits, target)
+  expect model.goal(market, is_bought, target) == best_goal
+
+  // A plan that the moves found is kept if it's as good.
+  usual = best_by_moves(Search(market, booked))
+  expect outcome.ranked.purchase.is_bought == usual.ranked.purchase.is_bought
+  if model.goal(market, usual.plan.purchase.is_bought, target) == best_goal {
+    expect outcome.steps == usual.steps
+  }
 }
 
 test "on a short list, no plan within the limits is better" (seed: u32, weights: Weights) {
@@ -84,6 +99,16 @@ test "nor is one where the slots are all about as good" (seed: u32) {
   expect_best_possible(market, limits, each(1, 2, 3))
 }
 
+test "a list is short with 16 slots that aren't booked, and not with 17" {
+  offers: List<(Money, Members)> = [(51, [0, 1, 2, 3]), (50, [4, 5, 6]), (50, [7, 8, 9])]
+  var market = market_of(List.filled(15, (Money(60), Members([0]))) + offers)
+  market.slots[0] = Slot { ..market.slots[0], price: 0, is_booked: true, viewers: Audience([]) }
+  limits = Limits { budget: 100, caps: Map() }
+  expect best_plan(market, Plan(market, limits, 1)).plan.score().on_target == 4
+  _ = market.slots.remove(1)
+  expect best_plan(market, Plan(market, limits, 1)).plan.score().on_target == 6
+}
+
 // The plain search only has the rankings. Its plan stands unless another start leads to a better
 // one.
 fn expect_plain_moves(market: Market, limits: Limits, target: Int) {
@@ -92,7 +117,7 @@ fn expect_plain_moves(market: Market, limits: Limits, target: Int) {
   expect (plain.steps.map(step => step.move), plain.ranked.purchase.is_bought)
     == plain_search(market, limits, target)
 
-  outcome = best_plan(market, booked)
+  outcome = best_by_moves(Search(market, booked))
   expect outcome.ranked.purchase.is_bought == plain.ranked.purchase.is_bought
   if outcome.steps != plain.steps {
     expect target >= 2
@@ -125,16 +150,21 @@ test "every step is good when the slots take several vectors" {
   expect expect_steps_improve(market, limits, 12, outcome.steps) == outcome.plan.purchase.is_bought
 }
 
-// Returns the positions of the slots to buy, where each member stands for one person.
-fn choice(offers: [(Money, Members)], budget: Money, target: Int) -> List<Int> {
+// Each member stands for one person.
+fn market_of(offers: [(Money, Members)]) -> Market {
   slots = offers.map(((price, viewers)) => {
     Slot { name: "", channel: "tv", price, is_booked: false, viewers: Audience(viewers) }
   })
 
-  market = Market { weights: List.filled(10, u32(1)), groups: [], slots }
+  Market { weights: List.filled(10, u32(1)), groups: [], slots }
+}
+
+// Returns the positions of the slots to buy.
+fn choice(offers: [(Money, Members)], budget: Money, target: Int) -> List<Int> {
+  market = market_of(offers)
   limits = Limits { budget, caps: Map() }
-  outcome = best_plan(market, Plan(market, limits, target))
-  List.filled_by(slots.size, i => i).filter(i => outcome.plan.purchase.is_bought[i])
+  outcome = each_search(market, Plan(market, limits, target))
+  List.filled_by(offers.size, i => i).filter(i => outcome.plan.purchase.is_bought[i])
 }
 
 test "the target decides whether overlap is waste" {
