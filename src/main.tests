@@ -382,6 +382,20 @@ test "names that really differ are taken, whatever marks they have" with scenari
   })
 }
 
+test "a comma doesn't hide a member from --except" with scenarios {
+  with_town(() => {
+    write_file(
+      "town/panel.csv",
+      "member,weight,groups\nann,100,\"women,young\"\nbo,200,men\ncy,300,women\n",
+    )
+    write_file("town/slots.csv", "slot,channel,price,booked\na,tv,100,no\nb,radio,95,no\n")
+    write_file("town/seen.csv", "slot,members\na,ann\nb,bo\n")
+    names = `"women,young" has the group "women" in it`
+    expect run_command(each("plan town --budget 200 --except women", "overlap town"))
+      == refusal(2, "panel.csv, line 2: group {names}, but semicolons separate groups, not commas")
+  })
+}
+
 // How a message shows a name whose only odd character is a soft hyphen, if it has any.
 fn quoted(name: Str) -> Text {
   if name.contains("\u{ad}") { "\"{name}\" (with U+00AD)" } else { "\"{name}\"" }
