@@ -190,22 +190,22 @@ type Drawn { row: Size, name: Text }
 
 fn draw_names(seed: u32) -> List<Drawn> {
   var rng = random.new(seed)
-  marks = invisible_marks.char_list()
   List.filled_by(4, _ => {
     row = rng.below(spellings.size)
-    var name = ""
-    for char in spellings[row][rng.below(spellings[row].size)].chars {
-      if rng.chance(0.1) { name.push_char(marks[rng.below(marks.size)]) }
-      choices = stand_ins(char).split('|').list()
-      if choices.size > 1 {
-        name.add(choices[rng.below(choices.size)])
-      } else {
-        name.push_char(char)
-      }
-    }
-
-    Drawn { row, name }
+    Drawn { row, name: draw_spelling(edit rng, row) }
   })
+}
+
+fn draw_spelling(edit rng: random.Rng, row: Size) -> Text {
+  marks = invisible_marks.char_list()
+  var name = ""
+  for char in spellings[row][rng.below(spellings[row].size)].chars {
+    if rng.chance(0.1) { name.push_char(marks[rng.below(marks.size)]) }
+    choices = stand_ins(char).split('|').list()
+    if choices.size > 1 { name.add(choices[rng.below(choices.size)]) } else { name.push_char(char) }
+  }
+
+  name
 }
 
 // Returns the position of the first name that has to be refused.
@@ -244,4 +244,48 @@ test "both readers take channels and groups exactly if none looks like another" 
   }
 
   expect first_lookalike(file, names) is none and quick == plain
+}
+
+// A group's name, and the row of `spellings` that each part between its commas is from.
+type Joined { name: Text, rows: List<Int> }
+
+// No two of these look alike. A total's name isn't a group's, but it may be a part of one.
+fn draw_joined_names(edit rng: random.Rng) -> List<Joined> {
+  var names = List<Joined>()
+  for number in 0..6 {
+    if rng.chance(0.5) {
+      row = rng.between(3, spellings.size - 1)
+      if names.any(earlier => earlier.rows == [row]) { continue }
+      names.push(Joined { name: unicode.trim(draw_spelling(edit rng, row)), rows: [row] })
+    } else {
+      rows = List.filled_by(2, _ => rng.below(spellings.size))
+      var parts = rows.map(row => draw_spelling(edit rng, row))
+      parts.insert(rng.below(3), "{number}")
+      comma = [",", ", ", "\u{a0},", ",,"][rng.below(4)]
+      names.push(Joined { name: unicode.trim(parts.join(comma)), rows })
+    }
+  }
+
+  names
+}
+
+test "both readers take a group with commas exactly if no part is another group" (seed: u32) {
+  var rng = random.new(seed), panel_text = "member,weight,groups\n"
+  names = draw_joined_names(edit rng)
+  cells = List.filled_by(8, _ => names[rng.below(names.size)])
+  for index, cell in cells { panel_text.add("m{index},1,\"north; {cell.name}\"\n") }
+  first_to_hide = cells.find_where(cell => {
+    cell.rows.size > 1 and cell.rows.any(row => cells.any(other => other.rows == [row]))
+  })
+
+  quick = read_quickly(bytes_of([panel_text, slots, "slot,members\n"]), each(8, 1000))
+  plain = input.read_market(panel_text, slots, "slot,members\n") catch mistake {
+    expect quick is none and mistake.file == :panel
+    expect first_to_hide is some(index)
+      and mistake.line == index + 2
+      and mistake.message.split('"').get(1) == cells[index].name
+    return
+  }
+
+  expect first_to_hide is none and quick == plain
 }
