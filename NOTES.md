@@ -78,6 +78,8 @@ None.
   exponent, as in 1e5. It has at most two decimal places, so 1.200 is refused.
 - The message for a lookalike name gives the file, the first line with the later spelling, and both
   spellings. After each come the codes of its invisible marks, and of any space but U+0020, once each.
+- Commas in groups' names are judged once all of panel.csv is read, so its other mistakes come first.
+  Only groups count, so a part may be a total's name or a channel's. A channel may have any commas.
 - The plan's slots are in the order of slots.csv, and groups and channels in order of their names.
 - `overlap` leaves pairs with nobody in common out of its list. The diagonal of its CSV table is each
   slot's audience, and a name that a spreadsheet would run as a formula gets a ' before it.

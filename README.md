@@ -146,6 +146,9 @@ unusual space, as in U+00A0.
 Slots' and members' names are compared exactly, a cap has to spell its channel exactly, and a group
 may share a name with a channel.
 
+Semicolons separate groups, and commas don't. So `women,young` is refused if `women` or `young` is a
+group, or a lookalike of one. Other commas are allowed, as in `income 50,000+`.
+
 ## Speed
 Each slot's audience is a row of bits. src/bit_rows.stet intersects a set of members with 8 rows at
 a time, with AVX-512 or AVX2. That builds the overlap table and scores every addition and swap. The
@@ -249,6 +252,7 @@ recounted one, or if the bit rows are given a viewer who isn't in the panel.
 - Reading the options, cutting the files into rows and cells, reading numbers, finding the members
   and slots that seen.csv names and the slots that it leaves out, and refusing mistakes. The quick
   reader is compared with the plain one. The message and exit code of every refusal are only tested too.
+- That a group's name with commas is refused exactly when a part of it looks like another group.
 - Putting the figures in their tables, and printing them and the warnings. test/recount.py recounts
   the built program's output from the files.
 - That the output is the same on any processor. test/processors.py compares the usual build with one

@@ -88,7 +88,7 @@ fn Sheet.mistake(self, take message: Text) -> Mistake {
   Mistake { file: @file, line: @reader.line, message }
 }
 
-type Panelist { id: Text, weight: Weight, groups: Text }
+type Panelist { id: Text, weight: Weight, groups: Text, line: Int }
 
 fn read_panel(text: Str) -> List<Panelist> {
   var sheet = Sheet.open(:panel, text, ["member", "weight", "groups"])
@@ -107,7 +107,15 @@ fn read_panel(text: Str) -> List<Panelist> {
       else fail sheet.mistake("the weight has to be a whole number from 0 to 4294967295")
     groups = sheet.cell("groups")
     add_group_names(edit group_names, groups) catch e { fail sheet.mistake(e.message) }
-    panel.push(Panelist { id, weight, groups })
+    panel.push(Panelist { id, weight, groups, line: sheet.reader.line })
+  }
+
+  for Panelist { groups, line, .. } in panel {
+    for name in groups.split(';') {
+      group_names.check_commas(unicode.trim(name)) catch e {
+        fail Mistake { file: :panel, line, message: e.message }
+      }
+    }
   }
 
   panel

@@ -72,6 +72,13 @@ test "a weight is a whole number that fits in 32 bits" {
     == "panel.csv 5: the weight has to be a whole number from 0 to 4294967295"
 }
 
+test "a comma at either end of a group's name is a mistake too, but not one beside a total's" {
+  expect complaint("{panel}di,1,\"{each("women,", ", MEN")}\"\n", slots, seen)
+    .starts_with("panel.csv 5: group ")
+  expect complaint("{panel}di,1,\"{each("Everyone, really", "tv,radio", ",")}\"\n", slots, seen)
+    == ""
+}
+
 test "a mistake in the slots is refused" {
   expect complaint(panel, "{slots}news,tv,1,\n", seen) == `slots.csv 4: slot "news" is listed twice`
   expect complaint(panel, "{slots}film,,1,\n", seen) == "slots.csv 4: the channel is blank"

@@ -43,6 +43,10 @@ pub fn read_market(
     group_names.add(group.name) catch _ { fail Unusual {} }
   }
 
+  for group in groups {
+    group_names.check_commas(group.name) catch _ { fail Unusual {} }
+  }
+
   var slots = input.read_slots(slots_text) catch _ { fail Unusual {} }
   var slot_by_name = Map<Text, Size>()
   for index, slot in slots { slot_by_name[slot.name] = index }

@@ -114,3 +114,14 @@ pub fn Spellings.add(edit self, name: Str) {
     fail Lookalike { message: "{@kind.name} {quoted(name)} differs from {quoted(first)} {how}" }
   }
 }
+
+// Refuses a name such as "women,young" if women is a group, since that would lose a member. Every
+// group has to have been added first.
+pub fn Spellings.check_commas(self, name: Str) {
+  if not name.has(',') { return }
+  for part in name.split(',') {
+    other = @by_key.get(key(part)) else continue
+    found = "group {quoted(name)} has the group {quoted(other)} in it"
+    fail Lookalike { message: "{found}, but semicolons separate groups, not commas" }
+  }
+}
