@@ -182,10 +182,10 @@ by a plain reader, which takes about 2 s at this size.
 A *plain count* goes through the panel member by member, and adds each one's weight at most once.
 src/plain_count.stet defines it. `stet prove --list-claims` lists the claims.
 
-The proofs show that a plan keeps your rules, and that its figures are worked out rightly. **They
-don't show that it's a good plan:** one with only your bookings would meet them too. Nor do they show
-that the program always gives an answer. The search's choices, and printing the figures in the right
-places, are only tested.
+The proofs show that a plan keeps your rules, and that its figures are worked out rightly. **With more
+than 16 slots to choose from, they don't show that it's a good plan:** one with only your bookings would
+meet them too. Nor do they show that the program always gives an answer. The search's choices, and
+printing the figures in the right places, are only tested.
 
 **Proved,** for the weights, prices and lists of viewers that were read from the files:
 - Neither This plan nor Cheapest per viewer costs more than the budget, or more on a channel than its
@@ -194,6 +194,9 @@ places, are only tested.
 - An addition, a drop or a swap that the search proposes is accepted exactly when it keeps those
   rules and improves the goal, by the plain count.
 - The plan is never worse on the goal than the one that the search finds without drafts.
+- With at most 16 slots that are neither booked nor skipped, no choice of slots that has the bookings
+  and is within the limits is better on the goal than the printed plan. That rests on one check, made
+  whenever the search's plan is replaced: that the new one has the score that was worked out for it.
 - A plan's reach, overall and by group, a group's People, and a slot's Audience, Unique and Needed
   for each equal the plain count.
 - Storing an audience, packed or as a row of bits, loses no viewer and adds none. The vector code
@@ -232,14 +235,15 @@ places, are only tested.
   Taking those out is only tested, and so is that files without such names are accepted.
 - The quick way to read the digits of a member's name agrees with reading them one at a time.
 
-**Checked at run time:** the program stops if the search predicted a score for a move that isn't the
-recounted one, or if the bit rows are given a viewer who isn't in the panel.
+**Checked at run time:** the program stops if the score that was predicted for a move, or for a short
+list's best plan, isn't the recounted one, or if the bit rows are given a viewer who isn't in the panel.
 
 **Only tested:**
 - That the search leaves no improving move, and never does worse on the goal than Cheapest per
   viewer, against a slow model. It makes the same moves as a plain search, unless a draft does better.
-- That a short list gets the best plan, against every choice of slots, and keeps the search's plan and
-  moves if those are as good. test/short_list.py tries 16 slots with 300,000 members.
+- That a short list's best score is one that a plan reaches, against every choice of slots, and that the
+  search's plan and moves are kept if they're as good. test/short_list.py tries 16 slots with 300,000
+  members.
 - That Cheapest per viewer is what buying down a price list gives, and that `--moves` lists the moves
   that led to the plan, with the right figures.
 - That with `--skip`, no move among the slots that are left would improve the plan, and that the plan

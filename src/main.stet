@@ -226,6 +226,10 @@ fn print_plan(take whole: Market, options: PlanOptions) {
       and respects_bookings_and_skips(shown.ranked, old whole, options.skips)
   }
 
+  claim before report.plan_report(panel, _, _, _, _, shown) {
+    if panel.slots.count(slot => not slot.is_booked) <= 16 { shown.plan.is_best_possible() }
+  }
+
   // The Skipped line counts just the slots that are gone from the market that the plan is made of.
   claim before report.plan_report(_, _, _, left_out, _, shown) {
     left_out.slot_count == (old whole).slots.size - shown.plan.purchase.slots.size

@@ -21,8 +21,10 @@ pub fn Score.beats(self, other: Score) -> Bool {
   @cost < other.cost
 }
 
+pub spec fn Score.goal(self) -> (Int, Int, Int) { (@on_target, @useful, -@cost.units) }
+
 // The plain count: how many of the bought slots this member saw.
-spec fn times_seen(slots: [Slot], is_bought: [Bool], member: Int) -> Int {
+pub spec fn times_seen(slots: [Slot], is_bought: [Bool], member: Int) -> Int {
   range_list(0, slots.size).sum(i => seen_once(slots, is_bought, member, i))
 }
 
@@ -30,11 +32,11 @@ spec fn seen_once(slots: [Slot], is_bought: [Bool], member: Int, i: Int) -> Int 
   if is_bought.get(i) == true and saw(slots, member, i) { 1 } else { 0 }
 }
 
-spec fn saw(slots: [Slot], member: Int, i: Int) -> Bool {
+pub spec fn saw(slots: [Slot], member: Int, i: Int) -> Bool {
   slots.get(i) is some(slot) and is_listed(slot.viewers.plain(), member)
 }
 
-proof fn one_more_slot(slots: [Slot], without: [Bool], including: [Bool], slot: Int) {
+pub proof fn one_more_slot(slots: [Slot], without: [Bool], including: [Bool], slot: Int) {
   require without.size == slots.size, including.size == slots.size, 0 <= slot < slots.size
   require not without[slot], including[slot]
   require every i in 0..slots.size { i == slot or without[i] == including[i] }
@@ -133,7 +135,7 @@ spec fn goal_of(
   (on_target, useful, -total_cents(slots, is_bought))
 }
 
-spec fn Plan.goal_with(self, is_bought: [Bool]) -> (Int, Int, Int) {
+pub spec fn Plan.goal_with(self, is_bought: [Bool]) -> (Int, Int, Int) {
   goal_of(@purchase.slots, is_bought, @tally.weights, @tally.target)
 }
 
@@ -148,6 +150,9 @@ proof fn tally_gives_goal(tally: Tally, slots: [Slot], is_bought: [Bool]) {
 }
 
 pub fn Plan.score(self) -> Score {
+  claim result.goal() == @goal_with(@purchase.is_bought)
+
+  proof tally_gives_goal(@tally, @purchase.slots, @purchase.is_bought)
   Score { on_target: @tally.on_target, useful: @tally.useful, cost: @purchase.cost }
 }
 
@@ -187,6 +192,20 @@ pub fn Plan.try_move(edit self, move: Move) -> Bool {
   if move.dropped is some(slot) { @tally.count(slots[slot].viewers.members(), 1) }
   prove @tally.exposures == old @tally.exposures
   false
+}
+
+// No choice of slots that has the bookings, and is within the limits, is better on the goal.
+pub spec fn Plan.is_best_possible(self) -> Bool {
+  slots = @purchase.slots
+  every rival: [Bool] {
+    if rival.size == slots.size
+        and (every i, slot in slots {
+          if slot.is_booked { rival[i] }
+        })
+        and is_within_limits(slots, rival, @purchase.limits) {
+      @goal_with(rival) <= @goal_with(@purchase.is_bought)
+    }
+  }
 }
 
 // A member's weight if they saw at least `times` of the bought slots, and otherwise nothing.

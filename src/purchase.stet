@@ -255,3 +255,28 @@ fn Purchase.add(edit self, slot: Size) {
   @is_bought[slot] = true
   proof one_more_slot(@slots, old @is_bought, @is_bought, slot)
 }
+
+// Doing without some slots never breaks a limit.
+pub proof fn less_is_within_limits(slots: [Slot], less: [Bool], more: [Bool], limits: Limits) {
+  require less.size == slots.size, more.size == slots.size
+  require every i in 0..slots.size {
+    if less[i] { more[i] }
+  }
+
+  claim if is_within_limits(slots, more, limits) { is_within_limits(slots, less, limits) }
+
+  sum_le(
+    range_list(0, slots.size),
+    i => cents_paid(slots, less, i),
+    i => cents_paid(slots, more, i),
+  )
+  prove every channel: Text {
+    channel_cents(slots, less, channel) <= channel_cents(slots, more, channel)
+  } by {
+    sum_le(
+      range_list(0, slots.size),
+      i => cents_paid_to(slots, less, channel, i),
+      i => cents_paid_to(slots, more, channel, i),
+    )
+  }
+}

@@ -33,6 +33,13 @@ const high_target = 2
 pub fn best_plan(market: Market, booked: Plan) -> Outcome {
   claim result.plan.has_same_inputs(booked) and result.ranked.has_same_inputs(booked)
 
+  // A short list gets the best plan there is.
+  claim if booked.purchase.is_bought == market.slots.map(slot => slot.is_booked)
+      and booked.purchase.slots == market.slots
+      and market.slots.count(slot => not slot.is_booked) <= 16 {
+    result.plan.is_best_possible()
+  }
+
   // Drafts never make the plan worse.
   claim not best_by_rankings(Search(market, booked)).plan.score().beats(result.plan.score())
 
