@@ -169,7 +169,6 @@ pub fn Plan.try_move(edit self, move: Move) -> Bool {
   spec bought = @purchase.is_bought
   spec between = moved(bought, Move { dropped: move.dropped })
   spec after = moved(bought, move)
-  proof tally_gives_goal(@tally, slots, bought)
   if move.dropped is some(slot) {
     @tally.count(slots[slot].viewers.members(), -1)
     proof one_more_slot(slots, between, bought, slot)

@@ -272,11 +272,5 @@ pub proof fn less_is_within_limits(slots: [Slot], less: [Bool], more: [Bool], li
   )
   prove every channel: Text {
     channel_cents(slots, less, channel) <= channel_cents(slots, more, channel)
-  } by {
-    sum_le(
-      range_list(0, slots.size),
-      i => cents_paid_to(slots, less, channel, i),
-      i => cents_paid_to(slots, more, channel, i),
-    )
   }
 }

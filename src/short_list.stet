@@ -109,9 +109,7 @@ fn patterns_of(plan: Plan, open: [Size]) -> List<Size> {
   claim every m, pattern in result { pattern == pattern_of(plan, open, m) }
 
   var patterns: List<Size> = List.filled(plan.tally.weights.size, 0)
-  for done, slot in open {
-    invariant every m, pattern in patterns { pattern == pattern_of(plan, open[..done], m) }
-
+  for slot in open {
     append_bit(edit patterns, plan.purchase.slots[slot].viewers.members())
   }
 
