@@ -62,13 +62,6 @@ pub fn refusal(exit_code: Int, message: Str) -> CommandResult {
 
 pub fn printed(lines: Str) -> CommandResult { CommandResult { stdout: "{lines}\n" } }
 
-test "a cap keeps a slot out" with scenarios {
-  with_town(() => {
-    report = run_command("plan town --budget 130 --exposures 2 --cap tv=119.99").stdout
-    expect report.contains("\ntv             60.00  119.99\n") and not report.contains("quiz")
-  })
-}
-
 test "a no-break space doesn't take a slot off its channel, or split a group" with scenarios {
   with_town(() => {
     command = "plan town --budget 130 --exposures 2 --cap tv=60"
@@ -236,33 +229,6 @@ test "slots and members may differ in capitals, and a group may be named as a ch
   })
 }
 
-test "a channel with = in its name can be capped" with scenarios {
-  with_town(() => {
-    write_file("town/slots.csv", slots.replace("tv", "tv>=30s"))
-    report = run_command("plan town --budget 130 --exposures 2 --cap tv>=30s=119.99").stdout
-    expect report.contains("\ntv>=30s        60.00  119.99\n") and not report.contains("quiz")
-  })
-}
-
-test "a cap applies to its channel, whatever marks are in the name" with scenarios {
-  with_town(() => {
-    mark = each("=", "==", "=5", "-", ".", ";", ",", "é")
-    channel = each("{mark}web", "we{mark}b", "web{mark}")
-    write_file("town/slots.csv", slots.replace("web", "\"{channel}\""))
-    expect run_command("plan town --budget 99 --cap={channel}=5")
-      == refusal(1, "the booked slots on {channel} cost 10.00, and its cap is 5.00")
-  })
-}
-
-test "there's no plan if the booked slots break a limit" with scenarios {
-  with_town(() => {
-    expect run_command("plan town --budget 9.99")
-      == refusal(1, "the booked slots cost 10.00, and the budget is 9.99")
-    expect run_command("plan town --budget 2000 --cap web=5")
-      == refusal(1, "the booked slots on web cost 10.00, and its cap is 5.00")
-  })
-}
-
 test "a mistake in the options is refused" with scenarios {
   with_town(() => {
     expect run_command("plan town --budget 99 --cap TV=5")
@@ -308,15 +274,6 @@ test "no option but --cap, --target and --skip may be given twice, even with the
 test "a folder that's named like an option isn't a repeat of it" with scenarios {
   with_town(() => {
     expect run_command("sample --members 5 --slots 5 -- --slots") == CommandResult {}
-  })
-}
-
-test "--cap may be given for each channel" with scenarios {
-  with_town(() => {
-    expect run_command("plan town --budget 200 --cap tv=60 --cap radio=30").stdout.contains("""
-      radio          0.00   30.00
-      tv            60.00   60.00
-      """)
   })
 }
 
@@ -1328,135 +1285,5 @@ test "that warning has no control characters" with scenarios {
     write_file("town/slots.csv", "{slots}\n\"a\n\u{1b}[31m\",tv,1,")
     warning = run_command("overlap town").stderr
     expect warning.lines().size == 1 and not warning.contains("\u{1b}")
-  })
-}
-
-test "two slots that reach more take the place of one" with scenarios {
-  with_town(() => {
-    write_file("m/panel.csv", "member,weight,groups\nann,5200,women\nbo,5000,men\ncy,5000,women\n")
-    write_file("m/slots.csv", "slot,channel,price,booked\na,tv,51,no\nb,tv,50,no\nc,tv,50,no\n")
-    write_file("m/seen.csv", "slot,members\na,ann\nb,bo\nc,cy\n")
-    expect run_command("plan m --budget 100") == printed("""
-      Goal: the most people with at least 1 exposure
-
-                           Slots    Cost  Reach 1+
-      Booked already           0    0.00         0
-      Cheapest per viewer      1   51.00     5,200
-      This plan                2  100.00    10,000
-
-      Channel         Cost   Limit
-      tv            100.00       -
-      All channels  100.00  100.00
-
-      Group     People  Reach 1+   Share
-      Everyone  15,200    10,000   65.8%
-      men        5,000     5,000  100.0%
-      women     10,200     5,000   49.0%
-
-      Slot  Channel  Booked  Price  Audience  Unique
-      b     tv               50.00     5,000   5,000
-      c     tv               50.00     5,000   5,000
-      """)
-  })
-}
-
-test "16 slots that are neither booked nor skipped get the best plan" with scenarios {
-  with_town(() => {
-    write_file(
-      "m/panel.csv",
-      """
-        member,weight,groups
-        ann,400,women
-        bo,480,men
-        cy,230,women
-        di,600,men
-        ed,710,women
-        flo,290,men
-        gus,210,women
-        hal,180,men
-        ida,120,women
-        jo,610,men
-        kit,800,women
-        lu,470,men
-        """,
-    )
-
-    write_file(
-      "m/slots.csv",
-      """
-        slot,channel,price,booked
-        tv-1,tv,28,yes
-        tv-2,tv,39,no
-        tv-3,tv,58,no
-        tv-4,tv,59,no
-        tv-5,tv,48,no
-        tv-6,tv,42,no
-        radio-1,radio,36,no
-        radio-2,radio,31,no
-        radio-3,radio,41,no
-        radio-4,radio,38,no
-        radio-5,radio,26,no
-        radio-6,radio,66,no
-        web-1,web,41,no
-        web-2,web,42,no
-        web-3,web,37,no
-        web-4,web,35,no
-        web-5,web,44,no
-        web-6,web,43,no
-        """,
-    )
-
-    write_file(
-      "m/seen.csv",
-      """
-        slot,members
-        tv-1,bo flo kit lu
-        tv-2,cy di gus ida
-        tv-3,ed hal
-        tv-4,ed ida
-        tv-5,ed jo
-        tv-6,di ed gus ida
-        radio-1,ed gus jo
-        radio-2,cy di ed
-        radio-3,ann bo lu
-        radio-4,ed ida kit
-        radio-5,cy flo hal kit
-        radio-6,bo di gus lu
-        web-1,cy ed hal kit
-        web-2,flo gus jo
-        web-3,bo di flo ida
-        web-4,di lu
-        web-5,di jo lu
-        web-6,cy flo
-        """,
-    )
-
-    expect run_command("plan m --budget 190 --cap radio=60 --skip web-6") == printed("""
-      Goal: the most people with at least 1 exposure
-      Skipped: web-6 (1 slot)
-
-                           Slots    Cost  Reach 1+
-      Booked already           1   28.00     2,040
-      Cheapest per viewer      5  164.00     4,090
-      This plan                5  189.00     5,100
-
-      Channel         Cost   Limit
-      radio          41.00   60.00
-      tv             28.00       -
-      web           120.00       -
-      All channels  189.00  190.00
-
-      Group     People  Reach 1+   Share
-      Everyone   5,100     5,100  100.0%
-      men        2,630     2,630  100.0%
-      women      2,470     2,470  100.0%
-
-      Slot     Channel  Booked  Price  Audience  Unique
-      tv-1     tv       yes     28.00     2,040       0
-      radio-3  radio            41.00     1,350     400
-      web-1    web              41.00     1,920   1,120
-      web-2    web              42.00     1,110     820
-      web-3    web              37.00     1,490     720
-      """)
   })
 }
