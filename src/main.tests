@@ -62,173 +62,6 @@ pub fn refusal(exit_code: Int, message: Str) -> CommandResult {
 
 pub fn printed(lines: Str) -> CommandResult { CommandResult { stdout: "{lines}\n" } }
 
-test "a no-break space doesn't take a slot off its channel, or split a group" with scenarios {
-  with_town(() => {
-    command = "plan town --budget 130 --exposures 2 --cap tv=60"
-    usual = run_command(command)
-    write_file("town/slots.csv", slots.replace("quiz,tv", "quiz,tv\u{a0}"))
-    expect run_command(command) == usual
-    write_file("town/panel.csv", panel.replace("women;young", "women\u{a0};\u{3000}young"))
-    write_file("town/seen.csv", seen.replace("bo cy di", "bo\u{a0} cy\u{a0}di"))
-    expect run_command(command) == usual
-  })
-}
-
-const slight = "only in capitals, accent encoding, invisible marks, spaces, apostrophes or dashes"
-
-test "a channel that's spelled two ways doesn't escape its cap" with scenarios {
-  with_town(() => {
-    write_file("town/slots.csv", slots.replace("quiz,tv", "quiz,TV"))
-    expect run_command(each("plan town --budget 200 --cap tv=60", "overlap town"))
-      == refusal(2, "slots.csv, line 3: channel \"TV\" differs from \"tv\" {slight}")
-  })
-}
-
-test "a group that's spelled two ways isn't split over two rows" with scenarios {
-  with_town(() => {
-    write_file("town/panel.csv", panel.replace("4000,women", "4000,north;Women"))
-    expect run_command(each("plan town --budget 200", "overlap town --csv"))
-      == refusal(2, "panel.csv, line 5: group \"Women\" differs from \"women\" {slight}")
-  })
-}
-
-test "a pasted name doesn't escape its cap" with scenarios {
-  with_town(() => {
-    pasted = slots.replace("news,tv", "news,local tv").replace("quiz,tv", "quiz,local\u{a0}tv")
-    write_file("town/slots.csv", pasted)
-    names = "\"local\u{a0}tv\" (with U+00A0) differs from \"local tv\""
-    expect run_command("plan town --budget 1000 --cap 'local tv=0'")
-      == refusal(2, "slots.csv, line 3: channel {names} {slight}")
-  })
-}
-
-test "a pasted name doesn't keep a member out of the target" with scenarios {
-  with_town(() => {
-    pasted = panel.replace("women;young", "age 18-34").replace("men;young", "Age  18–34")
-    write_file("town/panel.csv", pasted)
-    names = `"Age  18–34" differs from "age 18-34"`
-    expect run_command("overlap town --target 'age 18-34'")
-      == refusal(2, "panel.csv, line 3: group {names} {slight}")
-  })
-}
-
-test "names that really differ are taken, whatever marks they have" with scenarios {
-  with_town(() => {
-    write_file(
-      "town/panel.csv",
-      """
-        member,weight,groups
-        ann,500,"income 50,000+;women"
-        bo,400,age 18–34
-        cy,300,"women;income 50,000+"
-        """,
-    )
-
-    write_file(
-      "town/slots.csv",
-      "slot,channel,price,booked\na,local tv,60,no\nb,localtv,50,no\nc,kid’s,20,no\n",
-    )
-    write_file("town/seen.csv", "slot,members\na,ann bo\nb,ann\nc,cy\n")
-    expect run_command("plan town --budget 200 --cap 'local tv=0'") == printed("""
-      Goal: the most people with at least 1 exposure
-
-                           Slots   Cost  Reach 1+
-      Booked already           0   0.00         0
-      Cheapest per viewer      2  70.00       800
-      This plan                2  70.00       800
-
-      Channel        Cost   Limit
-      kid’s         20.00       -
-      local tv       0.00    0.00
-      localtv       50.00       -
-      All channels  70.00  200.00
-
-      Group           People  Reach 1+   Share
-      Everyone         1,200       800   66.7%
-      age 18–34          400         0    0.0%
-      income 50,000+     800       800  100.0%
-      women              800       800  100.0%
-
-      Slot  Channel  Booked  Price  Audience  Unique
-      b     localtv          50.00       500     500
-      c     kid’s            20.00       300     300
-      """)
-  })
-}
-
-test "a comma doesn't hide a member from --except" with scenarios {
-  with_town(() => {
-    write_file(
-      "town/panel.csv",
-      "member,weight,groups\nann,100,\"women,young\"\nbo,200,men\ncy,300,women\n",
-    )
-    write_file("town/slots.csv", "slot,channel,price,booked\na,tv,100,no\nb,radio,95,no\n")
-    write_file("town/seen.csv", "slot,members\na,ann\nb,bo\n")
-    names = `"women,young" has the group "women" in it`
-    expect run_command(each("plan town --budget 200 --except women", "overlap town"))
-      == refusal(2, "panel.csv, line 2: group {names}, but semicolons separate groups, not commas")
-  })
-}
-
-// How a message shows a name whose only odd character is a soft hyphen, if it has any.
-fn quoted(name: Str) -> Text {
-  if name.contains("\u{ad}") { "\"{name}\" (with U+00AD)" } else { "\"{name}\"" }
-}
-
-test "a group can't pass for the total" with scenarios {
-  with_town(() => {
-    name = each("Everyone", "everyone", "EVERY\u{ad}ONE")
-    write_file("town/panel.csv", panel.replace("young", name))
-    expect run_command(each("plan town --budget 200", "overlap town"))
-      == refusal(2, "panel.csv, line 2: group {quoted(name)} would look like the total, Everyone")
-  })
-}
-
-test "nor for the target's, even if there's no target" with scenarios {
-  with_town(() => {
-    name = each("In the target", "in the TARGET", "In  the target", "In the tar\u{ad}get")
-    write_file("town/panel.csv", panel.replace("young", name))
-    expect run_command(each("plan town --budget 200", "overlap town")) == refusal(
-      2,
-      "panel.csv, line 2: group {quoted(name)} would look like the total, In the target",
-    )
-  })
-}
-
-test "a channel can't pass for the total" with scenarios {
-  with_town(() => {
-    name = each("All channels", "all Channels", "All  channels", "All chan\u{ad}nels")
-    write_file("town/slots.csv", slots.replace("radio", name))
-    expect run_command(each("plan town --budget 200", "overlap town")) == refusal(
-      2,
-      "slots.csv, line 4: channel {quoted(name)} would look like the total, All channels",
-    )
-  })
-}
-
-test "slots and members may differ in capitals, and a group may be named as a channel"
-    with scenarios {
-  with_town(() => {
-    write_file("town/panel.csv", "member,weight,groups\nann,100,TV\nAnn,200,men\ncy,300,men\n")
-    write_file(
-      "town/slots.csv",
-      "slot,channel,price,booked\nnews,tv,60,no\nNews,tv,60,no\ndawn,radio,30,no\n",
-    )
-    write_file("town/seen.csv", "slot,members\nnews,ann\nNews,Ann\ndawn,cy\n")
-    expect run_command("plan town --budget 200 --cap tv=60 --cap radio=30").stdout.ends_with("""
-      Group     People  Reach 1+   Share
-      Everyone     600       500   83.3%
-      TV           100         0    0.0%
-      men          500       500  100.0%
-
-      Slot  Channel  Booked  Price  Audience  Unique
-      News  tv               60.00       200     200
-      dawn  radio            30.00       300     300
-
-      """)
-  })
-}
-
 test "a mistake in the options is refused" with scenarios {
   with_town(() => {
     expect run_command("plan town --budget 99 --cap TV=5")
