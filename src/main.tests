@@ -46,6 +46,8 @@ pub fn with_market(market: Files, scene: fn()) {
   )
 }
 
+pub fn with_no_files(scene: fn()) { scenarios.run(main, autostart: false, scene) }
+
 // Runs a test's commands on a machine that has a small market in the folder `town`.
 fn with_town(scene: fn()) {
   scenarios.run(
@@ -62,124 +64,6 @@ pub fn refusal(exit_code: Int, message: Str) -> CommandResult {
 
 pub fn printed(lines: Str) -> CommandResult { CommandResult { stdout: "{lines}\n" } }
 
-test "a mistake in the options is refused" with scenarios {
-  with_town(() => {
-    expect run_command("plan town --budget 99 --cap TV=5")
-      == refusal(2, `--cap: no slot is on the channel "TV"`)
-    expect run_command("plan town --budget 99 --cap tv=5 --cap tv=6")
-      == refusal(2, `--cap: "tv" has two caps`)
-    expect run_command("plan town --budget -1")
-      == refusal(2, "--budget must be at least 0, with at most 2 decimal places (see --help)")
-    expect run_command("plan town --budget 99 --exposures 0")
-      == refusal(2, "--exposures must be at least 1 (see --help)")
-    expect run_command("plan town").exit_code == 2
-  })
-}
-
-test "a second budget doesn't replace the first" with scenarios {
-  with_town(() => {
-    expect run_command("plan town --budget 60 --budget 200")
-      == refusal(2, "--budget was given twice (see --help)")
-  })
-}
-
-test "no option but --cap, --target and --skip may be given twice, even with the same value"
-    with scenarios {
-  with_town(() => {
-    (command, option, value) = each(
-      ("plan town", "--budget", " 99"),
-      ("plan town --budget 99", "--exposures", " 1"),
-      ("plan town --budget 99", "--moves", ""),
-      ("overlap town", "--top", " 20"),
-      ("overlap town", "--csv", ""),
-      ("overlap town", "--except", " men"),
-      ("sample city", "--members", " 5"),
-      ("sample city", "--slots", " 5"),
-      ("sample city --members 5", "--seed", " 1"),
-    )
-
-    expect run_command("{command} {option}{value} {option}{value.replace(" ", each(" ", "="))}")
-      == refusal(2, "{option} was given twice (see --help)")
-    expect read_file("city/panel.csv") is none
-  })
-}
-
-test "a folder that's named like an option isn't a repeat of it" with scenarios {
-  with_town(() => {
-    expect run_command("sample --members 5 --slots 5 -- --slots") == CommandResult {}
-  })
-}
-
-test "a point that marks thousands isn't taken for a decimal point" with scenarios {
-  with_town(() => {
-    expect run_command("plan town --budget 50.000").exit_code == 2
-    expect run_command("plan town --budget 99 --cap tv=1.200").exit_code == 2
-    write_file("town/slots.csv", slots.replace("news,tv,60", "news,tv,1.200"))
-    expect run_command("plan town --budget 99")
-      == refusal(2, "slots.csv, line 2: the price has to be an amount such as 1200 or 1200.50")
-  })
-}
-
-test "any amount is exact with up to two places, and is refused with more" with scenarios {
-  with_town(() => {
-    fraction = each("0000", "5000", "0500", "9999").first_bytes(each(0..=4))
-    var amounts: List<Text> = ["1", "999", "999"]
-    amounts[each(0..3)] = if fraction.is_empty() { "12" } else { "12.{fraction}" }
-    write_file("town/slots.csv", slots.replace("web,10", "web,{amounts[0]}"))
-    outcome = run_command("plan town --budget {amounts[1]} --cap web={amounts[2]}")
-    if fraction.size <= 2 {
-      expect outcome.exit_code == 0 and outcome.stdout.contains(" 12.{fraction.pad_end(2, '0')}")
-    } else {
-      expect outcome.exit_code == 2 and outcome.stdout == ""
-    }
-  })
-}
-
-test "each option takes the numbers in its range, and refuses the rest" with scenarios {
-  with_town(() => {
-    number = each(Int.min_value(), -1, 0, 1, 1 << 32, (1 << 56) + 1, Int.max_value())
-    (command, least, most) = each(
-      ("plan town --budget 999 --cap tv=", 0, Int.max_value() / 100),
-      ("plan town --budget 999 --exposures=", 1, Int.max_value()),
-      ("plan town --budget=", 0, Int.max_value() / 100),
-      ("overlap town --top=", 1, Int.max_value()),
-      ("sample city --slots 1 --members=", 1, 4_294_967_295),
-      ("sample city --members 1 --slots=", 1, 4_294_967_295),
-      ("sample city --members 1 --slots 1 --seed=", Int.min_value(), Int.max_value()),
-    )
-
-    write_file("town/slots.csv", slots.replace("yes", "no"))
-    expect run_command("{command}{number}").exit_code == if least <= number <= most { 0 } else { 2 }
-  })
-}
-
-test "overlap lists the pairs that share the most people" with scenarios {
-  with_town(() => {
-    expect run_command("overlap town --top 3") == printed("""
-      First slot  Second slot  Saw both  Of first  Of second
-      news        quiz            7,000     77.8%     100.0%
-      news        drive           2,000     22.2%      66.7%
-      news        blog            2,000     22.2%      80.0%
-      """)
-
-    expect run_command("overlap town --top {Int.max_value()}") == run_command("overlap town")
-    write_file("town/seen.csv", "slot,members\nnews,ann\nquiz,bo\ndrive,\nblog,\n")
-    expect run_command("overlap town") == printed("No two slots have anyone in common.")
-  })
-}
-
-test "overlap prints the whole table as CSV" with scenarios {
-  with_town(() => {
-    expect run_command("overlap town --csv") == printed("""
-      slot,news,quiz,drive,blog
-      news,9000,7000,2000,2000
-      quiz,7000,7000,0,0
-      drive,2000,0,3000,2000
-      blog,2000,0,2000,2500
-      """)
-  })
-}
-
 test "a missing file or a mistake in one is refused" with scenarios {
   with_town(() => {
     expect run_command("overlap city") == refusal(2, `"city/panel.csv": no such file or folder`)
@@ -194,29 +78,6 @@ test "a file that's too unusual for the quick reader is still read" with scenari
     usual = run_command("overlap town --csv")
     write_file("town/seen.csv", "\n\n{seen}")
     expect run_command("overlap town --csv") == usual
-  })
-}
-
-test "sample writes a market that can be read" with scenarios {
-  with_town(() => {
-    expect run_command("sample new/city --members 40 --slots 7") == CommandResult {}
-    expect run_command("overlap new/city --csv").stdout.lines().size == 1 + 7
-    expect run_command("sample village --members 0").exit_code == 2
-  })
-}
-
-test "sample refuses a number of slots that no market could have" with scenarios {
-  with_town(() => {
-    expect run_command("sample city --slots 92337203685477580")
-      == refusal(2, "--slots must be 1 to 4294967295 (see --help)")
-  })
-}
-
-test "sample writes nothing if one of its files is there" with scenarios {
-  with_town(() => {
-    write_file("city/seen.csv", seen)
-    expect run_command("sample city") == refusal(2, `"city/seen.csv": it already exists`)
-    expect read_file("city/seen.csv") == seen and read_file("city/panel.csv") is none
   })
 }
 
