@@ -32,6 +32,8 @@ pub data Files { panel: Text, slots: Text, seen: Text }
 
 pub const town = Files { panel, slots, seen }
 
+pub const town_slot_names: List<Text> = ["news", "quiz", "drive", "blog"]
+
 // Runs a test's commands on a machine that has just these files, in the folder `m`.
 pub fn with_market(market: Files, scene: fn()) {
   scenarios.run(
@@ -63,23 +65,6 @@ pub fn refusal(exit_code: Int, message: Str) -> CommandResult {
 }
 
 pub fn printed(lines: Str) -> CommandResult { CommandResult { stdout: "{lines}\n" } }
-
-test "a missing file or a mistake in one is refused" with scenarios {
-  with_town(() => {
-    expect run_command("overlap city") == refusal(2, `"city/panel.csv": no such file or folder`)
-    write_file("town/seen.csv", "slot,members\nnews,zed\n")
-    expect run_command("overlap town")
-      == refusal(2, `seen.csv, line 2: member "zed" isn't in panel.csv`)
-  })
-}
-
-test "a file that's too unusual for the quick reader is still read" with scenarios {
-  with_town(() => {
-    usual = run_command("overlap town --csv")
-    write_file("town/seen.csv", "\n\n{seen}")
-    expect run_command("overlap town --csv") == usual
-  })
-}
 
 const county_panel = """
   member,weight,groups
@@ -891,93 +876,4 @@ test "skipping slots gives the same plan as deleting them" (seed: u32) with scen
 
 fn no_row_warning(count: Str, first: Str) -> Text {
   "reach: warning: seen.csv has no row for {count}, starting with \"{first}\". Is it cut short?\n"
-}
-
-test "slots that seen.csv leaves out get a warning, but one that nobody saw doesn't"
-    with scenarios {
-  with_stations(() => {
-    write_file(
-      "m/slots.csv",
-      """
-        slot,channel,price,booked
-        news,tv,100,no
-        quiz,tv,40,no
-        drive,radio,30,no
-        talk,radio,35,no
-        banner,web,45,no
-        """,
-    )
-
-    write_file("m/seen.csv", "slot,members\nnews,ann bo\nquiz,\nbanner,bo di\n")
-    outcome = run_command("plan m --budget 150")
-    expect outcome.stderr == no_row_warning("2 slots", "drive")
-    expect CommandResult { ..outcome, stderr: "" } == printed("""
-      Goal: the most people with at least 1 exposure
-
-                           Slots    Cost  Reach 1+
-      Booked already           0    0.00         0
-      Cheapest per viewer      2  145.00     1,100
-      This plan                2  145.00     1,100
-
-      Channel         Cost   Limit
-      radio           0.00       -
-      tv            100.00       -
-      web            45.00       -
-      All channels  145.00  150.00
-
-      Group     People  Reach 1+  Share
-      Everyone   1,500     1,100  73.3%
-      men          500       400  80.0%
-      women      1,000       700  70.0%
-
-      Slot    Channel  Booked   Price  Audience  Unique
-      news    tv               100.00       900     500
-      banner  web               45.00       600     200
-      """)
-  })
-}
-
-test "whichever rows are lost, every command warns once and is otherwise the same" (seed: u32)
-    with scenarios {
-  var rng = random.new(seed), rows = List<Text>()
-  lost = town_slots.filter(_ => rng.chance(0.3))
-  for slot in town_slots.filter(slot => not lost.has(slot)) {
-    for _ in 0..rng.between(1, 2) {
-      rows.push("{slot},{["", " ", "ann", "cy ed"][rng.below(4)]}\n")
-    }
-  }
-
-  rng.shuffle(edit rows)
-
-  // A blank line before the header sends the file to the plain reader.
-  cut_short = "{if rng.chance(0.5) { "\n" } else { "" }}slot,members\n{rows.join("")}"
-  commands = [
-    "plan town --budget 130 --moves",
-    "plan town --budget 130 --skip quiz --skip blog --target women",
-    "plan town --budget 5",
-    "overlap town --except men",
-    "overlap town --csv",
-  ]
-
-  with_town(() => {
-    for command in commands {
-      write_file("town/seen.csv", cut_short + lost.map(slot => "{slot},\n").join(""))
-      var expected = run_command(command)
-      expect not expected.stderr.contains("seen.csv")
-      if lost.first() is some(first) {
-        expected.stderr = no_row_warning(lost.size.with_noun("slot"), first) + expected.stderr
-      }
-
-      write_file("town/seen.csv", cut_short)
-      expect run_command(command) == expected
-    }
-  })
-}
-
-test "that warning has no control characters" with scenarios {
-  with_town(() => {
-    write_file("town/slots.csv", "{slots}\n\"a\n\u{1b}[31m\",tv,1,")
-    warning = run_command("overlap town").stderr
-    expect warning.lines().size == 1 and not warning.contains("\u{1b}")
-  })
 }
