@@ -50,6 +50,12 @@ pub fn with_market(market: Files, scene: fn()) {
 
 pub fn with_no_files(scene: fn()) { scenarios.run(main, autostart: false, scene) }
 
+pub fn write_market(folder: Str, market: Files) {
+  write_file("{folder}/panel.csv", market.panel)
+  write_file("{folder}/slots.csv", market.slots)
+  write_file("{folder}/seen.csv", market.seen)
+}
+
 // Runs a test's commands on a machine that has a small market in the folder `town`.
 fn with_town(scene: fn()) {
   scenarios.run(
@@ -66,356 +72,29 @@ pub fn refusal(exit_code: Int, message: Str) -> CommandResult {
 
 pub fn printed(lines: Str) -> CommandResult { CommandResult { stdout: "{lines}\n" } }
 
-const county_panel = """
-  member,weight,groups
-  ann,100,women;age 35-54;north
-  bea,200,women;age 55+
-  cat,300,women;age 18-34;north
-  dee,150,women;age 55+;customers
-  eve,50,women;age 35-54;staff
-  fred,900,men;age 55+;north
-  gus,700,men;age 18-34;customers
-  hal,0,men;lapsed
-  """
+pub data Panelist { name: Text, weight: Int, groups: List<Text>, saw: List<Text> }
 
-const county_slots = """
-  slot,channel,price,booked
-  match,tv,40,yes
-  news,tv,50,no
-  soap,tv,50,no
-  talk,radio,20,no
-  drive,radio,20,no
-  blog,web,10,no
-  """
+pub const some_groups: List<Text> = ["a", "b", "c", "d"]
 
-const county_seen = """
-  slot,members
-  match,fred gus
-  news,bea dee fred gus
-  soap,ann bea cat dee
-  talk,ann bea eve fred
-  drive,cat eve gus
-  blog,ann dee
-  """
-
-// Adds the folder `county`, whose market has enough groups to choose a target from.
-fn with_county(scene: fn()) {
-  with_town(() => {
-    write_file("county/panel.csv", county_panel)
-    write_file("county/slots.csv", county_slots)
-    write_file("county/seen.csv", county_seen)
-    scene()
-  })
-}
-
-test "overlap counts each person in the target once, and nobody else" with scenarios {
-  with_county(() => {
-    expect run_command("overlap county --top 4 --target ' north ; age 55+;north'") == printed("""
-      First slot  Second slot  Saw both  Of first  Of second
-      news        talk            1,100     88.0%      91.7%
-      match       news              900    100.0%      72.0%
-      match       talk              900    100.0%      75.0%
-      news        soap              350     28.0%      46.7%
-      """)
-
-    expect run_command("overlap county --csv --target women --except customers") == printed("""
-      slot,match,news,soap,talk,drive,blog
-      match,0,0,0,0,0,0
-      news,0,200,200,200,0,0
-      soap,0,200,600,300,300,100
-      talk,0,200,300,350,50,100
-      drive,0,0,300,50,350,0
-      blog,0,0,100,100,0,100
-      """)
-  })
-}
-
-test "a name that isn't exactly a group's is refused" with scenarios {
-  with_county(() => {
-    (option, name) = (each("--target", "--except"), each("Women", "Everyone", "wo\u{ad}men", "tv"))
-    expect run_command("overlap county {option} 'north;{name}'")
-      == refusal(2, "no group is named \"{name}\"")
-  })
-}
-
-test "so is a blank name" with scenarios {
-  with_county(() => {
-    (option, names) = (each("--target", "--except"), each("", " ", "men;", "men;\u{a0};north"))
-    rule = "must be groups' names with semicolons between them, and none may be blank"
-    expect run_command("overlap county {option} '{names}'")
-      == refusal(2, "{option} {rule} (see --help)")
-  })
-}
-
-test "so is a target of 0 people, even if it has members" with scenarios {
-  with_county(() => {
-    options = each(
-      "--target men --target 'lapsed;staff'",
-      "--target men --target women",
-      "--target staff --except staff",
-      "--except 'men;women'",
-    )
-
-    expect run_command("overlap county {options}") == refusal(2, "there is nobody in the target")
-  })
-}
-
-test "a mistake about a member outside the target is still refused" with scenarios {
-  with_county(() => {
-    write_file("county/panel.csv", "{county_panel}\ngus,1,men")
-    expect run_command("overlap county --target women")
-      == refusal(2, `panel.csv, line 10: member "gus" is listed twice`)
-  })
-}
-
-test "a plan aims at the target, and keeps a booking that misses it" with scenarios {
-  with_county(() => {
-    expect run_command("plan county --budget 70 --target women") == printed("""
-      Goal: the most people in the target with at least 1 exposure
-      Target: women
-
-                           Slots   Cost  Reach 1+
-      Booked already           1  40.00         0
-      Cheapest per viewer      3  70.00       500
-      This plan                3  70.00       600
-
-      Channel        Cost  Limit
-      radio         20.00      -
-      tv            40.00      -
-      web           10.00      -
-      All channels  70.00  70.00
-
-      Group          People  Reach 1+   Share
-      Everyone        2,400     2,200   91.7%
-      In the target     800       600   75.0%
-      age 18-34       1,000     1,000  100.0%
-      age 35-54         150       150  100.0%
-      age 55+         1,250     1,050   84.0%
-      customers         850       850  100.0%
-      lapsed              0         0       -
-      men             1,600     1,600  100.0%
-      north           1,300     1,300  100.0%
-      staff              50        50  100.0%
-      women             800       600   75.0%
-
-      Slot   Channel  Booked  Price  Audience  Unique  Affinity
-      match  tv       yes     40.00         0       0         0
-      drive  radio            20.00       350     350       100
-      blog   web              10.00       250     250       300
-      """)
-  })
-}
-
-test "a target may be narrowed, and have exceptions" with scenarios {
-  with_county(() => {
-    target = "--target women --target 'age 35-54;age 55+' --except 'customers;staff'"
-    outcome = run_command("plan county --budget 120 --exposures 2 --cap tv=90 {target}")
-    expect outcome == printed("""
-      Goal: the most people in the target with at least 2 exposures
-      Target: women and (age 35-54 or age 55+), except customers or staff
-
-                           Slots    Cost  Reach 1+  Reach 2+
-      Booked already           1   40.00         0         0
-      Cheapest per viewer      4  120.00       300       300
-      This plan                3  110.00       300       300
-
-      Channel         Cost   Limit
-      radio          20.00       -
-      tv             90.00   90.00
-      web             0.00       -
-      All channels  110.00  120.00
-
-      Group          People  Reach 1+   Share  Reach 2+   Share
-      Everyone        2,400     2,400  100.0%     1,200   50.0%
-      In the target     300       300  100.0%       300  100.0%
-      age 18-34       1,000     1,000  100.0%         0    0.0%
-      age 35-54         150       150  100.0%       100   66.7%
-      age 55+         1,250     1,250  100.0%     1,100   88.0%
-      customers         850       850  100.0%         0    0.0%
-      lapsed              0         0       -         0       -
-      men             1,600     1,600  100.0%       900   56.3%
-      north           1,300     1,300  100.0%     1,000   76.9%
-      staff              50        50  100.0%         0    0.0%
-      women             800       800  100.0%       300   37.5%
-
-      Slot   Channel  Booked  Price  Audience  Unique  Needed for 2+  Affinity
-      match  tv       yes     40.00         0       0              0         0
-      soap   tv               50.00       300       0            300       320
-      talk   radio            20.00       300       0            300       192
-      """)
-  })
-}
-
-test "--except works alone, and keeps those who are in no group" with scenarios {
-  with_town(() => {
-    write_file(
-      "town/panel.csv",
-      "member,weight,groups\nann,1,\nbo,7,customers\ncy,3,\ndi,9,customers\n",
-    )
-    write_file(
-      "town/slots.csv",
-      "slot,channel,price,booked\nnews,tv,10,no\nfilm,tv,10,no\ndark,web,5,yes\n",
-    )
-    write_file("town/seen.csv", "slot,members\nnews,ann bo\nfilm,bo di\ndark,\n")
-    expect run_command("plan town --budget 15 --moves --except customers") == printed("""
-      Goal: the most people in the target with at least 1 exposure
-      Target: Everyone, except customers
-
-                           Slots   Cost  Reach 1+
-      Booked already           1   5.00         0
-      Cheapest per viewer      2  15.00         1
-      This plan                2  15.00         1
-
-      Channel        Cost  Limit
-      tv            10.00      -
-      web            5.00      -
-      All channels  15.00  15.00
-
-      Group          People  Reach 1+  Share
-      Everyone           20         8  40.0%
-      In the target       4         1  25.0%
-      customers          16         7  43.8%
-
-      Slot  Channel  Booked  Price  Audience  Unique  Affinity
-      news  tv               10.00         1       1        63
-      dark  web      yes      5.00         0       0         -
-
-      Move   Out  In    Reach 1+  Useful exposures   Cost
-      start  -    -            0                 0   5.00
-      add    -    news         1                 1  15.00
-      """)
-  })
-}
-
-test "a target that's out of reach gets a plan and a warning" with scenarios {
-  with_county(() => {
-    outcome = run_command("plan county --budget 200 --exposures 3 --target staff")
-    expect outcome.stderr
-      == "reach: warning: the plan reaches nobody in the target with at least 3 exposures\n"
-    expect CommandResult { ..outcome, stderr: "" } == printed("""
-      Goal: the most people in the target with at least 3 exposures
-      Target: staff
-
-                           Slots   Cost  Reach 1+  Reach 3+
-      Booked already           1  40.00         0         0
-      Cheapest per viewer      3  80.00        50         0
-      This plan                3  80.00        50         0
-
-      Channel        Cost   Limit
-      radio         40.00       -
-      tv            40.00       -
-      web            0.00       -
-      All channels  80.00  200.00
-
-      Group          People  Reach 1+   Share  Reach 3+  Share
-      Everyone        2,400     2,250   93.8%         0   0.0%
-      In the target      50        50  100.0%         0   0.0%
-      age 18-34       1,000     1,000  100.0%         0   0.0%
-      age 35-54         150       150  100.0%         0   0.0%
-      age 55+         1,250     1,100   88.0%         0   0.0%
-      customers         850       700   82.4%         0   0.0%
-      lapsed              0         0       -         0      -
-      men             1,600     1,600  100.0%         0   0.0%
-      north           1,300     1,300  100.0%         0   0.0%
-      staff              50        50  100.0%         0   0.0%
-      women             800       650   81.3%         0   0.0%
-
-      Slot   Channel  Booked  Price  Audience  Unique  Needed for 3+  Affinity
-      match  tv       yes     40.00         0       0              0         0
-      talk   radio            20.00        50       0              0       192
-      drive  radio            20.00        50       0              0       229
-      """)
-
-    // The booked slot reaches only men.
-    expect run_command("plan county --budget 40 --target women").stderr.contains("nobody")
-  })
-}
-
-test "a mistake in the target comes before the bookings, which still count" with scenarios {
-  with_county(() => {
-    expect run_command("plan county --budget {each(10, 100)} --target 'north;Women'")
-      == refusal(2, `no group is named "Women"`)
-    expect run_command("plan county --budget 10 --target men --target 'lapsed;staff'")
-      == refusal(2, "there is nobody in the target")
-    expect run_command("plan county --budget 10 --target women")
-      == refusal(1, "the booked slots cost 40.00, and the budget is 10.00")
-  })
-}
-
-test "the Target line has the names as given, but no control characters" with scenarios {
-  with_town(() => {
-    write_file("town/panel.csv", panel.replace("young", "y\u{1b}g"))
-    report = run_command("plan town --budget 99 --target ' women;men ;women' --except y\u{1b}g")
-    expect report.stdout.lines()[1] == "Target: (women or men or women), except y\u{fffd}g"
-  })
-}
-
-type Panelist { name: Text, weight: Int, groups: List<Text>, saw: List<Text> }
-
-const some_groups: List<Text> = ["a", "b", "c", "d"]
-const town_slots: List<Text> = ["news", "quiz", "drive", "blog"]
-
-fn write_market(folder: Str, members: [Panelist]) {
+// Returns a market of the town's slots and these members.
+pub fn town_with(members: [Panelist]) -> Files {
   var panel_text = "member,weight,groups\n", seen_text = "slot,members\n"
-  for slot in town_slots { seen_text.add("{slot},\n") }
+  for slot in town_slot_names { seen_text.add("{slot},\n") }
   for Panelist { name, weight, groups, saw } in members {
     panel_text.add("{name},{weight},{groups.join(";")}\n")
     for slot in saw { seen_text.add("{slot},{name}\n") }
   }
 
-  write_file("{folder}/panel.csv", panel_text)
-  write_file("{folder}/slots.csv", slots)
-  write_file("{folder}/seen.csv", seen_text)
+  Files { panel: panel_text, slots: town.slots, seen: seen_text }
 }
 
 // Each group has a member, so that it can be named.
-fn draw_panel(edit rng: random.Rng) -> List<Panelist> {
+pub fn draw_panel(edit rng: random.Rng) -> List<Panelist> {
   List.filled_by(10, number => Panelist {
     name: "m{number}",
     weight: rng.below(5),
     groups: some_groups.filter(group => rng.chance(0.3) or some_groups.get(number) == group),
-    saw: town_slots.filter(_ => rng.chance(0.5)),
-  })
-}
-
-fn draw_groups(edit rng: random.Rng) -> List<Text> {
-  List.filled_by(rng.between(1, 3), _ => some_groups[rng.below(some_groups.size)])
-}
-
-test "a target gives the same answers as deleting everyone else" (seed: u32) with scenarios {
-  var rng = random.new(seed)
-  members = draw_panel(edit rng)
-  wanted = List.filled_by(rng.below(3), _ => draw_groups(edit rng))
-  unwanted: List<Text> = if wanted.is_empty() or rng.chance(0.5) {
-    draw_groups(edit rng)
-  } else {
-    []
-  }
-
-  var target = wanted.map(names => "--target '{names.join(";")}'").join(" ")
-  if not unwanted.is_empty() { target.add(" --except '{unwanted.join(";")}'") }
-  kept = members.filter(member => {
-    wanted.all(names => names.any(name => member.groups.has(name)))
-      and not unwanted.any(name => member.groups.has(name))
-  })
-
-  options = "--budget {rng.between(10, 200)} --exposures {rng.between(1, 3)} --moves"
-  with_town(() => {
-    write_market("whole", members)
-    write_market("kept", kept)
-    outcome = run_command("plan whole {options} {target}")
-    if kept.sum(member => member.weight) == 0 {
-      expect outcome == refusal(2, "there is nobody in the target")
-      return
-    }
-
-    plain = run_command("plan kept {options}")
-    (tables, plain_tables) = (outcome.stdout.split_text("\n\n"), plain.stdout.split_text("\n\n"))
-    for number in [1, 2, 5] { expect tables[number] == plain_tables[number] }
-    expect tables[4].lines().map(line => line.cut_last(' ').0.trim_end()) == plain_tables[4].lines()
-    for form in ["--top 3", "--csv"] {
-      expect run_command("overlap whole {form} {target}") == run_command("overlap kept {form}")
-    }
+    saw: town_slot_names.filter(_ => rng.chance(0.5)),
   })
 }
 
@@ -857,11 +536,13 @@ fn without_rows(file: Str, names: [Text]) -> Text {
 test "skipping slots gives the same plan as deleting them" (seed: u32) with scenarios {
   var rng = random.new(seed)
   members = draw_panel(edit rng)
-  names = List.filled_by(rng.between(1, 3), _ => town_slots[rng.below(3)])  // The fourth is booked.
+
+  // The fourth is booked.
+  names = List.filled_by(rng.between(1, 3), _ => town_slot_names[rng.below(3)])
   var options = "--budget {rng.between(10, 200)} --exposures {rng.between(1, 3)} --moves"
   if members[0].weight > 0 and rng.chance(0.5) { options.add(" --target a") }
   with_town(() => {
-    write_market("m", members)
+    write_market("m", town_with(members))
     outcome = run_command("plan m {options} --skip {names.join(" --skip ")}")
     for path in ["m/slots.csv", "m/seen.csv"] {
       write_file(path, without_rows(read_file(path) else panic("it was just written"), names))
