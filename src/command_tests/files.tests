@@ -118,3 +118,28 @@ test "the warning about slots with no row has no control characters" with scenar
     expect warning.lines().size == 1 and not warning.contains("\u{1b}")
   })
 }
+
+test "overlap warns of a slot with no row, even if it has no pair to list" with scenarios {
+  slots = "slot,channel,price,booked\nnews,tv,60,no\nquiz,tv,10,\nblog,web,10,yes\n"
+  seen = "slot,members\nnews,ann cy\nquiz,cy di\n"
+  with_market(Files { panel: town.panel, slots, seen }, () => {
+    expect run_command("overlap m --target women") == CommandResult {
+      stdout: "No two slots have anyone in common.\n",
+      stderr: no_row_warning("1 slot", "blog"),
+    }
+  })
+}
+
+test "files that a spreadsheet saved are read, and a repeated viewer counts once" with scenarios {
+  slots = "slot,channel,price,booked\n\"quiz, late\",tv,60,no\nnews,tv,10,\ndark,web,1e2,\n"
+  seen = "\u{feff}members,note,slot\r\nann bo ann,x,news\r\nbo cy,,\"quiz, late\"\r\n"
+    + ",,dark\r\nbo ed,\"a, b\",news"
+  with_market(Files { panel: town.panel, slots, seen }, () => {
+    expect run_command("overlap m --csv") == printed("""
+      slot,"quiz, late",news,dark
+      "quiz, late",5000,2000,0
+      news,2000,3500,0
+      dark,0,0,0
+      """)
+  })
+}

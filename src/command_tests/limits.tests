@@ -44,3 +44,10 @@ test "there's no plan if the booked slots break a limit" with scenarios {
       == refusal(1, "the booked slots on web cost 10.00, and its cap is 5.00")
   })
 }
+
+test "a misspelled cap is refused before the bookings are" with scenarios {
+  with_market(town, () => {
+    expect run_command("plan m --budget 5 --cap TV=60")
+      == refusal(2, `--cap: no slot is on the channel "TV"`)
+  })
+}

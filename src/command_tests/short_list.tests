@@ -122,3 +122,37 @@ test "16 slots that are neither booked nor skipped get the best plan" with scena
       """)
   })
 }
+
+test "best plans that tie go without the later slot, and add theirs in order" with scenarios {
+  panel = "member,weight,groups\nann,5200,women\nbo,5000,men\ncy,5000,women\ndi,5000,men\n"
+  slots = "slot,channel,price,booked\na,tv,51,no\nd,tv,50,no\nc,tv,50,no\nb,tv,50,no\n"
+  seen = "slot,members\na,ann\nb,bo\nc,cy\nd,di\n"
+  with_market(Files { panel, slots, seen }, () => {
+    expect run_command("plan m --budget 100 --moves") == printed("""
+      Goal: the most people with at least 1 exposure
+
+                           Slots    Cost  Reach 1+
+      Booked already           0    0.00         0
+      Cheapest per viewer      1   51.00     5,200
+      This plan                2  100.00    10,000
+
+      Channel         Cost   Limit
+      tv            100.00       -
+      All channels  100.00  100.00
+
+      Group     People  Reach 1+  Share
+      Everyone  20,200    10,000  49.5%
+      men       10,000     5,000  50.0%
+      women     10,200     5,000  49.0%
+
+      Slot  Channel  Booked  Price  Audience  Unique
+      d     tv               50.00     5,000   5,000
+      c     tv               50.00     5,000   5,000
+
+      Move   Out  In  Reach 1+  Useful exposures    Cost
+      start  -    -          0                 0    0.00
+      add    -    d      5,000             5,000   50.00
+      add    -    c     10,000            10,000  100.00
+      """)
+  })
+}

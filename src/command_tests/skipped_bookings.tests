@@ -95,3 +95,54 @@ test "a booking that --skip matches still counts toward the limits" with scenari
       == refusal(1, "the booked slots on web cost 10.00, and its cap is 5.00")
   })
 }
+
+const booked_blog = Files {
+  panel: town.panel.replace(";young", ""),
+  slots: "slot,channel,price,booked\nnews,tv,60,no\nquiz,tv,10,\nblog,web,10.50,yes\n",
+  seen: "slot,members\nnews,ann cy di\nquiz,cy di\nblog,ed bo\n",
+}
+
+test "a booking that --skip matches is refused if it's a cent over its cap" with scenarios {
+  with_market(booked_blog, () => {
+    expect run_command("plan m --budget 200 --cap web=10.49 --skip blog")
+      == refusal(1, "the booked slots on web cost 10.50, and its cap is 10.49")
+  })
+}
+
+test "the moves start from a booking that --skip matches, and never drop it" with scenarios {
+  with_market(booked_blog, () => {
+    outcome = run_command("plan m --budget 80.50 --moves --skip 'b*'")
+    expect outcome.stderr
+      == "reach: warning: \"blog\" is booked, so it stays in the plan despite --skip\n"
+    expect CommandResult { ..outcome, stderr: "" } == printed("""
+      Goal: the most people with at least 1 exposure
+      Skipped: b* (0 slots)
+      Booked, so kept: blog
+
+                           Slots   Cost  Reach 1+
+      Booked already           1  10.50     2,500
+      Cheapest per viewer      3  80.50    10,500
+      This plan                2  70.50    10,500
+
+      Channel        Cost  Limit
+      tv            60.00      -
+      web           10.50      -
+      All channels  70.50  80.50
+
+      Group     People  Reach 1+   Share
+      Everyone  10,500    10,500  100.0%
+      men        5,500     5,500  100.0%
+      women      5,000     5,000  100.0%
+
+      Slot  Channel  Booked  Price  Audience  Unique
+      news  tv               60.00     8,000   8,000
+      blog  web      yes     10.50     2,500   2,500
+
+      Move   Out   In    Reach 1+  Useful exposures   Cost
+      start  -     -        2,500             2,500  10.50
+      add    -     quiz     9,500             9,500  20.50
+      add    -     news    10,500            10,500  80.50
+      drop   quiz  -       10,500            10,500  70.50
+      """)
+  })
+}
