@@ -26,7 +26,7 @@ test "a bit row picks out members in any block" {
   expect Audience(members).members_in(row) == [63, 8191, 2 * 8192 + 70]
 }
 
-test "it picks out every member of a full block" {
+test "a bit row picks out every member of a full block" {
   everyone: Members = List.filled_by(8192, member => Member(member))
   expect Audience(everyone).members_in(List.filled(8192 / 64, u64.max_value())) == everyone
 }

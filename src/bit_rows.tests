@@ -40,13 +40,13 @@ test "the vector code agrees with a count of each member" (
   expect_plain_answer(market, random_members(edit rng, member_count, F64(share) / 255.0))
 }
 
-test "it agrees at the edges of words and strings" {
+test "the vector code agrees with a plain count at the edges of words and strings" {
   member_count = each(0, 1, 31, 32, 33, 65)
   market = random_market(1, member_count, each(0, 1, 16, 17, 64, 65, 129), each(Weights.all))
   expect_plain_answer(market, List.filled_by(member_count, member => Member(member)))
 }
 
-test "it agrees across tiles and blocks" {
+test "the vector code agrees with a plain count across tiles and blocks" {
   (member_count, slot_count) =
     each((5, tile_rows), (5, tile_rows + 17), (2 * block_members + 1, 18))
   market = random_market(1, member_count, slot_count, each(Weights.scattered, :huge))

@@ -72,7 +72,7 @@ test "a weight is a whole number that fits in 32 bits" {
     == "panel.csv 5: the weight has to be a whole number from 0 to 4294967295"
 }
 
-test "a comma at either end of a group's name is a mistake too, but not one beside a total's" {
+test "a comma at either end of a group's name is a mistake, but not one beside a total's" {
   expect complaint("{panel}di,1,\"{each("women,", ", MEN")}\"\n", slots, seen)
     .starts_with("panel.csv 5: group ")
   expect complaint("{panel}di,1,\"{each("Everyone, really", "tv,radio", ",")}\"\n", slots, seen)
@@ -95,7 +95,7 @@ test "a column that's there twice is refused, even if one has a space" {
     .starts_with("slots.csv 1: ")
 }
 
-test "so is a space before a quoted cell" {
+test "a space before a quoted cell is refused" {
   expect complaint("{panel}di,1, \"men;north\"\n", slots, seen)
     == "panel.csv 5: an unquoted cell contains a quote"
 }

@@ -19,6 +19,6 @@ test "deleting members leaves the rest with their weights and their slots" (seed
   expect_rest_unchanged(seed, 30, each(0.0, 0.4, 1.0))
 }
 
-test "so it does if they move to other blocks" {
+test "members who move to other blocks when some are deleted keep their weights and slots" {
   expect_rest_unchanged(1, 30_000, each(0.001, 0.6))
 }

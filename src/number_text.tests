@@ -10,10 +10,10 @@ test "numbers of any length are written as usual" (seeds: [u32], odd_one: Int?, 
   expect_plain_text(numbers)
 }
 
-test "so are those next to each power of 10" {
+test "the numbers next to each power of 10 are written as usual" {
   expect_plain_text(List.filled(130, 10.pow(each(0..=18)) - each(0, 1)))
 }
 
-test "so is every group of four digits, in either place" {
+test "every group of four digits is written as usual, in either place" {
   expect_plain_text(List.filled_by(10_000, n => n * 10_000 + 9999 - n))
 }

@@ -23,7 +23,7 @@ test "every cell is a count of each member" (
   expect_plain_table(random_market(seed, member_count, slot_count % 20, weights))
 }
 
-test "so is every cell of a table that takes several batches" {
+test "every cell is a count of each member in a table that takes several batches" {
   slot_count = each(batch_rows, batch_rows + 1, 2 * batch_rows + 12)
   expect_plain_table(random_market(2, 40, slot_count, each(Weights.scattered, :huge)))
 }

@@ -19,7 +19,7 @@ test "the members within reach are those that trying every plan finds" (seed: u3
   }
 }
 
-test "they're found in any block of the panel" {
+test "the members within reach are found in any block of the panel" {
   var market = random_market(0, 20_000, 3, :equal)
   for edit slot in market.slots { (slot.price, slot.is_booked) = (1, false) }
   market.weights[19_999] = 8

@@ -45,12 +45,12 @@ test "a market is read the same wherever its pieces end" {
   expect_same_market([bare_panel, slots, bare_seen], piece_bytes)
 }
 
-test "so is a sample, whose lines are longer than some pieces" {
+test "both readers agree on a sample, whose lines are longer than some pieces" {
   made_up = sample.make(20_000, 30, 1)
   expect_same_market([made_up.panel, made_up.slots, made_up.seen], each(1000, 1 << 18))
 }
 
-test "so are rows of any length, in any order" (seed: u32, piece_bytes: u16) {
+test "both readers agree on rows of any length, in any order" (seed: u32, piece_bytes: u16) {
   var rng = random.new(seed), panel_text = "member,weight,groups\n", seen_text = "slot,members\n"
   for member in 0..150 { panel_text.add("m{member},{rng.below(9)},g{rng.below(3)}\n") }
   for _ in 0..rng.below(6) {
@@ -148,11 +148,11 @@ test "each mistake in the panel is left to the plain reader" {
   )
 }
 
-test "so is a no-break space that's a member's name, or is inside one" {
+test "both readers refuse a no-break space that's a member's name, or is inside one" {
   expect_both_refuse(:panel, each("\u{a0},,1", "c\u{a0}y,,1"))
 }
 
-test "so is each mistake in who saw what" {
+test "each mistake in who saw what is left to the plain reader" {
   expect_both_refuse(:seen, each("zed,news,", "ann,soap,", "ann,,", "ann,news", "ann,news,,extra"))
 }
 

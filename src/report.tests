@@ -29,7 +29,7 @@ test "the table is what the CSV writer would write, whatever the names" (names: 
   expect_plain_table(names, 6)
 }
 
-test "so is one with formulas for names, or with several batches" {
+test "the table is what the CSV writer would write, with formulas for names or several batches" {
   expect_plain_table(["=a", "b,\nc", "-3", "a@b", "q\"", "sep=x", "a,0", "é"], each(0, 8, 270))
 }
 

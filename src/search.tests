@@ -92,7 +92,7 @@ test "on a short list, no plan within the limits is better" (seed: u32, weights:
   expect_best_possible(market, limits, each(1, 2, 3, 5, Int.max_value()))
 }
 
-test "nor is one where the slots are all about as good" (seed: u32) {
+test "on a short list of slots that are all about as good, no plan is better" (seed: u32) {
   var rng = random.new(seed)
   market = close_market(seed, 9)
   limits = limits_with_room(market, rng.between(10_000, 30_000), rng.between(5000, 20_000))
@@ -137,7 +137,7 @@ test "the moves are those of the plain search, even where they tie" (
   expect_plain_moves(market, limits_with_room(market, Int(room) * 25, Int(tv_room) * 25), target)
 }
 
-test "so are they in a plan that's large enough for swaps to be tried several at a time" {
+test "the moves are those of the plain search when swaps are tried several at a time" {
   market = random_market(each(0..4), 30, 36, :scattered)
   expect_plain_moves(market, limits_with_room(market, 7000, 2000), 7)
 }
@@ -181,7 +181,7 @@ test "money isn't spent on people who are already reached" {
   expect choice([(1, [0, 1]), (3, [0, 1, 2]), (0, [])], 100, target: 1) == [1]
 }
 
-test "odd markets" {
+test "no slots, no money, twin slots and endless exposures each get the right plan" {
   expect choice([], 5, target: 1).is_empty()
   expect choice([(1, [0]), (0, [1])], 0, target: 1) == [1]
   expect choice([(1, [0]), (1, [0])], 5, target: 1) == [0]

@@ -46,7 +46,7 @@ test "a name that matches no slot is refused" {
   expect deleted_by(["*", name]) fails UnmatchedSkip { name: refused } and refused == name
 }
 
-test "so is a star, in a market with no slots" {
+test "a star is refused in a market with no slots" {
   var market = market_of([])
   expect rule_out(edit market, ["*"]) fails UnmatchedSkip { name: "*" }
 }

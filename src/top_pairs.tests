@@ -26,7 +26,7 @@ test "the largest pairs are the first of all the pairs in order" (seed: u32, cou
   expect_plain_pairs(random_market(seed, 12, 14, :equal), [count])
 }
 
-test "so are they when some slots are ruled out, or only partly counted" {
+test "the largest pairs are found when some slots are passed over, or only partly counted" {
   // Slots that everyone saw would leave nothing for the second round to find.
   var market = random_market(3, each(9, 260), 150, each(Weights.equal, :scattered, :huge))
   market.slots.retain(slot => slot.viewers.members().size < market.weights.size)
