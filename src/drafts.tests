@@ -1,10 +1,8 @@
 import random
-import ./audience { Audience }
-import ./fixtures { Weights, limits_with_room, random_market }
-import ./market { Market, Slot, Weight }
+import ./fixtures { Pick, Weights, limits_with_room, random_market, slot_of }
+import ./market { Market, Weight }
 import ./model
 
-type Pick = Int where 0 <= it < 8
 type HighTarget = Int where 2 <= it <= 5
 
 test "after any additions, a slot's credit is what its viewers within reach would earn" (
@@ -36,9 +34,8 @@ test "after any additions, a slot's credit is what its viewers within reach woul
 
 // Adds a member, and slots that nobody else saw.
 fn add_loner(edit market: Market, weight: Weight, slot_count: Size, channel: Str) {
-  viewers = Audience([Member(market.weights.size)])
+  market.slots.grow_by(slot_count, slot_of(1, [Member(market.weights.size)], channel: channel))
   market.weights.push(weight)
-  market.slots.grow_by(slot_count, Slot { name: "", channel, price: 1, is_booked: false, viewers })
 }
 
 test "heavy members who see too few slots, or only capped ones, don't lead a draft astray" {

@@ -1,4 +1,4 @@
-// Markets for tests to use.
+// Markets for tests to use, and the types of their generated inputs.
 import random
 import ./audience { Audience }
 import ./market { Amount, Group, Market, Member, Members, Money, Slot, Weight }
@@ -7,6 +7,26 @@ import ./purchase { Limits }
 
 // Equal weights make ties, and huge ones make totals that don't fit in 32 bits.
 pub type Weights = equal | few_in_order | scattered | huge
+
+// One of the slots in a market of eight.
+pub type Pick = Int where 0 <= it < 8
+
+pub type SmallTarget = Int where 1 <= it <= 4
+
+pub fn slot_of(
+  price: Money = 1,
+  viewers: Members = [],
+  name: Str = "",
+  channel: Str = "tv",
+  is_booked: Bool = false,
+) -> Slot {
+  Slot { name, channel, price, is_booked, viewers: Audience(viewers) }
+}
+
+// Its ten members each stand for one person.
+pub fn market_of(slots: [Slot]) -> Market {
+  Market { weights: List.filled(10, Weight(1)), groups: [], slots }
+}
 
 pub fn random_market(seed: Int, member_count: Size, slot_count: Size, kind: Weights) -> Market {
   var rng = random.new(seed), weights = List<Weight>(), slots = List<Slot>()

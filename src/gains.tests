@@ -1,8 +1,5 @@
-import ./fixtures { Weights, random_market }
+import ./fixtures { Pick, SmallTarget, Weights, random_market }
 import ./model
-
-type Pick = Int where 0 <= it < 8
-type SmallTarget = Int where 1 <= it <= 4
 
 test "after any changes, a gain is the difference that the slot would make" (
   seed: u32,

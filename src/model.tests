@@ -1,6 +1,6 @@
 // A slow and obvious version of the rules, for tests to compare with. It calls none of the code.
 import ./market { Market, Member, Money }
-import ./purchase { Limits }
+import ./purchase { Limits, Move }
 
 pub fn times_seen(market: Market, is_bought: [Bool], member: Int) -> Int {
   var times = 0
@@ -56,6 +56,33 @@ pub fn keeps_rules(market: Market, is_bought: [Bool], limits: Limits) -> Bool {
 
   cost(market, is_bought, none) <= limits.budget
     and limits.caps.all((channel, cap) => cost(market, is_bought, channel) <= cap)
+}
+
+pub fn after(is_bought: [Bool], move: Move) -> List<Bool> {
+  List.filled_by(is_bought.size, i => move.added == i or (is_bought[i] and move.dropped != i))
+}
+
+// Returns every addition, drop and swap that would keep the rules and improve the goal.
+pub fn improving_moves(
+  market: Market,
+  is_bought: [Bool],
+  limits: Limits,
+  target: Int,
+) -> List<Move> {
+  var slots: List<Size?> = [none], moves = List<Move>()
+  for slot in 0..market.slots.size { slots.push(slot) }
+
+  now = goal(market, is_bought, target)
+  for dropped in slots {
+    for added in slots {
+      neighbor = after(is_bought, Move { dropped, added })
+      if keeps_rules(market, neighbor, limits) and goal(market, neighbor, target) > now {
+        moves.push(Move { dropped, added })
+      }
+    }
+  }
+
+  moves
 }
 
 // Returns the best goal of any choice of slots that keeps the rules.

@@ -31,21 +31,17 @@ pub fn plain_search(market: Market, limits: Limits, target: Int) -> (List<Move>,
   (walks[best].moves, ranked)
 }
 
-pub fn after(is_bought: [Bool], move: Move) -> List<Bool> {
-  List.filled_by(is_bought.size, i => move.added == i or (is_bought[i] and move.dropped != i))
-}
-
 fn Walk.goal_after(self, move: Move) -> (Int, Int, Int) {
-  model.goal(@market, after(@is_bought, move), @target)
+  model.goal(@market, model.after(@is_bought, move), @target)
 }
 
 fn Walk.allows(self, move: Move) -> Bool {
   if move.added is some(slot) and @is_bought[slot] { return false }
-  model.keeps_rules(@market, after(@is_bought, move), @limits)
+  model.keeps_rules(@market, model.after(@is_bought, move), @limits)
 }
 
 fn Walk.make(edit self, move: Move) {
-  @is_bought = after(@is_bought, move)
+  @is_bought = model.after(@is_bought, move)
   @moves.push(move)
 }
 

@@ -1,9 +1,6 @@
-import ./fixtures { Weights, random_market }
+import ./fixtures { Pick, SmallTarget, Weights, random_market }
 import ./market { Member }
 import ./model
-
-type Pick = Int where 0 <= it < 8
-type SmallTarget = Int where 1 <= it <= 4
 
 test "a move is accepted exactly when it keeps the rules and improves the goal" (
   seed: u32,

@@ -1,10 +1,5 @@
-import ./audience { Audience }
-import ./fixtures { random_market }
+import ./fixtures { Pick, random_market, slot_of }
 import ./model { keeps_rules }
-
-fn slot(channel: Str, price: Money, is_booked: Bool = false) -> Slot {
-  Slot { name: "", channel, price, is_booked, viewers: Audience([]) }
-}
 
 fn with_tv_cap(budget: Money, cap: Money) -> Limits {
   Limits { budget, caps: Map.of_pairs([("tv", cap)]) }
@@ -12,11 +7,11 @@ fn with_tv_cap(budget: Money, cap: Money) -> Limits {
 
 test "the budget and a cap can be spent to the last cent, and no further" {
   slots = [
-    slot("tv", 4, is_booked: true),
-    slot("tv", 2),
-    slot("tv", 2.01),
-    slot("web", 6),
-    slot("web", 6.01),
+    slot_of(4, channel: "tv", is_booked: true),
+    slot_of(2, channel: "tv"),
+    slot_of(2.01, channel: "tv"),
+    slot_of(6, channel: "web"),
+    slot_of(6.01, channel: "web"),
   ]
   limits = with_tv_cap(10, 6)
   purchase = Purchase(slots, limits)
@@ -25,13 +20,11 @@ test "the budget and a cap can be spent to the last cent, and no further" {
 }
 
 test "booked slots that break a limit are refused" {
-  slots = [slot("tv", 4, is_booked: true), slot("web", 3, is_booked: true)]
+  slots = [slot_of(4, channel: "tv", is_booked: true), slot_of(3, channel: "web", is_booked: true)]
   expect Purchase(slots, with_tv_cap(7, 4)).cost == 7
   expect Purchase(slots, with_tv_cap(6.99, 4)) fails Overbooked.over_budget(7, 6.99)
   expect Purchase(slots, with_tv_cap(7, 3.99)) fails Overbooked.over_cap("tv", 4, 3.99)
 }
-
-type Pick = Int where 0 <= it < 8
 
 test "a move is allowed exactly when it keeps the rules" (seed: u32, picks: [(Pick?, Pick?)]) {
   market = random_market(seed, 0, 8, :equal)

@@ -1,12 +1,12 @@
 import random
-import ./audience { Audience }
-import ./fixtures { Weights, close_market, limits_with_room, random_market, sparse_market }
-import ./market { Amount, Members, Money, Slot }
+import ./fixtures {
+  SmallTarget, Weights, close_market, limits_with_room, market_of, random_market, slot_of,
+  sparse_market,
+}
+import ./market { Money, Slot }
 import ./model
-import ./plain_search { after, plain_search }
+import ./plain_search { plain_search }
 import ./purchase { Limits }
-
-type SmallTarget = Int where 1 <= it <= 4
 
 // The markets here are mostly short lists, whose best plans would hide a fault in the search that
 // a long one gets. So this gives a run of the test to each.
@@ -19,7 +19,7 @@ fn expect_steps_improve(market: Market, limits: Limits, target: Int, steps: [Ste
   var is_bought = market.slots.map(slot => slot.is_booked)
   for step in steps {
     before = model.goal(market, is_bought, target)
-    is_bought = after(is_bought, step.move)
+    is_bought = model.after(is_bought, step.move)
     goal = model.goal(market, is_bought, target)
     expect goal > before and model.keeps_rules(market, is_bought, limits)
     expect goal == (step.score.on_target, step.score.useful, -step.score.cost.units)
@@ -43,14 +43,7 @@ test "every step keeps the rules and improves the goal, and no move is left that
 
   goal = model.goal(market, is_bought, target)
   expect goal >= model.goal(market, outcome.ranked.purchase.is_bought, target)
-  for dropped in 0..=9 {  // There's no slot 9, so that stands for none.
-    for added in 0..=9 {
-      neighbor = after(is_bought, Move { dropped, added })
-      if model.keeps_rules(market, neighbor, limits) {
-        expect model.goal(market, neighbor, target) <= goal
-      }
-    }
-  }
+  expect model.improving_moves(market, is_bought, limits, target) == []
 }
 
 test "a plan gains no less than it would by putting any one member on target" (seed: u32) {
@@ -100,9 +93,12 @@ test "on a short list of slots that are all about as good, no plan is better" (s
 }
 
 test "a list is short with 16 slots that aren't booked, and not with 17" {
-  offers: List<(Money, Members)> = [(51, [0, 1, 2, 3]), (50, [4, 5, 6]), (50, [7, 8, 9])]
-  var market = market_of(List.filled(15, (Money(60), Members([0]))) + offers)
-  market.slots[0] = Slot { ..market.slots[0], price: 0, is_booked: true, viewers: Audience([]) }
+  var market = market_of(
+    [slot_of(0, is_booked: true)]
+      + List.filled(14, slot_of(60, [0]))
+      + [slot_of(51, [0, 1, 2, 3]), slot_of(50, [4, 5, 6]), slot_of(50, [7, 8, 9])]
+  )
+
   limits = Limits { budget: 100, caps: Map() }
   expect best_plan(market, Plan(market, limits, 1)).plan.score().on_target == 4
   _ = market.slots.remove(1)
@@ -150,40 +146,35 @@ test "every step is good when the slots take several vectors" {
   expect expect_steps_improve(market, limits, 12, outcome.steps) == outcome.plan.purchase.is_bought
 }
 
-// Each member stands for one person.
-fn market_of(offers: [(Money, Members)]) -> Market {
-  slots = offers.map(((price, viewers)) => {
-    Slot { name: "", channel: "tv", price, is_booked: false, viewers: Audience(viewers) }
-  })
-
-  Market { weights: List.filled(10, u32(1)), groups: [], slots }
-}
-
 // Returns the positions of the slots to buy.
-fn choice(offers: [(Money, Members)], budget: Money, target: Int) -> List<Int> {
-  market = market_of(offers)
+fn choice(slots: [Slot], budget: Money, target: Int) -> List<Int> {
+  market = market_of(slots)
   limits = Limits { budget, caps: Map() }
   outcome = each_search(market, Plan(market, limits, target))
-  List.filled_by(offers.size, i => i).filter(i => outcome.plan.purchase.is_bought[i])
+  List.filled_by(slots.size, i => i).filter(i => outcome.plan.purchase.is_bought[i])
 }
 
 test "the target decides whether overlap is waste" {
-  offers: List<(Money, Members)> = [(1, [0, 1, 2, 3]), (1, [0, 1, 2]), (1, [4, 5])]
-  expect choice(offers, 2, target: 1) == [0, 2]
-  expect choice(offers, 2, target: 2) == [0, 1]
+  slots = [slot_of(1, [0, 1, 2, 3]), slot_of(1, [0, 1, 2]), slot_of(1, [4, 5])]
+  expect choice(slots, 2, target: 1) == [0, 2]
+  expect choice(slots, 2, target: 2) == [0, 1]
 }
 
 test "cheap slots don't crowd out a large one" {
-  expect choice([(0.01, [0]), (0.01, [1]), (10, [2, 3, 4, 5, 6, 7, 8, 9])], 10, target: 1) == [2]
+  expect choice(
+    [slot_of(0.01, [0]), slot_of(0.01, [1]), slot_of(10, [2, 3, 4, 5, 6, 7, 8, 9])],
+    10,
+    target: 1,
+  ) == [2]
 }
 
 test "money isn't spent on people who are already reached" {
-  expect choice([(1, [0, 1]), (3, [0, 1, 2]), (0, [])], 100, target: 1) == [1]
+  expect choice([slot_of(1, [0, 1]), slot_of(3, [0, 1, 2]), slot_of(0, [])], 100, target: 1) == [1]
 }
 
 test "no slots, no money, twin slots and endless exposures each get the right plan" {
   expect choice([], 5, target: 1).is_empty()
-  expect choice([(1, [0]), (0, [1])], 0, target: 1) == [1]
-  expect choice([(1, [0]), (1, [0])], 5, target: 1) == [0]
-  expect choice([(1, [0]), (1, [0])], 5, target: Int.max_value()) == [0, 1]
+  expect choice([slot_of(1, [0]), slot_of(0, [1])], 0, target: 1) == [1]
+  expect choice([slot_of(1, [0]), slot_of(1, [0])], 5, target: 1) == [0]
+  expect choice([slot_of(1, [0]), slot_of(1, [0])], 5, target: Int.max_value()) == [0, 1]
 }

@@ -1,23 +1,13 @@
-import ./audience { Audience }
-import ./fixtures { Weights, limits_with_room, random_market }
+import random
+import ./fixtures { SmallTarget, Weights, limits_with_room, market_of, random_market, slot_of }
 import ./model
-import ./plain_search { after }
 import ./plan { Plan }
-import ./purchase { Move }
 import ./search
 
 const slot_names: List<Text> = ["tv", "tv1", "TV2", "my tv", "t*", "t*v", "télé"]
 
-fn market_of(names: [Text]) -> Market {
-  slots = names.map(name => {
-    Slot { name, channel: "web", price: 1, is_booked: false, viewers: Audience([]) }
-  })
-
-  Market { weights: [], groups: [], slots }
-}
-
 fn deleted_by(names: [Text]) -> List<Text> {
-  var market = market_of(slot_names)
+  var market = market_of(slot_names.map(name => slot_of(name: name)))
   skipped = rule_out(edit market, names)
   deleted = slot_names.filter(name => market.slots.all(slot => slot.name != name))
   expect skipped == Skipped { names, slot_count: deleted.size, kept: [] }
@@ -52,15 +42,12 @@ test "a star is refused in a market with no slots" {
 }
 
 test "a booked slot is matched, but stays and isn't counted" {
-  var market = market_of(["tv1", "tv2", "blog"])
+  var market = market_of(["tv1", "tv2", "blog"].map(name => slot_of(name: name)))
   for edit slot in market.slots[1..] { slot.is_booked = true }
   names: List<Text> = ["tv*", "tv2"]
   expect rule_out(edit market, names) == Skipped { names, slot_count: 1, kept: ["tv2"] }
   expect market.slots.map(slot => slot.name) == ["tv2", "blog"]
 }
-
-type Pick = Int where 0 <= it < 12
-type SmallTarget = Int where 1 <= it <= 4
 
 // Returns, for each slot of the market as it was before any were deleted, whether the plan has it.
 fn bought_in(whole: Market, plan: Plan) -> List<Bool> {
@@ -73,11 +60,11 @@ test "no skipped slot is chosen, and no move among the rest would improve the pl
   target: SmallTarget,
   room: u8,
   tv_room: u8,
-  pick: Pick,
 ) {
   whole = random_market(seed, 12, 12, weights)
   limits = limits_with_room(whole, Int(room) * 25, Int(tv_room) * 25)
-  var left = copy whole
+  var left = copy whole, rng = random.new(~seed)
+  pick = rng.below(whole.slots.size)
   _ = rule_out(edit left, ["slot 1*", "slot {pick}"])
   ruled_out: List<Int> = [1, 10, 11, pick]
 
@@ -88,13 +75,7 @@ test "no skipped slot is chosen, and no move among the rest would improve the pl
     expect is_bought[i] == whole.slots[i].is_booked and is_ranked[i] == whole.slots[i].is_booked
   }
 
-  goal = model.goal(whole, is_bought, target)
-  for dropped in 0..=12 {  // There's no slot 12, so that stands for none.
-    for added in 0..=12 {
-      neighbor = after(is_bought, Move { dropped, added })
-      if not ruled_out.has(added) and model.keeps_rules(whole, neighbor, limits) {
-        expect model.goal(whole, neighbor, target) <= goal
-      }
-    }
+  for move in model.improving_moves(whole, is_bought, limits, target) {
+    expect move.added is some(slot) and ruled_out.has(slot)
   }
 }
