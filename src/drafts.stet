@@ -1,7 +1,7 @@
 // Proposes sets of slots that reach people together, though no one of them looks good alone.
 //
 // A draft starts from a seed slot, and fills the budget by credit per price. An exposure earns more
-// credit the nearer it brings someone to the target, so a draft follows its own slots' viewers.
+// credit the nearer it brings someone to having enough, so a draft follows its own slots' viewers.
 // Members who are out of reach earn none, since they'd only lead it astray.
 import parallel
 import ./audience { block_members }
@@ -11,7 +11,7 @@ import ./plan { Plan, Score }
 import ./prospects { Prospects }
 import ./purchase { Move }
 
-// The exposure that puts someone on target earns their weight, and each one before it this share of
+// The last exposure that someone needs earns their weight, and each one before it this share of
 // the next. Neither share is the better in every market, so each seed is tried with both.
 const discounts = [0.5, 0.25]
 

@@ -27,12 +27,12 @@ test "after any changes, a gain is the difference that the slot would make" (
   }
 
   everyone = market.everyone()
-  expect gains.on_target == rows.people_in(everyone.filter(m => tally.exposures[m] == target - 1))
+  expect gains.reach == rows.people_in(everyone.filter(m => tally.exposures[m] == target - 1))
   expect gains.useful == rows.people_in(everyone.filter(m => tally.exposures[m] < target))
-  (on_target, useful, _) = model.goal(market, is_bought, target)
+  (reach, useful, _) = model.goal(market, is_bought, target)
   for slot in 0..8 {
     if is_bought[slot] { continue }
     larger = model.goal(market, List.filled_by(8, i => is_bought[i] or i == slot), target)
-    expect (gains.on_target[slot], gains.useful[slot]) == (larger.0 - on_target, larger.1 - useful)
+    expect (gains.reach[slot], gains.useful[slot]) == (larger.0 - reach, larger.1 - useful)
   }
 }

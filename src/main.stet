@@ -254,7 +254,7 @@ fn print_plan(take whole: Market, options: PlanOptions) {
     io.print_error("reach: warning: \"{shown}\" is booked, so it stays in the plan despite --skip")
   }
 
-  if outcome.plan.score().on_target == 0 {
+  if outcome.plan.score().reach == 0 {
     exposures = options.exposures.with_noun("exposure", "exposures")
     nobody = if chosen is none { "nobody" } else { "nobody in the target" }
     io.print_error("reach: warning: the plan reaches {nobody} with at least {exposures}")

@@ -98,7 +98,7 @@ pub fn best_goal(market: Market, limits: Limits, target: Int) -> (Int, Int, Int)
   best
 }
 
-// Returns the members who are short of the target with the bookings, and on it with some choice of
+// Returns the members who are short of exposures with the bookings, and reached by some choice of
 // slots that keeps the rules.
 pub fn within_reach(market: Market, limits: Limits, target: Int) -> List<Int> {
   booked = market.slots.map(slot => slot.is_booked)

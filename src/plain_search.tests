@@ -45,7 +45,7 @@ fn Walk.make(edit self, move: Move) {
   @moves.push(move)
 }
 
-// Returns how many people on target and useful exposures the slot would add.
+// Returns the reach and the useful exposures that the slot would add.
 fn Walk.gain(self, slot: Size) -> (Int, Int) {
   (now, then) = (@goal_after(Move {}), @goal_after(Move { added: slot }))
   (then.0 - now.0, then.1 - now.1)
@@ -53,11 +53,11 @@ fn Walk.gain(self, slot: Size) -> (Int, Int) {
 
 fn Walk.merit(self, rule: Rule, slot: Size, rival: Size) -> (Int, Int) {
   price = @market.slots[rival].price.units
-  (on_target, useful) = @gain(slot)
+  (reach, useful) = @gain(slot)
   match rule {
     :viewers_per_price => (@market.people(@market.slots[slot].viewers.members()) * price, 0)
-    :gain_per_price => ((on_target + useful) * price, on_target)
-    :largest_gain => (on_target, useful)
+    :gain_per_price => ((reach + useful) * price, reach)
+    :largest_gain => (reach, useful)
   }
 }
 

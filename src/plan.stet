@@ -5,23 +5,23 @@ import ./plain_count { is_listed, nobody_is_added_twice, weight_of }
 import ./purchase { Limits, Move, Purchase, is_within_limits, moved, total_cents }
 import ./tally { Tally, Target }
 
-pub data Score { on_target: Int, useful: Int, cost: Money }
+// Its reach counts the people who get at least the plan's number of exposures.
+pub data Score { reach: Int, useful: Int, cost: Money }
 
-// The goal is the most people on target, then the most useful exposures, and then the lowest cost.
+// The goal is the most reach, then the most useful exposures, and then the lowest cost.
 pub fn Score.beats(self, other: Score) -> Bool {
-  claim result
-    == ((@on_target, @useful, other.cost.units) > (other.on_target, other.useful, @cost.units))
+  claim result == ((@reach, @useful, other.cost.units) > (other.reach, other.useful, @cost.units))
 
-  // A better plan never has fewer people on target, and doesn't pay more for the same result.
-  claim if result { @on_target >= other.on_target }
-  claim if result and @cost >= other.cost { @on_target > other.on_target or @useful > other.useful }
+  // A better plan never reaches fewer people, and doesn't pay more for the same result.
+  claim if result { @reach >= other.reach }
+  claim if result and @cost >= other.cost { @reach > other.reach or @useful > other.useful }
 
-  if @on_target != other.on_target { return @on_target > other.on_target }
+  if @reach != other.reach { return @reach > other.reach }
   if @useful != other.useful { return @useful > other.useful }
   @cost < other.cost
 }
 
-pub spec fn Score.goal(self) -> (Int, Int, Int) { (@on_target, @useful, -@cost.units) }
+pub spec fn Score.goal(self) -> (Int, Int, Int) { (@reach, @useful, -@cost.units) }
 
 // The plain count: how many of the bought slots this member saw.
 pub spec fn times_seen(slots: [Slot], is_bought: [Bool], member: Int) -> Int {
@@ -125,14 +125,14 @@ spec fn goal_of(
   opaque
 
   panel = range_list(0, weights.size)
-  on_target = panel.sum(m => if times_seen(slots, is_bought, m) >= target {
+  reach = panel.sum(m => if times_seen(slots, is_bought, m) >= target {
     weight_of(weights, m)
   } else {
     0
   })
 
   useful = panel.sum(m => weight_of(weights, m) * min(times_seen(slots, is_bought, m), target))
-  (on_target, useful, -total_cents(slots, is_bought))
+  (reach, useful, -total_cents(slots, is_bought))
 }
 
 pub spec fn Plan.goal_with(self, is_bought: [Bool]) -> (Int, Int, Int) {
@@ -146,14 +146,14 @@ spec fn Plan.is_improved_by(self, move: Move) -> Bool {
 proof fn tally_gives_goal(tally: Tally, slots: [Slot], is_bought: [Bool]) {
   require every m in 0..tally.weights.size { tally.exposures[m] == times_seen(slots, is_bought, m) }
   claim goal_of(slots, is_bought, tally.weights, tally.target)
-    == (tally.on_target, tally.useful, -total_cents(slots, is_bought))
+    == (tally.reach, tally.useful, -total_cents(slots, is_bought))
 }
 
 pub fn Plan.score(self) -> Score {
   claim result.goal() == @goal_with(@purchase.is_bought)
 
   proof tally_gives_goal(@tally, @purchase.slots, @purchase.is_bought)
-  Score { on_target: @tally.on_target, useful: @tally.useful, cost: @purchase.cost }
+  Score { reach: @tally.reach, useful: @tally.useful, cost: @purchase.cost }
 }
 
 // Makes the move if it's allowed and improves the goal, and returns whether it did.
@@ -181,7 +181,7 @@ pub fn Plan.try_move(edit self, move: Move) -> Bool {
 
   proof tally_gives_goal(@tally, slots, after)
   cost = @purchase.cost_after(move)
-  if (Score { on_target: @tally.on_target, useful: @tally.useful, cost }).beats(before) {
+  if (Score { reach: @tally.reach, useful: @tally.useful, cost }).beats(before) {
     @purchase.apply(move)
     return true
   }
@@ -271,7 +271,7 @@ pub fn Plan.reach_lost_without(self, slot: Size, times: Target) -> Int {
 
 // The score that moves are judged by is the plain count too.
 pub proof fn score_is_plain_count(plan: Plan) {
-  claim plan.score().on_target == range_list(0, plan.tally.weights.size)
+  claim plan.score().reach == range_list(0, plan.tally.weights.size)
     .sum(m => { plan.weight_if_reached(m, plan.tally.target) })
   claim plan.score().useful == range_list(0, plan.tally.weights.size).sum(m => {
     weight_of(plan.tally.weights, m)

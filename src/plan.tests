@@ -26,8 +26,7 @@ test "a move is accepted exactly when it keeps the rules and improves the goal" 
     expect plan.try_move(Move { dropped, added }) == is_good
     if is_good { is_bought = wanted }
     score = plan.score()
-    expect (score.on_target, score.useful, -score.cost.units)
-      == model.goal(market, is_bought, target)
+    expect (score.reach, score.useful, -score.cost.units) == model.goal(market, is_bought, target)
   }
 }
 
@@ -60,6 +59,6 @@ test "a plan for some members can be measured in the whole panel" (
   for added in picks { _ = plan.try_move(Move { added }) }
 
   score = plan.measured_in(whole).score()
-  expect (score.on_target, score.useful, -score.cost.units)
+  expect (score.reach, score.useful, -score.cost.units)
     == model.goal(whole, plan.purchase.is_bought, target)
 }

@@ -1,4 +1,4 @@
-// Finds the members who are within reach: the bookings leave them short of the target, and some
+// Finds the members who are within reach: the bookings leave them short of exposures, and some
 // plan that keeps to the limits doesn't.
 import parallel
 import ./audience { Seat, block_members }
@@ -8,7 +8,7 @@ import ./plan { Plan }
 
 pub data Prospects {
   members: List<Member>,
-  slots_for_heaviest: List<Size>,  // The cheapest slots that put the heaviest of them on target.
+  slots_for_heaviest: List<Size>,  // The cheapest slots that together reach the heaviest of them.
 }
 
 pub fn Prospects.new(catalog: Catalog, booked: Plan) -> Prospects {
@@ -31,7 +31,7 @@ pub fn Prospects.new(catalog: Catalog, booked: Plan) -> Prospects {
 }
 
 // Gives each member of the block the whole budget, buys their slots from the cheapest up, and
-// returns those who get on target. `on_purchase` is told of each slot that's bought for anyone.
+// returns those who are reached. `on_purchase` is told of each slot that's bought for anyone.
 fn shop_for_each(
   booked: Plan,
   offers: [Offer],
@@ -42,7 +42,7 @@ fn shop_for_each(
   target = booked.tally.target
   var short = booked.tally.exposures.chunk_up_to(block, block_members).map(count => target - count)
   var money_left = List.filled(short.size, Money(purchase.limits.budget - purchase.cost))
-  var room_by_cap = Map<Text?, List<Money>>(), on_target = List<Member>()
+  var room_by_cap = Map<Text?, List<Money>>(), reached = List<Member>()
   for Offer { slot, price } in offers {
     channel = purchase.slots[slot].channel
 
@@ -58,10 +58,10 @@ fn shop_for_each(
       money_left[seat] -= price
       short[seat] -= 1
       on_purchase(seat, slot)
-      if short[seat] == 0 { on_target.push(Member(block * block_members + seat)) }
+      if short[seat] == 0 { reached.push(Member(block * block_members + seat)) }
     }
   }
 
-  on_target.sort_by_int(member => Int(member))
-  on_target
+  reached.sort_by_int(member => Int(member))
+  reached
 }

@@ -242,7 +242,7 @@ fn move_row(market: Market, step: Step) -> List<Text> {
     kind,
     slot_name(market, step.move.dropped),
     slot_name(market, step.move.added),
-    step.score.on_target.with_commas(),
+    step.score.reach.with_commas(),
     step.score.useful.with_commas(),
     money(step.score.cost),
   ]

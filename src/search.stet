@@ -22,7 +22,7 @@ pub data Outcome {
 // The ways to choose the next slot to add.
 type Ranking =
   | viewers_per_price
-  | gain_per_price  // The exposure that puts someone on target counts double.
+  | gain_per_price  // The last exposure that someone needs counts double.
   // Cheap slots can otherwise crowd out a large one that's worth more than them all.
   | largest_gain
 
@@ -163,7 +163,7 @@ fn Search.add(edit self, slot: Size) {
   @accept(Step {
     move: Move { added: slot },
     score: Score {
-      on_target: now.on_target + @gains.on_target[slot],
+      reach: now.reach + @gains.reach[slot],
       useful: now.useful + @gains.useful[slot],
       cost: now.cost + @plan.purchase.slots[slot].price,
     },
@@ -193,8 +193,8 @@ inline fn Search.merit(self, ranking: Ranking, offer: Offer) -> (Int, Int, Int) 
   (slot, price) = (offer.slot, offer.price.units)
   match ranking {
     :viewers_per_price => (@catalog.audiences[slot], price, 0)
-    :gain_per_price => (@gains.on_target[slot] + @gains.useful[slot], price, @gains.on_target[slot])
-    :largest_gain => (@gains.on_target[slot], 1, @gains.useful[slot])
+    :gain_per_price => (@gains.reach[slot] + @gains.useful[slot], price, @gains.reach[slot])
+    :largest_gain => (@gains.reach[slot], 1, @gains.useful[slot])
   }
 }
 
@@ -258,11 +258,11 @@ fn Search.first_swap(self, from: Size, to: Size) -> Swap? {
 // Returns the best way to replace this slot, by another or by nothing, if any improves the plan.
 fn Search.best_swap(self, dropped: Size) -> Swap? {
   slot = @plan.purchase.slots[dropped]
-  just_on_target = @fringe.people_just_on_target(@catalog.rows, slot.viewers)
+  just_reached = @fringe.people_just_reached(@catalog.rows, slot.viewers)
   now = @plan.score()
-  lost = just_on_target[dropped]
+  lost = just_reached[dropped]
   without = Score {
-    on_target: now.on_target - lost,
+    reach: now.reach - lost,
     useful: now.useful - lost - @gains.useful[dropped],
     cost: now.cost - slot.price,
   }
@@ -272,11 +272,11 @@ fn Search.best_swap(self, dropped: Size) -> Swap? {
   var hopes = List<(Size, Score)>()
   for shelf in @catalog.shelves {
     for offer in shelf.affordable(@plan.purchase, dropped) {
-      regained = just_on_target[offer.slot]
-      gain = @gains.on_target[offer.slot] + regained
+      regained = just_reached[offer.slot]
+      gain = @gains.reach[offer.slot] + regained
       if gain < lost or @plan.purchase.is_bought[offer.slot] { continue }
       score = Score {
-        on_target: without.on_target + gain,
+        reach: without.reach + gain,
         useful: without.useful + @gains.useful[offer.slot] + regained,
         cost: without.cost + offer.price,
       }
@@ -290,12 +290,12 @@ fn Search.best_swap(self, dropped: Size) -> Swap? {
   one_short = @fringe.people_one_short(@catalog.rows, slot.viewers)
   var best = Step { move: Move { dropped }, score: without }
   for (added, hope) in hopes.sorted_by(((added, _)) => added) {
-    score = Score { ..hope, on_target: hope.on_target - one_short[added] }
+    score = Score { ..hope, reach: hope.reach - one_short[added] }
     if score.beats(best.score) { best = Step { move: Move { dropped, added }, score } }
   }
 
   if not best.score.beats(now) { return none }
-  Swap { dropped, margin: Margin { just_on_target, one_short }, step: best }
+  Swap { dropped, margin: Margin { just_reached, one_short }, step: best }
 }
 
 // The gains have to be without any slot that the step drops.

@@ -22,7 +22,7 @@ fn expect_steps_improve(market: Market, limits: Limits, target: Int, steps: [Ste
     is_bought = model.after(is_bought, step.move)
     goal = model.goal(market, is_bought, target)
     expect goal > before and model.keeps_rules(market, is_bought, limits)
-    expect goal == (step.score.on_target, step.score.useful, -step.score.cost.units)
+    expect goal == (step.score.reach, step.score.useful, -step.score.cost.units)
   }
 
   is_bought
@@ -46,7 +46,7 @@ test "every step keeps the rules and improves the goal, and no move is left that
   expect model.improving_moves(market, is_bought, limits, target) == []
 }
 
-test "a plan gains no less than it would by putting any one member on target" (seed: u32) {
+test "a plan gains no less than it would by reaching any one member" (seed: u32) {
   var rng = random.new(seed)
   (market, target) = (sparse_market(seed), each(2, 3, 4))
   limits = limits_with_room(market, rng.below(10) * 100, rng.below(5) * 100)
@@ -54,7 +54,7 @@ test "a plan gains no less than it would by putting any one member on target" (s
   outcome = each_search(market, booked)
   expect expect_steps_improve(market, limits, target, outcome.steps)
     == outcome.plan.purchase.is_bought
-  gain = outcome.plan.score().on_target - booked.score().on_target
+  gain = outcome.plan.score().reach - booked.score().reach
   for member in model.within_reach(market, limits, target) { expect gain >= market.weights[member] }
 }
 
@@ -100,9 +100,9 @@ test "a list is short with 16 slots that aren't booked, and not with 17" {
   )
 
   limits = Limits { budget: 100, caps: Map() }
-  expect best_plan(market, Plan(market, limits, 1)).plan.score().on_target == 4
+  expect best_plan(market, Plan(market, limits, 1)).plan.score().reach == 4
   _ = market.slots.remove(1)
-  expect best_plan(market, Plan(market, limits, 1)).plan.score().on_target == 6
+  expect best_plan(market, Plan(market, limits, 1)).plan.score().reach == 6
 }
 
 // The plain search only has the rankings. Its plan stands unless another start leads to a better

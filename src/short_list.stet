@@ -67,8 +67,8 @@ fn best_choice(booked: Plan, edit purchase: Purchase, open: [Size], table: Table
       if is_option(rival, booked, before, open) { rival == before }
     }
 
-    Worth { on_target, useful } = table.rows[0][0]
-    return Choice { slots: [], score: Score { on_target, useful, cost: purchase.cost } }
+    Worth { reach, useful } = table.rows[0][0]
+    return Choice { slots: [], score: Score { reach, useful, cost: purchase.cost } }
   }
 
   rest = open[..open.size - 1]
@@ -88,7 +88,7 @@ fn best_choice(booked: Plan, edit purchase: Purchase, open: [Size], table: Table
 }
 
 // What some members add to a plan's score.
-type Worth { on_target: Int = 0, useful: Int = 0 }
+type Worth { reach: Int = 0, useful: Int = 0 }
 
 // A member's pattern has a bit for each open slot that they saw, and the last slot's is the lowest.
 // `rows[extra][pattern]` is what the members with that pattern would be worth, if each had `extra`
@@ -133,18 +133,18 @@ fn append_bit(edit patterns: [Size], viewers: Members) {
 
 fn row_of(plan: Plan, patterns: [Size], pattern_count: Size, extra: Size) -> List<Worth> {
   claim every pattern, cell in result {
-    (cell.on_target, cell.useful) == worth_so_far(plan, patterns, extra, pattern, patterns.size)
+    (cell.reach, cell.useful) == worth_so_far(plan, patterns, extra, pattern, patterns.size)
   }
 
   tally = plan.tally
   var row = List.filled(pattern_count, Worth {})
   for member, pattern in patterns {
     invariant every p, cell in row {
-      (cell.on_target, cell.useful) == worth_so_far(plan, patterns, extra, p, member)
+      (cell.reach, cell.useful) == worth_so_far(plan, patterns, extra, p, member)
     }
 
     (weight, exposures) = (Int(tally.weights[member]), Int(tally.exposures[member]) + extra)
-    if exposures >= tally.target { row[pattern].on_target += weight }
+    if exposures >= tally.target { row[pattern].reach += weight }
     row[pattern].useful += weight * min(exposures, tally.target)
   }
 
@@ -159,10 +159,7 @@ fn Table.after_deciding(self, is_bought: Bool) -> Table {
     List.filled_by(@rows[extra].size / 2, pattern => {
       others = @rows[extra][2 * pattern]
       viewers = @rows[extra + Int(is_bought)][2 * pattern + 1]
-      Worth {
-        on_target: others.on_target + viewers.on_target,
-        useful: others.useful + viewers.useful,
-      }
+      Worth { reach: others.reach + viewers.reach, useful: others.useful + viewers.useful }
     })
   })
 

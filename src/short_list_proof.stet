@@ -14,7 +14,7 @@ spec fn pattern_of(plan: Plan, open: [Size], member: Int) -> Int {
     + if saw(plan.purchase.slots, member, last) { 1 } else { 0 }
 }
 
-spec fn on_target_part(plan: Plan, member: Int, times: Int) -> Int {
+spec fn reach_part(plan: Plan, member: Int, times: Int) -> Int {
   if times >= plan.tally.target { weight_of(plan.tally.weights, member) } else { 0 }
 }
 
@@ -35,7 +35,7 @@ spec fn worth_of(
   panel = range_list(0, plan.tally.weights.size)
   (
     panel.sum(m => if pattern_of(plan, open, m) == pattern {
-      on_target_part(plan, m, times_seen(plan.purchase.slots, is_bought, m) + extra)
+      reach_part(plan, m, times_seen(plan.purchase.slots, is_bought, m) + extra)
     } else {
       0
     }),
@@ -50,7 +50,7 @@ spec fn worth_of(
 spec fn Table.is_for(self, plan: Plan, is_bought: [Bool], open: [Size]) -> Bool {
   every extra, row in @rows {
     every pattern, cell in row {
-      (cell.on_target, cell.useful) == worth_of(plan, is_bought, open, extra, pattern)
+      (cell.reach, cell.useful) == worth_of(plan, is_bought, open, extra, pattern)
     }
   }
 }
@@ -65,7 +65,7 @@ spec fn worth_so_far(
 ) -> (Int, Int) {
   (
     range_list(0, done).sum(m => if patterns.get(m) == pattern {
-      on_target_part(plan, m, (plan.tally.exposures.get(m) else 0) + extra)
+      reach_part(plan, m, (plan.tally.exposures.get(m) else 0) + extra)
     } else {
       0
     }),
@@ -82,7 +82,7 @@ spec fn Table.is_half_of(self, whole: Table, gained: Int) -> Bool {
     every pattern, cell in row {
       whole.rows.get(extra)?.get(2 * pattern) is some(others)
         and whole.rows.get(extra + gained)?.get(2 * pattern + 1) is some(viewers)
-        and cell.on_target == others.on_target + viewers.on_target
+        and cell.reach == others.reach + viewers.reach
         and cell.useful == others.useful + viewers.useful
     }
   }

@@ -9,7 +9,7 @@ pub type Target = Int where it >= 1
 // How many of a plan's slots a member saw.
 pub type Count = u32
 
-spec fn on_target_part(weights: [Weight], exposures: [Count], target: Int, member: Int) -> Int {
+spec fn reach_part(weights: [Weight], exposures: [Count], target: Int, member: Int) -> Int {
   if (exposures.get(member) else 0) >= target { weight_of(weights, member) } else { 0 }
 }
 
@@ -21,12 +21,12 @@ pub type Tally {
   pub readonly weights: [Weight],
   pub readonly target: Target,
   pub readonly exposures: List<Count>,
-  pub readonly on_target: Int = 0,  // People with at least `target` exposures.
-  pub readonly useful: Int = 0,     // Exposures, counting no more than `target` for any person.
+  pub readonly reach: Int = 0,   // People with at least `target` exposures.
+  pub readonly useful: Int = 0,  // Exposures, counting no more than `target` for any person.
 }
   claim @exposures.size == @weights.size
-  claim @on_target
-    == range_list(0, @weights.size).sum(m => on_target_part(@weights, @exposures, @target, m))
+  claim @reach
+    == range_list(0, @weights.size).sum(m => reach_part(@weights, @exposures, @target, m))
   claim @useful
     == range_list(0, @weights.size).sum(m => useful_part(@weights, @exposures, @target, m))
 
@@ -70,14 +70,14 @@ fn Tally.set_exposures(edit self, member: Size, count: Size) {
   weight = Int(@weights[member])
   before = Int(@exposures[member])
   @exposures[member] = Count(count)
-  @on_target += weight * (Int(count >= @target) - Int(before >= @target))
+  @reach += weight * (Int(count >= @target) - Int(before >= @target))
   @useful += weight * (min(count, @target) - min(before, @target))
 
   proof sum_differs_at(
     range_list(0, @weights.size),
     member,
-    m => on_target_part(@weights, old @exposures, @target, m),
-    m => on_target_part(@weights, @exposures, @target, m),
+    m => reach_part(@weights, old @exposures, @target, m),
+    m => reach_part(@weights, @exposures, @target, m),
   )
   proof sum_differs_at(
     range_list(0, @weights.size),

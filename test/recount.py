@@ -66,11 +66,11 @@ def check_plan():
 
     times = Counter(member for name in bought for member in viewers(name))
     assert len(groups) == 6
-    for group, size, reach, _, on_target, _ in groups:
+    for group, size, reach_once, _, reach, _ in groups:
         members = [m for m in panel if group in ["Everyone", *panel[m]["groups"].split(";")]]
         assert number(size) == people(members)
-        assert number(reach) == people(m for m in members if times[m] >= 1)
-        assert number(on_target) == people(m for m in members if times[m] >= TARGET)
+        assert number(reach_once) == people(m for m in members if times[m] >= 1)
+        assert number(reach) == people(m for m in members if times[m] >= TARGET)
 
     for name, *_, audience, unique, needed in contributions:
         assert number(audience) == people(viewers(name))
