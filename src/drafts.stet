@@ -91,27 +91,27 @@ fn Drafter.new(catalog: Catalog, booked: Plan, prospects: [Member], discount: F6
 
   credits = List.filled(catalog.audiences.size, 0.0)
   var drafter = Drafter { plan: booked, discount, within_reach, credits }
-  for exposures, members in drafter.short_by_exposures(prospects) {
-    drafter.add_credit(catalog, members, drafter.credit_after(exposures))
+  for times_seen, members in drafter.short_by_times_seen(prospects) {
+    drafter.add_credit(catalog, members, drafter.credit_after(times_seen))
   }
 
   drafter
 }
 
 // Returns the credit for a person's next exposure.
-fn Drafter.credit_after(self, exposures: Size) -> F64 {
-  short = @plan.tally.target - exposures
+fn Drafter.credit_after(self, times_seen: Size) -> F64 {
+  short = @plan.tally.exposures - times_seen
   if short > 0 { @discount.powi(short - 1) } else { 0.0 }
 }
 
-// Returns those of the members who are short of the target, in a list for each number of exposures.
-fn Drafter.short_by_exposures(self, members: [Member]) -> List<List<Member>> {
+// Returns those of the members who are short of exposures, in a list for each number of slots seen.
+fn Drafter.short_by_times_seen(self, members: [Member]) -> List<List<Member>> {
   var lists = List<List<Member>>()
   for member in members {
-    exposures = Int(@plan.tally.exposures[member])
-    if exposures >= @plan.tally.target { continue }
-    while lists.size <= exposures { lists.push([]) }
-    lists[exposures].push(member)
+    times_seen = Int(@plan.tally.times_seen[member])
+    if times_seen >= @plan.tally.exposures { continue }
+    while lists.size <= times_seen { lists.push([]) }
+    lists[times_seen].push(member)
   }
 
   lists
@@ -158,14 +158,14 @@ fn Drafter.best_addition(self, catalog: Catalog) -> Size? {
 }
 
 fn Drafter.add(edit self, catalog: Catalog, slot: Size) {
-  helped = @short_by_exposures(@plan.purchase.slots[slot].viewers.members_in(@within_reach))
+  helped = @short_by_times_seen(@plan.purchase.slots[slot].viewers.members_in(@within_reach))
   if not @plan.try_move(Move { added: slot }) {
     @credits[slot] = 0.0  // It helps nobody, so any credit was left by rounding.
     return
   }
 
   @added.push(slot)
-  for exposures, members in helped {
-    @add_credit(catalog, members, @credit_after(exposures + 1) - @credit_after(exposures))
+  for times_seen, members in helped {
+    @add_credit(catalog, members, @credit_after(times_seen + 1) - @credit_after(times_seen))
   }
 }

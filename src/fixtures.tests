@@ -11,7 +11,7 @@ pub type Weights = equal | few_in_order | scattered | huge
 // One of the slots in a market of eight.
 pub type Pick = Int where 0 <= it < 8
 
-pub type SmallTarget = Int where 1 <= it <= 4
+pub type FewExposures = Int where 1 <= it <= 4
 
 pub fn slot_of(
   price: Money = 1,

@@ -5,7 +5,7 @@
 import parallel
 import ./audience { Audience, block_members }
 import ./bit_rows { BitRows }
-import ./tally { Tally, Target }
+import ./tally { Tally, Exposures }
 
 pub type Gains {
   pub readonly reach: List<Int>,   // The slot's viewers who are one exposure short.
@@ -13,29 +13,29 @@ pub type Gains {
 }
 
 // Returns the gains for a plan with no slots, given the people in each slot's audience.
-pub fn Gains.new(audiences: [Int], target: Target) -> Gains {
-  reach = if target == 1 { audiences.list() } else { List.filled(audiences.size, 0) }
+pub fn Gains.new(audiences: [Int], exposures: Exposures) -> Gains {
+  reach = if exposures == 1 { audiences.list() } else { List.filled(audiences.size, 0) }
   Gains { reach, useful: audiences }
 }
 
 // A plan's members whose place in the gains depends on any one of their exposures, as bit rows.
 // They're far smaller than the tally, so they stay in the cache.
-pub type Fringe { just_reached: List<u64>, one_short: List<u64>, target: Target }
+pub type Fringe { just_reached: List<u64>, one_short: List<u64>, exposures: Exposures }
 
 // Returns the fringe of a plan with no slots. Only the bits of bought slots' viewers are ever read.
-pub fn Fringe.new(member_count: Size, target: Target) -> Fringe {
+pub fn Fringe.new(member_count: Size, exposures: Exposures) -> Fringe {
   nobody = List.filled(member_count.round_up(block_members) / 64, u64(0))
-  Fringe { just_reached: nobody, one_short: nobody, target }
+  Fringe { just_reached: nobody, one_short: nobody, exposures }
 }
 
 // Catches up with a change to these viewers' exposures.
 pub simd fn Fringe.update(edit self, tally: Tally, viewers: Audience) {
-  target = @target
+  exposures = @exposures
   for member in viewers.unpack() {
-    (word, bit, count) = (member / 64, member % 64, tally.exposures[member])
+    (word, bit, count) = (member / 64, member % 64, tally.times_seen[member])
     others = ~(u64(1) << bit)
-    @just_reached[word] = (@just_reached[word] & others) | (u64(count == target) << bit)
-    @one_short[word] = (@one_short[word] & others) | (u64(count == target - 1) << bit)
+    @just_reached[word] = (@just_reached[word] & others) | (u64(count == exposures) << bit)
+    @one_short[word] = (@one_short[word] & others) | (u64(count == exposures - 1) << bit)
   }
 }
 
@@ -47,8 +47,8 @@ pub fn Fringe.people_just_reached(self, rows: BitRows, viewers: Audience) -> Lis
 
 // Does the same for those who are one exposure short.
 pub fn Fringe.people_one_short(self, rows: BitRows, viewers: Audience) -> List<Int> {
-  // With a target of 1 they have no exposures, so none of them saw a slot that's in the plan.
-  rows.people_in(if @target == 1 { [] } else { viewers.members_in(@one_short) })
+  // If one exposure is enough, they have none, so none of them saw a slot that's in the plan.
+  rows.people_in(if @exposures == 1 { [] } else { viewers.members_in(@one_short) })
 }
 
 // Both of those, for the viewers of a slot that's in the plan.

@@ -183,12 +183,12 @@ fn read_limits(market: Market, options: PlanOptions) -> Limits {
   Limits { budget: options.budget.amount, caps }
 }
 
-// The plan is for this market and target, and keeps to the amounts on the command line.
+// The plan is for this market, and keeps to the exposures and the amounts on the command line.
 spec fn is_as_asked(plan: Plan, market: Market, options: PlanOptions) -> Bool {
   is_bought = plan.purchase.is_bought
   plan.purchase.slots == market.slots
     and plan.tally.weights == market.weights
-    and plan.tally.target == options.exposures
+    and plan.tally.exposures == options.exposures
     and total_cents(market.slots, is_bought) <= options.budget.amount.units
     and every cap in options.caps {
       channel_cents(market.slots, is_bought, cap.channel) <= cap.amount.units

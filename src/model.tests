@@ -31,13 +31,13 @@ pub fn overlap(market: Market, a: Size, b: Size) -> Int {
 }
 
 // A larger tuple is a better plan.
-pub fn goal(market: Market, is_bought: [Bool], target: Int) -> (Int, Int, Int) {
+pub fn goal(market: Market, is_bought: [Bool], exposures: Int) -> (Int, Int, Int) {
   var useful = 0
   for member, weight in market.weights {
-    useful += Int(weight) * min(times_seen(market, is_bought, member), target)
+    useful += Int(weight) * min(times_seen(market, is_bought, member), exposures)
   }
 
-  (reach(market, is_bought, target), useful, -cost(market, is_bought, none).units)
+  (reach(market, is_bought, exposures), useful, -cost(market, is_bought, none).units)
 }
 
 pub fn cost(market: Market, is_bought: [Bool], channel: Str?) -> Money {
@@ -67,16 +67,16 @@ pub fn improving_moves(
   market: Market,
   is_bought: [Bool],
   limits: Limits,
-  target: Int,
+  exposures: Int,
 ) -> List<Move> {
   var slots: List<Size?> = [none], moves = List<Move>()
   for slot in 0..market.slots.size { slots.push(slot) }
 
-  now = goal(market, is_bought, target)
+  now = goal(market, is_bought, exposures)
   for dropped in slots {
     for added in slots {
       neighbor = after(is_bought, Move { dropped, added })
-      if keeps_rules(market, neighbor, limits) and goal(market, neighbor, target) > now {
+      if keeps_rules(market, neighbor, limits) and goal(market, neighbor, exposures) > now {
         moves.push(Move { dropped, added })
       }
     }
@@ -86,12 +86,12 @@ pub fn improving_moves(
 }
 
 // Returns the best goal of any choice of slots that keeps the rules.
-pub fn best_goal(market: Market, limits: Limits, target: Int) -> (Int, Int, Int) {
-  var best = goal(market, market.slots.map(slot => slot.is_booked), target)
+pub fn best_goal(market: Market, limits: Limits, exposures: Int) -> (Int, Int, Int) {
+  var best = goal(market, market.slots.map(slot => slot.is_booked), exposures)
   for choice in 0..(1 << market.slots.size) {
     is_bought = List.filled_by(market.slots.size, slot => (choice >> slot) % 2 == 1)
-    if keeps_rules(market, is_bought, limits) and goal(market, is_bought, target) > best {
-      best = goal(market, is_bought, target)
+    if keeps_rules(market, is_bought, limits) and goal(market, is_bought, exposures) > best {
+      best = goal(market, is_bought, exposures)
     }
   }
 
@@ -100,14 +100,14 @@ pub fn best_goal(market: Market, limits: Limits, target: Int) -> (Int, Int, Int)
 
 // Returns the members who are short of exposures with the bookings, and reached by some choice of
 // slots that keeps the rules.
-pub fn within_reach(market: Market, limits: Limits, target: Int) -> List<Int> {
+pub fn within_reach(market: Market, limits: Limits, exposures: Int) -> List<Int> {
   booked = market.slots.map(slot => slot.is_booked)
   var members = Set<Int>()
   for choice in 0..(1 << market.slots.size) {
     is_bought = List.filled_by(market.slots.size, slot => (choice >> slot) % 2 == 1)
     if not keeps_rules(market, is_bought, limits) { continue }
     for member in 0..market.weights.size {
-      if times_seen(market, booked, member) < target <= times_seen(market, is_bought, member) {
+      if times_seen(market, booked, member) < exposures <= times_seen(market, is_bought, member) {
         members.add(member)
       }
     }

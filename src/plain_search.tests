@@ -6,7 +6,7 @@ import ./purchase { Limits, Move }
 type Walk {
   market: read Market,
   limits: read Limits,
-  target: Int,
+  exposures: Int,
   is_bought: List<Bool>,
   moves: List<Move> = [],
 }
@@ -14,9 +14,15 @@ type Walk {
 type Rule = viewers_per_price | gain_per_price | largest_gain
 
 // Returns the moves to the best plan, and what buying by price per viewer buys.
-pub fn plain_search(market: Market, limits: Limits, target: Int) -> (List<Move>, List<Bool>) {
+pub fn plain_search(market: Market, limits: Limits, exposures: Int) -> (List<Move>, List<Bool>) {
   var walks = Rule.all.map(rule => {
-    var walk = Walk { market, limits, target, is_bought: market.slots.map(slot => slot.is_booked) }
+    var walk = Walk {
+      market,
+      limits,
+      exposures,
+      is_bought: market.slots.map(slot => slot.is_booked),
+    }
+
     walk.fill(rule)
     walk
   })
@@ -32,7 +38,7 @@ pub fn plain_search(market: Market, limits: Limits, target: Int) -> (List<Move>,
 }
 
 fn Walk.goal_after(self, move: Move) -> (Int, Int, Int) {
-  model.goal(@market, model.after(@is_bought, move), @target)
+  model.goal(@market, model.after(@is_bought, move), @exposures)
 }
 
 fn Walk.allows(self, move: Move) -> Bool {

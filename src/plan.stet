@@ -3,7 +3,7 @@
 import ./market { Market, Member, Members, Money, Slot, Weight, have_same_terms }
 import ./plain_count { is_listed, nobody_is_added_twice, weight_of }
 import ./purchase { Limits, Move, Purchase, is_within_limits, moved, total_cents }
-import ./tally { Tally, Target }
+import ./tally { Tally, Exposures }
 
 // Its reach counts the people who get at least the plan's number of exposures.
 pub data Score { reach: Int, useful: Int, cost: Money }
@@ -55,11 +55,11 @@ pub proof fn one_more_slot(slots: [Slot], without: [Bool], including: [Bool], sl
 
 pub type Plan { pub readonly purchase: Purchase, pub readonly tally: Tally }
   claim every m in 0..@tally.weights.size {
-    @tally.exposures[m] == times_seen(@purchase.slots, @purchase.is_bought, m)
+    @tally.times_seen[m] == times_seen(@purchase.slots, @purchase.is_bought, m)
   }
 
 // Returns a plan of just the booked slots.
-pub fn Plan.new(market: Market, limits: Limits, target: Target) -> Plan {
+pub fn Plan.new(market: Market, limits: Limits, exposures: Exposures) -> Plan {
   // Bookings are refused only if they break a limit.
   claim succeeds == is_within_limits(market.slots, market.slots.map(slot => slot.is_booked), limits)
   claim if succeeds {
@@ -67,33 +67,34 @@ pub fn Plan.new(market: Market, limits: Limits, target: Target) -> Plan {
   }
 
   claim if succeeds {
-    result.tally.weights == market.weights and result.tally.target == target
+    result.tally.weights == market.weights and result.tally.exposures == exposures
   }
 
-  Plan.of(Purchase(market.slots, limits), market.weights, target)
+  Plan.of(Purchase(market.slots, limits), market.weights, exposures)
 }
 
 // Returns a plan of the same slots, with their reach in another panel.
 pub fn Plan.measured_in(self, market: Market) -> Plan {
   proved require have_same_terms(@purchase.slots, market.slots)
-  claim result.purchase.is_bought == @purchase.is_bought and result.tally.target == @tally.target
+  claim result.purchase.is_bought == @purchase.is_bought
+    and result.tally.exposures == @tally.exposures
   claim result.purchase.slots == market.slots and result.tally.weights == market.weights
 
-  Plan.of(@purchase.with_slots(market.slots), market.weights, @tally.target)
+  Plan.of(@purchase.with_slots(market.slots), market.weights, @tally.exposures)
 }
 
-fn Plan.of(take purchase: Purchase, weights: [Weight], target: Target) -> Plan {
+fn Plan.of(take purchase: Purchase, weights: [Weight], exposures: Exposures) -> Plan {
   claim identical(result.purchase, old purchase)
-  claim result.tally.weights == weights and result.tally.target == target
+  claim result.tally.weights == weights and result.tally.exposures == exposures
 
   slots = purchase.slots
-  var tally = Tally(weights, target)
+  var tally = Tally(weights, exposures)
   spec var counted = List.filled(slots.size, false)
   for i, slot in slots {
     // `counted` marks the bought slots that the loop has passed.
     invariant every j in 0..counted.size { counted[j] == (j < i and purchase.is_bought[j]) }
     invariant every m in 0..tally.weights.size {
-      tally.exposures[m] == times_seen(slots, counted, m)
+      tally.times_seen[m] == times_seen(slots, counted, m)
     }
 
     if purchase.is_bought[i] {
@@ -112,7 +113,7 @@ pub spec fn Plan.has_same_inputs(self, other: Plan) -> Bool {
   @purchase.slots == other.purchase.slots
     and identical(@purchase.limits, other.purchase.limits)
     and @tally.weights == other.tally.weights
-    and @tally.target == other.tally.target
+    and @tally.exposures == other.tally.exposures
 }
 
 // The goal for any choice of slots, by the plain count. A larger tuple is a better plan.
@@ -120,23 +121,23 @@ spec fn goal_of(
   slots: [Slot],
   is_bought: [Bool],
   weights: [Weight],
-  target: Int,
+  exposures: Int,
 ) -> (Int, Int, Int) {
   opaque
 
   panel = range_list(0, weights.size)
-  reach = panel.sum(m => if times_seen(slots, is_bought, m) >= target {
+  reach = panel.sum(m => if times_seen(slots, is_bought, m) >= exposures {
     weight_of(weights, m)
   } else {
     0
   })
 
-  useful = panel.sum(m => weight_of(weights, m) * min(times_seen(slots, is_bought, m), target))
+  useful = panel.sum(m => weight_of(weights, m) * min(times_seen(slots, is_bought, m), exposures))
   (reach, useful, -total_cents(slots, is_bought))
 }
 
 pub spec fn Plan.goal_with(self, is_bought: [Bool]) -> (Int, Int, Int) {
-  goal_of(@purchase.slots, is_bought, @tally.weights, @tally.target)
+  goal_of(@purchase.slots, is_bought, @tally.weights, @tally.exposures)
 }
 
 spec fn Plan.is_improved_by(self, move: Move) -> Bool {
@@ -144,8 +145,11 @@ spec fn Plan.is_improved_by(self, move: Move) -> Bool {
 }
 
 proof fn tally_gives_goal(tally: Tally, slots: [Slot], is_bought: [Bool]) {
-  require every m in 0..tally.weights.size { tally.exposures[m] == times_seen(slots, is_bought, m) }
-  claim goal_of(slots, is_bought, tally.weights, tally.target)
+  require every m in 0..tally.weights.size {
+    tally.times_seen[m] == times_seen(slots, is_bought, m)
+  }
+
+  claim goal_of(slots, is_bought, tally.weights, tally.exposures)
     == (tally.reach, tally.useful, -total_cents(slots, is_bought))
 }
 
@@ -189,7 +193,7 @@ pub fn Plan.try_move(edit self, move: Move) -> Bool {
   // Refusals are rare, so undoing one is far cheaper than trying every move on a copy.
   if move.added is some(slot) { @tally.count(slots[slot].viewers.members(), -1) }
   if move.dropped is some(slot) { @tally.count(slots[slot].viewers.members(), 1) }
-  prove @tally.exposures == old @tally.exposures
+  prove @tally.times_seen == old @tally.times_seen
   false
 }
 
@@ -237,13 +241,13 @@ pub spec fn Plan.people_lost_without(self, slot: Size, times: Int) -> Int {
 }
 
 // Returns how many people, out of those that these members stand for, see at least `times` slots.
-pub fn Plan.reach(self, members: Members, times: Target) -> Int {
+pub fn Plan.reach(self, members: Members, times: Exposures) -> Int {
   claim result == @people_reached(members, times)
 
   proof nobody_is_added_twice(members, @tally.weights.size, m => @weight_if_reached(m, times))
   var people = 0
   for member in members {
-    if @tally.exposures[member] >= times { people += @tally.weights[member] }
+    if @tally.times_seen[member] >= times { people += @tally.weights[member] }
   }
 
   people
@@ -251,7 +255,7 @@ pub fn Plan.reach(self, members: Members, times: Target) -> Int {
 
 // Returns how many people would fall below `times` exposures if this slot were dropped. With 1,
 // that's the slot's unique contribution.
-pub fn Plan.reach_lost_without(self, slot: Size, times: Target) -> Int {
+pub fn Plan.reach_lost_without(self, slot: Size, times: Exposures) -> Int {
   require @purchase.is_bought[slot]
   claim result == @people_lost_without(slot, times)
 
@@ -263,7 +267,7 @@ pub fn Plan.reach_lost_without(self, slot: Size, times: Target) -> Int {
   for done, member in viewers {
     invariant people == viewers[..done].sum(m => @weight_if_just_reached(m, times))
 
-    if @tally.exposures[member] == times { people += @tally.weights[member] }
+    if @tally.times_seen[member] == times { people += @tally.weights[member] }
   }
 
   people
@@ -272,9 +276,9 @@ pub fn Plan.reach_lost_without(self, slot: Size, times: Target) -> Int {
 // The score that moves are judged by is the plain count too.
 pub proof fn score_is_plain_count(plan: Plan) {
   claim plan.score().reach == range_list(0, plan.tally.weights.size)
-    .sum(m => { plan.weight_if_reached(m, plan.tally.target) })
+    .sum(m => { plan.weight_if_reached(m, plan.tally.exposures) })
   claim plan.score().useful == range_list(0, plan.tally.weights.size).sum(m => {
     weight_of(plan.tally.weights, m)
-      * min(times_seen(plan.purchase.slots, plan.purchase.is_bought, m), plan.tally.target)
+      * min(times_seen(plan.purchase.slots, plan.purchase.is_bought, m), plan.tally.exposures)
   })
 }

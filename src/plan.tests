@@ -1,17 +1,17 @@
-import ./fixtures { Pick, SmallTarget, Weights, random_market }
+import ./fixtures { Pick, FewExposures, Weights, random_market }
 import ./market { Member }
 import ./model
 
 test "a move is accepted exactly when it keeps the rules and improves the goal" (
   seed: u32,
   weights: Weights,
-  target: SmallTarget,
+  exposures: FewExposures,
   picks: [(Pick?, Pick?)],
 ) {
   market = random_market(seed, 10, 8, weights)
   var is_bought = market.slots.map(slot => slot.is_booked)
   limits = Limits { budget: model.cost(market, is_bought, none) + 30, caps: Map() }
-  var plan = Plan(market, limits, target)
+  var plan = Plan(market, limits, exposures)
   for (dropped, added) in picks {
     var wanted = copy is_bought, makes_sense = true
     if dropped is some(i) { (wanted[i], makes_sense) = (false, is_bought[i]) }
@@ -21,19 +21,20 @@ test "a move is accepted exactly when it keeps the rules and improves the goal" 
 
     is_good = makes_sense
       and model.keeps_rules(market, wanted, limits)
-      and model.goal(market, wanted, target) > model.goal(market, is_bought, target)
+      and model.goal(market, wanted, exposures) > model.goal(market, is_bought, exposures)
 
     expect plan.try_move(Move { dropped, added }) == is_good
     if is_good { is_bought = wanted }
     score = plan.score()
-    expect (score.reach, score.useful, -score.cost.units) == model.goal(market, is_bought, target)
+    expect (score.reach, score.useful, -score.cost.units)
+      == model.goal(market, is_bought, exposures)
   }
 }
 
 test "a slot's contribution is the reach with it, less the reach without it" (
   seed: u32,
   weights: Weights,
-  times: SmallTarget,
+  times: FewExposures,
 ) {
   var market = random_market(seed, 20, 6, weights)
   for edit slot in market.slots { slot.is_booked = true }
@@ -50,15 +51,15 @@ test "a slot's contribution is the reach with it, less the reach without it" (
 test "a plan for some members can be measured in the whole panel" (
   seed: u32,
   weights: Weights,
-  target: SmallTarget,
+  exposures: FewExposures,
   picks: [Pick],
 ) {
   whole = random_market(seed, 10, 8, weights)
   (smaller, limits) = (whole.only([1, 4, 5, 9]), Limits { budget: 1000, caps: Map() })
-  var plan = Plan(smaller, limits, target)
+  var plan = Plan(smaller, limits, exposures)
   for added in picks { _ = plan.try_move(Move { added }) }
 
   score = plan.measured_in(whole).score()
   expect (score.reach, score.useful, -score.cost.units)
-    == model.goal(whole, plan.purchase.is_bought, target)
+    == model.goal(whole, plan.purchase.is_bought, exposures)
 }

@@ -39,8 +39,9 @@ fn shop_for_each(
   on_purchase: fn(Seat, Size),
 ) -> List<Member> {
   purchase = booked.purchase
-  target = booked.tally.target
-  var short = booked.tally.exposures.chunk_up_to(block, block_members).map(count => target - count)
+  exposures = booked.tally.exposures
+  var short =
+    booked.tally.times_seen.chunk_up_to(block, block_members).map(count => exposures - count)
   var money_left = List.filled(short.size, Money(purchase.limits.budget - purchase.cost))
   var room_by_cap = Map<Text?, List<Money>>(), reached = List<Member>()
   for Offer { slot, price } in offers {

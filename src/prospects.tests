@@ -5,17 +5,17 @@ import ./model
 
 test "the members within reach are those that trying every plan finds" (seed: u32) {
   var rng = random.new(seed)
-  (market, target) = (sparse_market(seed), rng.between(1, 4))
+  (market, exposures) = (sparse_market(seed), rng.between(1, 4))
   limits = limits_with_room(market, rng.below(10) * 100, rng.below(5) * 100)
-  prospects = Prospects(Catalog(market), Plan(market, limits, target))
-  members = model.within_reach(market, limits, target)
+  prospects = Prospects(Catalog(market), Plan(market, limits, exposures))
+  members = model.within_reach(market, limits, exposures)
   expect prospects.members.map(member => Int(member)) == members
 
   var is_bought = market.slots.map(slot => slot.is_booked)
   for slot in prospects.slots_for_heaviest { is_bought[slot] = true }
   expect model.keeps_rules(market, is_bought, limits)
   if members.max_by(member => market.weights[member]) is some(heaviest) {
-    expect model.times_seen(market, is_bought, heaviest) == target
+    expect model.times_seen(market, is_bought, heaviest) == exposures
   }
 }
 

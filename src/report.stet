@@ -35,7 +35,7 @@ pub fn plan_report(
     else => contributions(whole, chosen, plan)
   })
 
-  "{heading(chosen, plan.tally.target)}{skipped_lines(skipped)}\n{tables.join("\n")}"
+  "{heading(chosen, plan.tally.exposures)}{skipped_lines(skipped)}\n{tables.join("\n")}"
 }
 
 fn heading(chosen: Segment?, times: Int) -> Text {
@@ -68,7 +68,7 @@ fn skipped_lines(skipped: Skipped) -> Text {
 
 // The numbers of exposures that reach is shown for.
 fn levels(plan: Plan) -> List<Int> {
-  if plan.tally.target == 1 { [1] } else { [1, plan.tally.target] }
+  if plan.tally.exposures == 1 { [1] } else { [1, plan.tally.exposures] }
 }
 
 fn comparison(everyone: Members, booked: Plan, outcome: Outcome) -> Text {
@@ -123,7 +123,7 @@ fn group_row(market: Market, plan: Plan, name: Str, members: Members) -> List<Te
   claim result[1] == decimal_with_commas(people_listed(market.weights, members))
   claim result[2] == decimal_with_commas(plan.people_reached(members, 1))
   claim result[result.size - 2]
-    == decimal_with_commas(plan.people_reached(members, plan.tally.target))
+    == decimal_with_commas(plan.people_reached(members, plan.tally.exposures))
 
   people = market.people(members)
   var cells: List<Text> = [name, people.with_commas()]
@@ -161,7 +161,7 @@ fn contribution_row(market: Market, plan: Plan, index: Size) -> List<Text> {
     == decimal_with_commas(people_listed(market.weights, market.slots[index].viewers.plain()))
   claim result[5] == decimal_with_commas(plan.people_lost_without(index, 1))
   claim result[result.size - 1]
-    == decimal_with_commas(plan.people_lost_without(index, plan.tally.target))
+    == decimal_with_commas(plan.people_lost_without(index, plan.tally.exposures))
 
   slot = market.slots[index]
   cells: List<Text> = [
@@ -222,7 +222,7 @@ fn affinity(of_audience: Share, of_panel: Share) -> Text {
 // Lists the accepted moves in order, each with the three parts of the goal after it.
 pub fn moves(market: Market, booked: Plan, steps: [Step]) -> Text {
   var rows: List<List<Text>> = [
-    ["Move", "Out", "In", "Reach {booked.tally.target}+", "Useful exposures", "Cost"],
+    ["Move", "Out", "In", "Reach {booked.tally.exposures}+", "Useful exposures", "Cost"],
     move_row(market, Step { move: Move {}, score: booked.score() }),
   ]
 

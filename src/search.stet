@@ -26,10 +26,6 @@ type Ranking =
   // Cheap slots can otherwise crowd out a large one that's worth more than them all.
   | largest_gain
 
-// From this target up, a slot seldom pays without others that share its viewers. The
-// rankings judge each slot alone, so searches also start from whole sets of slots.
-const high_target = 2
-
 pub fn best_plan(market: Market, booked: Plan) -> Outcome {
   claim result.plan.has_same_inputs(booked) and result.ranked.has_same_inputs(booked)
 
@@ -65,8 +61,10 @@ fn best_by_moves(take start: Search) -> Outcome {
   claim not best_by_rankings(start).plan.score().beats(result.plan.score())
 
   var best = best_by_rankings(start)
-  if start.plan.tally.target < high_target { return best }
+  if start.plan.tally.exposures == 1 { return best }
 
+  // With more exposures, a slot seldom pays without others that share its viewers. The rankings
+  // judge each slot alone, so searches also start from drafts, which are whole sets of slots.
   searches = parallel.map(drafts.best(start.catalog, start.plan), slots => {
     var search = copy start
     search.finish_from(slots)
@@ -103,9 +101,9 @@ fn best_by_rankings(take start: Search) -> Outcome {
   Outcome { plan: best.plan, steps: best.steps, ranked }
 }
 
-fn booked_gains(market: Market, catalog: Catalog, target: Int) -> (Gains, Fringe) {
-  var gains = Gains(catalog.audiences, target), tally = Tally(market.weights, target)
-  var fringe = Fringe(market.weights.size, target)
+fn booked_gains(market: Market, catalog: Catalog, exposures: Int) -> (Gains, Fringe) {
+  var gains = Gains(catalog.audiences, exposures), tally = Tally(market.weights, exposures)
+  var fringe = Fringe(market.weights.size, exposures)
   for slot in market.slots {
     if slot.is_booked {
       tally.count(slot.viewers.members(), 1)
@@ -127,7 +125,7 @@ type Search {
 
 fn Search.new(market: Market, booked: Plan) -> Search {
   catalog = Frozen.of(Catalog(market))
-  (gains, fringe) = booked_gains(market, catalog, booked.tally.target)
+  (gains, fringe) = booked_gains(market, catalog, booked.tally.exposures)
   Search { catalog, plan: booked, gains, fringe }
 }
 

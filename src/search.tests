@@ -1,6 +1,6 @@
 import random
 import ./fixtures {
-  SmallTarget, Weights, close_market, limits_with_room, market_of, random_market, slot_of,
+  FewExposures, Weights, close_market, limits_with_room, market_of, random_market, slot_of,
   sparse_market,
 }
 import ./market { Money, Slot }
@@ -15,12 +15,17 @@ fn each_search(market: Market, booked: Plan) -> Outcome {
 }
 
 // Replays the steps in the model, and returns what they buy.
-fn expect_steps_improve(market: Market, limits: Limits, target: Int, steps: [Step]) -> List<Bool> {
+fn expect_steps_improve(
+  market: Market,
+  limits: Limits,
+  exposures: Int,
+  steps: [Step],
+) -> List<Bool> {
   var is_bought = market.slots.map(slot => slot.is_booked)
   for step in steps {
-    before = model.goal(market, is_bought, target)
+    before = model.goal(market, is_bought, exposures)
     is_bought = model.after(is_bought, step.move)
-    goal = model.goal(market, is_bought, target)
+    goal = model.goal(market, is_bought, exposures)
     expect goal > before and model.keeps_rules(market, is_bought, limits)
     expect goal == (step.score.reach, step.score.useful, -step.score.cost.units)
   }
@@ -31,45 +36,47 @@ fn expect_steps_improve(market: Market, limits: Limits, target: Int, steps: [Ste
 test "every step keeps the rules and improves the goal, and no move is left that would" (
   seed: u32,
   weights: Weights,
-  target: SmallTarget,
+  exposures: FewExposures,
   room: u8,
   tv_room: u8,
 ) {
   market = random_market(seed, 20, 9, weights)
   limits = limits_with_room(market, Int(room) * 25, Int(tv_room) * 25)
-  outcome = each_search(market, Plan(market, limits, target))
-  is_bought = expect_steps_improve(market, limits, target, outcome.steps)
+  outcome = each_search(market, Plan(market, limits, exposures))
+  is_bought = expect_steps_improve(market, limits, exposures, outcome.steps)
   expect is_bought == outcome.plan.purchase.is_bought
 
-  goal = model.goal(market, is_bought, target)
-  expect goal >= model.goal(market, outcome.ranked.purchase.is_bought, target)
-  expect model.improving_moves(market, is_bought, limits, target) == []
+  goal = model.goal(market, is_bought, exposures)
+  expect goal >= model.goal(market, outcome.ranked.purchase.is_bought, exposures)
+  expect model.improving_moves(market, is_bought, limits, exposures) == []
 }
 
 test "a plan gains no less than it would by reaching any one member" (seed: u32) {
   var rng = random.new(seed)
-  (market, target) = (sparse_market(seed), each(2, 3, 4))
+  (market, exposures) = (sparse_market(seed), each(2, 3, 4))
   limits = limits_with_room(market, rng.below(10) * 100, rng.below(5) * 100)
-  booked = Plan(market, limits, target)
+  booked = Plan(market, limits, exposures)
   outcome = each_search(market, booked)
-  expect expect_steps_improve(market, limits, target, outcome.steps)
+  expect expect_steps_improve(market, limits, exposures, outcome.steps)
     == outcome.plan.purchase.is_bought
   gain = outcome.plan.score().reach - booked.score().reach
-  for member in model.within_reach(market, limits, target) { expect gain >= market.weights[member] }
+  for member in model.within_reach(market, limits, exposures) {
+    expect gain >= market.weights[member]
+  }
 }
 
-fn expect_best_possible(market: Market, limits: Limits, target: Int) {
-  booked = Plan(market, limits, target)
+fn expect_best_possible(market: Market, limits: Limits, exposures: Int) {
+  booked = Plan(market, limits, exposures)
   outcome = best_plan(market, booked)
-  is_bought = expect_steps_improve(market, limits, target, outcome.steps)
+  is_bought = expect_steps_improve(market, limits, exposures, outcome.steps)
   expect is_bought == outcome.plan.purchase.is_bought
-  best_goal = model.best_goal(market, limits, target)
-  expect model.goal(market, is_bought, target) == best_goal
+  best_goal = model.best_goal(market, limits, exposures)
+  expect model.goal(market, is_bought, exposures) == best_goal
 
   // A plan that the moves found is kept if it's as good.
   usual = best_by_moves(Search(market, booked))
   expect outcome.ranked.purchase.is_bought == usual.ranked.purchase.is_bought
-  if model.goal(market, usual.plan.purchase.is_bought, target) == best_goal {
+  if model.goal(market, usual.plan.purchase.is_bought, exposures) == best_goal {
     expect outcome.steps == usual.steps
   }
 }
@@ -107,30 +114,30 @@ test "a list is short with 16 slots that aren't booked, and not with 17" {
 
 // The plain search only has the rankings. Its plan stands unless another start leads to a better
 // one.
-fn expect_plain_moves(market: Market, limits: Limits, target: Int) {
-  booked = Plan(market, limits, target)
+fn expect_plain_moves(market: Market, limits: Limits, exposures: Int) {
+  booked = Plan(market, limits, exposures)
   plain = best_by_rankings(Search(market, booked))
   expect (plain.steps.map(step => step.move), plain.ranked.purchase.is_bought)
-    == plain_search(market, limits, target)
+    == plain_search(market, limits, exposures)
 
   outcome = best_by_moves(Search(market, booked))
   expect outcome.ranked.purchase.is_bought == plain.ranked.purchase.is_bought
   if outcome.steps != plain.steps {
-    expect target >= 2
-    expect model.goal(market, outcome.plan.purchase.is_bought, target)
-      > model.goal(market, plain.plan.purchase.is_bought, target)
+    expect exposures >= 2
+    expect model.goal(market, outcome.plan.purchase.is_bought, exposures)
+      > model.goal(market, plain.plan.purchase.is_bought, exposures)
   }
 }
 
 test "the moves are those of the plain search, even where they tie" (
   seed: u32,
   weights: Weights,
-  target: SmallTarget,
+  exposures: FewExposures,
   room: u8,
   tv_room: u8,
 ) {
   market = random_market(seed, 12, 9, weights)
-  expect_plain_moves(market, limits_with_room(market, Int(room) * 25, Int(tv_room) * 25), target)
+  expect_plain_moves(market, limits_with_room(market, Int(room) * 25, Int(tv_room) * 25), exposures)
 }
 
 test "the moves are those of the plain search when swaps are tried several at a time" {
@@ -147,34 +154,35 @@ test "every step is good when the slots take several vectors" {
 }
 
 // Returns the positions of the slots to buy.
-fn choice(slots: [Slot], budget: Money, target: Int) -> List<Int> {
+fn choice(slots: [Slot], budget: Money, exposures: Int) -> List<Int> {
   market = market_of(slots)
   limits = Limits { budget, caps: Map() }
-  outcome = each_search(market, Plan(market, limits, target))
+  outcome = each_search(market, Plan(market, limits, exposures))
   List.filled_by(slots.size, i => i).filter(i => outcome.plan.purchase.is_bought[i])
 }
 
-test "the target decides whether overlap is waste" {
+test "the number of exposures decides whether overlap is waste" {
   slots = [slot_of(1, [0, 1, 2, 3]), slot_of(1, [0, 1, 2]), slot_of(1, [4, 5])]
-  expect choice(slots, 2, target: 1) == [0, 2]
-  expect choice(slots, 2, target: 2) == [0, 1]
+  expect choice(slots, 2, exposures: 1) == [0, 2]
+  expect choice(slots, 2, exposures: 2) == [0, 1]
 }
 
 test "cheap slots don't crowd out a large one" {
   expect choice(
     [slot_of(0.01, [0]), slot_of(0.01, [1]), slot_of(10, [2, 3, 4, 5, 6, 7, 8, 9])],
     10,
-    target: 1,
+    exposures: 1,
   ) == [2]
 }
 
 test "money isn't spent on people who are already reached" {
-  expect choice([slot_of(1, [0, 1]), slot_of(3, [0, 1, 2]), slot_of(0, [])], 100, target: 1) == [1]
+  expect choice([slot_of(1, [0, 1]), slot_of(3, [0, 1, 2]), slot_of(0, [])], 100, exposures: 1)
+    == [1]
 }
 
 test "no slots, no money, twin slots and endless exposures each get the right plan" {
-  expect choice([], 5, target: 1).is_empty()
-  expect choice([slot_of(1, [0]), slot_of(0, [1])], 0, target: 1) == [1]
-  expect choice([slot_of(1, [0]), slot_of(1, [0])], 5, target: 1) == [0]
-  expect choice([slot_of(1, [0]), slot_of(1, [0])], 5, target: Int.max_value()) == [0, 1]
+  expect choice([], 5, exposures: 1).is_empty()
+  expect choice([slot_of(1, [0]), slot_of(0, [1])], 0, exposures: 1) == [1]
+  expect choice([slot_of(1, [0]), slot_of(1, [0])], 5, exposures: 1) == [0]
+  expect choice([slot_of(1, [0]), slot_of(1, [0])], 5, exposures: Int.max_value()) == [0, 1]
 }

@@ -47,7 +47,7 @@ pub fn best(booked: Plan) -> Choice? {
 }
 
 // Leaves the purchase as it was. A tie goes to the choice that does without the later slot.
-// Only the claims use `booked`, for its panel and its target.
+// Only the claims use `booked`, for its panel and its exposures.
 fn best_choice(booked: Plan, edit purchase: Purchase, open: [Size], table: Table) -> Choice {
   proved require purchase.slots == booked.purchase.slots
   proved require identical(purchase.limits, booked.purchase.limits)
@@ -143,9 +143,9 @@ fn row_of(plan: Plan, patterns: [Size], pattern_count: Size, extra: Size) -> Lis
       (cell.reach, cell.useful) == worth_so_far(plan, patterns, extra, p, member)
     }
 
-    (weight, exposures) = (Int(tally.weights[member]), Int(tally.exposures[member]) + extra)
-    if exposures >= tally.target { row[pattern].reach += weight }
-    row[pattern].useful += weight * min(exposures, tally.target)
+    (weight, times) = (Int(tally.weights[member]), Int(tally.times_seen[member]) + extra)
+    if times >= tally.exposures { row[pattern].reach += weight }
+    row[pattern].useful += weight * min(times, tally.exposures)
   }
 
   row

@@ -15,11 +15,11 @@ spec fn pattern_of(plan: Plan, open: [Size], member: Int) -> Int {
 }
 
 spec fn reach_part(plan: Plan, member: Int, times: Int) -> Int {
-  if times >= plan.tally.target { weight_of(plan.tally.weights, member) } else { 0 }
+  if times >= plan.tally.exposures { weight_of(plan.tally.weights, member) } else { 0 }
 }
 
 spec fn useful_part(plan: Plan, member: Int, times: Int) -> Int {
-  weight_of(plan.tally.weights, member) * min(times, plan.tally.target)
+  weight_of(plan.tally.weights, member) * min(times, plan.tally.exposures)
 }
 
 // The plain count of a cell.
@@ -65,12 +65,12 @@ spec fn worth_so_far(
 ) -> (Int, Int) {
   (
     range_list(0, done).sum(m => if patterns.get(m) == pattern {
-      reach_part(plan, m, (plan.tally.exposures.get(m) else 0) + extra)
+      reach_part(plan, m, (plan.tally.times_seen.get(m) else 0) + extra)
     } else {
       0
     }),
     range_list(0, done).sum(m => if patterns.get(m) == pattern {
-      useful_part(plan, m, (plan.tally.exposures.get(m) else 0) + extra)
+      useful_part(plan, m, (plan.tally.times_seen.get(m) else 0) + extra)
     } else {
       0
     }),

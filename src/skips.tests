@@ -1,5 +1,5 @@
 import random
-import ./fixtures { SmallTarget, Weights, limits_with_room, market_of, random_market, slot_of }
+import ./fixtures { FewExposures, Weights, limits_with_room, market_of, random_market, slot_of }
 import ./model
 import ./plan { Plan }
 import ./search
@@ -57,7 +57,7 @@ fn bought_in(whole: Market, plan: Plan) -> List<Bool> {
 test "no skipped slot is chosen, and no move among the rest would improve the plan" (
   seed: u32,
   weights: Weights,
-  target: SmallTarget,
+  exposures: FewExposures,
   room: u8,
   tv_room: u8,
 ) {
@@ -68,14 +68,14 @@ test "no skipped slot is chosen, and no move among the rest would improve the pl
   _ = rule_out(edit left, ["slot 1*", "slot {pick}"])
   ruled_out: List<Int> = [1, 10, 11, pick]
 
-  outcome = search.best_plan(left, Plan(left, limits, target))
+  outcome = search.best_plan(left, Plan(left, limits, exposures))
   (is_bought, is_ranked) = (bought_in(whole, outcome.plan), bought_in(whole, outcome.ranked))
   expect model.keeps_rules(whole, is_bought, limits)
   for i in ruled_out {
     expect is_bought[i] == whole.slots[i].is_booked and is_ranked[i] == whole.slots[i].is_booked
   }
 
-  for move in model.improving_moves(whole, is_bought, limits, target) {
+  for move in model.improving_moves(whole, is_bought, limits, exposures) {
     expect move.added is some(slot) and ruled_out.has(slot)
   }
 }

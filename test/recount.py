@@ -16,7 +16,7 @@ from decimal import Decimal
 from fractions import Fraction
 
 MEMBERS, SLOTS = map(int, sys.argv[1:] or [50_000, 3000])
-BUDGET, CAPS, TARGET = 5 * MEMBERS, {"radio": MEMBERS, "web": 2 * MEMBERS}, 3
+BUDGET, CAPS, EXPOSURES = 5 * MEMBERS, {"radio": MEMBERS, "web": 2 * MEMBERS}, 3
 
 
 def run(*arguments, **environment):
@@ -47,7 +47,7 @@ def people(members):
 
 def check_plan():
     caps = [f"--cap={channel}={cap}" for channel, cap in CAPS.items()]
-    command = ["plan", "market", "--budget", BUDGET, "--exposures", TARGET, "--moves", *caps]
+    command = ["plan", "market", "--budget", BUDGET, "--exposures", EXPOSURES, "--moves", *caps]
     report = run(*command)
     assert run(*command, STET_CORES="1") == report
     _, comparison, spending, groups, contributions, moves = map(body, report.split("\n\n"))
@@ -70,12 +70,12 @@ def check_plan():
         members = [m for m in panel if group in ["Everyone", *panel[m]["groups"].split(";")]]
         assert number(size) == people(members)
         assert number(reach_once) == people(m for m in members if times[m] >= 1)
-        assert number(reach) == people(m for m in members if times[m] >= TARGET)
+        assert number(reach) == people(m for m in members if times[m] >= EXPOSURES)
 
     for name, *_, audience, unique, needed in contributions:
         assert number(audience) == people(viewers(name))
         assert number(unique) == people(m for m in viewers(name) if times[m] == 1)
-        assert number(needed) == people(m for m in viewers(name) if times[m] == TARGET)
+        assert number(needed) == people(m for m in viewers(name) if times[m] == EXPOSURES)
 
     goals = [(number(reach), number(useful), -number(cost)) for *_, reach, useful, cost in moves]
     assert all(before < after for before, after in zip(goals, goals[1:]))
@@ -133,7 +133,7 @@ def check_target():
         assert run("overlap", "market", form, *options) == run("overlap", "chosen", form)
 
     # Drafts matter most on a small budget.
-    for budget, exposures in ((BUDGET // 5, 2), (BUDGET // 5, 4), (BUDGET, 1), (BUDGET, TARGET)):
+    for budget, exposures in ((BUDGET // 5, 2), (BUDGET // 5, 4), (BUDGET, 1), (BUDGET, EXPOSURES)):
         command = ["plan", "--budget", budget, "--exposures", exposures, "--moves"]
         report = run(*command, "market", *options)
         _, comparison, spending, groups, contributions, moves = map(body, report.split("\n\n"))
