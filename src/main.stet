@@ -11,7 +11,7 @@ import ./quick_input
 import ./report { money }
 import ./sample
 import ./search
-import ./segment { BadCriteria, Criteria, GroupNames, is_selection }
+import ./target { BadCriteria, Criteria, GroupNames, counted_market, is_selection, select }
 import ./skips { UnmatchedSkip, is_left_of, is_ruled_out }
 import ./spelling { are_channels_unlike, are_groups_unlike }
 
@@ -208,45 +208,45 @@ spec fn respects_bookings_and_skips(plan: Plan, loaded: Market, names: [Text]) -
     }
 }
 
-fn print_plan(take whole: Market, options: PlanOptions) {
-  claim before report.plan_report(panel, _, chosen, _, _, _) {
-    is_left_of(panel, old whole, options.skips) and is_selection(chosen, panel, Criteria {
+fn print_plan(take loaded: Market, options: PlanOptions) {
+  claim before report.plan_report(market, _, target, _, _, _) {
+    is_left_of(market, old loaded, options.skips) and is_selection(target, market, Criteria {
       wanted: options.targets,
       unwanted: options.except,
     })
   }
 
-  claim before report.plan_report(panel, _, chosen, _, _, shown) {
-    market = segment.counted(panel, chosen)
-    is_as_asked(shown.plan, market, options) and is_as_asked(shown.ranked, market, options)
+  claim before report.plan_report(market, _, target, _, _, shown) {
+    counted = counted_market(market, target)
+    is_as_asked(shown.plan, counted, options) and is_as_asked(shown.ranked, counted, options)
   }
 
   claim before report.plan_report(_, _, _, _, _, shown) {
-    respects_bookings_and_skips(shown.plan, old whole, options.skips)
-      and respects_bookings_and_skips(shown.ranked, old whole, options.skips)
+    respects_bookings_and_skips(shown.plan, old loaded, options.skips)
+      and respects_bookings_and_skips(shown.ranked, old loaded, options.skips)
   }
 
-  claim before report.plan_report(panel, _, _, _, _, shown) {
-    if panel.slots.count(slot => not slot.is_booked) <= 16 { shown.plan.is_best_possible() }
+  claim before report.plan_report(market, _, _, _, _, shown) {
+    if market.slots.count(slot => not slot.is_booked) <= 16 { shown.plan.is_best_possible() }
   }
 
   // The Skipped line counts just the slots that are gone from the market that the plan is made of.
   claim before report.plan_report(_, _, _, left_out, _, shown) {
-    left_out.slot_count == (old whole).slots.size - shown.plan.purchase.slots.size
+    left_out.slot_count == (old loaded).slots.size - shown.plan.purchase.slots.size
   }
 
   // These come first, since a channel keeps its cap and its row even if all its slots are skipped.
-  limits = read_limits(whole, options)
-  channels = whole.channels()
+  limits = read_limits(loaded, options)
+  channels = loaded.channels()
 
-  skipped = skips.rule_out(edit whole, options.skips)
-  chosen = segment.select(whole, Criteria { wanted: options.targets, unwanted: options.except })
-  market = segment.counted(whole, chosen)
-  booked = Plan(market, limits, options.exposures)
-  outcome = search.best_plan(market, booked)
+  (market, skipped) = skips.rule_out(loaded, options.skips)
+  target = select(market, Criteria { wanted: options.targets, unwanted: options.except })
+  counted = counted_market(market, target)
+  booked = Plan(counted, limits, options.exposures)
+  outcome = search.best_plan(counted, booked)
   io.with_stdout(add => {
-    add(report.plan_report(whole, channels, chosen, skipped, booked, outcome))
-    if options.moves { add("\n{report.moves(market, booked, outcome.steps)}") }
+    add(report.plan_report(market, channels, target, skipped, booked, outcome))
+    if options.moves { add("\n{report.moves(counted, booked, outcome.steps)}") }
   })
 
   for name in skipped.kept {
@@ -256,35 +256,35 @@ fn print_plan(take whole: Market, options: PlanOptions) {
 
   if outcome.plan.score().reach == 0 {
     exposures = options.exposures.with_noun("exposure", "exposures")
-    nobody = if chosen is none { "nobody" } else { "nobody in the target" }
+    nobody = if target is none { "nobody" } else { "nobody in the target" }
     io.print_error("reach: warning: the plan reaches {nobody} with at least {exposures}")
   }
 }
 
-fn print_overlap(take whole: Market, options: OverlapOptions) {
+fn print_overlap(take loaded: Market, options: OverlapOptions) {
   spec asked = Criteria { wanted: options.targets, unwanted: options.except }
   claim before report.largest_overlaps(shown, _) {
-    segment.select(old whole, asked) returns chosen and shown == segment.counted(old whole, chosen)
+    select(old loaded, asked) returns target and shown == counted_market(old loaded, target)
   }
 
   claim before report.write_overlap_table(shown, _) {
-    segment.select(old whole, asked) returns chosen and shown == segment.counted(old whole, chosen)
+    select(old loaded, asked) returns target and shown == counted_market(old loaded, target)
   }
 
   criteria = Criteria { wanted: options.targets, unwanted: options.except }
-  market = match take segment.select(whole, criteria) {
-    some(chosen) => chosen.market
-    none => whole
+  counted = match take select(loaded, criteria) {
+    some(target) => target.market
+    none => loaded
   }
 
   if not options.csv {
-    io.with_stdout(add => add(report.largest_overlaps(market, options.top)))
+    io.with_stdout(add => add(report.largest_overlaps(counted, options.top)))
     return
   }
 
   // with_stdout's `add` can't be called beside a parallel loop, but it fails if any output was
   // lost.
-  report.write_overlap_table(market, bytes => Stdout.write(bytes))
+  report.write_overlap_table(counted, bytes => Stdout.write(bytes))
   io.with_stdout(add => add(""))
 }
 

@@ -54,12 +54,12 @@ test "a plan for some members can be measured in the whole panel" (
   exposures: FewExposures,
   picks: [Pick],
 ) {
-  whole = random_market(seed, 10, 8, weights)
-  (smaller, limits) = (whole.only([1, 4, 5, 9]), Limits { budget: 1000, caps: Map() })
-  var plan = Plan(smaller, limits, exposures)
+  market = random_market(seed, 10, 8, weights)
+  (counted, limits) = (market.only([1, 4, 5, 9]), Limits { budget: 1000, caps: Map() })
+  var plan = Plan(counted, limits, exposures)
   for added in picks { _ = plan.try_move(Move { added }) }
 
-  score = plan.measured_in(whole).score()
+  score = plan.measured_in(market).score()
   expect (score.reach, score.useful, -score.cost.units)
-    == model.goal(whole, plan.purchase.is_bought, exposures)
+    == model.goal(market, plan.purchase.is_bought, exposures)
 }

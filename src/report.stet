@@ -9,38 +9,38 @@ import ./plain_count { people_listed }
 import ./plan { Plan }
 import ./purchase { Move }
 import ./search { Outcome, Step }
-import ./segment { Criteria, Segment, counted }
+import ./target { Criteria, Target, counted_market }
 import ./skips { Skipped }
 import ./spelling
 import ./top_pairs { Pair }
 
-// With a segment, the plans have to be for its market. Some of the channels may have no slot left.
+// With a target, the plans have to be for its market. Some of the channels may have no slot left.
 pub fn plan_report(
-  whole: Market,
+  market: Market,
   channels: [Text],
-  chosen: Segment?,
+  target: Target?,
   skipped: Skipped,
   booked: Plan,
   outcome: Outcome,
 ) -> Text {
-  proved require have_same_terms(outcome.plan.purchase.slots, whole.slots)
+  proved require have_same_terms(outcome.plan.purchase.slots, market.slots)
 
   plan = outcome.plan
-  market = counted(whole, chosen)
+  counted = counted_market(market, target)
   tables = parallel.filled_by(4, table_number => match table_number {
-    0 => comparison(market.everyone(), booked, outcome)
+    0 => comparison(counted.everyone(), booked, outcome)
     1 => spending(channels, plan)
-    2 if chosen is none => reach_by_group(whole, none, plan)
-    2 => reach_by_group(whole, chosen, plan.measured_in(whole))
-    else => contributions(whole, chosen, plan)
+    2 if target is none => reach_by_group(market, none, plan)
+    2 => reach_by_group(market, target, plan.measured_in(market))
+    else => contributions(market, target, plan)
   })
 
-  "{heading(chosen, plan.tally.exposures)}{skipped_lines(skipped)}\n{tables.join("\n")}"
+  "{heading(target, plan.tally.exposures)}{skipped_lines(skipped)}\n{tables.join("\n")}"
 }
 
-fn heading(chosen: Segment?, times: Int) -> Text {
+fn heading(target: Target?, times: Int) -> Text {
   exposures = times.with_noun("exposure", "exposures")
-  criteria = chosen?.criteria else return "Goal: the most people with at least {exposures}\n"
+  criteria = target?.criteria else return "Goal: the most people with at least {exposures}\n"
 
   // This goes through `columns` so that a control character in a name can't reach the terminal.
   target_line = columns([["Target: {describe(criteria)}"]])
@@ -101,7 +101,7 @@ fn spending(channels: [Text], plan: Plan) -> Text {
   columns(rows)
 }
 
-fn reach_by_group(market: Market, chosen: Segment?, plan: Plan) -> Text {
+fn reach_by_group(market: Market, target: Target?, plan: Plan) -> Text {
   var header: List<Text> = ["Group", "People"]
   for times in levels(plan) { header.extend(["Reach {times}+", "Share"]) }
 
@@ -109,7 +109,7 @@ fn reach_by_group(market: Market, chosen: Segment?, plan: Plan) -> Text {
     header,
     group_row(market, plan, spelling.everyone, market.everyone()),
   ]
-  if chosen is some(Segment { members, .. }) {
+  if target is some(Target { members, .. }) {
     rows.push(group_row(market, plan, spelling.in_the_target, members))
   }
 
@@ -135,7 +135,7 @@ fn group_row(market: Market, plan: Plan, name: Str, members: Members) -> List<Te
   cells
 }
 
-fn contributions(whole: Market, chosen: Segment?, plan: Plan) -> Text {
+fn contributions(market: Market, target: Target?, plan: Plan) -> Text {
   if not plan.purchase.is_bought.has(true) { return "The plan has no slots.\n" }
 
   var header: List<Text> = ["Slot", "Channel", "Booked", "Price", "Audience"]
@@ -143,14 +143,14 @@ fn contributions(whole: Market, chosen: Segment?, plan: Plan) -> Text {
     header.push(if times == 1 { "Unique" } else { "Needed for {times}+" })
   }
 
-  market = counted(whole, chosen)
+  counted = counted_market(market, target)
   bought =
-    List.filled_by(market.slots.size, slot => slot).filter(slot => plan.purchase.is_bought[slot])
+    List.filled_by(counted.slots.size, slot => slot).filter(slot => plan.purchase.is_bought[slot])
   var rows: List<List<Text>> = [header]
-  rows.append(parallel.map(bought, slot => contribution_row(market, plan, slot)))
-  if chosen is not none {
+  rows.append(parallel.map(bought, slot => contribution_row(counted, plan, slot)))
+  if target is not none {
     rows[0].push("Affinity")
-    for row, cell in affinities(whole, market, bought) { rows[1 + row].push(cell) }
+    for row, cell in affinities(market, counted, bought) { rows[1 + row].push(cell) }
   }
 
   columns(rows, name_columns: 3)
@@ -175,21 +175,21 @@ fn contribution_row(market: Market, plan: Plan, index: Size) -> List<Text> {
   cells + levels(plan).map(times => plan.reach_lost_without(index, times).with_commas())
 }
 
-fn affinities(whole: Market, part: Market, slots: [Int]) -> List<Text> {
+fn affinities(market: Market, counted: Market, slots: [Int]) -> List<Text> {
   claim result.size == slots.size and every row, slot in slots {
     result[row] == plain_affinity(
-      part.audience(slot),
-      whole.audience(slot),
-      part.weights.sum(),
-      whole.weights.sum(),
+      counted.audience(slot),
+      market.audience(slot),
+      counted.weights.sum(),
+      market.weights.sum(),
     )
   }
 
-  of_panel = Share { part: part.population(), whole: whole.population() }
+  of_panel = Share { part: counted.population(), whole: market.population() }
   parallel.map(slots, slot => {
     of_audience = Share {
-      part: part.slots[slot].viewers.people(part.weights),
-      whole: whole.slots[slot].viewers.people(whole.weights),
+      part: counted.slots[slot].viewers.people(counted.weights),
+      whole: market.slots[slot].viewers.people(market.weights),
     }
 
     affinity(of_audience, of_panel)

@@ -22,11 +22,11 @@ pub spec fn is_ruled_out(slot_name: [u8], names: [Text]) -> Bool {
 }
 
 // The market has lost the slots that are ruled out and aren't booked, and nothing else.
-pub spec fn is_left_of(left: Market, whole: Market, names: [Text]) -> Bool {
-  left.weights == whole.weights
-    and left.groups == whole.groups
-    and left.slots
-      == whole.slots.filter(slot => slot.is_booked or not is_ruled_out(slot.name, names))
+pub spec fn is_left_of(market: Market, loaded: Market, names: [Text]) -> Bool {
+  market.weights == loaded.weights
+    and market.groups == loaded.groups
+    and market.slots
+      == loaded.slots.filter(slot => slot.is_booked or not is_ruled_out(slot.name, names))
 }
 
 fn matches(name: Str, slot: Slot) -> Bool {
@@ -42,25 +42,28 @@ fn matches_any(names: [Text], slot: Slot) -> Bool {
   names.any(name => matches(name, slot))
 }
 
-// Deletes the slots that these names match, apart from booked ones, which every plan has to keep.
-pub fn rule_out(edit market: Market, names: [Text]) -> Skipped {
+// Returns the market without the slots that these names match, apart from booked ones, which every
+// plan has to keep.
+pub fn rule_out(take loaded: Market, names: [Text]) -> (Market, Skipped) {
   claim succeeds
-    == every name in names { (old market).slots.any(slot => is_match(name, slot.name)) }
+    == every name in names { (old loaded).slots.any(slot => is_match(name, slot.name)) }
   claim if succeeds {
-    is_left_of(market, old market, names) and result.names == names
+    is_left_of(result.0, old loaded, names) and result.1.names == names
   }
 
   claim if succeeds {
-    result.slot_count
-      == (old market).slots.count(slot => not slot.is_booked and is_ruled_out(slot.name, names))
+    result.1.slot_count
+      == (old loaded).slots.count(slot => not slot.is_booked and is_ruled_out(slot.name, names))
   }
 
   for name in names {
-    if not market.slots.any(slot => matches(name, slot)) { fail UnmatchedSkip { name } }
+    if not loaded.slots.any(slot => matches(name, slot)) { fail UnmatchedSkip { name } }
   }
 
-  size_before = market.slots.size
+  size_before = loaded.slots.size
+  var market = loaded
   market.slots.retain(slot => slot.is_booked or not matches_any(names, slot))
   kept = market.slots.filter(slot => matches_any(names, slot)).map(slot => slot.name)
-  Skipped { names, slot_count: size_before - market.slots.size, kept }
+  skipped = Skipped { names, slot_count: size_before - market.slots.size, kept }
+  (market, skipped)
 }

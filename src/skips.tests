@@ -7,8 +7,8 @@ import ./search
 const slot_names: List<Text> = ["tv", "tv1", "TV2", "my tv", "t*", "t*v", "télé"]
 
 fn deleted_by(names: [Text]) -> List<Text> {
-  var market = market_of(slot_names.map(name => slot_of(name: name)))
-  skipped = rule_out(edit market, names)
+  loaded = market_of(slot_names.map(name => slot_of(name: name)))
+  (market, skipped) = rule_out(loaded, names)
   deleted = slot_names.filter(name => market.slots.all(slot => slot.name != name))
   expect skipped == Skipped { names, slot_count: deleted.size, kept: [] }
   deleted
@@ -37,21 +37,21 @@ test "a name that matches no slot is refused" {
 }
 
 test "a star is refused in a market with no slots" {
-  var market = market_of([])
-  expect rule_out(edit market, ["*"]) fails UnmatchedSkip { name: "*" }
+  expect rule_out(market_of([]), ["*"]) fails UnmatchedSkip { name: "*" }
 }
 
 test "a booked slot is matched, but stays and isn't counted" {
-  var market = market_of(["tv1", "tv2", "blog"].map(name => slot_of(name: name)))
-  for edit slot in market.slots[1..] { slot.is_booked = true }
+  var loaded = market_of(["tv1", "tv2", "blog"].map(name => slot_of(name: name)))
+  for edit slot in loaded.slots[1..] { slot.is_booked = true }
   names: List<Text> = ["tv*", "tv2"]
-  expect rule_out(edit market, names) == Skipped { names, slot_count: 1, kept: ["tv2"] }
+  (market, skipped) = rule_out(loaded, names)
+  expect skipped == Skipped { names, slot_count: 1, kept: ["tv2"] }
   expect market.slots.map(slot => slot.name) == ["tv2", "blog"]
 }
 
 // Returns, for each slot of the market as it was before any were deleted, whether the plan has it.
-fn bought_in(whole: Market, plan: Plan) -> List<Bool> {
-  whole.slots.map(slot => plan.purchase.slots.find(slot) is some(i) and plan.purchase.is_bought[i])
+fn bought_in(loaded: Market, plan: Plan) -> List<Bool> {
+  loaded.slots.map(slot => plan.purchase.slots.find(slot) is some(i) and plan.purchase.is_bought[i])
 }
 
 test "no skipped slot is chosen, and no move among the rest would improve the plan" (
@@ -61,21 +61,21 @@ test "no skipped slot is chosen, and no move among the rest would improve the pl
   room: u8,
   tv_room: u8,
 ) {
-  whole = random_market(seed, 12, 12, weights)
-  limits = limits_with_room(whole, Int(room) * 25, Int(tv_room) * 25)
-  var left = copy whole, rng = random.new(~seed)
-  pick = rng.below(whole.slots.size)
-  _ = rule_out(edit left, ["slot 1*", "slot {pick}"])
+  loaded = random_market(seed, 12, 12, weights)
+  limits = limits_with_room(loaded, Int(room) * 25, Int(tv_room) * 25)
+  var rng = random.new(~seed)
+  pick = rng.below(loaded.slots.size)
+  (market, _) = rule_out(loaded, ["slot 1*", "slot {pick}"])
   ruled_out: List<Int> = [1, 10, 11, pick]
 
-  outcome = search.best_plan(left, Plan(left, limits, exposures))
-  (is_bought, is_ranked) = (bought_in(whole, outcome.plan), bought_in(whole, outcome.ranked))
-  expect model.keeps_rules(whole, is_bought, limits)
+  outcome = search.best_plan(market, Plan(market, limits, exposures))
+  (is_bought, is_ranked) = (bought_in(loaded, outcome.plan), bought_in(loaded, outcome.ranked))
+  expect model.keeps_rules(loaded, is_bought, limits)
   for i in ruled_out {
-    expect is_bought[i] == whole.slots[i].is_booked and is_ranked[i] == whole.slots[i].is_booked
+    expect is_bought[i] == loaded.slots[i].is_booked and is_ranked[i] == loaded.slots[i].is_booked
   }
 
-  for move in model.improving_moves(whole, is_bought, limits, exposures) {
+  for move in model.improving_moves(loaded, is_bought, limits, exposures) {
     expect move.added is some(slot) and ruled_out.has(slot)
   }
 }

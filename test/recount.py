@@ -125,19 +125,19 @@ def check_target():
     for member, row in panel.items():
         for group in row["groups"].split(";"):
             by_group.setdefault(group, set()).add(member)
-    chosen = (by_group["women"] | by_group["age 35-54"]) - by_group["age 18-34"]
-    by_group["In the target"] = chosen
-    write_market_of("chosen", chosen)
+    target = (by_group["women"] | by_group["age 35-54"]) - by_group["age 18-34"]
+    by_group["In the target"] = target
+    write_market_of("target", target)
 
     for form in ("--top=200", "--csv"):
-        assert run("overlap", "market", form, *options) == run("overlap", "chosen", form)
+        assert run("overlap", "market", form, *options) == run("overlap", "target", form)
 
     # Drafts matter most on a small budget.
     for budget, exposures in ((BUDGET // 5, 2), (BUDGET // 5, 4), (BUDGET, 1), (BUDGET, EXPOSURES)):
         command = ["plan", "--budget", budget, "--exposures", exposures, "--moves"]
         report = run(*command, "market", *options)
         _, comparison, spending, groups, contributions, moves = map(body, report.split("\n\n"))
-        plain = list(map(body, run(*command, "chosen").split("\n\n")))
+        plain = list(map(body, run(*command, "target").split("\n\n")))
         assert (comparison, spending, moves) == (plain[1], plain[2], plain[5])
         assert [row[:-1] for row in contributions] == plain[4]
 
@@ -147,9 +147,9 @@ def check_target():
             assert number(size) == people(by_group[group])
             assert number(reach) == people(m for m in by_group[group] if times[m] >= exposures)
 
-        usual_share = Fraction(people(chosen), people(panel))
+        usual_share = Fraction(people(target), people(panel))
         for name, *_, affinity in contributions:
-            share = Fraction(people(viewers(name) & chosen), people(viewers(name)))
+            share = Fraction(people(viewers(name) & target), people(viewers(name)))
             assert number(affinity) == int(100 * share / usual_share + Fraction(1, 2))
 
 

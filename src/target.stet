@@ -1,5 +1,4 @@
-// The target audience that --target and --except choose. The code calls it a segment, since
-// elsewhere a target is a number of exposures.
+// The target audience that --target and --except choose.
 import unicode
 import ./market { Group, Market, Member, Members }
 import ./plain_count { is_listed }
@@ -50,54 +49,54 @@ spec fn Criteria.are_good_for(self, market: Market) -> Bool {
 
 pub type BadCriteria = unknown_group(Text) | nobody
 
-pub type Segment {
+pub type Target {
   pub readonly criteria: Criteria,
   pub readonly members: Members,  // Their numbers in the whole panel.
   pub readonly market: Market,    // The market without anyone else.
 }
 
-// The segment has just the members who meet the criteria. They're in order, so each is there once.
-pub spec fn is_selection(segment: Segment?, whole: Market, criteria: Criteria) -> Bool {
-  chosen = segment else return criteria.wanted.is_empty() and criteria.unwanted is none
-  chosen.criteria == criteria
-    and chosen.market.is_cut_from(whole, chosen.members)
+// The target has just the members who meet the criteria. They're in order, so each is there once.
+pub spec fn is_selection(selected: Target?, market: Market, criteria: Criteria) -> Bool {
+  target = selected else return criteria.wanted.is_empty() and criteria.unwanted is none
+  target.criteria == criteria
+    and target.market.is_cut_from(market, target.members)
     and every m: Int {
-      is_listed(chosen.members, m) == criteria.are_met_by(whole, m)
+      is_listed(target.members, m) == criteria.are_met_by(market, m)
     }
 }
 
-// Returns none if there are no criteria, so that the whole market can be used as it is.
-pub fn select(whole: Market, criteria: Criteria) -> Segment? {
-  claim if succeeds { is_selection(result, whole, criteria) }
+// Returns none if there are no criteria, so that the market can be used as it is.
+pub fn select(market: Market, criteria: Criteria) -> Target? {
+  claim if succeeds { is_selection(result, market, criteria) }
   claim if criteria.wanted.is_empty() and criteria.unwanted is none {
     succeeds and result is none
   } else {
-    succeeds == criteria.are_good_for(whole)
+    succeeds == criteria.are_good_for(market)
   }
 
   if criteria.wanted.is_empty() and criteria.unwanted is none { return none }
 
-  var members = whole.everyone()
+  var members = market.everyone()
   for done, groups in criteria.wanted {
-    invariant every earlier in criteria.wanted[..done] { are_known(whole, earlier.names) }
+    invariant every earlier in criteria.wanted[..done] { are_known(market, earlier.names) }
     invariant every m: Int {
       is_listed(members, m)
-        == (0 <= m < whole.weights.size and every earlier in criteria.wanted[..done] {
-          is_in_any(whole.groups, earlier.names, m)
+        == (0 <= m < market.weights.size and every earlier in criteria.wanted[..done] {
+          is_in_any(market.groups, earlier.names, m)
         })
     }
 
-    is_wanted = marks_for(whole, groups.names)
+    is_wanted = marks_for(market, groups.names)
     members = members.filter(member => is_wanted[member])
   }
 
   if criteria.unwanted is some(groups) {
-    is_unwanted = marks_for(whole, groups.names)
+    is_unwanted = marks_for(market, groups.names)
     members = members.filter(member => not is_unwanted[member])
   }
 
-  if members.all(member => whole.weights[member] == 0) { fail BadCriteria.nobody }
-  Segment { criteria, market: whole.only(members), members }
+  if members.all(member => market.weights[member] == 0) { fail BadCriteria.nobody }
+  Target { criteria, market: market.only(members), members }
 }
 
 // Returns, for each member of the panel, whether they're in any of these groups.
@@ -136,6 +135,6 @@ fn mark_all(edit marks: [Bool], members: [Member]) {
 }
 
 // Returns the market of just the people who count.
-pub fn counted(whole: Market, segment: Segment?) -> read Market {
-  if segment is some(chosen) { chosen.market } else { whole }
+pub fn counted_market(market: Market, target: Target?) -> read Market {
+  if target is some(Target { market: theirs, .. }) { theirs } else { market }
 }
