@@ -23,6 +23,9 @@ pub fn Score.beats(self, other: Score) -> Bool {
 
 pub spec fn Score.goal(self) -> (Int, Int, Int) { (@reach, @useful, -@cost.units) }
 
+// An accepted move, and the score that it led to.
+pub data Step { move: Move, score: Score }
+
 // The plain count: how many of the bought slots this member saw.
 pub spec fn times_seen(slots: [Slot], is_bought: [Bool], member: Int) -> Int {
   range_list(0, slots.size).sum(i => seen_once(slots, is_bought, member, i))

@@ -6,9 +6,9 @@ import ./market { Market, Members, Money, have_same_terms }
 import ./number_text { add_cells }
 import ./overlap { Overlap, batch_strips }
 import ./plain_count { people_listed }
-import ./plan { Plan }
+import ./plan { Plan, Step }
 import ./purchase { Move }
-import ./search { Outcome, Step }
+import ./search { Outcome }
 import ./target { Criteria, Target, counted_market }
 import ./skips { Skipped }
 import ./spelling

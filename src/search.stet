@@ -5,13 +5,10 @@ import ./catalog { Catalog, Offer }
 import ./drafts
 import ./gains { Fringe, Gains, Margin }
 import ./market { Market }
-import ./plan { Plan, Score }
+import ./plan { Plan, Score, Step }
 import ./purchase { Move }
 import ./short_list
 import ./tally { Tally }
-
-// An accepted move, and the score that it led to.
-pub data Step { move: Move, score: Score }
 
 pub data Outcome {
   plan: Plan,
@@ -37,37 +34,29 @@ pub fn best_plan(market: Market, booked: Plan) -> Outcome {
   }
 
   // Drafts never make the plan worse.
-  claim not best_by_rankings(Search(market, booked)).plan.score().beats(result.plan.score())
+  claim not best_without_drafts(Search(market, booked)).plan.score().beats(result.plan.score())
 
-  start = Search(market, booked)
-  var best = best_by_moves(start)
+  var best = best_with_drafts(Search(market, booked))
   if short_list.best(booked) is some(choice) and choice.score.beats(best.plan.score()) {
-    // Each slot of a best plan gives someone a useful exposure, so adding it improves the goal.
-    var search = copy start
-    search.finish_from(choice.slots)
-    if search.plan.score() != choice.score {
-      panic("the short list's table and the member-by-member count disagree")
-    }
-
-    (best.plan, best.steps) = (search.plan, search.steps)
+    (best.plan, best.steps) = choice.added_to(booked)
   }
 
   best
 }
 
 // This is all of the search that a long list gets.
-fn best_by_moves(take start: Search) -> Outcome {
+fn best_with_drafts(take start: Search) -> Outcome {
   claim result.plan.has_same_inputs(start.plan) and result.ranked.has_same_inputs(start.plan)
-  claim not best_by_rankings(start).plan.score().beats(result.plan.score())
+  claim not best_without_drafts(start).plan.score().beats(result.plan.score())
 
-  var best = best_by_rankings(start)
+  var best = best_without_drafts(start)
   if start.plan.tally.exposures == 1 { return best }
 
   // With more exposures, a slot seldom pays without others that share its viewers. The rankings
   // judge each slot alone, so searches also start from drafts, which are whole sets of slots.
   searches = parallel.map(drafts.best(start.catalog, start.plan), slots => {
     var search = copy start
-    search.finish_from(slots)
+    search.finish_draft(slots)
     search
   })
 
@@ -80,7 +69,7 @@ fn best_by_moves(take start: Search) -> Outcome {
   best
 }
 
-fn best_by_rankings(take start: Search) -> Outcome {
+fn best_without_drafts(take start: Search) -> Outcome {
   claim result.plan.has_same_inputs(start.plan) and result.ranked.has_same_inputs(start.plan)
 
   var best = copy start, by_gain = copy start, by_size = copy start, ranked = copy start.plan
@@ -136,8 +125,8 @@ fn Search.finish(edit self, ranking: Ranking) {
   @improve()
 }
 
-// The slots have to fit the limits together. Any that would give no useful exposure is left out.
-fn Search.finish_from(edit self, slots: [Size]) {
+// A draft's slots fit the limits together. Any that would give no useful exposure is left out.
+fn Search.finish_draft(edit self, slots: [Size]) {
   claim @plan.has_same_inputs(old @plan)
 
   for slot in slots {

@@ -11,7 +11,11 @@ import ./purchase { Limits }
 // The markets here are mostly short lists, whose best plans would hide a fault in the search that
 // a long one gets. So this gives a run of the test to each.
 fn each_search(market: Market, booked: Plan) -> Outcome {
-  if each(false, true) { best_plan(market, booked) } else { best_by_moves(Search(market, booked)) }
+  if each(false, true) {
+    best_plan(market, booked)
+  } else {
+    best_with_drafts(Search(market, booked))
+  }
 }
 
 // Replays the steps in the model, and returns what they buy.
@@ -74,7 +78,7 @@ fn expect_best_possible(market: Market, limits: Limits, exposures: Int) {
   expect model.goal(market, is_bought, exposures) == best_goal
 
   // A plan that the moves found is kept if it's as good.
-  usual = best_by_moves(Search(market, booked))
+  usual = best_with_drafts(Search(market, booked))
   expect outcome.ranked.purchase.is_bought == usual.ranked.purchase.is_bought
   if model.goal(market, usual.plan.purchase.is_bought, exposures) == best_goal {
     expect outcome.steps == usual.steps
@@ -116,11 +120,11 @@ test "a list is short with 16 slots that aren't booked, and not with 17" {
 // one.
 fn expect_plain_moves(market: Market, limits: Limits, exposures: Int) {
   booked = Plan(market, limits, exposures)
-  plain = best_by_rankings(Search(market, booked))
+  plain = best_without_drafts(Search(market, booked))
   expect (plain.steps.map(step => step.move), plain.ranked.purchase.is_bought)
     == plain_search(market, limits, exposures)
 
-  outcome = best_by_moves(Search(market, booked))
+  outcome = best_with_drafts(Search(market, booked))
   expect outcome.ranked.purchase.is_bought == plain.ranked.purchase.is_bought
   if outcome.steps != plain.steps {
     expect exposures >= 2

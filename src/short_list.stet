@@ -7,7 +7,7 @@ part short_list_proof
 
 import ./market { Members }
 import ./plain_count { is_listed, weight_of }
-import ./plan { Plan, Score, one_more_slot, saw, times_seen }
+import ./plan { Plan, Score, Step, one_more_slot, saw, times_seen }
 import ./purchase { Move, Purchase, is_within_limits, less_is_within_limits, moved }
 
 // Each slot more would double the time and the memory.
@@ -15,6 +15,28 @@ const most_slots = 16
 
 // The slots to add to the bookings, in order, and the score that they lead to.
 pub data Choice { slots: List<Size>, score: Score }
+
+// Returns the plan that the choice makes, and the steps that add its slots.
+pub fn Choice.added_to(self, booked: Plan) -> (Plan, List<Step>) {
+  from booked
+  claim result.0.has_same_inputs(booked) and result.0.score() == @score
+
+  var plan = copy booked, steps = List<Step>()
+  for slot in @slots {
+    move = Move { added: slot }
+    if not plan.try_move(move) {
+      panic("each slot of a best plan fits, and gives a useful exposure")
+    }
+
+    steps.push(Step { move, score: plan.score() })
+  }
+
+  if plan.score() != @score {
+    panic("the short list's table and the member-by-member count disagree")
+  }
+
+  (plan, steps)
+}
 
 // Returns none if there are too many slots to choose from.
 pub fn best(booked: Plan) -> Choice? {
