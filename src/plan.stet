@@ -200,18 +200,21 @@ pub fn Plan.try_move(edit self, move: Move) -> Bool {
   false
 }
 
-// No choice of slots that has the bookings, and is within the limits, is better on the goal.
-pub spec fn Plan.is_best_possible(self) -> Bool {
-  slots = @purchase.slots
+// No choice of slots that has these bookings, and is within the plan's limits, does better.
+pub spec fn Plan.no_choice_beats(self, goal: (Int, Int, Int), is_booked: [Bool]) -> Bool {
   every rival: [Bool] {
-    if rival.size == slots.size
-        and (every i, slot in slots {
-          if slot.is_booked { rival[i] }
+    if rival.size == is_booked.size
+        and (every i in 0..rival.size {
+          if is_booked[i] { rival[i] }
         })
-        and is_within_limits(slots, rival, @purchase.limits) {
-      @goal_with(rival) <= @goal_with(@purchase.is_bought)
+        and is_within_limits(@purchase.slots, rival, @purchase.limits) {
+      @goal_with(rival) <= goal
     }
   }
+}
+
+pub spec fn Plan.is_best_possible(self) -> Bool {
+  @no_choice_beats(@goal_with(@purchase.is_bought), @purchase.slots.map(slot => slot.is_booked))
 }
 
 // A member's weight if they saw at least `times` of the bought slots, and otherwise nothing.
@@ -274,14 +277,4 @@ pub fn Plan.reach_lost_without(self, slot: Size, times: Exposures) -> Int {
   }
 
   people
-}
-
-// The score that moves are judged by is the plain count too.
-pub proof fn score_is_plain_count(plan: Plan) {
-  claim plan.score().reach == range_list(0, plan.tally.weights.size)
-    .sum(m => { plan.weight_if_reached(m, plan.tally.exposures) })
-  claim plan.score().useful == range_list(0, plan.tally.weights.size).sum(m => {
-    weight_of(plan.tally.weights, m)
-      * min(times_seen(plan.purchase.slots, plan.purchase.is_bought, m), plan.tally.exposures)
-  })
 }

@@ -42,17 +42,7 @@ pub fn Choice.added_to(self, booked: Plan) -> (Plan, List<Step>) {
 pub fn best(booked: Plan) -> Choice? {
   spec is_booked = booked.purchase.is_bought
   claim (result is none) == (is_booked.count(each => not each) > 16)
-  claim if result is some(choice) {
-    every rival: [Bool] {
-      if rival.size == is_booked.size
-          and (every i in 0..rival.size {
-            if is_booked[i] { rival[i] }
-          })
-          and is_within_limits(booked.purchase.slots, rival, booked.purchase.limits) {
-        booked.goal_with(rival) <= choice.score.goal()
-      }
-    }
-  }
+  claim if result is some(choice) { booked.no_choice_beats(choice.score.goal(), is_booked) }
 
   var open = List<Size>()
   for slot, is_bought in booked.purchase.is_bought {
