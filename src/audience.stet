@@ -48,12 +48,20 @@ pub fn Audience.new(members: Members) -> Audience {
 pub fn Audience.of_any(take members: List<Member>) -> Audience {
   claim every m: Int { is_listed(result.plain(), m) == is_listed(old members, m) }
 
+  pack(distinct_members(members))
+}
+
+// Returns the members in ascending order, each once.
+pub fn distinct_members(take members: List<Member>) -> List<Member> {
+  claim is_in_order(result)
+  claim every m: Int { is_listed(result, m) == is_listed(old members, m) }
+
   if not is_ascending(members) {
     members.sort_by_int(member => Int(member))
     members.dedup()
   }
 
-  pack(members)
+  members
 }
 
 simd fn is_ascending(members: [Member]) -> Bool {

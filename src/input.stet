@@ -2,8 +2,8 @@
 // most markets, and leaves this to read the rest and to say what's wrong with a file.
 import csv
 import unicode
-import ./audience { Audience }
-import ./market { Amount, Group, Market, Member, Members, Money, Slot, Weight }
+import ./audience { Audience, distinct_members }
+import ./market { Amount, Group, Market, Member, Money, Slot, Weight }
 import ./plain_count { is_listed }
 import ./spelling { Spellings, are_channels_unlike, are_groups_unlike }
 
@@ -31,7 +31,7 @@ pub fn read_market(panel_text: Str, slots_text: Str, seen_text: Str) -> Market {
   var slots_without_rows = List<Text>()
   for index, listed in take viewers {
     match take listed {
-      some(members) => slots[index].viewers = Audience(distinct_members(members))
+      some(members) => slots[index].viewers = Audience.of_any(members)
       none => slots_without_rows.push(slots[index].name)
     }
   }
@@ -294,12 +294,4 @@ fn read_viewers(text: Str, panel: [Panelist], slots: [Slot]) -> List<List<Member
   }
 
   viewers
-}
-
-fn distinct_members(take members: List<Member>) -> Members {
-  claim every m: Int { is_listed(result, m) == is_listed(old members, m) }
-
-  members.sort_by_int(member => Int(member))
-  members.dedup()
-  members
 }
