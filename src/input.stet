@@ -3,7 +3,7 @@
 import csv
 import unicode
 import ./audience { Audience, distinct_members }
-import ./market { Amount, Group, Market, Member, Money, Slot, Weight }
+import ./market { Amount, Group, Market, Member, Money, Slot, Weight, have_same_terms }
 import ./plain_count { is_listed }
 import ./spelling { Spellings, are_channels_unlike, are_groups_unlike }
 
@@ -15,29 +15,43 @@ pub table File | file_name: Str {
 
 pub data Mistake { file: File, line: Int, message: Text }
 
-pub fn read_market(panel_text: Str, slots_text: Str, seen_text: Str) -> Market {
-  claim if succeeds {
-    are_channels_unlike(result.slots) and are_groups_unlike(result.groups)
-  }
+// What either reader makes of the files.
+pub data Reading {
+  market: Market,
+  slots_without_rows: List<Text>,  // The names that seen.csv leaves out, in slots.csv's order.
+}
 
-  claim if succeeds and read_panel(panel_text) returns rows {
-    result.weights == rows.map(row => row.weight)
-      and are_groups_of(result.groups, rows.map(row => row.groups))
-  }
+// Gives each slot its viewers, which are none if seen.csv has no row for it.
+pub fn Reading.new(take market: Market, take viewers: List<Audience?>) -> Reading {
+  claim result.market.weights == old market.weights and result.market.groups == old market.groups
+  claim have_same_terms(result.market.slots, old market.slots)
 
-  panel = read_panel(panel_text)
-  var slots = read_slots(slots_text)
-  viewers = read_viewers(seen_text, panel, slots)
   var slots_without_rows = List<Text>()
   for index, listed in take viewers {
     match take listed {
-      some(members) => slots[index].viewers = Audience.of_any(members)
-      none => slots_without_rows.push(slots[index].name)
+      some(audience) => market.slots[index].viewers = audience
+      none => slots_without_rows.push(market.slots[index].name)
     }
   }
 
+  Reading { market, slots_without_rows }
+}
+
+pub fn read_market(panel_text: Str, slots_text: Str, seen_text: Str) -> Reading {
+  claim if succeeds {
+    are_channels_unlike(result.market.slots) and are_groups_unlike(result.market.groups)
+  }
+
+  claim if succeeds and read_panel(panel_text) returns rows {
+    result.market.weights == rows.map(row => row.weight)
+      and are_groups_of(result.market.groups, rows.map(row => row.groups))
+  }
+
+  panel = read_panel(panel_text)
+  slots = read_slots(slots_text)
+  viewers = read_viewers(seen_text, panel, slots)
   weights = panel.map(member => member.weight)
-  Market { weights, groups: groups_of(panel), slots, slots_without_rows }
+  Reading(Market { weights, groups: groups_of(panel), slots }, viewers)
 }
 
 // A CSV file with a header, whose failures say which file and line they're about.
@@ -272,25 +286,32 @@ pub fn parse_money(text: Str) -> Money? {
 
 const digits = ascii_set("0123456789")
 
-// Returns the members who saw each slot, as they're listed, so a member may be repeated. A slot
-// with no row has no list.
-fn read_viewers(text: Str, panel: [Panelist], slots: [Slot]) -> List<List<Member>?> {
+// Returns who saw each slot, or none for a slot with no row.
+fn read_viewers(text: Str, panel: [Panelist], slots: [Slot]) -> List<Audience?> {
   var member_by_id = Map<Text, Member>(), slot_by_name = Map<Text, Size>()
   for index, member in panel { member_by_id[member.id] = Member(index) }
   for index, slot in slots { slot_by_name[slot.name] = index }
 
   var sheet = Sheet.open(:seen, text, ["slot", "members"])
-  var viewers: List<List<Member>?> = List.filled(slots.size, none)
+  var listed: List<List<Member>?> = List.filled(slots.size, none)
   while sheet.next() {
     name = sheet.name("slot")
     slot = slot_by_name.get(name) else fail sheet.mistake("slot \"{name}\" isn't in slots.csv")
-    var members = viewers[slot].take() else List<Member>()
+    var members = listed[slot].take() else List<Member>()
     for id in unicode.words(sheet.cell("members")) {
       member = member_by_id.get(id) else fail sheet.mistake("member \"{id}\" isn't in panel.csv")
       members.push(member)
     }
 
-    viewers[slot] = members
+    listed[slot] = members
+  }
+
+  var viewers = List<Audience?>()
+  for list in take listed {
+    viewers.push(match take list {
+      some(members) => Audience.of_any(members)
+      none => none
+    })
   }
 
   viewers

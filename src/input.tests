@@ -5,7 +5,9 @@ const slots = "slot,channel,price,booked\nnews,tv,12.50,yes\n\"quiz, late\",radi
 const seen = "slot,members\nnews,ann bo\n\"quiz, late\",cy\n"
 
 test "members are numbered in order, and groups are in order of their names" {
-  expect read_market(panel, slots, seen) == Market {
+  reading = read_market(panel, slots, seen)
+  expect reading.slots_without_rows.is_empty()
+  expect reading.market == Market {
     weights: [300, 100, 200],
     groups: [
       Group { name: "men", members: [1] },
@@ -32,7 +34,7 @@ test "members are numbered in order, and groups are in order of their names" {
 }
 
 test "a member who's listed twice for a slot counts once" {
-  market = read_market(panel, slots, "slot,members\nnews,ann bo ann\nnews,bo\n")
+  market = read_market(panel, slots, "slot,members\nnews,ann bo ann\nnews,bo\n").market
   expect market.people(market.slots[0].viewers.members()) == 400
   expect market.slots[1].viewers.members().is_empty()
 }

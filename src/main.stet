@@ -105,7 +105,7 @@ fn load(folder: Path) -> Market {
   }
 
   // Whatever stops the quick reader, the plain one gets past it or reports it.
-  market = load_quickly(folder) catch _ {
+  reading = load_quickly(folder) catch _ {
     input.read_market(
       file_text(folder, :panel),
       file_text(folder, :slots),
@@ -114,8 +114,8 @@ fn load(folder: Path) -> Market {
   }
 
   // This comes before any output, so that a closed pipe can't lose it.
-  warn_of_missing_rows(market.slots_without_rows)
-  market
+  warn_of_missing_rows(reading.slots_without_rows)
+  reading.market
 }
 
 fn warn_of_missing_rows(slot_names: [Text]) {
@@ -130,7 +130,7 @@ const piece_bytes = 256 * 1024
 // Huge pages save time on a file of this size, and would only waste memory on a small one.
 const large_file_bytes = 16 * 1024 * 1024
 
-fn load_quickly(folder: Path) -> Market {
+fn load_quickly(folder: Path) -> input.Reading {
   (panel, seen) = (io.open(file_path(folder, :panel)), io.open(file_path(folder, :seen)))
   if seen.size() >= large_file_bytes { cores.use_huge_pages() }
   panel.fail_if_changed(() => seen.fail_if_changed(() => {

@@ -31,12 +31,7 @@ pub spec fn have_same_terms(these: [Slot], those: [Slot]) -> Bool {
   }
 }
 
-pub data Market {
-  weights: List<Weight>,
-  groups: List<Group>,
-  slots: List<Slot>,
-  slots_without_rows: List<Text> = [],  // The names that seen.csv leaves out, in slots.csv's order.
-}
+pub data Market { weights: List<Weight>, groups: List<Group>, slots: List<Slot> }
 
 // Returns the number of people that these members stand for.
 pub fn Market.people(self, members: [Member]) -> Int {

@@ -11,9 +11,9 @@ import parallel
 import unicode
 import ./audience { Audience }
 import ./input {
-  File, are_groups_of, has_name, is_filed_under, is_in_group, names_group, parse_weight,
+  File, Reading, are_groups_of, has_name, is_filed_under, is_in_group, names_group, parse_weight,
 }
-import ./market { Group, Market, Member, Weight }
+import ./market { Group, Market, Member, Slot, Weight }
 import ./plain_count { is_listed }
 import ./roster { Roster }
 import ./spelling { Spellings, are_channels_unlike, are_groups_unlike }
@@ -29,10 +29,10 @@ pub fn read_market(
   seen_size: Size,
   piece_bytes: Size,
   read: concurrent fn(File, Size, edit [u8]) -> Int fails io.Error,
-) -> Market {
+) -> Reading {
   require piece_bytes > 0
   claim if succeeds {
-    are_channels_unlike(result.slots) and are_groups_unlike(result.groups)
+    are_channels_unlike(result.market.slots) and are_groups_unlike(result.market.groups)
   }
 
   (roster, weights, groups) = read_panel(panel_size, piece_bytes, read)
@@ -47,33 +47,9 @@ pub fn read_market(
     group_names.check_commas(group.name) catch _ { fail Unusual {} }
   }
 
-  var slots = input.read_slots(slots_text) catch _ { fail Unusual {} }
-  var slot_by_name = Map<Text, Size>()
-  for index, slot in slots { slot_by_name[slot.name] = index }
-
-  seen_columns = Columns(lines_between(:seen, 0, 1, read), ["slot", "members"])
-  var sightings = cores.fold(
-    piece_starts(seen_size, piece_bytes),
-    :in_order,
-    List.filled(slots.size, Sightings {}),
-    start => {
-      lines = lines_between(:seen, start, start + piece_bytes, read)
-      read_seen_part(lines, seen_columns, slot_by_name, roster)
-    },
-    (edit by_slot, take part) => add_part(edit by_slot, part),
-  )
-
-  sightings.parallel_each((_, edit sighted) => sighted.merge())
-  var slots_without_rows = List<Text>()
-  for index, edit sighted in sightings {
-    if sighted.packed.pop() is some(viewers) {
-      slots[index].viewers = viewers
-    } else if not sighted.has_blank_row {
-      slots_without_rows.push(slots[index].name)
-    }
-  }
-
-  Market { weights, groups, slots, slots_without_rows }
+  slots = input.read_slots(slots_text) catch _ { fail Unusual {} }
+  viewers = read_viewers(seen_size, piece_bytes, slots, roster, read)
+  Reading(Market { weights, groups, slots }, viewers)
 }
 
 fn read_panel(
@@ -92,6 +68,33 @@ fn read_panel(
   )
 
   (roster else fail Unusual {}, weights, groups)
+}
+
+// Returns who saw each slot, or none for a slot with no row.
+fn read_viewers(
+  size: Size,
+  piece_bytes: Size,
+  slots: [Slot],
+  roster: Roster,
+  read: concurrent fn(File, Size, edit [u8]) -> Int fails io.Error,
+) -> List<Audience?> {
+  var slot_by_name = Map<Text, Size>()
+  for index, slot in slots { slot_by_name[slot.name] = index }
+
+  columns = Columns(lines_between(:seen, 0, 1, read), ["slot", "members"])
+  var sightings = cores.fold(
+    piece_starts(size, piece_bytes),
+    :in_order,
+    List.filled(slots.size, Sightings {}),
+    start => {
+      lines = lines_between(:seen, start, start + piece_bytes, read)
+      read_seen_part(lines, columns, slot_by_name, roster)
+    },
+    (edit by_slot, take part) => add_part(edit by_slot, part),
+  )
+
+  sightings.parallel_each((_, edit sighted) => sighted.merge())
+  List.filled_by(slots.size, slot => sightings[slot].packed.pop())
 }
 
 // The header is the line that starts at 0, so the first piece starts at 1.
@@ -269,8 +272,9 @@ fn add_part(edit by_slot: [Sightings], take part: SeenPart) {
   for (slot, viewers) in take part.packed { by_slot[slot].packed.push(viewers) }
 }
 
-// Leaves everyone in at most one Audience.
+// Leaves everyone in one Audience, or leaves none if the slot has no row.
 fn Sightings.merge(edit self) {
+  if @has_blank_row and @packed.is_empty() { @packed.push(Audience([])) }
   if @loose.is_empty() and @packed.size <= 1 { return }
   var members = @loose.take()
   for viewers in @packed { members.append(viewers.unpack()) }

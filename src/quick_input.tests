@@ -2,7 +2,7 @@ import random
 import ./sample
 
 // Returns none if the quick reader gives up.
-fn read_quickly(texts: [List<u8>], piece_bytes: Size) -> Market? {
+fn read_quickly(texts: [List<u8>], piece_bytes: Size) -> Reading? {
   slots_text = try texts[Int(File.slots)].utf8()
   (panel_size, seen_size) = (texts[Int(File.panel)].size, texts[Int(File.seen)].size)
   read_market(panel_size, slots_text, seen_size, piece_bytes, (file, at, edit bytes) => {
@@ -15,7 +15,7 @@ fn read_quickly(texts: [List<u8>], piece_bytes: Size) -> Market? {
   }
 }
 
-fn read_plainly(texts: [List<u8>]) -> Market? {
+fn read_plainly(texts: [List<u8>]) -> Reading? {
   input.read_market(try texts[0].utf8(), try texts[1].utf8(), try texts[2].utf8()) catch _ { none }
 }
 
@@ -84,14 +84,15 @@ test "spaces around any cell or name make no difference to either reader" (seed:
     "slot,members\nnews,ann\nfilm,é\nnews,bo\n",
   ]
 
-  market = read_plainly(tidy.map(text => text.bytes.list())) else panic("the files have no mistake")
+  reading =
+    read_plainly(tidy.map(text => text.bytes.list())) else panic("the files have no mistake")
   var texts = tidy.map(text => padded(edit rng, text).into_bytes())
-  expect read_plainly(texts) == market and read_quickly(texts, rng.between(1, 100)) == market
+  expect read_plainly(texts) == reading and read_quickly(texts, rng.between(1, 100)) == reading
 
   // The quick reader may leave the spaces between members to the plain one.
   texts[Int(File.seen)] = padded(edit rng, "slot,members\nnews,ann bo\nfilm,é\n").into_bytes()
-  expect read_plainly(texts) == market
-  if read_quickly(texts, 100) is some(quick) { expect quick == market }
+  expect read_plainly(texts) == reading
+  if read_quickly(texts, 100) is some(quick) { expect quick == reading }
 }
 
 const slips: List<Text> = [
@@ -119,14 +120,14 @@ test "a damaged market is left to the plain reader, or read as that reads it" (
   edit text = texts[Int(file)]
   at = Int(position) % text.size
   text.replace_range(at, at + Int(removed), slips[Int(slip) % slips.size].bytes.list())
-  if read_quickly(texts, Int(piece_bytes) + 1) is some(market) {
-    expect market == read_plainly(texts)
+  if read_quickly(texts, Int(piece_bytes) + 1) is some(reading) {
+    expect reading == read_plainly(texts)
   }
 }
 
 test "a quoted line break is never taken for the end of a row" {
   texts = bytes_of([panel, slots, "slot,members,note\nnews,ann,\"\nfilm,bo,\"\n"])
-  if read_quickly(texts, each(1..40)) is some(market) { expect market == read_plainly(texts) }
+  if read_quickly(texts, each(1..40)) is some(reading) { expect reading == read_plainly(texts) }
 }
 
 test "a mark at the start of a piece isn't dropped" {

@@ -3,7 +3,7 @@ import ./input
 test "a sample can be read back" (extra_members: u8, slot_count: u8, seed: Int) {
   member_count = Int(extra_members) + 1
   sample = make(member_count, slot_count, seed)
-  market = input.read_market(sample.panel, sample.slots, sample.seen)
+  market = input.read_market(sample.panel, sample.slots, sample.seen).market
   expect market.weights.size == member_count and market.slots.size == slot_count
 }
 
