@@ -5,7 +5,7 @@ import unicode
 import ./audience { Audience, distinct_members }
 import ./market { Amount, Group, Market, Member, Money, Slot, Weight, have_same_terms }
 import ./plain_count { is_listed }
-import ./spelling { Spellings, are_channels_unlike, are_groups_unlike }
+import ./spelling { JoinedGroups, Spellings, are_channels_unlike, are_groups_unlike }
 
 pub table File | file_name: Str {
   panel        | "panel.csv"
@@ -104,9 +104,25 @@ fn Sheet.mistake(self, take message: Text) -> Mistake {
 
 type Panelist { id: Text, weight: Weight, groups: Text, line: Int }
 
+fn Panelist.is_in(self, group: Str) -> Bool {
+  @groups.split(';').any(name => unicode.trim(name) == group)
+}
+
 fn read_panel(text: Str) -> List<Panelist> {
+  var panel = List<Panelist>()
+  spelling.check_groups((edit group_names) => {
+    panel = read_panelists(text, edit group_names)
+  }) catch JoinedGroups { name, message } {
+    first = panel.first_where(member => member.is_in(name)) else panic("a group has a member")
+    fail Mistake { file: :panel, line: first.line, message }
+  }
+
+  panel
+}
+
+fn read_panelists(text: Str, edit group_names: Spellings) -> List<Panelist> {
   var sheet = Sheet.open(:panel, text, ["member", "weight", "groups"])
-  var panel = List<Panelist>(), ids = Set<Text>(), group_names = Spellings(:group)
+  var panel = List<Panelist>(), ids = Set<Text>()
   while sheet.next() {
     invariant every member in panel {
       every group: Text {
@@ -122,14 +138,6 @@ fn read_panel(text: Str) -> List<Panelist> {
     groups = sheet.cell("groups")
     add_group_names(edit group_names, groups) catch e { fail sheet.mistake(e.message) }
     panel.push(Panelist { id, weight, groups, line: sheet.reader.line })
-  }
-
-  for Panelist { groups, line, .. } in panel {
-    for name in groups.split(';') {
-      group_names.check_commas(unicode.trim(name)) catch e {
-        fail Mistake { file: :panel, line, message: e.message }
-      }
-    }
   }
 
   panel
@@ -253,7 +261,7 @@ pub fn read_slots(text: Str) -> List<Slot> {
 
   var sheet = Sheet.open(:slots, text, ["slot", "channel", "price", "booked"])
   var slots = List<Slot>(), names = Set<Text>(), total: Money = 0
-  var channels = Spellings(:channel)
+  var channels = Spellings.of_channels()
   while sheet.next() {
     invariant every slot in slots { channels.has(slot.channel) }
 

@@ -16,7 +16,7 @@ import ./input {
 import ./market { Group, Market, Member, Slot, Weight }
 import ./plain_count { is_listed }
 import ./roster { Roster }
-import ./spelling { Spellings, are_channels_unlike, are_groups_unlike }
+import ./spelling { are_channels_unlike, are_groups_unlike }
 
 // The file has a mistake, a blank line before its header, a quoted line break between pieces, or a
 // space between members that isn't ASCII.
@@ -36,17 +36,7 @@ pub fn read_market(
   }
 
   (roster, weights, groups) = read_panel(panel_size, piece_bytes, read)
-  var group_names = Spellings(:group)
-  for done, group in groups {
-    invariant every earlier in groups[..done] { group_names.has(earlier.name) }
-
-    group_names.add(group.name) catch _ { fail Unusual {} }
-  }
-
-  for group in groups {
-    group_names.check_commas(group.name) catch _ { fail Unusual {} }
-  }
-
+  check_group_names(groups)
   slots = input.read_slots(slots_text) catch _ { fail Unusual {} }
   viewers = read_viewers(seen_size, piece_bytes, slots, roster, read)
   Reading(Market { weights, groups, slots }, viewers)
@@ -68,6 +58,20 @@ fn read_panel(
   )
 
   (roster else fail Unusual {}, weights, groups)
+}
+
+fn check_group_names(groups: [Group]) {
+  claim if succeeds { are_groups_unlike(groups) }
+
+  spelling.check_groups((edit group_names) => {
+    for done, group in groups {
+      invariant every earlier in groups[..done] { group_names.has(earlier.name) }
+
+      group_names.add(group.name)
+    }
+  }) catch _ {
+    fail Unusual {}
+  }
 }
 
 // Returns who saw each slot, or none for a slot with no row.

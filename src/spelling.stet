@@ -65,7 +65,7 @@ pub spec fn are_groups_unlike(groups: [Group]) -> Bool {
   }
 }
 
-pub type Kind = channel | group
+type Kind = channel | group
 
 spec fn Kind.reserves(self, name: Str) -> Bool {
   match self {
@@ -86,10 +86,20 @@ fn Kind.total_like(self, name_key: Str) -> Text? {
 
 pub data Lookalike { message: Text }
 
-// The names of one kind that have been read so far.
-pub type Spellings { pub readonly kind: Kind, by_key: Map<Text, Text> }
+// A group's name that has another group between its commas.
+pub data JoinedGroups { name: Text, message: Text }
 
-pub fn Spellings.new(kind: Kind) -> Spellings { Spellings { kind, by_key: Map() } }
+// The names of one kind that have been read so far.
+pub type Spellings { kind: Kind, by_key: Map<Text, Text> }
+
+pub fn Spellings.of_channels() -> Spellings { Spellings { kind: :channel, by_key: Map() } }
+
+// Has `add_all` add every group's name. Then it judges their commas, which takes all of the names.
+pub inline fn check_groups<E>(add_all: fn(edit Spellings) fails E) {
+  var spellings = Spellings { kind: :group, by_key: Map() }
+  add_all(edit spellings)
+  spellings.check_commas()
+}
 
 pub spec fn Spellings.has(self, name: Str) -> Bool {
   @by_key.get(key(name)) == name and not @kind.reserves(name)
@@ -115,13 +125,15 @@ pub fn Spellings.add(edit self, name: Str) {
   }
 }
 
-// Refuses a name such as "women,young" if women is a group, since that would lose a member. Every
-// group has to have been added first.
-pub fn Spellings.check_commas(self, name: Str) {
-  if not name.has(',') { return }
-  for part in name.split(',') {
-    other = @by_key.get(key(part)) else continue
-    found = "group {quoted(name)} has the group {quoted(other)} in it"
-    fail Lookalike { message: "{found}, but semicolons separate groups, not commas" }
+// Refuses the first name such as "women,young" where women is a group, since it would lose a
+// member.
+fn Spellings.check_commas(self) {
+  for _, name in @by_key {
+    if not name.has(',') { continue }
+    for part in name.split(',') {
+      other = @by_key.get(key(part)) else continue
+      found = "group {quoted(name)} has the group {quoted(other)} in it"
+      fail JoinedGroups { name, message: "{found}, but semicolons separate groups, not commas" }
+    }
   }
 }

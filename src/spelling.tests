@@ -1,6 +1,6 @@
 // Returns the complaint about the second name, or "" if there's none.
 fn complaint(first: Str, second: Str) -> Text {
-  var spellings = Spellings(:group)
+  var spellings = Spellings { kind: :group, by_key: Map() }
   spellings.add(first) catch _ { panic("the first name is good") }
   spellings.add(second) catch e { return e.message }
   ""
