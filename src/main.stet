@@ -1,99 +1,22 @@
-// The command line. Only this module uses files or prints.
+// Runs a command. Only this module uses files or prints.
 import cli
 import cores
 import io
 import system
 import ./input
-import ./market { Market, Money }
+import ./market { Market }
+import ./options {
+  BadCap, Command, OverlapOptions, PlanOptions, SampleOptions, read_command, read_limits,
+}
 import ./plan { Plan }
-import ./purchase { Limits, Overbooked, channel_cents, total_cents }
+import ./purchase { Overbooked, channel_cents, total_cents }
 import ./quick_input
 import ./report { money }
 import ./sample
 import ./search
-import ./target { BadCriteria, Criteria, GroupNames, counted_market, is_selection, select }
+import ./target { BadCriteria, counted_market, is_selection, select }
 import ./skips { UnmatchedSkip, is_left_of, is_ruled_out }
 import ./spelling { are_channels_unlike, are_groups_unlike }
-
-// Measures the overlap between advertising slots, and plans which of them to buy.
-// FOLDER holds panel.csv, slots.csv and seen.csv.
-type Command =
-  | plan(folder: cli.File, PlanOptions)  // choose the slots that reach the most people
-  // show how many people each pair of slots has in common
-  | overlap(folder: cli.File, OverlapOptions)
-  | sample(folder: cli.File, SampleOptions)  // make up a market to try
-
-type Count = Int where it >= 1
-
-// A member's number has 32 bits, and so has the count of the slots that they saw.
-type MarketSize = Int where 1 <= it <= 4_294_967_295
-
-// The amounts of a Budget and a Cap are read as prices are.
-data Budget { amount: Money }
-
-Budget is Shown {
-  fn text(self) -> Text { "{@amount}" }
-}
-
-Budget is FromText {
-  misfit = "must be at least 0, with at most 2 decimal places"
-
-  fn read(text: Str) -> Budget? { Budget { amount: try input.parse_money(text) } }
-}
-
-data Cap { channel: Text, amount: Money }
-
-Cap is Shown {
-  fn text(self) -> Text { "{@channel}={@amount}" }
-}
-
-Cap is FromText {
-  misfit = "must be CHANNEL=AMOUNT, with an amount of at least 0 and at most 2 decimal places"
-
-  fn read(text: Str) -> Cap? {
-    (channel, amount) = text.cut_last('=')  // A channel's name may have an = too.
-    Cap { channel, amount: try input.parse_money(try amount) }
-  }
-}
-
-data PlanOptions {
-  budget: Budget,        // the most to spend, including booked slots
-  exposures: Count = 1,  // how many of the plan's slots each person should see
-  caps: List<Cap>,       // the most to spend on one channel
-  moves: Bool,           // also list each addition and swap that led to the plan
-  // count only people in one of these groups, as in "a;b"; repeat to narrow
-  targets: List<GroupNames>,
-  except: GroupNames?,  // leave out people in any of these groups
-  // never choose this slot; a * at the end stands for the rest of any name
-  skips: List<Text>,
-}
-
-data OverlapOptions {
-  top: Count = 20,  // how many pairs to list
-  csv: Bool,        // print the whole table as CSV instead
-  // count only people in one of these groups, as in "a;b"; repeat to narrow
-  targets: List<GroupNames>,
-  except: GroupNames?,  // leave out people in any of these groups
-}
-
-data SampleOptions {
-  members: MarketSize = 20_000,  // the size of the panel
-  slots: MarketSize = 1000,      // how many slots are for sale
-  seed: Int = 1,                 // the same seed gives the same files
-}
-
-Command is cli.Cli
-
-PlanOptions is cli.Cli {
-  budget as "--budget AMOUNT",
-  caps as "--cap CHANNEL=AMOUNT",
-  targets as "--target GROUPS",
-  except as "--except GROUPS",
-  skips as "--skip NAME"
-}
-
-OverlapOptions is cli.Cli { targets as "--target GROUPS", except as "--except GROUPS" }
-SampleOptions is cli.Cli
 
 fn file_path(folder: Path, file: input.File) -> Path { "{folder}/{file.file_name}" }
 
@@ -148,41 +71,6 @@ fn load_quickly(folder: Path) -> input.Reading {
   }))
 }
 
-type BadCap { message: Text }
-
-// A misspelled channel is refused, since the real one would be left without its cap.
-fn read_limits(market: Market, options: PlanOptions) -> Limits {
-  claim if succeeds { result.budget == options.budget.amount }
-  claim if succeeds {
-    every cap in options.caps { result.caps.get(cap.channel) == cap.amount }
-  }
-
-  // No cap is made up, and no good one is refused.
-  claim if succeeds {
-    every channel, _ in result.caps { options.caps.any(cap => cap.channel == channel) }
-  }
-
-  claim succeeds
-    == (options.caps.all_distinct(cap => cap.channel)
-      and every cap in options.caps { market.slots.any(slot => slot.channel == cap.channel) })
-
-  var caps = Map<Text, Money>()
-  for done, Cap { channel, amount } in options.caps {
-    invariant every name, _ in caps {
-      any i in 0..done { options.caps[i].channel == name }
-    }
-
-    if not market.slots.any(slot => slot.channel == channel) {
-      fail BadCap { message: "no slot is on the channel \"{channel}\"" }
-    }
-
-    if caps.has(channel) { fail BadCap { message: "\"{channel}\" has two caps" } }
-    caps[channel] = amount
-  }
-
-  Limits { budget: options.budget.amount, caps }
-}
-
 // The plan is for this market, and keeps to the exposures and the amounts on the command line.
 spec fn is_as_asked(plan: Plan, market: Market, options: PlanOptions) -> Bool {
   is_bought = plan.purchase.is_bought
@@ -210,10 +98,8 @@ spec fn respects_bookings_and_skips(plan: Plan, loaded: Market, names: [Text]) -
 
 fn print_plan(take loaded: Market, options: PlanOptions) {
   claim before report.plan_report(market, _, target, _, _, _) {
-    is_left_of(market, old loaded, options.skips) and is_selection(target, market, Criteria {
-      wanted: options.targets,
-      unwanted: options.except,
-    })
+    is_left_of(market, old loaded, options.skips)
+      and is_selection(target, market, options.criteria())
   }
 
   claim before report.plan_report(market, _, target, _, _, shown) {
@@ -240,7 +126,7 @@ fn print_plan(take loaded: Market, options: PlanOptions) {
   channels = loaded.channels()
 
   (market, skipped) = skips.rule_out(loaded, options.skips)
-  target = select(market, Criteria { wanted: options.targets, unwanted: options.except })
+  target = select(market, options.criteria())
   counted = counted_market(market, target)
   booked = Plan(counted, limits, options.exposures)
   outcome = search.best_plan(counted, booked)
@@ -262,7 +148,7 @@ fn print_plan(take loaded: Market, options: PlanOptions) {
 }
 
 fn print_overlap(take loaded: Market, options: OverlapOptions) {
-  spec asked = Criteria { wanted: options.targets, unwanted: options.except }
+  spec asked = options.criteria()
   claim before report.largest_overlaps(shown, _) {
     select(old loaded, asked) returns target and shown == counted_market(old loaded, target)
   }
@@ -271,8 +157,7 @@ fn print_overlap(take loaded: Market, options: OverlapOptions) {
     select(old loaded, asked) returns target and shown == counted_market(old loaded, target)
   }
 
-  criteria = Criteria { wanted: options.targets, unwanted: options.except }
-  counted = match take select(loaded, criteria) {
+  counted = match take select(loaded, options.criteria()) {
     some(target) => target.market
     none => loaded
   }
@@ -323,24 +208,6 @@ fn explain(overbooked: Overbooked) -> Text {
 // Prints the message on standard error, with any control characters escaped, and returns the code.
 fn report_error(exit_code: u8, message: Str) -> u8 {
   io.report(exit_code, "reach: {system.unquoted_line(message)}")
-}
-
-fn read_command() -> Command {
-  command = cli.read<Command>("reach")
-
-  // cli's `reject_repeats` wouldn't do, since it lets a flag such as --moves be repeated.
-  var given = Set<Text>()
-  for argument in Env.args() {
-    if argument == "--" { break }
-    (name, _) = argument.cut('=')
-    if name.starts_with("--")
-        and name is not "--cap" | "--target" | "--skip"
-        and not given.add(name) {
-      fail cli.invalid("reach", "{system.unquoted_line(name)} was given twice")
-    }
-  }
-
-  command
 }
 
 fn main() -> u8 {
