@@ -3,20 +3,19 @@ import cli
 import cores
 import io
 import system
+import ./brief { Brief, is_as_asked, respects_bookings_and_skips }
 import ./input
 import ./market { Market }
-import ./options {
-  BadCap, Command, OverlapOptions, PlanOptions, SampleOptions, read_command, read_limits,
-}
-import ./plan { Plan }
-import ./purchase { Overbooked, channel_cents, total_cents }
+import ./options { BadCap, Command, OverlapOptions, PlanOptions, SampleOptions, read_command }
+import ./purchase { Overbooked }
 import ./quick_input
 import ./report { money }
 import ./sample
 import ./search
-import ./target { BadCriteria, counted_market, is_selection, select }
-import ./skips { UnmatchedSkip, is_left_of, is_ruled_out }
+import ./skips { UnmatchedSkip, is_left_of }
 import ./spelling { are_channels_unlike, are_groups_unlike }
+import ./target { BadCriteria, counted_market, is_selection, select }
+import ./plan
 
 fn file_path(folder: Path, file: input.File) -> Path { "{folder}/{file.file_name}" }
 
@@ -71,78 +70,47 @@ fn load_quickly(folder: Path) -> input.Reading {
   }))
 }
 
-// The plan is for this market, and keeps to the exposures and the amounts on the command line.
-spec fn is_as_asked(plan: Plan, market: Market, options: PlanOptions) -> Bool {
-  is_bought = plan.purchase.is_bought
-  plan.purchase.slots == market.slots
-    and plan.tally.weights == market.weights
-    and plan.tally.exposures == options.exposures
-    and total_cents(market.slots, is_bought) <= options.budget.amount.units
-    and every cap in options.caps {
-      channel_cents(market.slots, is_bought, cap.channel) <= cap.amount.units
-    }
-}
-
-// The plan has every slot that was booked, and no other that's ruled out.
-spec fn respects_bookings_and_skips(plan: Plan, loaded: Market, names: [Text]) -> Bool {
-  (slots, is_bought) = (plan.purchase.slots, plan.purchase.is_bought)
-  (every booking in loaded.slots {
-    if booking.is_booked {
-      any i, slot in slots { is_bought[i] and slot.name == booking.name }
-    }
-  })
-    and every i, slot in slots {
-      if is_bought[i] and is_ruled_out(slot.name, names) { slot.is_booked }
-    }
-}
-
 fn print_plan(take loaded: Market, options: PlanOptions) {
-  claim before report.plan_report(market, _, target, _, _, _) {
-    is_left_of(market, old loaded, options.skips)
-      and is_selection(target, market, options.criteria())
+  claim before report.plan_report(brief, _, _) {
+    is_left_of(brief.market, old loaded, options.skips)
+      and is_selection(brief.target, brief.market, options.criteria())
   }
 
-  claim before report.plan_report(market, _, target, _, _, shown) {
-    counted = counted_market(market, target)
-    is_as_asked(shown.plan, counted, options) and is_as_asked(shown.ranked, counted, options)
+  claim before report.plan_report(brief, _, shown) {
+    is_as_asked(shown.plan, brief.counted(), options)
+      and is_as_asked(shown.ranked, brief.counted(), options)
   }
 
-  claim before report.plan_report(_, _, _, _, _, shown) {
+  claim before report.plan_report(_, _, shown) {
     respects_bookings_and_skips(shown.plan, old loaded, options.skips)
       and respects_bookings_and_skips(shown.ranked, old loaded, options.skips)
   }
 
-  claim before report.plan_report(market, _, _, _, _, shown) {
-    if market.slots.count(slot => not slot.is_booked) <= 16 { shown.plan.is_best_possible() }
+  claim before report.plan_report(brief, _, shown) {
+    if brief.market.slots.count(slot => not slot.is_booked) <= 16 { shown.plan.is_best_possible() }
   }
 
   // The Skipped line counts just the slots that are gone from the market that the plan is made of.
-  claim before report.plan_report(_, _, _, left_out, _, shown) {
-    left_out.slot_count == (old loaded).slots.size - shown.plan.purchase.slots.size
+  claim before report.plan_report(brief, _, shown) {
+    brief.skipped.slot_count == (old loaded).slots.size - shown.plan.purchase.slots.size
   }
 
-  // These come first, since a channel keeps its cap and its row even if all its slots are skipped.
-  limits = read_limits(loaded, options)
-  channels = loaded.channels()
-
-  (market, skipped) = skips.rule_out(loaded, options.skips)
-  target = select(market, options.criteria())
-  counted = counted_market(market, target)
-  booked = Plan(counted, limits, options.exposures)
-  outcome = search.best_plan(counted, booked)
+  brief = Brief(loaded, options)
+  booked = plan.Plan(brief.counted(), brief.limits, brief.exposures)
+  outcome = search.best_plan(brief.counted(), booked)
   io.with_stdout(add => {
-    add(report.plan_report(market, channels, target, skipped, booked, outcome))
-    if options.moves { add("\n{report.moves(counted, booked, outcome.steps)}") }
+    add(report.plan_report(brief, booked, outcome))
+    if options.moves { add("\n{report.moves(brief.market, booked, outcome.steps)}") }
   })
 
-  for name in skipped.kept {
+  for name in brief.skipped.kept {
     shown = system.unquoted_line(name)
     io.print_error("reach: warning: \"{shown}\" is booked, so it stays in the plan despite --skip")
   }
 
   if outcome.plan.score().reach == 0 {
     exposures = options.exposures.with_noun("exposure", "exposures")
-    nobody = if target is none { "nobody" } else { "nobody in the target" }
+    nobody = if brief.target is none { "nobody" } else { "nobody in the target" }
     io.print_error("reach: warning: the plan reaches {nobody} with at least {exposures}")
   }
 }

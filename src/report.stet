@@ -2,6 +2,7 @@
 import csv
 import parallel
 import unicode
+import ./brief { Brief }
 import ./market { Market, Members, Money, have_same_terms }
 import ./number_text { add_cells }
 import ./overlap { Overlap, batch_strips }
@@ -9,38 +10,30 @@ import ./plain_count { people_listed }
 import ./plan { Plan, Step }
 import ./purchase { Move }
 import ./search { Outcome }
-import ./target { Criteria, Target, counted_market }
 import ./skips { Skipped }
 import ./spelling
+import ./target { Criteria, Target }
 import ./top_pairs { Pair }
 
-// With a target, the plans have to be for its market. Some of the channels may have no slot left.
-pub fn plan_report(
-  market: Market,
-  channels: [Text],
-  target: Target?,
-  skipped: Skipped,
-  booked: Plan,
-  outcome: Outcome,
-) -> Text {
-  proved require have_same_terms(outcome.plan.purchase.slots, market.slots)
+// The plans have to be for the brief's counted market.
+pub fn plan_report(brief: Brief, booked: Plan, outcome: Outcome) -> Text {
+  proved require have_same_terms(outcome.plan.purchase.slots, brief.market.slots)
 
   plan = outcome.plan
-  counted = counted_market(market, target)
   tables = parallel.filled_by(4, table_number => match table_number {
-    0 => comparison(counted.everyone(), booked, outcome)
-    1 => spending(channels, plan)
-    2 if target is none => reach_by_group(market, none, plan)
-    2 => reach_by_group(market, target, plan.measured_in(market))
-    else => contributions(market, target, plan)
+    0 => comparison(brief.counted().everyone(), booked, outcome)
+    1 => spending(brief.channels, plan)
+    2 if brief.target is none => reach_by_group(brief.market, none, plan)
+    2 => reach_by_group(brief.market, brief.target, plan.measured_in(brief.market))
+    else => contributions(brief, plan)
   })
 
-  "{heading(target, plan.tally.exposures)}{skipped_lines(skipped)}\n{tables.join("\n")}"
+  "{heading(brief)}{skipped_lines(brief.skipped)}\n{tables.join("\n")}"
 }
 
-fn heading(target: Target?, times: Int) -> Text {
-  exposures = times.with_noun("exposure", "exposures")
-  criteria = target?.criteria else return "Goal: the most people with at least {exposures}\n"
+fn heading(brief: Brief) -> Text {
+  exposures = brief.exposures.with_noun("exposure", "exposures")
+  criteria = brief.target?.criteria else return "Goal: the most people with at least {exposures}\n"
 
   // This goes through `columns` so that a control character in a name can't reach the terminal.
   target_line = columns([["Target: {describe(criteria)}"]])
@@ -135,7 +128,7 @@ fn group_row(market: Market, plan: Plan, name: Str, members: Members) -> List<Te
   cells
 }
 
-fn contributions(market: Market, target: Target?, plan: Plan) -> Text {
+fn contributions(brief: Brief, plan: Plan) -> Text {
   if not plan.purchase.is_bought.has(true) { return "The plan has no slots.\n" }
 
   var header: List<Text> = ["Slot", "Channel", "Booked", "Price", "Audience"]
@@ -143,14 +136,14 @@ fn contributions(market: Market, target: Target?, plan: Plan) -> Text {
     header.push(if times == 1 { "Unique" } else { "Needed for {times}+" })
   }
 
-  counted = counted_market(market, target)
+  counted = brief.counted()
   bought =
     List.filled_by(counted.slots.size, slot => slot).filter(slot => plan.purchase.is_bought[slot])
   var rows: List<List<Text>> = [header]
   rows.append(parallel.map(bought, slot => contribution_row(counted, plan, slot)))
-  if target is not none {
+  if brief.target is not none {
     rows[0].push("Affinity")
-    for row, cell in affinities(market, counted, bought) { rows[1 + row].push(cell) }
+    for row, cell in affinities(brief.market, counted, bought) { rows[1 + row].push(cell) }
   }
 
   columns(rows, name_columns: 3)
