@@ -6,10 +6,11 @@ import system
 import ./brief { Brief, is_as_asked, respects_bookings_and_skips }
 import ./input
 import ./market { Market }
+import ./messages
 import ./options { BadCap, Command, OverlapOptions, PlanOptions, SampleOptions, read_command }
 import ./purchase { Overbooked }
 import ./quick_input
-import ./report { money }
+import ./report
 import ./sample
 import ./search
 import ./skips { UnmatchedSkip, is_left_of }
@@ -36,14 +37,8 @@ fn load(folder: Path) -> Market {
   }
 
   // This comes before any output, so that a closed pipe can't lose it.
-  warn_of_missing_rows(reading.slots_without_rows)
+  if messages.reading_warning(reading) is some(warning) { warn(warning) }
   reading.market
-}
-
-fn warn_of_missing_rows(slot_names: [Text]) {
-  first = system.unquoted_line(slot_names.first() else return)
-  missing = "{slot_names.size.with_noun("slot")}, starting with \"{first}\""
-  io.print_error("reach: warning: seen.csv has no row for {missing}. Is it cut short?")
 }
 
 // A piece of this size is still in the cache after it's been read.
@@ -103,16 +98,7 @@ fn print_plan(take loaded: Market, options: PlanOptions) {
     if options.moves { add("\n{report.moves(brief.market, booked, outcome.steps)}") }
   })
 
-  for name in brief.skipped.kept {
-    shown = system.unquoted_line(name)
-    io.print_error("reach: warning: \"{shown}\" is booked, so it stays in the plan despite --skip")
-  }
-
-  if outcome.plan.score().reach == 0 {
-    exposures = options.exposures.with_noun("exposure", "exposures")
-    nobody = if brief.target is none { "nobody" } else { "nobody in the target" }
-    io.print_error("reach: warning: the plan reaches {nobody} with at least {exposures}")
-  }
+  for warning in messages.plan_warnings(brief, outcome.plan) { warn(warning) }
 }
 
 fn print_overlap(take loaded: Market, options: OverlapOptions) {
@@ -164,14 +150,7 @@ fn run(command: Command) {
   }
 }
 
-fn explain(overbooked: Overbooked) -> Text {
-  match overbooked {
-    :over_budget(cost, budget) =>
-      "the booked slots cost {money(cost)}, and the budget is {money(budget)}"
-    :over_cap(channel, cost, cap) =>
-      "the booked slots on {channel} cost {money(cost)}, and its cap is {money(cap)}"
-  }
-}
+fn warn(warning: Str) { io.print_error("reach: warning: {warning}") }
 
 // Prints the message on standard error, with any control characters escaped, and returns the code.
 fn report_error(exit_code: u8, message: Str) -> u8 {
@@ -182,7 +161,7 @@ fn main() -> u8 {
   command = read_command() catch e { return cli.report(e) }
   run(command) catch failure {
     return match failure {
-      Overbooked(e) => report_error(1, explain(e))
+      Overbooked(e) => report_error(1, messages.explain(e))
       BadCap(e) => report_error(2, "--cap: {e.message}")
       UnmatchedSkip(e) => report_error(2, "--skip: no slot matches \"{e.name}\"")
       BadCriteria(:unknown_group(name)) => report_error(2, "no group is named \"{name}\"")
