@@ -29,7 +29,11 @@ pub fn Brief.new(take loaded: Market, options: PlanOptions) -> Brief {
   Brief { market, channels, skipped, target, limits, exposures: options.exposures }
 }
 
-pub fn Brief.counted(self) -> read Market { counted_market(@market, @target) }
+pub fn Brief.counted(self) -> read Market {
+  claim result == if @target is some(target) { target.market } else { @market }
+
+  counted_market(@market, @target)
+}
 
 // The plan is for this market, and keeps to the exposures and the amounts on the command line.
 pub spec fn is_as_asked(plan: Plan, counted: Market, options: PlanOptions) -> Bool {

@@ -8,6 +8,7 @@ import ./input
 import ./market { Market }
 import ./messages
 import ./options { BadCap, Command, OverlapOptions, PlanOptions, SampleOptions, read_command }
+import ./plan { Plan }
 import ./purchase { Overbooked }
 import ./quick_input
 import ./report
@@ -16,7 +17,6 @@ import ./search
 import ./skips { UnmatchedSkip, is_left_of }
 import ./spelling { are_channels_unlike, are_groups_unlike }
 import ./target { BadCriteria, counted_market, is_selection, select }
-import ./plan
 
 fn file_path(folder: Path, file: input.File) -> Path { "{folder}/{file.file_name}" }
 
@@ -91,7 +91,7 @@ fn print_plan(take loaded: Market, options: PlanOptions) {
   }
 
   brief = Brief(loaded, options)
-  booked = plan.Plan(brief.counted(), brief.limits, brief.exposures)
+  booked = Plan(brief.counted(), brief.limits, brief.exposures)
   outcome = search.best_plan(brief.counted(), booked)
   io.with_stdout(add => {
     add(report.plan_report(brief, booked, outcome))

@@ -104,9 +104,15 @@ pub fn read_command() -> Command {
   command
 }
 
-pub fn PlanOptions.criteria(self) -> Criteria { Criteria { wanted: @targets, unwanted: @except } }
+pub fn PlanOptions.criteria(self) -> Criteria {
+  claim result.wanted == @targets and result.unwanted == @except
+
+  Criteria { wanted: @targets, unwanted: @except }
+}
 
 pub fn OverlapOptions.criteria(self) -> Criteria {
+  claim result.wanted == @targets and result.unwanted == @except
+
   Criteria { wanted: @targets, unwanted: @except }
 }
 
